@@ -1,0 +1,41 @@
+# Notes
+
+## Open questions
+The brief is silent on these. Each says what the app does until the owner decides otherwise.
+- **Is a reviewer really a customer?** Anyone who confirms an email address can join and write. Nothing checks a purchase, or stops a marketer from joining under a second address.
+- **Does a caution word stop an excerpt?** No. The marketer has to acknowledge the warning, and the customer is shown it too.
+- **What is a word in a language without spaces?** Words are split only at spaces, so a run of Chinese or Japanese is kept or cut whole.
+
+## Rules that always hold
+One server is for one firm.
+
+| Who | Sees | Does |
+|-|-|-|
+| A visitor | The firm's name and introduction, and each approved excerpt with its signature and the time of its approval | Joins as a customer |
+| A customer | That, and their own reviews | Writes, edits and deletes them. Approves or refuses an excerpt, and withdraws an approval |
+| A marketer | Every review, the caution list and the list of people | Cuts and retracts excerpts, adds caution words, and invites or disables customers |
+| An admin | The same | That, and removes caution words, describes the firm and gives out roles |
+
+1. An excerpt has only my words, in the order that I wrote them, and at least one of them.
+2. Wherever my words were cut there's an ellipsis, at the start and the end too. The app adds none anywhere else.
+3. Nothing of mine becomes public unless I approve it, and then it's exactly the excerpt and signature that I was shown.
+4. Only I can approve, refuse or withdraw an excerpt of my review, and I can always withdraw.
+5. Recutting an excerpt takes it down until I approve the new one.
+6. Editing my review takes its excerpt down, and discards it.
+7. Only I can write, edit or delete my review.
+8. Visitors and other customers learn nothing of my review but the approved excerpt.
+9. Only the firm's staff cut excerpts, and nobody cuts their own review.
+10. The firm's staff can't add reviews.
+11. An excerpt that cuts a caution word isn't sent until the marketer has been warned of that word.
+12. Only staff add to the caution list. Only an admin removes from it, so a marketer can't silence a warning.
+13. Only an admin changes the firm's name or introduction.
+
+## Other rules that people will notice
+- A word is whatever lies between spaces or line breaks, so its punctuation is kept or cut with it.
+- A review has up to 2,000 characters, and a customer has up to 20 reviews.
+- The customer chooses the signature. Changing it counts as editing the review, but saving with no change doesn't.
+- A review has one excerpt at a time. Sending the one that it already has is refused, and leaves the customer's answer as it was.
+- A customer may approve an excerpt that they refused or withdrew, until the firm recuts or retracts it.
+- Disabling an account retracts its excerpts, since its owner could no longer withdraw them.
+- A customer who joins the staff keeps control of the reviews that they wrote before.
+- Caution words match whatever their case or the punctuation around them. A new firm starts with a list of common ones.
