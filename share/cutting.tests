@@ -1,0 +1,32 @@
+import ./words { words_of }
+
+// Reads a pattern such as "+--+", in which a plus keeps a word and a minus cuts it.
+pub fn ticks(pattern: Str) -> List<Bool> { pattern.bytes.map(sign => sign == '+') }
+
+pub fn as_text(pieces: [Piece]) -> Text {
+  pieces.map(piece => if piece is :word(text) { Text(text) } else { Text("[…]") }).join(" ")
+}
+
+fn cut(text: Str, pattern: Str) -> Text { as_text(shorten(words_of(text), ticks(pattern))) }
+
+expect cut("I would never go back", "+++++") == "I would never go back"
+expect cut("I would never go back", "++-++") == "I would […] go back"
+expect cut("I would never go back", "---+-") == "[…] go […]"
+expect cut("so so so good", "+--+") == "so […] good"
+
+test "an ellipsis that the customer typed doesn't stand in for a cut" {
+  expect cut("Well … not bad", "++-+") == "Well … […] bad"
+}
+
+test "every way to cut up to eight words gives one ellipsis for each cut" {
+  for size in 1..=8 {
+    words = List.filled_by(size, at => Text("w{at}"))
+    for bits in 0..(1 << size) {
+      kept = List.filled_by(size, at => (bits >> at) % 2 == 1)
+      var expected =
+        List.filled_by(size, at => Text(if kept[at] { words[at] } else { "[…]" })).join(" ")
+      while expected.contains("[…] […]") { expected = expected.replace("[…] […]", "[…]") }
+      expect as_text(shorten(words, kept)) == expected
+    }
+  }
+}
