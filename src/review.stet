@@ -1,4 +1,6 @@
-// A review as it's saved.
+// A review as it's saved, and each step that it can take. access.stet says who may take them.
+import calls
+import ../share/cutting { Piece, shorten }
 import ../share/words { words_of }
 
 // A form shows the message that follows each `where`.
@@ -12,4 +14,117 @@ pub type Signature = Text
 // All that the customer writes. The signature goes beside an excerpt, so it's approved with it.
 pub data Wording { text: ReviewText, signature: Signature }
 
-pub data Review { wording: Wording, written_at: Moment }
+pub type Note = Text where it.char_count() <= 300, "Keep the note to 300 characters."
+
+pub type Answer = waiting | approved(at: Moment) | refused(note: Note) | withdrawn
+
+// The answer is inside the excerpt, so that replacing or discarding one takes the other with it.
+pub data Excerpt { ticks: List<Bool>, answer: Answer }
+
+pub type Step =
+  | written
+  | edited
+  | sent(staff_name: Text)
+  | retracted(staff_name: Text)
+  | approved
+  | refused(note: Note)
+  | withdrawn
+
+// An event has none of the review's words, so those that the customer edits out are gone.
+pub data Event { step: Step, at: Moment }
+
+const max_events = 30
+
+// `revision` goes up at each step, so a late answer can't pass for one to a newer excerpt.
+pub data Review {
+  wording: Wording,
+  excerpt: Excerpt? = none,
+  written_at: Moment,
+  revision: Int = 1,
+  history: List<Event> = [],
+} where excerpt is not some(cut) or fits(cut.ticks, wording.text)
+
+// An excerpt as people read it.
+pub data Quote { pieces: List<Piece>, signature: Text }
+
+fn fits(ticks: [Bool], text: Str) -> Bool { ticks.size == words_of(text).size and ticks.has(true) }
+
+pub fn Review.new(wording: Wording, now: Moment) -> Review {
+  Review { wording, written_at: now, history: [Event { step: :written, at: now }] }
+}
+
+// What the customer is asked about, whatever they've answered.
+pub fn Review.quote(self) -> Quote? {
+  excerpt = try @excerpt
+  Quote { pieces: shorten(words_of(@wording.text), excerpt.ticks), signature: @wording.signature }
+}
+
+// Returns none unless an approval stands.
+pub fn Review.approved_at(self) -> Moment? {
+  if @excerpt?.answer is some(:approved(at)) { at } else { none }
+}
+
+// ## The customer's steps
+
+pub fn Review.reword(edit self, wording: Wording, now: Moment) {
+  if wording == @wording { return }
+  @excerpt = none
+  @wording = wording
+  @record(:edited, now)
+}
+
+pub fn Review.approve(edit self, now: Moment) {
+  claim succeeds == (old @excerpt is not none)
+  claim if succeeds { @excerpt?.answer is some(:approved(_)) }
+
+  if @approved_at() is none { @answer(:approved(now), :approved, now) }
+}
+
+pub fn Review.refuse(edit self, note: Note, now: Moment) {
+  @answer(:refused(note), :refused(note), now)
+}
+
+// If nothing is public, the customer already has what they want.
+pub fn Review.withdraw(edit self, now: Moment) {
+  claim succeeds and @excerpt?.answer is not some(:approved(_))
+
+  if @approved_at() is not none { @answer(:withdrawn, :withdrawn, now) }
+}
+
+fn Review.answer(edit self, answer: Answer, step: Step, now: Moment) {
+  ticks = copy (@excerpt else fail calls.invalid("There's no excerpt to answer.")).ticks
+  @excerpt = Excerpt { ticks, answer }
+  @record(step, now)
+}
+
+// ## The firm's steps
+
+pub fn Review.cut(edit self, ticks: [Bool], staff_name: Str, now: Moment) {
+  claim if succeeds {
+    @excerpt is some(sent) and sent.ticks == ticks and sent.answer is :waiting
+  }
+
+  if not ticks.has(true) { fail calls.invalid("Tick at least one word to keep.") }
+  if not fits(ticks, @wording.text) {
+    fail calls.invalid("Those ticks don't match the review's words.")
+  }
+
+  if @excerpt is some(current) and current.ticks == ticks {
+    fail calls.invalid("The customer already has this excerpt. Change it to ask again.")
+  }
+
+  @excerpt = Excerpt { ticks, answer: :waiting }
+  @record(:sent(staff_name), now)
+}
+
+pub fn Review.retract(edit self, staff_name: Str, now: Moment) {
+  if @excerpt is none { return }
+  @excerpt = none
+  @record(:retracted(staff_name), now)
+}
+
+fn Review.record(edit self, step: Step, now: Moment) {
+  @revision += 1
+  @history.push(Event { step, at: now })
+  if @history.size > max_events { _ = @history.remove(0) }
+}

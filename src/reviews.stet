@@ -25,6 +25,6 @@ export mutation write(user: User, edit db: State, edit tx: Tx, wording: Wording)
   }
 
   id = tx.new_id()
-  db.reviews.insert(id, Private(user.id, Review { wording, written_at: tx.now }))
+  db.reviews.insert(id, Private(user.id, Review(wording, tx.now)))
   id
 }

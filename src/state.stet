@@ -4,6 +4,7 @@ import server/members
 import server/private_rows { Private }
 import server/saved_state
 import server/store
+import ./changes
 import ./review { Review }
 import ./roles { Role }
 
@@ -46,7 +47,7 @@ pub State is saved_state.Stored {
   staff_role = Role.marketer.rank()  // The lowest rank for an export that takes `Staff`.
 
   // This runs after every change, whichever mutation, job or sign-up made it. If a rule is broken,
-  // nothing is saved. To add a rule, copy one of these, and test it in state.tests.
+  // nothing is saved.
   fn rules(before: State, after: State, edit tx: saved_state.Tx) {
     // A new table won't compile until it's listed here. Give it a rule, or write `name: _`.
     State { names, reviews } = after
@@ -55,15 +56,73 @@ pub State is saved_state.Stored {
     only_own_name = names.all_changes(before.names, (member_id, _, _) => member_id == tx.user_id)
     tx.guard_rule("only staff can set someone else's name", only_own_name or is_staff)
 
-    only_authors = reviews.all_changes(before.reviews, (_, was, now) => {
-      (was is none or was?.owner == tx.user_id) and (now is none or now?.owner == tx.user_id)
+    by_author = all_reviews(before, after, (author, was, now) => {
+      author == tx.user_id or was?.wording == now?.wording
     })
 
-    kept_authors = tx.keeps_rule("only its author writes, edits or deletes a review", only_authors)
-    proved require kept_authors
+    same_author = reviews.all_changes(before.reviews, (_, was, now) => {
+      was is none or now is none or was?.owner == now?.owner
+    })
 
-    only_customers =
-      reviews.all_changes(before.reviews, (_, was, _) => was is not none or not is_staff)
-    tx.guard_rule("the firm's staff can't add reviews", only_customers)
+    kept_wording =
+      tx.keeps_rule("only its author writes, edits or deletes a review", by_author and same_author)
+    proved require kept_wording
+
+    by_customer =
+      all_reviews(before, after, (_, was, now) => was is not none or now is none or not is_staff)
+    kept_customers = tx.keeps_rule("the firm's staff can't add reviews", by_customer)
+    proved require kept_customers
+
+    cut_by_staff = all_reviews(before, after, (author, was, now) => {
+      not changes.is_new_cut(was, now) or (is_staff and author != tx.user_id)
+    })
+
+    kept_cutters = tx.keeps_rule("only staff cut a review, and never their own", cut_by_staff)
+    proved require kept_cutters
+
+    answered_by_author = all_reviews(before, after, (author, was, now) => {
+      not changes.is_new_answer(was, now) or author == tx.user_id
+    })
+
+    kept_answers = tx.keeps_rule("only its author answers an excerpt", answered_by_author)
+    proved require kept_answers
+
+    recut_waits = all_reviews(before, after, (_, was, now) => {
+      not changes.is_new_cut(was, now) or now?.excerpt?.answer is some(:waiting)
+    })
+
+    kept_recuts = tx.keeps_rule("a new cut waits for a new answer", recut_waits)
+    proved require kept_recuts
+
+    edit_discards = all_reviews(before, after, (_, was, now) => {
+      was?.wording == now?.wording or now?.excerpt is none
+    })
+
+    kept_edits = tx.keeps_rule("editing a review discards its excerpt", edit_discards)
+    proved require kept_edits
+
+    // The rules above are meant to prevent this harm. It goes by what a visitor would read.
+    has_consent = all_reviews(before, after, (author, was, now) => {
+      published = changes.newly_public(was, now) else return true
+      author == tx.user_id and was?.quote() == published
+    })
+
+    kept_consent =
+      tx.keeps_rule("only its author makes a quote public, just as it was offered", has_consent)
+    proved require kept_consent
   }
+}
+
+// Tests each review that has changed, with its author's id. It's none before it's written, and
+// after it's deleted.
+fn all_reviews(before: State, after: State, holds: fn(Str, Review?, Review?) -> Bool) -> Bool {
+  after.reviews.all_changes(before.reviews, (_, was, now) => {
+    author = was?.owner else now?.owner else return true
+    holds(author, opened(was), opened(now))
+  })
+}
+
+fn opened(row: Private<Review>?) -> Review? {
+  stored = try row
+  stored.read(private_rows.read_as(stored.owner))
 }

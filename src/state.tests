@@ -1,39 +1,99 @@
 // These tests break each rule in `State.rules` on purpose. The mutations never do, so nothing else
-// would notice if a rule were weakened or removed. The same works for a rule that you add.
+// would notice if a rule were weakened or removed.
+import ../share/cutting { ticks }
+import ./review { Answer, Excerpt, Wording }
 
-// Returns whether the rules let `user_id` make this edit, starting from a State in which Ann has
-// one review.
-fn is_allowed(user_id: Str, role: Int = 0, make_edit: fn(edit State)) -> Bool {
-  var before = State {}
-  before.reviews.insert("1", review_by("ann", "Good."))
-  var after = copy before, tx = saved_state.fake_tx(user_id, Moment.epoch(), role)
+const approval = Answer.approved(Moment.epoch())
+
+// Returns the name of the rule that this edit breaks, or "" if it's allowed.
+fn broken_rule(before: State, user_id: Str, role: Role, make_edit: fn(edit State)) -> Text {
+  var after = copy before, tx = saved_state.fake_tx(user_id, Moment.epoch(), role.rank())
   make_edit(edit after)
   saved_state.run_rules(before, after, edit tx)
-  tx.broken_rule is none  // It's an Error, whose text() is the rule's message, or else its name.
+  if tx.broken_rule is some(rule) { "{rule.text()}" } else { "" }
 }
 
-test "only staff can set someone else's name" {
-  expect is_allowed("ann", current => current.names.put("ann", "Ann"))
-  expect not is_allowed("bo", current => current.names.put("ann", "Ann"))
-  expect is_allowed("bo", Role.marketer.rank(), current => current.names.put("ann", "Ann"))
-}
-
-fn review_by(author: Str, text: review.ReviewText) -> Private<Review> {
-  Private(author, Review {
-    wording: review.Wording { text, signature: "A" },
-    written_at: Moment.epoch(),
+// The same, for a change to one of Ann's reviews.
+fn verdict(user_id: Str, role: Role, was: Review?, now: Review?) -> Text {
+  var before = State {}
+  if was is some(saved) { before.reviews.put("1", Private("ann", saved)) }
+  broken_rule(before, user_id, role, after => {
+    after.reviews.remove("1")
+    if now is some(saved) { after.reviews.put("1", Private("ann", saved)) }
   })
 }
 
+fn uncut(text: Str = "Not very good", signature: Str = "Ann") -> Review {
+  Review(Wording { text, signature }, Moment.epoch())
+}
+
+fn cut(pattern: Str, answer: Answer) -> Review {
+  Review { ..uncut(), excerpt: Excerpt { ticks: ticks(pattern), answer } }
+}
+
+test "only staff can set someone else's name" {
+  expect broken_rule(State {}, "ann", :customer, db => db.names.put("ann", "Ann")) == ""
+  expect broken_rule(State {}, "bo", :customer, db => db.names.put("ann", "Ann")) != ""
+  expect broken_rule(State {}, "mo", :marketer, db => db.names.put("ann", "Ann")) == ""
+}
+
 test "only its author writes, edits or deletes a review" {
-  user = each("ann", "bo")
-  rewritten = review_by("ann", "Superb.")
-  expect is_allowed(user, current => current.reviews.put(each("1", "2"), rewritten))
-    == (user == "ann")
-  expect is_allowed(user, current => current.reviews.remove("1")) == (user == "ann")
+  (was, now): (Review?, Review?) = each(
+    (none, uncut()),
+    (uncut(), uncut("Very good")),
+    (uncut(), uncut(signature: "The King")),
+    (uncut(), none),
+  )
+  expect verdict("ann", :customer, was, now) == ""
+  expect verdict("bo", each(:customer, :admin), was, now)
+    == "only its author writes, edits or deletes a review"
+}
+
+test "a review can't be passed to another author" {
+  var before = State {}
+  before.reviews.put("1", Private("ann", uncut()))
+  expect broken_rule(
+    before,
+    each("ann", "bo"),
+    :customer,
+    db => db.reviews.put("1", Private("bo", uncut())),
+  ) != ""
 }
 
 test "the firm's staff can't add reviews" {
-  praise = review_by("mo", "Superb.")
-  expect not is_allowed("mo", Role.marketer.rank(), current => current.reviews.put("2", praise))
+  expect verdict("ann", :marketer, none, uncut()) == "the firm's staff can't add reviews"
+}
+
+test "only staff cut a review, and never their own" {
+  (was, now) = (each(uncut(), cut("+++", approval)), cut("-++", :waiting))
+  rule = "only staff cut a review, and never their own"
+  expect verdict("mo", :marketer, was, now) == ""
+  expect verdict("bo", :customer, was, now) == rule and verdict("ann", :admin, was, now) == rule
+}
+
+test "only its author answers an excerpt" {
+  (was, now) = (cut("-++", :refused("No.")), cut("-++", each(approval, :waiting, :withdrawn)))
+  expect verdict("ann", :customer, was, now) == ""
+  expect verdict("mo", :admin, was, now) == "only its author answers an excerpt"
+}
+
+test "an approval doesn't carry over to a new cut" {
+  expect verdict("mo", :marketer, cut("+++", approval), cut("-++", approval))
+    == "a new cut waits for a new answer"
+}
+
+test "an excerpt doesn't outlast an edit, even of a word that it cuts" {
+  was = cut("-++", each(approval, :waiting))
+  edited = each(uncut("Never very good"), uncut(signature: "A."))
+  expect verdict("ann", :customer, was, edited) == ""
+  expect verdict("ann", :customer, was, Review { ..edited, excerpt: was.excerpt })
+    == "editing a review discards its excerpt"
+}
+
+// Whatever breaks the last rule breaks an earlier one first, so its test is tried by itself.
+test "a quote is newly public if it's approved, and visitors couldn't read it before" {
+  now = cut("-++", approval)
+  expect changes.newly_public(each(cut("-++", :withdrawn), cut("+++", approval)), now)
+    == now.quote()
+  expect changes.newly_public(now, each(now, cut("--+", :waiting))) is none
 }

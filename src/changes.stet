@@ -1,0 +1,22 @@
+// What a change has done to a review, for `State.rules` to judge. The mutations don't use these.
+import ./review { Quote, Review }
+
+pub fn is_new_cut(was: Review?, now: Review?) -> Bool {
+  now?.excerpt is not none and now?.excerpt?.ticks != was?.excerpt?.ticks
+}
+
+// Putting the same excerpt back to waiting counts too, since that would erase a refusal.
+pub fn is_new_answer(was: Review?, now: Review?) -> Bool {
+  now?.excerpt is not none
+    and not is_new_cut(was, now)
+    and now?.excerpt?.answer != was?.excerpt?.answer
+}
+
+// Returns the quote that visitors can now read, unless they could before.
+pub fn newly_public(was: Review?, now: Review?) -> Quote? {
+  if approved_quote(now) == approved_quote(was) { none } else { approved_quote(now) }
+}
+
+fn approved_quote(saved: Review?) -> Quote? {
+  if saved?.excerpt?.answer is some(:approved(_)) { saved?.quote() } else { none }
+}
