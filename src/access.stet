@@ -1,11 +1,14 @@
 // Who may see and do what. Queries and mutations get their rows from these functions, and don't
 // test the user themselves.
 import calls
-import server/backend { Tx, User }
+import server/backend { User }
 import server/private_rows { Private }
 import ./review { Review }
 import ./roles { Role }
 import ./state { State }
+
+pub fn is_staff(rank: Int) -> Bool { rank >= Role.marketer.rank() }
+pub fn is_admin(rank: Int) -> Bool { rank >= Role.admin.rank() }
 
 // ## Customers
 
@@ -26,12 +29,20 @@ pub fn own_review_ids(db: State, user: User) -> List<Text> {
   db.reviews.all_with_key(it => it.author, user.id).reversed().keys()
 }
 
-pub fn check_may_write(tx: Tx) {
-  if tx.role >= Role.marketer.rank() {
+pub fn check_may_write(rank: Int) {
+  if is_staff(rank) {
     fail calls.forbidden("The firm's own staff can't review it.")
   }
 }
 
 fn no_such_review() -> calls.CallError {
   calls.not_found("We can't find that review. It may have been deleted.")
+}
+
+// ## Staff
+
+pub fn check_may_describe_firm(rank: Int) {
+  if not is_admin(rank) {
+    fail calls.forbidden("Only an admin can change the firm's profile.")
+  }
 }

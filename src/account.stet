@@ -2,8 +2,8 @@
 import calls
 import server/backend { Password, Session, User }
 import ../share/joining { anyone_may_join }
+import ./access
 import ./account_mail
-import ./roles { Role }
 import ./state { database, State }
 
 pub type UserName = state.UserName
@@ -12,8 +12,20 @@ pub fn name_of(db: State, user_id: Str) -> Text { db.names.get(user_id) else "" 
 
 export query my_name(user: User, db: State) -> Text { name_of(db, user.id) }
 
-export query is_staff(user: User) -> Bool { user.role >= Role.marketer.rank() }
-export query is_admin(user: User) -> Bool { user.role >= Role.admin.rank() }
+// A reviewer is a customer, or one of the staff who still has reviews from when they were one.
+pub data Me { name: Text, is_reviewer: Bool, is_staff: Bool, is_admin: Bool }
+
+// Returns none for a visitor.
+export query me(caller: User?, db: State) -> Me? by anyone {
+  user = try caller
+  is_staff = access.is_staff(user.role)
+  Me {
+    name: name_of(db, user.id),
+    is_reviewer: not is_staff or not access.own_review_ids(db, user).is_empty(),
+    is_staff,
+    is_admin: access.is_admin(user.role),
+  }
+}
 
 // The page calls this twice: the first call mails a code, and the second brings it. Without that, a
 // stranger could take someone's address, and be given their records by staff who go by it. The

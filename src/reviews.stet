@@ -19,7 +19,7 @@ export query mine(user: User, db: State) -> List<OwnReview> {
 
 // Returns the new review's id.
 export mutation write(user: User, edit db: State, edit tx: Tx, wording: Wording) -> Text {
-  access.check_may_write(tx)
+  access.check_may_write(tx.role)
   if access.own_review_ids(db, user).size >= max_reviews_each {
     fail calls.invalid("You have {max_reviews_each} reviews already. Edit or delete one of those.")
   }

@@ -12,7 +12,7 @@ test "a customer sees their own reviews, newest first" with scenarios, test_tabs
   play(() => {
     (ann, bo) = (joined("ann"), joined("bo"))
     _ = (written(ann, "Quick work."), written(bo, "Slow work."))
-    tab = ann.open_tab("/")
+    tab = ann.open_tab("/reviews")
     tab.type("Your review", "Tidy, too.")
     tab.click("Send privately")
     expect tab.texts(css("li p")) == ["Tidy, too.", "Quick work."]

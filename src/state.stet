@@ -12,6 +12,17 @@ import ./roles { Role }
 pub type UserName = Text
   where not it.is_blank() and it.char_count() <= 100, "Enter a name of up to 100 characters."
 
+pub type FirmName = Text
+  where not it.is_blank() and it.char_count() <= 60, "Enter a name of up to 60 characters."
+
+pub type Introduction = Text where it.char_count() <= 300, "Keep it to 300 characters."
+
+pub data Firm {
+  name: FirmName = "Our firm",
+  introduction: Introduction =
+    "Each quote here was approved, word for word, by the customer who wrote it.",
+}
+
 pub data ReviewIndexes { author: store.Index<Text> }
 
 pub ReviewIndexes is store.Indexes<Text, Private<Review>> {
@@ -19,6 +30,8 @@ pub ReviewIndexes is store.Indexes<Text, Private<Review>> {
 }
 
 pub type State {
+  pub firm: Firm = Firm {},
+
   // By user id. Show these to others, and not email addresses.
   pub names: store.Table<Text, UserName> = store.Table(),
 
@@ -50,8 +63,12 @@ pub State is saved_state.Stored {
   // nothing is saved.
   fn rules(before: State, after: State, edit tx: saved_state.Tx) {
     // A new table won't compile until it's listed here. Give it a rule, or write `name: _`.
-    State { names, reviews } = after
+    State { firm, names, reviews } = after
     is_staff = tx.role >= Role.marketer.rank()
+    is_admin = tx.role >= Role.admin.rank()
+
+    kept_firm = tx.keeps_rule("only an admin describes the firm", is_admin or firm == before.firm)
+    proved require kept_firm
 
     only_own_name = names.all_changes(before.names, (member_id, _, _) => member_id == tx.user_id)
     tx.guard_rule("only staff can set someone else's name", only_own_name or is_staff)

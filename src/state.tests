@@ -31,6 +31,12 @@ fn cut(pattern: Str, answer: Answer) -> Review {
   Review { ..uncut(), excerpt: Excerpt { ticks: ticks(pattern), answer } }
 }
 
+test "only an admin describes the firm" {
+  role = each(Role.all)
+  expect (broken_rule(State {}, "mo", role, db => { db.firm.name = "Mine" }) == "")
+    == (role is :admin)
+}
+
 test "only staff can set someone else's name" {
   expect broken_rule(State {}, "ann", :customer, db => db.names.put("ann", "Ann")) == ""
   expect broken_rule(State {}, "bo", :customer, db => db.names.put("ann", "Ann")) != ""

@@ -1,4 +1,6 @@
 // What the screens share.
+import widgets/dialog
+import widgets/toasts
 import ./sign_in { SignInAgain }
 
 // Goes around every screen.
@@ -6,13 +8,21 @@ pub view Layout(children: view()) {
   <title>"Quote Me Fairly"</title>
   if Server.session_ended { <SignInAgain/> }
 
-  // Put any header in here too. An invisible screen keeps its typing and its scroll position.
-  <div class.signed-out={Server.session_ended}>
-    <main class="flow narrow">children()</main>
-  </div>
+  // An invisible screen keeps its typing and its scroll position.
+  <div class.signed-out={Server.session_ended}>children()</div>
+  <dialog.ConfirmDialog/>
+  <toasts.ToastList/>
 
   // The last title wins, and the screen's may be private.
   if Server.session_ended { <title>"Sign in again"</title> }
+}
+
+// For the screens on the way in, which have no use for the top bar.
+pub view Doorway(children: view()) in Layout {
+  <main class="flow narrow doorway">
+    <a class="wordmark" href="/">"Quote Me Fairly"</a>
+    children()
+  </main>
 }
 
 // An input and its label. If what's typed is refused, Stet puts the reason after the label, inside
