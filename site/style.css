@@ -22,6 +22,18 @@ h1 { font-size: 1.9rem }
   color: var(--muted-foreground);
 }
 
+main.reading { max-width: 48rem }
+.bare { margin: 0; padding: 0; list-style: none }
+
+/* A customer's words, wherever they're shown */
+.prose { font: 1.25rem / 1.6 var(--font-heading); white-space: pre-line; overflow-wrap: anywhere }
+textarea.prose { min-height: 12rem; white-space: pre-wrap }
+blockquote.prose { margin: 0; padding: 0; border: 0; color: inherit }
+.clamped { display: -webkit-box; -webkit-box-orient: vertical; -webkit-line-clamp: 3; overflow: hidden }
+.version { display: grid; align-content: start; gap: 0.75rem; margin: 0 }
+.version figcaption { font-size: 1rem; font-weight: 600; color: inherit; overflow-wrap: anywhere }
+.version figcaption::before { content: "— "; color: var(--muted-foreground) }
+
 /* Signing in */
 .doorway { max-width: 28rem; padding-top: 10vh }
 .wordmark { font-size: 1.6rem; text-align: center; text-decoration: none }

@@ -44,6 +44,8 @@ pub data Review {
   history: List<Event> = [],
 } where excerpt is not some(cut) or fits(cut.ticks, wording.text)
 
+pub type Stage = uncut | waiting | public | refused | withdrawn
+
 // An excerpt as people read it.
 pub data Quote { pieces: List<Piece>, signature: Text }
 
@@ -57,6 +59,16 @@ pub fn Review.new(wording: Wording, now: Moment) -> Review {
 pub fn Review.quote(self) -> Quote? {
   excerpt = try @excerpt
   Quote { pieces: shorten(words_of(@wording.text), excerpt.ticks), signature: @wording.signature }
+}
+
+pub fn Review.stage(self) -> Stage {
+  match @excerpt?.answer {
+    none => :uncut
+    some(:waiting) => :waiting
+    some(:approved(_)) => :public
+    some(:refused(_)) => :refused
+    some(:withdrawn) => :withdrawn
+  }
 }
 
 // Returns none unless an approval stands.

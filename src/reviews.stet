@@ -1,20 +1,20 @@
 // A customer's own reviews.
-import calls
+import calls { Edit, Seen }
 import server/backend { Tx, User }
 import server/private_rows { Private }
 import ./access
 import ./review { Review, Wording }
+import ./shown { ShownReview }
 import ./state { State }
 
 const max_reviews_each = 20
 
-pub data OwnReview { key id: Text, wording: Wording, written_at: Moment }
+export query mine(user: User, db: State) -> List<ShownReview> {
+  access.own_review_ids(db, user).map(id => ShownReview(id, access.own_review(db, user, id)))
+}
 
-export query mine(user: User, db: State) -> List<OwnReview> {
-  access.own_review_ids(db, user).map(id => {
-    saved = access.own_review(db, user, id)
-    OwnReview { id, wording: saved.wording, written_at: saved.written_at }
-  })
+export query one(user: User, db: State, id: Text) -> ShownReview {
+  ShownReview(id, access.own_review(db, user, id))
 }
 
 // Returns the new review's id.
@@ -27,4 +27,24 @@ export mutation write(user: User, edit db: State, edit tx: Tx, wording: Wording)
   id = tx.new_id()
   db.reviews.insert(id, Private(user.id, Review(wording, tx.now)))
   id
+}
+
+export mutation reword(
+  user: User,
+  edit db: State,
+  edit tx: Tx,
+  id: Text,
+  change: Edit<Wording>,
+) -> Wording {
+  var saved = access.own_review(db, user, id)
+  wording = change.over(saved.wording)
+  saved.reword(wording, tx.now)
+  db.replace_review(id, saved)
+  wording
+}
+
+export mutation delete(user: User, edit db: State, seen: Seen<ShownReview>) {
+  id = seen.value.id
+  seen.check_unchanged(ShownReview(id, access.own_review(db, user, id)))
+  db.reviews.remove(id)
 }

@@ -1,6 +1,6 @@
-import test_tabs { css }
+import test_tabs { css, open_tab }
 import server/scenarios { TestClient, anonymous }
-import ./account { joined, signed_in }
+import ./account { join_by_form, joined, signed_in }
 import ./main { play }
 
 // Writes a review, and returns its id.
@@ -8,13 +8,35 @@ pub fn written(author: TestClient, text: Str, signature: Str = "Ann B.") -> Text
   author.send(Server.reviews.write(Wording { text, signature }))
 }
 
+pub fn own(author: TestClient, id: Str) -> ShownReview { author.send(Server.reviews.one(id)) }
+
+pub fn rewrite(author: TestClient, id: Str, text: Str, signature: Str = "Ann B.") {
+  change = Edit.of(own(author, id).wording, Wording { text, signature })
+  _ = author.send(Server.reviews.reword(id, change))
+}
+
+test "a visitor who wants to write joins, and lands on the form" with scenarios, test_tabs {
+  play(() => {
+    tab = open_tab("/")
+    tab.click("Write a review")
+    join_by_form(tab, "ann")
+    expect tab.is_visible("Send privately")
+    tab.click("My reviews")
+    expect tab.is_visible("You haven't written a review yet.")
+  })
+}
+
 test "a customer sees their own reviews, newest first" with scenarios, test_tabs {
   play(() => {
     (ann, bo) = (joined("ann"), joined("bo"))
     _ = (written(ann, "Quick work."), written(bo, "Slow work."))
     tab = ann.open_tab("/reviews")
+    tab.click("Write a review")
     tab.type("Your review", "Tidy, too.")
+    expect tab.is_visible("10 of 2,000 characters") and tab.value("Sign it as") == "ann"
     tab.click("Send privately")
+    expect tab.texts(css("blockquote, figcaption")) == ["Tidy, too.", "ann"]
+    tab.click("My reviews")
     expect tab.texts(css("li p")) == ["Tidy, too.", "Quick work."]
   })
 }
@@ -33,5 +55,47 @@ test "a customer has at most 20 reviews" with scenarios {
     for number in 1..=20 { _ = written(ann, "Visit {number}") }
     expect written(ann, "One more") fails e and e.message.starts_with("You have 20 reviews")
     _ = written(joined("bo"), "My first")
+  })
+}
+
+test "a review that's blank or too long is explained, and stays in the form"
+    with scenarios, test_tabs {
+  play(() => {
+    tab = joined("ann").open_tab("/write")
+    for text in [Text(" \u{a0} "), "é".repeat(2_001)] {
+      tab.type("Your review", text)
+      tab.click("Send privately")
+      expect tab.is_visible("Write a review of up to 2,000 characters.")
+        and tab.value("Your review") == text
+    }
+  })
+}
+
+test "a customer edits a review, and then deletes it" with scenarios, test_tabs {
+  play(() => {
+    ann = joined("ann")
+    tab = ann.open_tab("/reviews/{written(ann, "Quick work.")}")
+    tab.click("Edit")
+    tab.type("Your review", "Hasty work.")
+    tab.click("Save")
+    expect tab.texts(css("blockquote")) == ["Hasty work."]
+    expect tab.texts(css(".history p")) == ["You edited the review", "You wrote the review"]
+
+    tab.click("Delete")
+    tab.click("Delete it")
+    expect tab.address() == "/reviews" and ann.send(Server.reviews.mine()).is_empty()
+  })
+}
+
+test "nobody else can open, edit or delete a review as their own" with scenarios {
+  play(() => {
+    ann = joined("ann")
+    seen = own(ann, written(ann, "Slow work."))
+    change = Edit.of(seen.wording, Wording { text: "Superb.", signature: "Ann B." })
+    for other in [joined("bo"), signed_in("admin")] {
+      expect own(other, seen.id) fails e and e.kind is :not_found
+      expect other.send(Server.reviews.reword(seen.id, change)) fails e and e.kind is :not_found
+      expect other.send(Server.reviews.delete(Seen.of(seen))) fails e and e.kind is :not_found
+    }
   })
 }

@@ -41,6 +41,11 @@ pub type State {
 
 pub State is store.Tables
 
+pub fn State.replace_review(edit self, id: Str, take changed: Review) {
+  stored = @reviews.get(id) else panic("the caller has just read this review")
+  @reviews.put(id, Private(stored.owner, changed))
+}
+
 pub const database = saved_state.Database<State>.new()
 
 // Users sign in with an email address that they've shown is theirs. Their session is in a cookie.

@@ -8,8 +8,10 @@ import ./layout { Doorway }
 import ./my_reviews_screen
 import ./people_screen
 import ./reset_screens
+import ./review_screen
 import ./sign_in { SignInForm }
 import ./wall_screen
+import ./writing_screens
 
 // The page's settings, which an ordinary app leaves as they are.
 const config = site.Config {}

@@ -14,7 +14,7 @@ view Wall() at "/" in Shell {
       <h1>{@profile.name}</h1>
       <p class="introduction">{@profile.introduction}</p>
       if @me?.is_staff != true {
-        <a class="button primary" href="/reviews">"Write a review"</a>
+        <a class="button primary" href="/write">"Write a review"</a>
       }
       if @me?.is_admin == true { <a href="/firm">"Change the name or introduction"</a> }
     </div>

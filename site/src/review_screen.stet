@@ -1,0 +1,54 @@
+// One of a customer's own reviews.
+import calls
+import icons { Icon }
+import router
+import widgets/dialog
+import widgets/toasts
+import ../../src/reviews
+import ../../src/shown { ShownReview }
+import ./shell { Shell }
+import ./stages { History, StageBadge }
+
+view ReviewScreen(id: Text) at "/reviews/{id}" in Shell {
+  live review = await Server.reviews.one(id)
+
+  <title>"Your review"</title>
+  <main class="flow">
+    <header>
+      <div class="row">
+        <h1>"Your review"</h1>
+        <StageBadge stage={@review.stage} reader={:customer}/>
+      </div>
+      <a class="button ghost end" href="/reviews/{id}/edit"><Icon name={icons.pencil}/>"Edit"</a>
+      <DeleteButton review={@review}/>
+    </header>
+    <figure class="card version">
+      <blockquote class="prose" dir="auto">{@review.wording.text}</blockquote>
+      <figcaption>{@review.wording.signature}</figcaption>
+    </figure>
+    <History events={@review.history} reader={:customer}/>
+  </main>
+}
+
+view DeleteButton(review: ShownReview) {
+  live decision = calls.deciding_on(review)
+
+  <button
+    class="ghost"
+    on.click={
+      detail = "The firm will no longer be able to read it, and any excerpt comes down."
+      if await dialog.confirm(
+        "Delete this review?",
+        detail,
+        accept: "Delete it",
+        is_destructive: true,
+      ) {
+        await Server.reviews.delete(@decision.seen)
+        toasts.show("Your review has been deleted.")
+        router.replace("/reviews")
+      }
+    }
+  >
+    <Icon name={icons.trash_2}/>"Delete"
+  </button>
+}

@@ -1,0 +1,29 @@
+// A review as its author and the firm's staff see it.
+import ./review { Event, Excerpt, Quote, Review, Stage, Wording }
+
+// A screen may be out of date. So a mutation that decides something takes this back in place of an
+// id, and refuses if any of it has changed since.
+pub data ShownReview {
+  key id: Text,
+  revision: Int,
+  wording: Wording,
+  stage: Stage,
+  excerpt: Excerpt?,
+  quote: Quote?,
+  written_at: Moment,
+  history: List<Event>,
+}
+
+pub fn ShownReview.new(id: Str, saved: Review) -> ShownReview {
+  Review { wording, excerpt, written_at, revision, history } = saved
+  ShownReview {
+    id,
+    revision,
+    wording,
+    stage: saved.stage(),
+    excerpt,
+    quote: saved.quote(),
+    written_at,
+    history,
+  }
+}
