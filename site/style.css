@@ -30,6 +30,7 @@ main.reading { max-width: 48rem }
 textarea.prose { min-height: 12rem; white-space: pre-wrap }
 blockquote.prose { margin: 0; padding: 0; border: 0; color: inherit }
 .clamped { display: -webkit-box; -webkit-box-orient: vertical; -webkit-line-clamp: 3; overflow: hidden }
+.snippet { -webkit-line-clamp: 2; white-space: normal; overflow-wrap: anywhere }
 .version { display: grid; align-content: start; gap: 0.75rem; margin: 0 }
 .version figcaption { font-size: 1rem; font-weight: 600; color: inherit; overflow-wrap: anywhere }
 .version figcaption::before { content: "— "; color: var(--muted-foreground) }

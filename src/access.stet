@@ -1,7 +1,7 @@
 // Who may see and do what. Queries and mutations get their rows from these functions, and don't
 // test the user themselves.
 import calls
-import server/backend { User }
+import server/backend { Staff, User }
 import server/private_rows { Private }
 import ./review { Review }
 import ./roles { Role }
@@ -40,6 +40,18 @@ fn no_such_review() -> calls.CallError {
 }
 
 // ## Staff
+
+pub data CustomerReview { id: Text, author_id: Text, review: Review }
+
+// Only the server library makes a Staff, once it has checked the caller's role.
+pub fn read_for_staff(_staff: Staff, id: Str, stored: Private<Review>) -> CustomerReview {
+  review = stored.read(private_rows.read_as(stored.owner)) else panic("its owner can read it")
+  CustomerReview { id, author_id: stored.owner, review }
+}
+
+pub fn all_reviews(db: State, staff: Staff) -> List<CustomerReview> {
+  db.reviews.all().map(row => read_for_staff(staff, row.key(), row.value()))
+}
 
 pub fn check_may_describe_firm(rank: Int) {
   if not is_admin(rank) {

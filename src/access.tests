@@ -48,7 +48,11 @@ fn set_up_users(name: Str) -> Customer {
   Customer {
     people: [user],
     staff: [copy admin, copy clerk],  // They may see every user's data.
-    staff_only: ["/_calls/people/*", "/_calls/firm/* except /_calls/firm/profile"],
+    staff_only: [
+      "/_calls/desk/*",
+      "/_calls/people/*",
+      "/_calls/firm/* except /_calls/firm/profile",
+    ],
     refused: [
       (signed_out, "/_calls/account/my_name"),
       (copy clerk, only_for_admins),

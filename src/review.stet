@@ -71,6 +71,8 @@ pub fn Review.stage(self) -> Stage {
   }
 }
 
+pub fn Review.changed_at(self) -> Moment { @history.last()?.at else @written_at }
+
 // Returns none unless an approval stands.
 pub fn Review.approved_at(self) -> Moment? {
   if @excerpt?.answer is some(:approved(at)) { at } else { none }

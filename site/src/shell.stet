@@ -41,6 +41,9 @@ view Sections(me: Me) {
       </a>
     }
     if me.is_staff {
+      <a href="/desk" aria-current={if @section == "desk" { "page" }}>
+        <Icon name={icons.scissors}/>"Reviews"
+      </a>
       <a href="/people" aria-current={if @section == "people" { "page" }}>
         <Icon name={icons.users}/>"People"
       </a>

@@ -10,7 +10,9 @@ view SignInScreen() at "/sign-in" in Doorway {
   live me = await Server.account.me()
 
   task move_on {
-    if @me is not none { router.replace("/reviews") }
+    if @me is some(me) {
+      router.replace(if me.is_staff { "/desk" } else { "/reviews" })
+    }
   }
 
   <title>"Sign in"</title>

@@ -1,0 +1,51 @@
+// The staff's list of every review.
+import fields
+import text_search
+import extra/data_table { Query, ServerPage }
+import server/backend { Staff }
+import ./access
+import ./account
+import ./review { Stage }
+import ./state { State }
+
+pub data DeskRow { id: Text, customer: Text, text: Text, stage: Stage, changed_at: Moment }
+
+pub DeskRow is fields.Fields
+
+// `counts` has the number of reviews at each stage, in the order of `Stage.all`, whatever the
+// search.
+pub data Desk { page: ServerPage<DeskRow>, counts: List<Int> }
+
+export query list(staff: Staff, db: State, stage: Stage?, query: Query) -> Desk {
+  var rows = access.all_reviews(db, staff).map(found => DeskRow {
+    id: found.id,
+    customer: account.name_of(db, found.author_id),
+    text: found.review.wording.text,
+    stage: found.review.stage(),
+    changed_at: found.review.changed_at(),
+  })
+
+  counts = Stage.all.map(counted => Int(rows.count(row => row.stage == counted)))
+
+  wanted = query.search_words()
+  rows.retain(
+    row => (stage is none or row.stage == stage) and wanted.all(word => mentions(row, word))
+  )
+  sort(edit rows, query)
+  Desk { page: query.page_of(rows), counts }
+}
+
+fn mentions(row: DeskRow, word: Str) -> Bool {
+  text_search.contains(row.customer, word) or text_search.contains(row.text, word)
+}
+
+fn sort(edit rows: List<DeskRow>, query: Query) {
+  order = query.order("-changed_at")
+  match order.field {
+    "customer" => rows.sort_by(row => text_search.fold(row.customer))
+    "stage" => rows.sort_by(row => Int(row.stage))
+    else => rows.sort_by(row => row.changed_at)
+  }
+
+  if order.is_descending { rows.reverse() }
+}
