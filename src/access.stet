@@ -1,7 +1,7 @@
 // Who may see and do what. Queries and mutations get their rows from these functions, and don't
 // test the user themselves.
 import calls
-import server/backend { Staff, User }
+import server/backend { Staff, Tx, User }
 import server/private_rows { Private }
 import ./review { Review }
 import ./roles { Role }
@@ -51,6 +51,22 @@ pub fn read_for_staff(_staff: Staff, id: Str, stored: Private<Review>) -> Custom
 
 pub fn all_reviews(db: State, staff: Staff) -> List<CustomerReview> {
   db.reviews.all().map(row => read_for_staff(staff, row.key(), row.value()))
+}
+
+pub fn any_review(db: State, staff: Staff, id: Str) -> CustomerReview {
+  read_for_staff(staff, id, db.reviews.get(id) else fail no_such_review())
+}
+
+// Otherwise one person could both cut and approve.
+pub fn may_cut(staff_id: Str, found: CustomerReview) -> Bool { found.author_id != staff_id }
+
+pub fn review_to_cut(db: State, staff: Staff, tx: Tx, id: Str) -> Review {
+  found = any_review(db, staff, id)
+  if not may_cut(tx.user_id, found) {
+    fail calls.forbidden("You wrote this review, so a colleague has to cut it.")
+  }
+
+  found.review
 }
 
 pub fn check_may_describe_firm(rank: Int) {

@@ -50,6 +50,7 @@ fn set_up_users(name: Str) -> Customer {
     staff: [copy admin, copy clerk],  // They may see every user's data.
     staff_only: [
       "/_calls/desk/*",
+      "/_calls/excerpts/*",
       "/_calls/people/*",
       "/_calls/firm/* except /_calls/firm/profile",
     ],
