@@ -7,6 +7,7 @@
   --font-size: 15px;
   --font-heading: "Iowan Old Style", Charter, Georgia, "Liberation Serif", serif;
   --paper: light-dark(#faf7f0, #171512);
+  --highlighter: light-dark(#fdeea6, #514416);
 }
 
 body { background: var(--paper) }
@@ -34,6 +35,15 @@ blockquote.prose { margin: 0; padding: 0; border: 0; color: inherit }
 .version { display: grid; align-content: start; gap: 0.75rem; margin: 0 }
 .version figcaption { font-size: 1rem; font-weight: 600; color: inherit; overflow-wrap: anywhere }
 .version figcaption::before { content: "— "; color: var(--muted-foreground) }
+
+.ellipsis {
+  padding-inline: 0.35em;
+  border-radius: 0.35em;
+  background: color-mix(in srgb, var(--primary-text) 14%, transparent);
+  color: var(--primary-text);
+  font-weight: 700;
+  print-color-adjust: exact;
+}
 
 /* Signing in */
 .doorway { max-width: 28rem; padding-top: 10vh }

@@ -1,4 +1,5 @@
-import server/scenarios { TestClient }
+import test_tabs { css }
+import server/scenarios { TestClient, becomes_true }
 import ../share/cutting { as_text, ticks }
 import ./account { joined, signed_in }
 import ./main { play }
@@ -59,5 +60,70 @@ test "a customer can't cut their own review, even after joining the staff" with 
     admin.send(Server.people.set_role(id_of(admin, "ann"), :marketer))
     expect not ann.send(Server.excerpts.open(id)).may_cut
     expect ann.send(sending) fails e and e.message.contains("a colleague has to cut it")
+  })
+}
+
+// ## Through the page
+
+test "a marketer ticks words and sentences, and sends just what the preview shows"
+    with scenarios, test_tabs {
+  play(() => {
+    ann = joined("ann")
+    id = written(ann, "Started late. The stairs are truly lovely. Recommended!")
+    (tab, preview) = (marketer("mo").open_tab("/desk"), css(".preview blockquote"))
+    tab.click("ann")
+    expect tab.is_visible("8 of 8 words kept")
+
+    tab.click("Keep sentence 1")
+    tab.click("truly")
+    tab.click("Recommended!")
+    expect tab.texts(preview) == ["… The stairs are … lovely. …"]
+    tab.click("Undo")
+    expect tab.texts(preview) == ["… The stairs are … lovely. Recommended!"]
+    expect tab.is_visible("5 of 8 words kept")
+
+    tab.click("Send for approval")
+    expect own(ann, id).excerpt?.ticks == ticks("--+++-++")
+    expect tab.texts(css(".sent blockquote")) == tab.texts(preview)
+    expect tab.is_disabled("Send for approval")
+
+    tab.click("Retract")
+    tab.click("Retract it")
+    expect tab.texts(css(".history p"))
+      == ["mo retracted the excerpt", "mo sent an excerpt", "The customer wrote the review"]
+  })
+}
+
+test "words can be ticked by the keys, and in runs with Shift" with scenarios, test_tabs {
+  play(() => {
+    id = written(joined("ann"), "one two three four five six")
+    (tab, preview) = (marketer("mo").open_tab("/desk/{id}"), css(".preview blockquote"))
+    tab.click("Clear")
+    expect tab.is_visible("Tick at least one word.") and tab.is_disabled("Send for approval")
+
+    tab.click("four")
+    tab.key_down("shift")
+    tab.click("two")
+    tab.key_up("shift")
+    expect tab.texts(preview) == ["… two three four …"]
+
+    tab.press("right")
+    tab.press("space")
+    expect tab.texts(preview) == ["… two … four …"]
+  })
+}
+
+test "if the customer edits while a marketer is cutting, the ticks start over"
+    with scenarios, test_tabs {
+  play(() => {
+    ann = joined("ann")
+    id = written(ann, "Really good work.")
+    tab = marketer("mo").open_tab("/desk/{id}")
+    tab.click("Really")
+    new_text = each("Poor.", "Good until it fell down.")
+    rewrite(ann, id, new_text)
+    expect becomes_true(15s, () => tab.texts(css(".preview blockquote")) == [new_text])
+    tab.click("Send for approval")
+    expect tab.has_text(css("body"), "has changed since") and own(ann, id).stage is :uncut
   })
 }

@@ -1,0 +1,126 @@
+// Where a marketer cuts an excerpt from one review, and sees what became of the last.
+import calls
+import icons { Icon }
+import widgets/dialog
+import widgets/toasts
+import ../../share/cutting { shorten }
+import ../../share/words { words_of }
+import ../../src/excerpts
+import ../../src/review { Answer, Quote }
+import ../../src/shown { ShownReview }
+import ./quotes { QuoteText }
+import ./shell { Shell }
+import ./stages { History, StageBadge }
+import ./word_picker { WordPicker }
+
+view CuttingScreen(id: Text) at "/desk/{id}" in Shell {
+  live opened = await Server.excerpts.open(id)
+  live review = @opened.review
+
+  // This is outside the Cutter, which starts over at an edit, so that it notices the edit.
+  live decision = calls.deciding_on(@review)
+
+  fn send(ticks: List<Bool>) {
+    if @review.stage is :public and not await confirm_recut() { return }
+    await Server.excerpts.send(@decision.seen, ticks)
+    toasts.show("Sent to {@opened.customer} to approve.", kind: :success)
+  }
+
+  <title>"{@opened.customer}'s review"</title>
+  <main class="flow">
+    <header>
+      <div class="row">
+        <h1>"{@opened.customer}'s review"</h1>
+        <StageBadge stage={@review.stage} reader={:firm}/>
+      </div>
+    </header>
+    <SentExcerpt review={@review}/>
+    if @opened.may_cut {
+      <Cutter key={@review.wording.text} review={@review} on.send={await send(value)}/>
+    } else {
+      <p class="alert">"You wrote this review, so a colleague has to cut it."</p>
+    }
+    <History events={@review.history} reader={:firm}/>
+  </main>
+}
+
+fn confirm_recut() -> Bool {
+  await dialog.confirm(
+    "Replace the public excerpt?",
+    "It comes down now, and the new one only goes up if the customer approves it.",
+    accept: "Replace it",
+  )
+}
+
+view Cutter(review: ShownReview, on.send: List<Bool>) {
+  live words = words_of(review.wording.text)
+  var ticks = review.excerpt?.ticks else List.filled(@words.size, true)
+  live is_sent = review.excerpt?.ticks == @ticks
+
+  <div class="columns workbench">
+    <div class="card stack wide">
+      <hgroup>
+        <h2>"Tick the words to keep"</h2>
+        <p>
+          "Press a word to keep or cut it."
+          <span class="wide-only">" Hold Shift for a run of words."</span>
+        </p>
+      </hgroup>
+      <WordPicker words={@words} ticks={edit @ticks}/>
+    </div>
+    <div class="card stack preview">
+      <h2 class="eyebrow">"What visitors would read"</h2>
+      if @ticks.has(true) {
+        <figure class="version">
+          <QuoteText
+            quote={Quote { pieces: shorten(@words, @ticks), signature: review.wording.signature }}
+          />
+        </figure>
+      } else {
+        <p class="empty">"Tick at least one word."</p>
+      }
+      <button
+        class="primary"
+        disabled={@is_sent or not @ticks.has(true)}
+        on.click={await on.send(@ticks)}
+      >
+        <Icon name={icons.send}/>"Send for approval"
+      </button>
+      if @is_sent {
+        <small class="muted">"The customer already has this excerpt."</small>
+      }
+    </div>
+  </div>
+}
+
+view SentExcerpt(review: ShownReview) {
+  live decision = calls.deciding_on(review)
+
+  fn retract() {
+    detail = "To publish it after that, you'd have to ask the customer again."
+    if await dialog.confirm("Retract this excerpt?", detail, accept: "Retract it") {
+      await Server.excerpts.retract(@decision.seen)
+    }
+  }
+
+  excerpt = review.excerpt else return
+  quote = review.quote else return
+
+  <div class="card stack sent">
+    <div class="row">
+      <h2 class="eyebrow">{outcome(excerpt.answer)}</h2>
+      <button class="small end" on.click={await retract()}>"Retract"</button>
+    </div>
+    <figure class="version"><QuoteText quote={quote}/></figure>
+    if excerpt.answer is :refused(note) and not note.is_blank() {
+      <p class="alert">"They said: “{note}”"</p>
+    }
+  </div>
+}
+
+table outcome(answer: Answer) -> Str {
+  :waiting     => "Waiting for the customer's answer"
+  :approved(_) => "On the public page now"
+  :refused(_)  => "The customer refused this"
+  :withdrawn   => "The customer withdrew their approval of this"
+}

@@ -1,0 +1,21 @@
+// How an excerpt is drawn. Every screen uses this, so it looks the same where it's approved as
+// where it's published.
+import ../../src/review { Quote }
+
+pub view QuoteText(quote: Quote) {
+  <blockquote class="prose excerpt" dir="auto">
+    for i, piece in quote.pieces key i {
+      if i > 0 { " " }
+      match piece {
+        :word(text) => "{text}"
+        :ellipsis => <Ellipsis/>
+      }
+    }
+  </blockquote>
+  <figcaption>{quote.signature}</figcaption>
+}
+
+// Its shading tells it from an ellipsis that the customer typed.
+pub view Ellipsis() {
+  <span class="ellipsis" role="img" aria-label="words cut" title="Words were cut here">"…"</span>
+}
