@@ -6,6 +6,8 @@ import widgets/dialog
 import widgets/toasts
 import ../../src/reviews
 import ../../src/shown { ShownReview }
+import ./answering { AnswerBar }
+import ./comparison { Comparison }
 import ./shell { Shell }
 import ./stages { History, StageBadge }
 
@@ -22,10 +24,15 @@ view ReviewScreen(id: Text) at "/reviews/{id}" in Shell {
       <a class="button ghost end" href="/reviews/{id}/edit"><Icon name={icons.pencil}/>"Edit"</a>
       <DeleteButton review={@review}/>
     </header>
-    <figure class="card version">
-      <blockquote class="prose" dir="auto">{@review.wording.text}</blockquote>
-      <figcaption>{@review.wording.signature}</figcaption>
-    </figure>
+    if @review.stage is :uncut {
+      <figure class="card version">
+        <blockquote class="prose" dir="auto">{@review.wording.text}</blockquote>
+        <figcaption>{@review.wording.signature}</figcaption>
+      </figure>
+    } else {
+      <Comparison review={@review}/>
+    }
+    <AnswerBar review={@review}/>
     <History events={@review.history} reader={:customer}/>
   </main>
 }

@@ -1,0 +1,63 @@
+// The buttons by which a customer approves an excerpt, refuses it or takes it down.
+import calls
+import icons { Icon }
+import widgets/dialog
+import widgets/toasts
+import ../../src/answers
+import ../../src/review { Stage }
+import ../../src/shown { ShownReview }
+
+table prompt(stage: Stage) -> Str {
+  :uncut     => "This is private. If the firm wants to quote it, you'll be asked first."
+  :waiting   => "Is this excerpt fair to what you meant? It's only published if you approve."
+  :public    => "This excerpt is on the public page. You can take it down whenever you like."
+  :refused   => "You refused this excerpt, so it isn't public. You can still change your mind."
+  :withdrawn => "You took this excerpt down. It stays down unless you approve it again."
+}
+
+pub view AnswerBar(review: ShownReview) {
+  live decision = calls.deciding_on(review)
+  var is_refusing = false
+
+  fn approve() {
+    await Server.answers.approve(@decision.seen)
+    toasts.show("Thank you. Your excerpt is now public.", kind: :success)
+  }
+
+  <div class="card row answer" tabindex="-1">
+    <p>{prompt(review.stage)}</p>
+    if review.stage is :waiting {
+      <button on.click={@is_refusing = true}><Icon name={icons.x}/>"Refuse"</button>
+    }
+    if review.stage is :public {
+      <button on.click={await Server.answers.withdraw(review.id)}>
+        <Icon name={icons.eye_off}/>"Withdraw my approval"
+      </button>
+    } else if review.stage is not :uncut {
+      <button class.primary={review.stage is :waiting} on.click={await approve()}>
+        <Icon name={icons.check}/>"Approve this excerpt"
+      </button>
+    }
+  </div>
+  if @is_refusing {
+    <dialog.Dialog aria-label="Refuse this excerpt" on.close={@is_refusing = false}>
+      <form
+        on.submit={
+          await Server.answers.refuse(@decision.seen, form)
+          @is_refusing = false
+        }
+      >
+        <h2>"Refuse this excerpt"</h2>
+        <div>
+          <label>
+            "What would make it fair? (optional)" <textarea name="note" rows="3"></textarea>
+          </label>
+        </div>
+        <footer>
+          <button type="button" on.click={@is_refusing = false}>"Cancel"</button>
+          <button class="primary">"Refuse it"</button>
+        </footer>
+      </form>
+    </dialog.Dialog>
+  }
+}

@@ -1,0 +1,52 @@
+// A review beside its excerpt, with the words that were cut struck out.
+import ../../share/words { words_of }
+import ../../src/shown { ShownReview }
+import ./quotes { QuoteText }
+
+pub view Comparison(review: ShownReview) {
+  ticks = review.excerpt?.ticks else return
+  quote = review.quote else return
+  words = words_of(review.wording.text)
+
+  <div class="columns comparison">
+    <figure class="card version">
+      <h2 class="eyebrow">"What you wrote"</h2>
+      <StruckText words={words} ticks={ticks}/>
+      <small class="muted">
+        "{ticks.count(is_kept => not is_kept)} of {words.size.with_noun("word", "words")} cut"
+      </small>
+    </figure>
+    <figure class="card version offered">
+      <h2 class="eyebrow">
+        if review.stage is :public { "What visitors read" } else { "What visitors would read" }
+      </h2>
+      <QuoteText quote={quote}/>
+    </figure>
+  </div>
+}
+
+view StruckText(words: List<Text>, ticks: List<Bool>) {
+  <blockquote class="prose original" dir="auto">
+    for (from, to) in runs(ticks) key from {
+      if from > 0 { " " }
+      if ticks[from] {
+        <mark>{words[from..to].join(" ")}</mark>
+      } else {
+        <del>{words[from..to].join(" ")}</del>
+      }
+    }
+  </blockquote>
+}
+
+// Returns where each run of kept words, or of cut ones, starts and ends.
+fn runs(ticks: [Bool]) -> List<(Int, Int)> {
+  var ranges = List<(Int, Int)>(), from = 0
+  for at, is_kept in ticks {
+    if ticks.get(at + 1) != is_kept {
+      ranges.push((from, at + 1))
+      from = at + 1
+    }
+  }
+
+  ranges
+}

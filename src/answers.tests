@@ -1,0 +1,92 @@
+import test_tabs { css }
+import server/scenarios { TestClient, becomes_true }
+import ./account { joined, signed_in }
+import ./excerpts { cut }
+import ./main { play }
+import ./people { marketer }
+import ./reviews { own, written }
+
+pub fn accept(author: TestClient, id: Str) {
+  author.send(Server.answers.approve(Seen.of(own(author, id))))
+}
+
+test "a customer compares both versions, approves, withdraws and approves again"
+    with scenarios, test_tabs {
+  play(() => {
+    ann = joined("ann")
+    id = written(ann, "Good wood, bad glue, good people.")
+    _ = written(ann, "A newer review.")
+    cut(marketer("mo"), id, "++--++")
+
+    tab = ann.open_tab("/reviews")
+    expect tab.texts(css(".badge")) == ["Needs your answer", "Private"]
+    tab.click("Compare and answer")
+    expect tab.texts(css("blockquote"))
+      == ["Good wood, bad glue, good people.", "Good wood, … good people."]
+    expect tab.texts(css("mark")) == ["Good wood,", "good people."]
+    expect tab.texts(css("del")) == ["bad glue,"] and tab.is_visible("2 of 6 words cut")
+
+    tab.click("Approve this excerpt")
+    expect own(ann, id).stage is :public
+    tab.click("Withdraw my approval")
+    expect own(ann, id).stage is :withdrawn
+    tab.click("Approve this excerpt")
+    expect tab.texts(css(".badge")) == ["Public"]
+  })
+}
+
+test "a customer refuses with a note, which the marketer reads" with scenarios, test_tabs {
+  play(() => {
+    (ann, mo) = (joined("ann"), marketer("mo"))
+    id = written(ann, "Good wood, bad glue.")
+    cut(mo, id, "++--")
+    tab = ann.open_tab("/reviews/{id}")
+    tab.click("Refuse")
+    tab.type("What would make it fair? (optional)", "Mention the glue.")
+    tab.click("Refuse it")
+    expect own(ann, id).stage is :refused
+    expect mo.open_tab("/desk/{id}").is_visible("They said: “Mention the glue.”")
+  })
+}
+
+test "Approve is stopped once if the excerpt has just changed on the screen"
+    with scenarios, test_tabs {
+  play(() => {
+    (ann, mo) = (joined("ann"), marketer("mo"))
+    id = written(ann, "Good wood, bad glue.")
+    cut(mo, id, "++++")
+    tab = ann.open_tab("/reviews/{id}")
+    cut(mo, id, "+--+")
+    expect becomes_true(15s, () => tab.texts(css(".excerpt")) == ["Good … glue."])
+    tab.click("Approve this excerpt")
+    expect tab.has_text(css("body"), "has changed since") and own(ann, id).stage is :waiting
+    tab.click("Approve this excerpt")
+    expect own(ann, id).stage is :public
+  })
+}
+
+test "nobody but its author can answer an excerpt" with scenarios {
+  play(() => {
+    (ann, admin) = (joined("ann"), signed_in("admin"))
+    id = written(ann, "Good wood.")
+    cut(admin, id, "++")
+    seen = Seen.of(own(ann, id))
+    for other in [joined("bo"), admin] {
+      for call in [
+        Server.answers.approve(seen),
+        Server.answers.refuse(seen, ""),
+        Server.answers.withdraw(id),
+      ] {
+        expect other.send(call) fails e and e.kind is :not_found
+      }
+    }
+  })
+}
+
+test "a review can't be approved before there's an excerpt" with scenarios {
+  play(() => {
+    ann = joined("ann")
+    expect accept(ann, written(ann, "Good wood.")) fails e
+      and e.message == "There's no excerpt to answer."
+  })
+}
