@@ -3,12 +3,31 @@
 import calls
 import server/backend { Staff, Tx, User }
 import server/private_rows { Private }
-import ./review { Review }
+import ../share/cutting { shorten }
+import ../share/words { words_of }
+import ./review { Quote, Review }
 import ./roles { Role }
 import ./state { State }
 
 pub fn is_staff(rank: Int) -> Bool { rank >= Role.marketer.rank() }
 pub fn is_admin(rank: Int) -> Bool { rank >= Role.admin.rank() }
+
+// ## Visitors
+
+pub data Testimonial { quote: Quote, approved_at: Moment }
+
+// This is all that anyone but its author and the staff can get from a review.
+pub fn read_public(stored: Private<Review>) -> Testimonial? {
+  spec saved = stored.read(private_rows.read_as(stored.owner))
+  claim (result is not none) == (saved?.excerpt?.answer is some(:approved(_)))
+  claim if result is some(shown) and saved is some(source) and source.excerpt is some(excerpt) {
+    shown.quote.pieces == shorten(words_of(source.wording.text), excerpt.ticks)
+      and shown.quote.signature == source.wording.signature
+  }
+
+  review = try stored.read(private_rows.read_as(stored.owner))
+  Testimonial { approved_at: try review.approved_at(), quote: try review.quote() }
+}
 
 // ## Customers
 

@@ -1,9 +1,13 @@
+import calls { Seen }
 import server/access_test { Customer }
 import server/scenarios { anonymous }
 import server/two_worlds
 import ./account { joined, signed_in }
 import ./main { play }
 import ./people { invited }
+import ./reviews { own }
+import ./wall { published }
+import ./answers
 
 // This fails if a user can see or change what's another's, or use what's only for staff. It finds
 // each export by itself. What the app is meant to share is listed here.
@@ -13,6 +17,7 @@ test "each route keeps users apart" with scenarios {
     :shared("/_calls/account/join"),
     :shared("/_calls/reset/*"),
     :shared("/_calls/firm/profile"),
+    :shared("/_calls/wall/page"),
   ])
 }
 
@@ -45,6 +50,11 @@ fn set_up_users(name: Str) -> Customer {
   expect signed_out.post("/_calls/sign_out", "").status() == 204
   ((clerk, _), (leaver, leaver_id)) =
     (invited("clerk-{name}", :marketer), invited("left-{name}", :marketer))
+
+  // The test can't make up an answer that works, since that has to match an excerpt.
+  id = published(user, clerk, "Slow work", "-+")
+  user.send(Server.answers.refuse(Seen.of(own(user, id)), "Too short."))
+
   Customer {
     people: [user],
     staff: [copy admin, copy clerk],  // They may see every user's data.

@@ -1,9 +1,12 @@
 import test_tabs { css, open_tab }
 import server/scenarios { anonymous, wait }
 import ./account { joined, sign_in_by_form }
+import ./excerpts { cut }
 import ./main { play }
 import ./people { marketer }
 import ./reviews { rewrite, written }
+import ./wall { published }
+import ./answers
 
 test "staff land on the desk, which has the latest change first, and can sort and search it"
     with scenarios, test_tabs {
@@ -22,6 +25,30 @@ test "staff land on the desk, which has the latest change first, and can sort an
     tab.type(css("input[type=search]"), "FINE cafe")
     wait(1s)
     expect tab.texts(css(".snippet")) == ["A fine café counter."] and tab.is_visible("All (3)")
+  })
+}
+
+test "each tab counts and lists the reviews at its stage" with scenarios, test_tabs {
+  play(() => {
+    (ann, mo) = (joined("ann"), marketer("mo"))
+    for text in ["a", "b", "c", "d"] { _ = written(ann, text) }
+    for text in ["e", "f", "g"] { cut(mo, written(ann, text), "+") }
+    for text in ["h", "i"] { _ = published(ann, mo, text, "+") }
+    ann.send(Server.answers.withdraw(published(ann, mo, "j", "+")))
+
+    tab = mo.open_tab("/desk")
+    expect tab.texts(css("[role=tab]")) == [
+      "All (10)",
+      "To cut (4)",
+      "With the customer (3)",
+      "Public (2)",
+      "Refused (0)",
+      "Withdrawn (1)",
+    ]
+    tab.click("Public (2)")
+    expect tab.texts(css(".snippet")) == ["i", "h"]
+    tab.click("Withdrawn (1)")
+    expect tab.texts(css(".snippet")) == ["j"] and tab.texts(css("td .badge")) == ["Withdrawn"]
   })
 }
 

@@ -19,6 +19,7 @@ import ./state { database }
 
 // Nothing else can look inside a saved review.
 claim never uses private_rows.read_as except [
+  access.read_public,
   access.read_own,
   access.read_for_staff,
   state.State.rules,

@@ -23,10 +23,13 @@ pub data Firm {
     "Each quote here was approved, word for word, by the customer who wrote it.",
 }
 
-pub data ReviewIndexes { author: store.Index<Text> }
+pub data ReviewIndexes { author: store.Index<Text>, approved: store.Index<Moment> }
 
 pub ReviewIndexes is store.Indexes<Text, Private<Review>> {
-  fn add_keys(edit self, _id: Text, stored: Private<Review>) { @author.add(stored.owner) }
+  fn add_keys(edit self, _id: Text, stored: Private<Review>) {
+    @author.add(stored.owner)
+    if stored.read_for_index(@approved).approved_at() is some(at) { @approved.add(at) }
+  }
 }
 
 pub type State {

@@ -1,3 +1,12 @@
 .hero { display: grid; justify-items: center; gap: 1rem; padding-block: 2rem; text-align: center }
 .hero h1 { font-size: clamp(2.1rem, 6vw, 3.5rem); line-height: 1.1; overflow-wrap: anywhere }
 .introduction { max-width: 38rem; font-size: 1.15rem; color: var(--muted-foreground) }
+
+.wall { columns: 19rem; column-gap: 1.25rem }
+.wall figure { margin-bottom: 1.25rem; padding: 1.5rem; break-inside: avoid }
+.wall figure::before { content: "“" / ""; height: 1.25rem; font: 700 3.5rem / 0.9 var(--font-heading); color: #d9a826 }
+.seal { display: flex; align-items: center; gap: 0.4rem }
+
+.promises h2 { font-size: 1.4rem }
+.promises h3 { display: flex; align-items: center; gap: 0.5rem; margin-bottom: 0.4rem; font-size: 1.15rem; color: var(--primary-text) }
+.promises p { color: var(--muted-foreground) }
