@@ -10,13 +10,17 @@ const has_changed =
   "This has changed since you saw it, so your answer wasn't saved. Please read it again."
 
 export mutation approve(user: User, edit db: State, edit tx: Tx, seen: Seen<ShownReview>) {
+  // What becomes public is the very quote that was on the customer's screen.
+  claim if succeeds {
+    db.reviews.row(seen.value.id) is some(stored)
+      and access.read_public(stored) is some(shown)
+      and shown.quote == seen.value.quote
+  }
+
   id = seen.value.id
   var saved = access.own_review(db, user, id)
   seen.check_unchanged(ShownReview(id, saved), has_changed)
   saved.approve(tx.now)
-
-  // What's saved as approved is the very quote that was on the customer's screen.
-  prove saved.quote() == seen.value.quote
   db.replace_review(id, saved)
 }
 
@@ -37,6 +41,9 @@ export mutation refuse(
 // This takes no Seen, since a screen that's out of date mustn't keep someone's words up.
 export mutation withdraw(user: User, edit db: State, edit tx: Tx, id: Text) {
   claim succeeds == ((old db).reviews.row(id)?.owner == user.id)
+  claim if succeeds {
+    db.reviews.row(id) is some(stored) and access.read_public(stored) is none
+  }
 
   var saved = access.own_review(db, user, id)
   saved.withdraw(tx.now)

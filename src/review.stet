@@ -90,6 +90,7 @@ pub fn Review.reword(edit self, wording: Wording, now: Moment) {
 pub fn Review.approve(edit self, now: Moment) {
   claim succeeds == (old @excerpt is not none)
   claim if succeeds { @excerpt?.answer is some(:approved(_)) }
+  claim @wording == old @wording and @excerpt?.ticks == (old @excerpt)?.ticks
 
   if @approved_at() is none { @answer(:approved(now), :approved, now) }
 }
