@@ -1,0 +1,55 @@
+// Finds the firm's caution words among those that an excerpt cuts.
+import unicode
+
+// Returns them in the caution list's order.
+pub fn cautions_cut(words: [Text], ticks: [Bool], cautions: [Text]) -> List<Text> {
+  require ticks.size == words.size
+
+  var cut_keys = Set<Text>()
+  for at, word in words {
+    if ticks[at] { continue }
+    for key in keys_in(word) { cut_keys.add(key) }
+  }
+
+  cautions.filter(caution => cut_keys.has(key_of(caution)))
+}
+
+// Says for each word whether cutting it would bring a warning.
+pub fn flag_cautions(words: [Text], cautions: [Text]) -> List<Bool> {
+  caution_keys = Set.of(cautions.map(caution => key_of(caution)))
+  words.map(word => keys_in(word).any(key => caution_keys.has(key)))
+}
+
+// Returns the words without their punctuation, so "(fine—except" has "fine" and "except".
+pub fn bare_words(text: Str) -> List<Text> {
+  var found = List<Text>()
+  for part in unicode.split_where(text, c => not unicode.is_word_char(c) and not is_apostrophe(c)) {
+    bare = unicode.trim_where(part, is_apostrophe)
+    if not bare.is_empty() { found.push(bare) }
+  }
+
+  found
+}
+
+// "Didn't", "didn’t" and "didnt" all have one key.
+pub fn key_of(bare: Str) -> Text {
+  var letters = ""
+  for c in bare.chars {
+    if not is_apostrophe(c) { letters.push_char(c) }
+  }
+
+  unicode.name_key(letters)
+}
+
+// A word also counts as what comes before its apostrophe, so "nothing's" has "nothing".
+fn keys_in(word: Str) -> List<Text> {
+  var keys = List<Text>()
+  for bare in bare_words(word) {
+    (stem, _) = unicode.split_prefix_where(bare, c => not is_apostrophe(c))
+    keys.extend([key_of(bare), key_of(stem)])
+  }
+
+  keys
+}
+
+fn is_apostrophe(c: Char) -> Bool { c is '\'' | '’' | '‘' | 'ʼ' | '´' | '`' }
