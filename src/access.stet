@@ -93,3 +93,10 @@ pub fn check_may_describe_firm(rank: Int) {
     fail calls.forbidden("Only an admin can change the firm's profile.")
   }
 }
+
+// Otherwise a marketer could silence a warning before the customer saw it.
+pub fn check_may_remove_caution(rank: Int) {
+  if not is_admin(rank) {
+    fail calls.forbidden("Only an admin can remove a caution word.")
+  }
+}

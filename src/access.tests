@@ -59,6 +59,7 @@ fn set_up_users(name: Str) -> Customer {
     people: [user],
     staff: [copy admin, copy clerk],  // They may see every user's data.
     staff_only: [
+      "/_calls/cautions/*",
       "/_calls/desk/*",
       "/_calls/excerpts/*",
       "/_calls/people/*",
@@ -67,6 +68,7 @@ fn set_up_users(name: Str) -> Customer {
     refused: [
       (signed_out, "/_calls/account/my_name"),
       (copy clerk, only_for_admins),
+      (copy clerk, "/_calls/cautions/remove"),
       (clerk, "/_calls/firm/* except /_calls/firm/profile"),
     ],
     leavers: [(leaver, admin.new_call(Server.people.set_disabled(leaver_id, true)))],

@@ -4,6 +4,7 @@ import server/http
 import ./account
 import ./account_mail
 import ./answers
+import ./cautions
 import ./desk
 import ./excerpts
 import ./firm
@@ -24,6 +25,7 @@ pub fn config() -> http.Config {
 pub fn add(edit router: backend.Router) {
   account.add_routes(edit router)
   answers.add_routes(edit router)
+  cautions.add_routes(edit router)
   desk.add_routes(edit router)
   excerpts.add_routes(edit router)
   firm.add_routes(edit router)

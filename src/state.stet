@@ -23,6 +23,15 @@ pub data Firm {
     "Each quote here was approved, word for word, by the customer who wrote it.",
 }
 
+// A new firm starts with these.
+const usual_cautions: List<Text> = [
+  "almost", "although", "apart", "aren't", "barely", "but", "can't", "cannot", "couldn't",
+  "despite", "didn't", "doesn't", "don't", "eventually", "except", "hardly", "hasn't", "haven't",
+  "however", "if", "isn't", "neither", "never", "no", "nobody", "none", "nor", "not", "nothing",
+  "only", "rarely", "shouldn't", "though", "unfortunately", "unless", "until", "wasn't", "weren't",
+  "without", "won't", "wouldn't", "yet",
+]
+
 pub data ReviewIndexes { author: store.Index<Text>, approved: store.Index<Moment> }
 
 pub ReviewIndexes is store.Indexes<Text, Private<Review>> {
@@ -34,6 +43,7 @@ pub ReviewIndexes is store.Indexes<Text, Private<Review>> {
 
 pub type State {
   pub firm: Firm = Firm {},
+  pub cautions: List<Text> = usual_cautions,
 
   // By user id. Show these to others, and not email addresses.
   pub names: store.Table<Text, UserName> = store.Table(),
@@ -71,12 +81,19 @@ pub State is saved_state.Stored {
   // nothing is saved.
   fn rules(before: State, after: State, edit tx: saved_state.Tx) {
     // A new table won't compile until it's listed here. Give it a rule, or write `name: _`.
-    State { firm, names, reviews } = after
+    State { firm, cautions, names, reviews } = after
     is_staff = tx.role >= Role.marketer.rank()
     is_admin = tx.role >= Role.admin.rank()
 
     kept_firm = tx.keeps_rule("only an admin describes the firm", is_admin or firm == before.firm)
     proved require kept_firm
+
+    only_adds = before.cautions.all(word => cautions.has(word))
+    kept_cautions = tx.keeps_rule(
+      "only staff add caution words, and only an admin removes them",
+      cautions == before.cautions or (is_staff and only_adds) or is_admin,
+    )
+    proved require kept_cautions
 
     only_own_name = names.all_changes(before.names, (member_id, _, _) => member_id == tx.user_id)
     tx.guard_rule("only staff can set someone else's name", only_own_name or is_staff)

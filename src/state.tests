@@ -37,6 +37,14 @@ test "only an admin describes the firm" {
     == (role is :admin)
 }
 
+test "only staff add caution words, and only an admin removes them" {
+  role = each(Role.all)
+  expect (broken_rule(State {}, "mo", role, db => db.cautions.push("alas")) == "")
+    == (role is not :customer)
+  expect (broken_rule(State {}, "mo", role, db => { db.cautions[0] = "alas" }) == "")
+    == (role is :admin)
+}
+
 test "only staff can set someone else's name" {
   expect broken_rule(State {}, "ann", :customer, db => db.names.put("ann", "Ann")) == ""
   expect broken_rule(State {}, "bo", :customer, db => db.names.put("ann", "Ann")) != ""

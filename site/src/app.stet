@@ -3,6 +3,7 @@
 import calls { CallError }
 import site
 import ./account_screen
+import ./cautions_screen
 import ./cutting_screen
 import ./desk_screen
 import ./firm_screen

@@ -44,6 +44,9 @@ view Sections(me: Me) {
       <a href="/desk" aria-current={if @section == "desk" { "page" }}>
         <Icon name={icons.scissors}/>"Reviews"
       </a>
+      <a href="/cautions" aria-current={if @section == "cautions" { "page" }}>
+        <Icon name={icons.triangle_alert}/>"Caution list"
+      </a>
       <a href="/people" aria-current={if @section == "people" { "page" }}>
         <Icon name={icons.users}/>"People"
       </a>
