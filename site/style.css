@@ -8,6 +8,8 @@
   --font-heading: "Iowan Old Style", Charter, Georgia, "Liberation Serif", serif;
   --paper: light-dark(#faf7f0, #171512);
   --highlighter: light-dark(#fdeea6, #514416);
+  --caution: light-dark(#a3320b, #ffab8a);
+  --caution-wash: light-dark(#fde6dc, #45200f);
 }
 
 body { background: var(--paper) }

@@ -19,7 +19,7 @@ export mutation approve(user: User, edit db: State, edit tx: Tx, seen: Seen<Show
 
   id = seen.value.id
   var saved = access.own_review(db, user, id)
-  seen.check_unchanged(ShownReview(id, saved), has_changed)
+  seen.check_unchanged(ShownReview(db, id, saved), has_changed)
   saved.approve(tx.now)
   db.replace_review(id, saved)
 }
@@ -33,7 +33,7 @@ export mutation refuse(
 ) {
   id = seen.value.id
   var saved = access.own_review(db, user, id)
-  seen.check_unchanged(ShownReview(id, saved), has_changed)
+  seen.check_unchanged(ShownReview(db, id, saved), has_changed)
   saved.refuse(note, tx.now)
   db.replace_review(id, saved)
 }

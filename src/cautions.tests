@@ -1,8 +1,10 @@
 import test_tabs { css }
 import server/scenarios
 import ./account { joined, signed_in }
+import ./excerpts { cut }
 import ./main { play }
 import ./people { marketer }
+import ./reviews { own, written }
 
 test "a marketer adds a word, and is told of a repeat or a phrase" with scenarios, test_tabs {
   play(() => {
@@ -42,5 +44,45 @@ test "the list holds 200 words" with scenarios {
     }
 
     expect mo.send(Server.cautions.add("alas")) fails e and e.message.contains("full")
+  })
+}
+
+// ## Warnings
+
+test "the marketer is warned of each caution word that's cut, and so is the customer"
+    with scenarios, test_tabs {
+  play(() => {
+    ann = joined("ann")
+    id = written(ann, "Never on time, but not dear, except oak.")
+    (tab, warning) = (marketer("mo").open_tab("/desk/{id}"), css(".caution-warning"))
+    expect tab.texts(css(".word.caution")) == ["Never", "but", "not", "except"]
+    tab.click("oak.")
+    expect tab.count(warning) == 0
+    tab.click("Never")
+    expect tab.texts(warning) == ["This excerpt cuts “never”, which may change the meaning."]
+
+    tab.click("but")
+    tab.click("except")
+    tab.click("Send for approval")
+    tab.click("Keep cutting")
+    expect own(ann, id).stage is :uncut
+    tab.click("Send for approval")
+    tab.click("Send it anyway")
+
+    anns_tab = ann.open_tab("/reviews/{id}")
+    expect anns_tab.texts(css("del strong")) == ["Never", "but", "except"]
+    expect anns_tab.texts(warning)
+      == ["This excerpt cuts “but”, “except” and “never”, which may change the meaning."]
+  })
+}
+
+test "the server refuses a cut that wasn't warned of, even for a word that was just listed"
+    with scenarios {
+  play(() => {
+    (mo, id) = (marketer("mo"), written(joined("ann"), "Sadly never late."))
+    expect cut(mo, id, "--+") fails e and e.message.contains("“never”")
+    signed_in("admin").send(Server.cautions.add("sadly"))
+    expect cut(mo, id, "--+", ["never"]) fails e and e.message.contains("“sadly”")
+    cut(mo, id, "--+", ["never", "sadly"])
   })
 }

@@ -11,31 +11,39 @@ pub data ReviewToCut { review: ShownReview, customer: Text, may_cut: Bool }
 export query open(staff: Staff, db: State, id: Text) -> ReviewToCut {
   found = access.any_review(db, staff, id)
   ReviewToCut {
-    review: ShownReview(id, found.review),
+    review: ShownReview(db, id, found.review),
     customer: account.name_of(db, found.author_id),
     may_cut: access.may_cut(staff.id, found),
   }
 }
 
-// This replaces any earlier excerpt, even one that's public.
+// This replaces any earlier excerpt, even one that's public. `warned_of` has the caution words that
+// the marketer has agreed to cut.
 export mutation send(
   staff: Staff,
   edit db: State,
   edit tx: Tx,
   seen: Seen<ShownReview>,
   ticks: List<Bool>,
+  warned_of: List<Text>,
 ) {
   id = seen.value.id
   var saved = access.review_to_cut(db, staff, tx, id)
-  seen.check_unchanged(ShownReview(id, saved))
+  seen.check_unchanged(ShownReview(db, id, saved))
   saved.cut(ticks, account.name_of(db, staff.id), tx.now)
+  if db.warnings_for(saved, ticks).first_where(word => not warned_of.has(word)) is some(word) {
+    fail calls.invalid(
+      "This cuts “{word}”, which is on the caution list. Check it, and send it again."
+    )
+  }
+
   db.replace_review(id, saved)
 }
 
 export mutation retract(staff: Staff, edit db: State, edit tx: Tx, seen: Seen<ShownReview>) {
   id = seen.value.id
   var saved = access.any_review(db, staff, id).review
-  seen.check_unchanged(ShownReview(id, saved))
+  seen.check_unchanged(ShownReview(db, id, saved))
   saved.retract(account.name_of(db, staff.id), tx.now)
   db.replace_review(id, saved)
 }

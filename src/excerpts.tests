@@ -11,8 +11,8 @@ pub fn on_desk(staff: TestClient, id: Str) -> Seen<ShownReview> {
 }
 
 // Sends an excerpt that keeps the words for which the pattern has a plus.
-pub fn cut(staff: TestClient, id: Str, pattern: Str) {
-  staff.send(Server.excerpts.send(on_desk(staff, id), ticks(pattern)))
+pub fn cut(staff: TestClient, id: Str, pattern: Str, warned_of: List<Text> = []) {
+  staff.send(Server.excerpts.send(on_desk(staff, id), ticks(pattern), warned_of))
 }
 
 test "a customer is sent the excerpt that was ticked, until it's retracted" with scenarios {
@@ -34,7 +34,7 @@ test "ticks for an earlier wording are refused, even if they'd fit the new one" 
     id = written(ann, "Really good work.")
     seen = on_desk(mo, id)
     rewrite(ann, id, "Really poor work.")
-    expect mo.send(Server.excerpts.send(seen, ticks("-++"))) fails e
+    expect mo.send(Server.excerpts.send(seen, ticks("-++"), [])) fails e
       and e.code == "changed_elsewhere"
   })
 }
@@ -44,7 +44,7 @@ test "a marketer can't replace or retract a colleague's excerpt without seeing i
     (mo, id) = (marketer("mo"), written(joined("ann"), "Really good work."))
     seen = on_desk(mo, id)
     cut(marketer("max"), id, "-++")
-    for call in [Server.excerpts.send(seen, ticks("+++")), Server.excerpts.retract(seen)] {
+    for call in [Server.excerpts.send(seen, ticks("+++"), []), Server.excerpts.retract(seen)] {
       expect mo.send(call) fails e and e.code == "changed_elsewhere"
     }
   })
@@ -54,7 +54,7 @@ test "a customer can't cut their own review, even after joining the staff" with 
   play(() => {
     (ann, admin) = (joined("ann"), signed_in("admin"))
     id = written(ann, "Really good work.")
-    sending = Server.excerpts.send(Seen.of(own(ann, id)), ticks("+++"))
+    sending = Server.excerpts.send(Seen.of(own(ann, id)), ticks("+++"), [])
     expect ann.send(sending) fails e and e.kind is :forbidden
 
     admin.send(Server.people.set_role(id_of(admin, "ann"), :marketer))

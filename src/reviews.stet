@@ -10,11 +10,11 @@ import ./state { State }
 const max_reviews_each = 20
 
 export query mine(user: User, db: State) -> List<ShownReview> {
-  access.own_review_ids(db, user).map(id => ShownReview(id, access.own_review(db, user, id)))
+  access.own_review_ids(db, user).map(id => ShownReview(db, id, access.own_review(db, user, id)))
 }
 
 export query one(user: User, db: State, id: Text) -> ShownReview {
-  ShownReview(id, access.own_review(db, user, id))
+  ShownReview(db, id, access.own_review(db, user, id))
 }
 
 // Returns the new review's id.
@@ -45,6 +45,6 @@ export mutation reword(
 
 export mutation delete(user: User, edit db: State, seen: Seen<ShownReview>) {
   id = seen.value.id
-  seen.check_unchanged(ShownReview(id, access.own_review(db, user, id)))
+  seen.check_unchanged(ShownReview(db, id, access.own_review(db, user, id)))
   db.reviews.remove(id)
 }

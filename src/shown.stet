@@ -1,5 +1,6 @@
 // A review as its author and the firm's staff see it.
 import ./review { Event, Excerpt, Quote, Review, Stage, Wording }
+import ./state { State }
 
 // A screen may be out of date. So a mutation that decides something takes this back in place of an
 // id, and refuses if any of it has changed since.
@@ -10,11 +11,12 @@ pub data ShownReview {
   stage: Stage,
   excerpt: Excerpt?,
   quote: Quote?,
+  cautions_cut: List<Text>,
   written_at: Moment,
   history: List<Event>,
 }
 
-pub fn ShownReview.new(id: Str, saved: Review) -> ShownReview {
+pub fn ShownReview.new(db: State, id: Str, saved: Review) -> ShownReview {
   Review { wording, excerpt, written_at, revision, history } = saved
   ShownReview {
     id,
@@ -23,6 +25,7 @@ pub fn ShownReview.new(id: Str, saved: Review) -> ShownReview {
     stage: saved.stage(),
     excerpt,
     quote: saved.quote(),
+    cautions_cut: if excerpt is some(sent) { db.warnings_for(saved, sent.ticks) } else { [] },
     written_at,
     history,
   }

@@ -4,6 +4,8 @@ import server/members
 import server/private_rows { Private }
 import server/saved_state
 import server/store
+import ../share/warnings { cautions_cut }
+import ../share/words { words_of }
 import ./changes
 import ./review { Review }
 import ./roles { Role }
@@ -53,6 +55,11 @@ pub type State {
 }
 
 pub State is store.Tables
+
+// Returns the caution words that these ticks would cut from the review.
+pub fn State.warnings_for(self, saved: Review, ticks: [Bool]) -> List<Text> {
+  cautions_cut(words_of(saved.wording.text), ticks, @cautions)
+}
 
 pub fn State.replace_review(edit self, id: Str, take changed: Review) {
   stored = @reviews.get(id) else panic("the caller has just read this review")

@@ -1,6 +1,8 @@
 // A review beside its excerpt, with the words that were cut struck out.
+import ../../share/warnings { flag_cautions }
 import ../../share/words { words_of }
 import ../../src/shown { ShownReview }
+import ./caution_warning { CautionWarning }
 import ./quotes { QuoteText }
 
 pub view Comparison(review: ShownReview) {
@@ -11,7 +13,7 @@ pub view Comparison(review: ShownReview) {
   <div class="columns comparison">
     <figure class="card version">
       <h2 class="eyebrow">"What you wrote"</h2>
-      <StruckText words={words} ticks={ticks}/>
+      <StruckText words={words} ticks={ticks} cautions={review.cautions_cut}/>
       <small class="muted">
         "{ticks.count(is_kept => not is_kept)} of {words.size.with_noun("word", "words")} cut"
       </small>
@@ -23,16 +25,24 @@ pub view Comparison(review: ShownReview) {
       <QuoteText quote={quote}/>
     </figure>
   </div>
+  <CautionWarning cautions={review.cautions_cut}/>
 }
 
-view StruckText(words: List<Text>, ticks: List<Bool>) {
+view StruckText(words: List<Text>, ticks: List<Bool>, cautions: List<Text>) {
+  live is_caution = flag_cautions(words, cautions)
+
   <blockquote class="prose original" dir="auto">
     for (from, to) in runs(ticks) key from {
       if from > 0 { " " }
       if ticks[from] {
         <mark>{words[from..to].join(" ")}</mark>
       } else {
-        <del>{words[from..to].join(" ")}</del>
+        <del>
+          for at in from..to {
+            if at > from { " " }
+            if @is_caution[at] { <strong>{words[at]}</strong> } else { "{words[at]}" }
+          }
+        </del>
       }
     }
   </blockquote>

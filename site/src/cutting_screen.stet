@@ -4,25 +4,32 @@ import icons { Icon }
 import widgets/dialog
 import widgets/toasts
 import ../../share/cutting { shorten }
+import ../../share/warnings { cautions_cut }
 import ../../share/words { words_of }
+import ../../src/cautions
 import ../../src/excerpts
 import ../../src/review { Answer, Quote }
 import ../../src/shown { ShownReview }
+import ./caution_warning { CautionWarning, warning_text }
 import ./quotes { QuoteText }
 import ./shell { Shell }
 import ./stages { History, StageBadge }
 import ./word_picker { WordPicker }
 
+data Cut { ticks: List<Bool>, warned_of: List<Text> }
+
 view CuttingScreen(id: Text) at "/desk/{id}" in Shell {
   live opened = await Server.excerpts.open(id)
+  live caution_list = await Server.cautions.list()
   live review = @opened.review
 
   // This is outside the Cutter, which starts over at an edit, so that it notices the edit.
   live decision = calls.deciding_on(@review)
 
-  fn send(ticks: List<Bool>) {
+  fn send(cut: Cut) {
+    if not cut.warned_of.is_empty() and not await confirm_cautions(cut.warned_of) { return }
     if @review.stage is :public and not await confirm_recut() { return }
-    await Server.excerpts.send(@decision.seen, ticks)
+    await Server.excerpts.send(@decision.seen, cut.ticks, cut.warned_of)
     toasts.show("Sent to {@opened.customer} to approve.", kind: :success)
   }
 
@@ -36,12 +43,26 @@ view CuttingScreen(id: Text) at "/desk/{id}" in Shell {
     </header>
     <SentExcerpt review={@review}/>
     if @opened.may_cut {
-      <Cutter key={@review.wording.text} review={@review} on.send={await send(value)}/>
+      <Cutter
+        key={@review.wording.text}
+        review={@review}
+        caution_list={@caution_list}
+        on.send={await send(value)}
+      />
     } else {
       <p class="alert">"You wrote this review, so a colleague has to cut it."</p>
     }
     <History events={@review.history} reader={:firm}/>
   </main>
+}
+
+fn confirm_cautions(words: [Text]) -> Bool {
+  await dialog.confirm(
+    "Is this cut fair?",
+    "{warning_text(words)} The customer will get the same warning.",
+    accept: "Send it anyway",
+    decline: "Keep cutting",
+  )
 }
 
 fn confirm_recut() -> Bool {
@@ -52,9 +73,10 @@ fn confirm_recut() -> Bool {
   )
 }
 
-view Cutter(review: ShownReview, on.send: List<Bool>) {
+view Cutter(review: ShownReview, caution_list: List<Text>, on.send: Cut) {
   live words = words_of(review.wording.text)
   var ticks = review.excerpt?.ticks else List.filled(@words.size, true)
+  live warned_of = cautions_cut(@words, @ticks, caution_list)
   live is_sent = review.excerpt?.ticks == @ticks
 
   <div class="columns workbench">
@@ -62,11 +84,11 @@ view Cutter(review: ShownReview, on.send: List<Bool>) {
       <hgroup>
         <h2>"Tick the words to keep"</h2>
         <p>
-          "Press a word to keep or cut it."
+          "Press a word to keep or cut it. Caution words are underlined."
           <span class="wide-only">" Hold Shift for a run of words."</span>
         </p>
       </hgroup>
-      <WordPicker words={@words} ticks={edit @ticks}/>
+      <WordPicker words={@words} caution_list={caution_list} ticks={edit @ticks}/>
     </div>
     <div class="card stack preview">
       <h2 class="eyebrow">"What visitors would read"</h2>
@@ -79,10 +101,11 @@ view Cutter(review: ShownReview, on.send: List<Bool>) {
       } else {
         <p class="empty">"Tick at least one word."</p>
       }
+      <CautionWarning cautions={@warned_of}/>
       <button
         class="primary"
         disabled={@is_sent or not @ticks.has(true)}
-        on.click={await on.send(@ticks)}
+        on.click={await on.send(Cut { ticks: @ticks, warned_of: @warned_of })}
       >
         <Icon name={icons.send}/>"Send for approval"
       </button>

@@ -17,3 +17,5 @@
 .word:hover { box-shadow: 0 0 0 1px var(--muted-foreground) }
 .word[aria-checked=true] { background: var(--highlighter); color: var(--foreground) }
 .word[aria-checked=false] { color: var(--muted-foreground); text-decoration: line-through }
+.word.caution { box-shadow: inset 0 -2px var(--caution) }
+.word.caution[aria-checked=false] { background: var(--caution-wash); color: var(--caution) }

@@ -2,8 +2,10 @@
 import icons { Icon }
 import extra/undo
 import widgets/list_keys
+import ../../share/warnings { flag_cautions }
 
-pub view WordPicker(words: List<Text>, edit ticks: List<Bool>) {
+pub view WordPicker(words: List<Text>, caution_list: List<Text>, edit ticks: List<Bool>) {
+  live is_caution = flag_cautions(words, caution_list)
   var history = undo.History<List<Bool>>.new()
 
   // Tab stops only at this word, and Shift extends a tick from the one that was last ticked.
@@ -57,6 +59,7 @@ pub view WordPicker(words: List<Text>, edit ticks: List<Bool>) {
             <button
               id="word-{at}"
               class="plain word"
+              class.caution={@is_caution[at]}
               role="checkbox"
               aria-checked={@ticks[at]}
               tabindex={if at == @focused { 0 } else { -1 }}
