@@ -47,3 +47,11 @@ export mutation retract(staff: Staff, edit db: State, edit tx: Tx, seen: Seen<Sh
   saved.retract(account.name_of(db, staff.id), tx.now)
   db.replace_review(id, saved)
 }
+
+pub fn retract_all_by(edit db: State, staff: Staff, author_id: Str, now: Moment) {
+  for id in db.reviews.all_with_key(it => it.author, author_id).keys() {
+    var saved = access.any_review(db, staff, id).review
+    saved.retract(account.name_of(db, staff.id), now)
+    db.replace_review(id, saved)
+  }
+}

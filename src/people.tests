@@ -1,10 +1,11 @@
 import test_tabs { open_tab }
 import server/scenarios { TestClient, anonymous, checkpoint }
-import ./account { mailed_code, signed_in }
+import ./account { joined, mailed_code, signed_in }
 import ./main { play }
 import ./people
 import ./reset
 import ./roles { Role }
+import ./wall { public_quotes, published }
 
 // Returns someone whom the admin has invited, and their account's id.
 pub fn invited(name: Str, role: Role = :customer) -> (TestClient, Text) {
@@ -25,6 +26,7 @@ test "an admin invites a marketer, demotes them, and disables them" with scenari
   play(() => {
     (office, since) = (signed_in("admin").open_tab("/account"), checkpoint())
     office.click("People")
+    office.click("Invite someone")
     office.type("Their name", "ann")
     office.type("Their email", "ann@example.com")
     office.type("Their role", "marketer")
@@ -33,9 +35,12 @@ test "an admin invites a marketer, demotes them, and disables them" with scenari
 
     ann = signed_in("ann")
     expect ann.send(Server.people.list()).size == 2
-    office.click("Make ann@example.com customer")
+    office.click("Change ann@example.com")
+    office.click("Make customer")
     expect ann.send(Server.people.list()) fails e and e.kind is :forbidden
-    office.click("Disable ann@example.com")
+    office.click("Change ann@example.com")
+    office.click("Disable")
+    office.click("Disable them")
     expect ann.send(Server.people.list()) fails e and e.kind is :signed_out
   })
 }
@@ -57,5 +62,17 @@ test "an admin can disable another, even the first, but not themselves" with sce
     ann.send(Server.people.set_disabled(id_of(ann, "admin"), true))
     expect first.send(Server.people.list()) fails e and e.kind is :signed_out
     expect ann.send(Server.people.set_disabled(ann_id, true)) fails e and e.kind is :forbidden
+  })
+}
+
+test "disabling a customer takes down their excerpts for good, and nobody else's" with scenarios {
+  play(() => {
+    (ann, mo) = (joined("ann"), marketer("mo"))
+    for text in ["Good.", "Tidy."] { _ = published(ann, mo, text, "+") }
+    _ = published(joined("bo"), mo, "Quick.", "+")
+    for is_disabled in [true, false] {
+      mo.send(Server.people.set_disabled(id_of(mo, "ann"), is_disabled))
+      expect public_quotes() == ["Quick."]
+    }
   })
 }
