@@ -1,8 +1,10 @@
 // What the staff do with one review: cut an excerpt of it, or retract one.
 import calls { Seen }
 import server/backend { Staff, Tx }
+import server/private_rows { Private }
 import ./access
 import ./account
+import ./review { Review }
 import ./shown { ShownReview }
 import ./state { State }
 
@@ -50,8 +52,20 @@ export mutation retract(staff: Staff, edit db: State, edit tx: Tx, seen: Seen<Sh
 
 pub fn retract_all_by(edit db: State, staff: Staff, author_id: Str, now: Moment) {
   for id in db.reviews.all_with_key(it => it.author, author_id).keys() {
+    invariant every key: Text {
+      is_same_or_retracted((old db).reviews.row(key), db.reviews.row(key))
+    }
+
     var saved = access.any_review(db, staff, id).review
     saved.retract(account.name_of(db, staff.id), now)
     db.replace_review(id, saved)
   }
+}
+
+spec fn is_same_or_retracted(was: Private<Review>?, now: Private<Review>?) -> Bool {
+  if identical(was, now) { return true }
+  (some(old_row), some(new_row)) = (was, now) else return false
+  before = old_row.read(private_rows.read_as(old_row.owner)) else return false
+  after = new_row.read(private_rows.read_as(old_row.owner)) else return false
+  after.wording == before.wording and after.excerpt is none
 }
