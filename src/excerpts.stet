@@ -4,6 +4,7 @@ import server/backend { Staff, Tx }
 import server/private_rows { Private }
 import ./access
 import ./account
+import ./excerpt_mail
 import ./review { Review }
 import ./shown { ShownReview }
 import ./state { State }
@@ -40,6 +41,7 @@ export mutation send(
   }
 
   db.replace_review(id, saved)
+  excerpt_mail.ask_for_answer(edit tx, id)
 }
 
 export mutation retract(staff: Staff, edit db: State, edit tx: Tx, seen: Seen<ShownReview>) {

@@ -6,6 +6,7 @@ import ./account_mail
 import ./answers
 import ./cautions
 import ./desk
+import ./excerpt_mail
 import ./excerpts
 import ./firm
 import ./people
@@ -36,6 +37,7 @@ pub fn add(edit router: backend.Router) {
   backend.add_sign_out(edit router, database)
   router.background(() => account_mail.send_codes(database))
   router.background(() => account_mail.send_links(database))
+  router.background(() => excerpt_mail.send_requests())
 }
 
 // Says who sent each request.

@@ -34,12 +34,17 @@ const usual_cautions: List<Text> = [
   "without", "won't", "wouldn't", "yet",
 ]
 
-pub data ReviewIndexes { author: store.Index<Text>, approved: store.Index<Moment> }
+pub data ReviewIndexes {
+  author: store.Index<Text>,
+  approved: store.Index<Moment>,
+  waiting: store.Index<Text>,
+}
 
 pub ReviewIndexes is store.Indexes<Text, Private<Review>> {
-  fn add_keys(edit self, _id: Text, stored: Private<Review>) {
+  fn add_keys(edit self, id: Text, stored: Private<Review>) {
     @author.add(stored.owner)
     if stored.read_for_index(@approved).approved_at() is some(at) { @approved.add(at) }
+    if stored.read_for_index(@waiting).stage() is :waiting { @waiting.add_unique(id) }
   }
 }
 

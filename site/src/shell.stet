@@ -21,7 +21,7 @@ pub view Shell(children: view()) in Layout {
         <Sections me={me}/>
         <div class="row"><AccountMenu me={me}/></div>
       } else {
-        <div class="row end"><a class="button ghost" href="/sign-in">"Sign in"</a></div>
+        <div class="row end"><a class="button ghost" href="/sign-in">"Sign in or join"</a></div>
       }
     </header>
     children()

@@ -1,0 +1,47 @@
+// The mail that tells a customer that an excerpt is waiting for them. It has none of their words,
+// since mail isn't private and can't be taken back.
+import error
+import smtp
+import server/jobs
+import server/mail
+import server/saved_state { Tx }
+import ./mail_settings
+import ./state { database }
+
+// Each job holds a review's id.
+data Requests {}
+
+Requests is jobs.Queue { name = "approval-requests" }
+
+// The job is saved with the excerpt, so a crash or a relay that's down only delays the mail.
+pub fn ask_for_answer(edit tx: Tx, review_id: Str) {
+  Requests {}.add(edit tx, review_id, review_id)
+}
+
+// Sends them until the server stops.
+pub fn send_requests() {
+  Requests {}.run_calls(database, :one_peer, job => send(job.value))
+}
+
+fn send(review_id: Str) {
+  db = database.state()
+  (_, stored) = db.reviews.find(it => it.waiting, review_id) else return
+  author = database.members().get(stored.owner) else return
+  if author.disabled { return }
+
+  address =
+    smtp.Address.parse_international(author.name) else fail jobs.give_up(error.other("bad address"))
+  mailer = mail_settings.mailer()
+  link: Href = "{mail_settings.site_url()}/reviews/{review_id}"
+  message = smtp.Mail {
+    sender: smtp.Mailbox { name: "", address: mailer.sender },
+    to: [smtp.Mailbox { name: "", address }],
+    subject: "May we quote you?",
+    text: "{db.firm.name} would like to quote your review.\n\n{link}\n\n{closing}",
+  }
+
+  with mail.Transport = mailer.relay { jobs.require_sent(mail.try_send("", message)) }
+}
+
+const closing =
+  "Open that link to compare both versions.\nNothing is published unless you approve.\n"

@@ -1,0 +1,35 @@
+import test_tabs { open_tab }
+import server/scenarios { checkpoint, last_as_reply, wait }
+import ./account { joined, sign_in_by_form }
+import ./excerpts { cut }
+import ./main { play }
+import ./people { id_of, marketer }
+import ./reviews { written }
+
+test "a customer is mailed a link to the excerpt, and none of their words"
+    with scenarios, test_tabs {
+  play(() => {
+    (mo, id) = (marketer("mo"), written(joined("ann"), "Splendid banisters."))
+    since = checkpoint()
+    cut(mo, id, "+-")
+    wait(1m)
+    expect since.outgoing_calls("MAIL").size == 1
+    body = last_as_reply(since.outgoing_calls("MAIL ann@example.com")).body
+    expect body.contains("https://app.example/reviews/{id}") and not body.contains("Splendid")
+
+    tab = open_tab("/reviews/{id}")
+    sign_in_by_form(tab, "ann", "a-password")
+    expect tab.is_visible("Approve this excerpt")
+  })
+}
+
+test "a customer who can't sign in isn't mailed" with scenarios {
+  play(() => {
+    (mo, id) = (marketer("mo"), written(joined("ann"), "Splendid."))
+    mo.send(Server.people.set_disabled(id_of(mo, "ann"), true))
+    since = checkpoint()
+    cut(mo, id, "+")
+    wait(1m)
+    expect since.outgoing_calls("MAIL").is_empty()
+  })
+}
