@@ -5,6 +5,7 @@ import ./excerpts { cut }
 import ./main { play }
 import ./people { marketer }
 import ./reviews { own, written }
+import ./wall { published }
 
 pub fn accept(author: TestClient, id: Str) {
   author.send(Server.answers.approve(Seen.of(own(author, id))))
@@ -31,6 +32,7 @@ test "a customer compares both versions, approves, withdraws and approves again"
     tab.click("Withdraw my approval")
     expect own(ann, id).stage is :withdrawn
     tab.click("Approve this excerpt")
+    tab.click("Publish it")
     expect tab.texts(css(".badge")) == ["Public"]
   })
 }
@@ -62,6 +64,18 @@ test "Approve is stopped once if the excerpt has just changed on the screen"
     expect tab.has_text(css("body"), "has changed since") and own(ann, id).stage is :waiting
     tab.click("Approve this excerpt")
     expect own(ann, id).stage is :public
+  })
+}
+
+test "a double click on Withdraw doesn't put the excerpt back up" with scenarios, test_tabs {
+  play(() => {
+    ann = joined("ann")
+    id = published(ann, marketer("mo"), "Good wood.", "++")
+    tab = ann.open_tab("/reviews/{id}")
+
+    // The second click lands on whichever button has taken the first one's place.
+    for _ in 0..2 { tab.click(css(".answer button")) }
+    expect own(ann, id).stage is :withdrawn
   })
 }
 

@@ -20,6 +20,13 @@ pub view AnswerBar(review: ShownReview) {
   var is_refusing = false
 
   fn approve() {
+    // This button takes the place of Withdraw, where a double click would otherwise reach it.
+    detail = "It will go on the public page, with your signature."
+    if review.stage is not :waiting
+        and not await dialog.confirm("Publish it after all?", detail, accept: "Publish it") {
+      return
+    }
+
     await Server.answers.approve(@decision.seen)
     toasts.show("Thank you. Your excerpt is now public.", kind: :success)
   }
