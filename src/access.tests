@@ -3,8 +3,10 @@ import server/access_test { Customer }
 import server/scenarios { anonymous }
 import server/two_worlds
 import ./account { joined, signed_in }
+import ./excerpts { cut }
 import ./main { play }
-import ./people { invited }
+import ./people { invited, marketer }
+import ./review { Wording }
 import ./reviews { own }
 import ./wall { published }
 import ./answers
@@ -22,8 +24,7 @@ test "each route keeps users apart" with scenarios {
 }
 
 // The test above lets a `:shared` route send anything. This one plays a scene twice, changing only
-// a secret, and fails if any route then sends an outsider something different. Copy it for each
-// thing that your app hides, such as a private title or a bid.
+// a secret, and fails if any route then sends an outsider something different.
 test "only staff can tell what a member's email address is" with scenarios {
   set_time_limit(5m)
   two_worlds.run(play, worlds => {
@@ -33,6 +34,28 @@ test "only staff can tell what a member's email address is" with scenarios {
       outsiders: [bo, anonymous()],
       () => admin.post_call(Server.people.invite("Ann", "ann@example.com", :customer)),
       () => admin.post_call(Server.people.invite("Ann", "amy@example.com", :customer)),
+    )
+  })
+}
+
+test "outsiders can't tell that a review was written" with scenarios {
+  set_time_limit(5m)
+  two_worlds.run(play, worlds => {
+    (ann, bo) = (joined("ann"), joined("bo"))
+    writing = Server.reviews.write(Wording { text: "Dreadful.", signature: "Ann" })
+    _ = worlds.secretly(owner: ann, outsiders: [bo, anonymous()], () => ann.post_call(writing))
+  })
+}
+
+test "outsiders can't tell which words were cut from a public excerpt, or how many" with scenarios {
+  set_time_limit(5m)
+  two_worlds.run(play, worlds => {
+    (ann, bo, mo) = (joined("ann"), joined("bo"), marketer("mo"))
+    _ = worlds.secretly_either(
+      owner: ann,
+      outsiders: [bo, anonymous()],
+      () => ann.post_call(Server.reviews.one(published(ann, mo, "Slow. Lovely.", "-+"))),
+      () => ann.post_call(Server.reviews.one(published(ann, mo, "Far too dear. Lovely.", "---+"))),
     )
   })
 }
@@ -52,8 +75,9 @@ fn set_up_users(name: Str) -> Customer {
     (invited("clerk-{name}", :marketer), invited("left-{name}", :marketer))
 
   // The test can't make up an answer that works, since that has to match an excerpt.
-  id = published(user, clerk, "Slow work", "-+")
+  id = published(user, clerk, "Slow but never sloppy", "-+++")
   user.send(Server.answers.refuse(Seen.of(own(user, id)), "Too short."))
+  cut(clerk, id, "+--+", ["but", "never"])
 
   Customer {
     people: [user],

@@ -1,0 +1,129 @@
+// What happens between people, and when the network or the server lets them down.
+import calls { Edit, Seen }
+import tasks
+import test_tabs { css }
+import server/scenarios { kill, start, wait }
+import ../share/cutting { ticks }
+import ./account { joined }
+import ./answers { accept }
+import ./excerpts { cut, on_desk }
+import ./main { play }
+import ./people { id_of, marketer }
+import ./review { Wording }
+import ./reviews { own, written }
+import ./wall { public_quotes, published }
+
+test "an approval that a recut overtakes doesn't publish the new excerpt"
+    with scenarios, test_tabs {
+  play(() => {
+    (ann, mo) = (joined("ann"), marketer("mo"))
+    id = written(ann, "Far from good.")
+    cut(mo, id, "+++")
+    tab = ann.open_tab("/reviews/{id}")
+    tab.set_network(:late_request(2s))
+    tab.click("Approve this excerpt")
+    cut(mo, id, "--+")
+    wait(5s)
+    expect tab.has_text(css("body"), "your answer wasn't saved") and public_quotes().is_empty()
+  })
+}
+
+test "an old approval can't be replayed, even when the same excerpt is waiting again"
+    with scenarios {
+  play(() => {
+    (ann, mo) = (joined("ann"), marketer("mo"))
+    id = written(ann, "Good.")
+    cut(mo, id, "+")
+    approval = Server.answers.approve(Seen.of(own(ann, id)))
+    ann.send(approval)
+    ann.send(Server.answers.withdraw(id))
+    expect ann.send(approval) fails e and e.code == "changed_elsewhere"
+
+    mo.send(Server.excerpts.retract(on_desk(mo, id)))
+    cut(mo, id, "+")
+    expect ann.send(approval) fails e and e.code == "changed_elsewhere"
+  })
+}
+
+test "of an approval and two recuts at the same moment, just one is saved" with scenarios {
+  play(() => {
+    simulate(only: [], () => {
+      callers = [joined("ann"), marketer("mo"), marketer("max")]
+      id = written(callers[0], "Far from good.")
+      cut(callers[1], id, "+++")
+      seen = on_desk(callers[1], id)
+      racing = [
+        Server.answers.approve(seen),
+        Server.excerpts.send(seen, ticks("--+"), []),
+        Server.excerpts.send(seen, ticks("+-+"), []),
+      ]
+      saved = tasks.map_index(3, i => callers[i].post_call(racing[i]).status() == 200)
+      expect saved.count(is_saved => is_saved) == 1
+      expect public_quotes().join("") == if saved[0] { "Far from good." } else { "" }
+    })
+  })
+}
+
+test "an approval that races an edit, or its account being disabled, leaves nothing up"
+    with scenarios {
+  play(() => {
+    simulate(only: [], () => {
+      (ann, bo, mo) = (joined("ann"), joined("bo"), marketer("mo"))
+      (anns, bos) = (written(ann, "Good."), written(bo, "Fine."))
+      for id in [anns, bos] { cut(mo, id, "+") }
+      change = Edit.of(own(ann, anns).wording, Wording { text: "Bad.", signature: "A." })
+      racing = [
+        ann.new_call(Server.answers.approve(on_desk(mo, anns))),
+        ann.new_call(Server.reviews.reword(anns, change)),
+        mo.new_call(Server.people.set_disabled(id_of(mo, "bo"), true)),
+        bo.new_call(Server.answers.approve(on_desk(mo, bos))),
+      ]
+      _ = tasks.map_index(racing.size, i => racing[i].send())
+      expect public_quotes().is_empty()
+    })
+  })
+}
+
+test "a review is written once and approved once, whatever the network does"
+    with scenarios, test_tabs {
+  play(() => {
+    (ann, mo) = (joined("ann"), marketer("mo"))
+    tab = ann.open_tab("/write")
+    tab.type("Your review", "Good.")
+    tab.set_network(each(:lost_request(1), :lost_reply(1)))
+    tab.click("Send privately")
+    wait(45s)
+    expect ann.send(Server.reviews.mine()).size == 1
+
+    id = copy ann.send(Server.reviews.mine())[0].id
+    cut(mo, id, "+")
+    wait(15s)
+    tab.set_network(:lost_reply(1))
+    tab.click("Approve this excerpt")
+    wait(45s)
+    expect tab.texts(css(".history p"))
+      == ["You approved the excerpt", "mo sent an excerpt", "You wrote the review"]
+  })
+}
+
+test "an approval and a withdrawal both outlast a restart" with scenarios {
+  play(() => {
+    (ann, mo) = (joined("ann"), marketer("mo"))
+    _ = published(ann, mo, "Kept up.", "+-")
+    ann.send(Server.answers.withdraw(published(ann, mo, "Taken down.", "++")))
+    kill()
+    start([])
+    expect public_quotes() == ["Kept […]"]
+  })
+}
+
+test "a withdrawal that was confirmed holds, even if the server crashes or its disk fails"
+    with scenarios {
+  play(() => {
+    ann = joined("ann")
+    withdrawal = Server.answers.withdraw(published(ann, marketer("mo"), "Good.", "+"))
+    reply = simulate(() => ann.post_call(withdrawal))
+    if reply.end is not :status(200) { ann.send(withdrawal) }
+    expect public_quotes().is_empty()
+  })
+}
