@@ -48,9 +48,15 @@ pub fn own_review_ids(db: State, user: User) -> List<Text> {
   db.reviews.all_with_key(it => it.author, user.id).reversed().keys()
 }
 
-pub fn check_may_write(rank: Int) {
+const max_reviews_each = 20
+
+pub fn check_may_write(db: State, user: User, rank: Int) {
   if is_staff(rank) {
     fail calls.forbidden("The firm's own staff can't review it.")
+  }
+
+  if own_review_ids(db, user).size >= max_reviews_each {
+    fail calls.forbidden("You have {max_reviews_each} reviews already. Edit or delete one.")
   }
 }
 

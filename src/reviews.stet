@@ -3,11 +3,10 @@ import calls { Edit, Seen }
 import server/backend { Tx, User }
 import server/private_rows { Private }
 import ./access
+import ./account
 import ./review { Review, Wording }
 import ./shown { ShownReview }
 import ./state { State }
-
-const max_reviews_each = 20
 
 export query mine(user: User, db: State) -> List<ShownReview> {
   access.own_review_ids(db, user).map(id => ShownReview(db, id, access.own_review(db, user, id)))
@@ -17,13 +16,15 @@ export query one(user: User, db: State, id: Text) -> ShownReview {
   ShownReview(db, id, access.own_review(db, user, id))
 }
 
+// The form asks for this, so that nobody types a review that would then be refused.
+export query suggested_signature(user: User, db: State) -> Text {
+  access.check_may_write(db, user, user.role)
+  account.name_of(db, user.id)
+}
+
 // Returns the new review's id.
 export mutation write(user: User, edit db: State, edit tx: Tx, wording: Wording) -> Text {
-  access.check_may_write(tx.role)
-  if access.own_review_ids(db, user).size >= max_reviews_each {
-    fail calls.invalid("You have {max_reviews_each} reviews already. Edit or delete one of those.")
-  }
-
+  access.check_may_write(db, user, tx.role)
   id = tx.new_id()
   db.reviews.insert(id, Private(user.id, Review(wording, tx.now)))
   id

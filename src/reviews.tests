@@ -49,10 +49,21 @@ test "neither a visitor nor the firm's staff can write a review" with scenarios 
   })
 }
 
-test "a customer has at most 20 reviews" with scenarios {
+test "a form isn't shown to someone who couldn't send it" with scenarios, test_tabs {
+  play(() => {
+    expect open_tab("/account").is_visible("Create an account")
+    expect signed_in("admin").open_tab("/write").is_visible("The firm's own staff can't review it.")
+  })
+}
+
+test "a customer has at most 20 reviews" with scenarios, test_tabs {
   play(() => {
     ann = joined("ann")
-    for number in 1..=20 { _ = written(ann, "Visit {number}") }
+    for number in 1..=19 { _ = written(ann, "Visit {number}") }
+    tab = ann.open_tab("/write")
+    tab.type("Your review", "Visit 20")
+    tab.click("Send privately")
+    expect tab.texts(css("blockquote")) == ["Visit 20"]
     expect written(ann, "One more") fails e and e.message.starts_with("You have 20 reviews")
     _ = written(joined("bo"), "My first")
   })

@@ -4,11 +4,12 @@ import ./layout { Field }
 import ./shell { Shell }
 
 view AccountScreen() at "/account" in Shell {
+  live name = await Server.account.my_name()
   var is_changed = false
 
   <title>"Your account"</title>
   <main class="flow narrow">
-    <h1>"Your account"</h1>
+    <hgroup><h1>"Your account"</h1><p>"You're signed in as {@name}."</p></hgroup>
     <form
       class="card"
       on.submit={

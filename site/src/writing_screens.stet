@@ -2,14 +2,13 @@
 import editing { Draft }
 import icons { Icon }
 import router
-import ../../src/account
 import ../../src/firm
 import ../../src/review { Wording }
 import ../../src/reviews
 import ./shell { Shell }
 
 view WriteScreen() at "/write" in Shell {
-  live name = await Server.account.my_name()
+  live name = await Server.reviews.suggested_signature()
   live profile = await Server.firm.profile()
   var draft = Draft<Wording>.blank().preset((edit new) => editing.enter(edit new.signature, @name))
 
