@@ -6,16 +6,16 @@
 :root {
   --font-size: 15px;
   --font-heading: "Iowan Old Style", Charter, Georgia, "Liberation Serif", serif;
-  --paper: light-dark(#faf7f0, #171512);
+  --background: light-dark(#faf7f0, #171512);
   --highlighter: light-dark(#fdeea6, #514416);
   --caution: light-dark(#a3320b, #ffab8a);
   --caution-wash: light-dark(#fde6dc, #45200f);
 }
 
-body { background: var(--paper) }
-h1 { font-size: 1.9rem }
+h1 { font-size: 1.9rem; overflow-wrap: anywhere }
+main > section { border-top: 1px solid var(--border) }
 
-.brand, .wordmark { font: 600 1.15rem var(--font-heading) }
+.brand { font: 600 1.15rem var(--font-heading) }
 .brand span { max-width: min(50vw, 20rem); overflow: hidden; text-overflow: ellipsis; white-space: nowrap }
 
 .eyebrow {
@@ -26,6 +26,7 @@ h1 { font-size: 1.9rem }
 }
 
 main.reading { max-width: 48rem }
+main > form.card, main > p.alert, main > p.empty { max-width: none }
 .bare { margin: 0; padding: 0; list-style: none }
 
 /* A customer's words, wherever they're shown */
@@ -34,6 +35,7 @@ textarea.prose { min-height: 12rem; white-space: pre-wrap }
 blockquote.prose { margin: 0; padding: 0; border: 0; color: inherit }
 .clamped { display: -webkit-box; -webkit-box-orient: vertical; -webkit-line-clamp: 3; overflow: hidden }
 .snippet { -webkit-line-clamp: 2; white-space: normal; overflow-wrap: anywhere }
+@media (min-width: 48rem) { .snippet { margin-block: 0.4rem } }
 .version { display: grid; align-content: start; gap: 0.75rem; margin: 0 }
 .version figcaption { font-size: 1rem; font-weight: 600; color: inherit; overflow-wrap: anywhere }
 .version figcaption::before { content: "— "; color: var(--muted-foreground) }
@@ -48,8 +50,7 @@ blockquote.prose { margin: 0; padding: 0; border: 0; color: inherit }
 }
 
 /* Signing in */
-.doorway { max-width: 28rem; padding-top: 10vh }
-.wordmark { font-size: 1.6rem; text-align: center; text-decoration: none }
+.doorway { max-width: 28rem; padding-top: 6vh }
 .sign-in { width: 100%; max-width: 24rem; margin-inline: auto }
 .signed-out { visibility: hidden }
 .sign-in-again { width: 26rem; border: 0; background: none; box-shadow: none }

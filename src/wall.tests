@@ -112,8 +112,8 @@ test "the 25th quote is on a second page, and a page that doesn't exist gives th
     for number in 1..=25 { _ = published(authors[number % 2], mo, "{number}", "+") }
     tab = open_tab("/")
     expect tab.texts(css("blockquote")) == List.filled_by(24, i => Text("{25 - i}"))
-    tab.click("Older quotes")
-    expect tab.texts(css("blockquote")) == ["1"] and not tab.is_visible("Older quotes")
+    tab.click("Next page")
+    expect tab.texts(css("blockquote")) == ["1"] and tab.is_disabled("Next page")
     expect tab.is_visible("25 approved quotes")
     expect anonymous().send(Server.wall.page(9_000_000_000)).number == 2
     expect anonymous().send(Server.wall.page(-1)).number == 1

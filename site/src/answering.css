@@ -1,1 +1,1 @@
-.answer > p { flex: 1 1 20rem; font-size: 1.05rem }
+.answer > p { flex: 1 1 20rem; max-width: none; font-size: 1.05rem }

@@ -7,7 +7,7 @@ import ./cautions_screen
 import ./cutting_screen
 import ./desk_screen
 import ./firm_screen
-import ./layout { Doorway }
+import ./layout { Layout }
 import ./my_reviews_screen
 import ./people_screen
 import ./reset_screens
@@ -21,12 +21,14 @@ const config = site.Config {}
 
 // This takes a screen's place if there's no such address, or if a query that the screen awaits is
 // refused.
-view ErrorPage(error: CallError) at else in Doorway {
-  // If a session has just ended, the layout is already offering a sign-in.
-  if error.kind is :signed_out and not Server.session_ended {
-    <SignInForm/>
-  } else {
-    <h1>{error.message}</h1>
-    <a href="/">"Go to the testimonials"</a>
-  }
+view ErrorPage(error: CallError) at else in Layout {
+  <main class="flow doorway">
+    // If a session has just ended, the layout is already offering a sign-in.
+    if error.kind is :signed_out and not Server.session_ended {
+      <SignInForm/>
+    } else {
+      <h1>{error.message}</h1>
+      <a href="/">"Go to the testimonials"</a>
+    }
+  </main>
 }

@@ -42,7 +42,10 @@ view CautionsScreen() at "/cautions" in Shell {
               <button
                 class="ghost icon small"
                 aria-label="Remove {word}"
-                on.click={await Server.cautions.remove(word)}
+                on.click={
+                  await Server.cautions.remove(word)
+                  toasts.show("Removed “{word}”.")
+                }
               >
                 <Icon name={icons.x}/>
               </button>

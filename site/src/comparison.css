@@ -1,4 +1,4 @@
-.comparison { --gap: 1.25rem; align-items: stretch }
+.comparison { --gap: 1rem; align-items: stretch }
 .offered { border-color: var(--primary-text) }
 
 mark { padding: 0.1em; background: var(--highlighter); color: inherit; box-decoration-break: clone }

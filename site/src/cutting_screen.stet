@@ -79,8 +79,8 @@ view Cutter(review: ShownReview, caution_list: List<Text>, on.send: Cut) {
   live warned_of = cautions_cut(@words, @ticks, caution_list)
   live is_sent = review.excerpt?.ticks == @ticks
 
-  <div class="columns workbench">
-    <div class="card stack wide">
+  <div class="workbench">
+    <div class="card stack">
       <hgroup>
         <h2>"Tick the words to keep"</h2>
         <p>

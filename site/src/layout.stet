@@ -17,14 +17,6 @@ pub view Layout(children: view()) {
   if Server.session_ended { <title>"Sign in again"</title> }
 }
 
-// For the screens on the way in, which have no use for the top bar.
-pub view Doorway(children: view()) in Layout {
-  <main class="flow narrow doorway">
-    <a class="wordmark" href="/">"Quote Me Fairly"</a>
-    children()
-  </main>
-}
-
 // An input and its label. If what's typed is refused, Stet puts the reason after the label, inside
 // the div.
 pub view Field(label: Str, ...input) {<div><label>{label} <input .../></label></div>}

@@ -3,10 +3,11 @@ import calls
 import router
 import ../../share/joining { anyone_may_join }
 import ../../src/account
-import ./layout { Doorway, Field }
+import ./layout { Field }
+import ./shell { Shell }
 
 // Signing in loads this screen again, which then passes the person on to their own.
-view SignInScreen() at "/sign-in" in Doorway {
+view SignInScreen() at "/sign-in" in Shell {
   live me = await Server.account.me()
 
   task move_on {
@@ -16,7 +17,9 @@ view SignInScreen() at "/sign-in" in Doorway {
   }
 
   <title>"Sign in"</title>
-  if @me is none { <SignInForm/> }
+  <main class="flow doorway">
+    if @me is none { <SignInForm/> }
+  </main>
 }
 
 pub view SignInForm() {

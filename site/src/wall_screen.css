@@ -1,4 +1,5 @@
 .hero { display: grid; justify-items: center; gap: 1rem; padding-block: 2rem; text-align: center }
+.hero > * { margin: 0; text-wrap: balance }
 .hero h1 { font-size: clamp(2.1rem, 6vw, 3.5rem); line-height: 1.1; overflow-wrap: anywhere }
 .introduction { max-width: 38rem; font-size: 1.15rem; color: var(--muted-foreground) }
 
@@ -7,6 +8,6 @@
 .wall figure::before { content: "“" / ""; height: 1.25rem; font: 700 3.5rem / 0.9 var(--font-heading); color: #d9a826 }
 .seal { display: flex; align-items: center; gap: 0.4rem }
 
-.promises h2 { font-size: 1.4rem }
-.promises h3 { display: flex; align-items: center; gap: 0.5rem; margin-bottom: 0.4rem; font-size: 1.15rem; color: var(--primary-text) }
+.promises h2 { margin-block: 0.75rem; font: 700 1.6rem var(--font-heading) }
+.promises h3 { display: flex; align-items: center; gap: 0.5rem; margin-bottom: 0.4rem; color: var(--primary-text) }
 .promises p { color: var(--muted-foreground) }

@@ -1,6 +1,8 @@
 // The public page.
 import icons { Icon }
 import locale
+import router
+import extra/data_table/pagination { Pagination }
 import ../../src/access { Testimonial }
 import ../../src/account
 import ../../src/firm
@@ -38,7 +40,11 @@ view Wall(page: Int = 1) at "/" in Shell {
       </div>
     }
     if @shown.page_count > 1 {
-      <PageLinks number={@shown.number} page_count={@shown.page_count}/>
+      <Pagination
+        page={@shown.number}
+        page_count={@shown.page_count}
+        on.change={router.push("/?page={value}")}
+      />
     }
     <Promises/>
   </main>
@@ -54,17 +60,6 @@ view TestimonialCard(testimonial: Testimonial) {
       </small>
     }
   </figure>
-}
-
-view PageLinks(number: Int, page_count: Int) {
-  <nav class="row" aria-label="Pages">
-    if number > 1 {
-      <a class="button" href="/?page={number - 1}">"Newer quotes"</a>
-    }
-    if number < page_count {
-      <a class="button end" href="/?page={number + 1}">"Older quotes"</a>
-    }
-  </nav>
 }
 
 view Promises() {
