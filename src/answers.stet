@@ -38,7 +38,8 @@ export mutation refuse(
   db.replace_review(id, saved)
 }
 
-// This takes no Seen, since a screen that's out of date mustn't keep someone's words up.
+// This takes no Seen, since a screen that's out of date mustn't keep someone's words up. Nor must a
+// server that's short of room.
 export mutation withdraw(user: User, edit db: State, edit tx: Tx, id: Text) {
   claim succeeds == ((old db).reviews.row(id)?.owner == user.id)
   claim if succeeds {
@@ -48,4 +49,5 @@ export mutation withdraw(user: User, edit db: State, edit tx: Tx, id: Text) {
   var saved = access.own_review(db, user, id)
   saved.withdraw(tx.now)
   db.replace_review(id, saved)
+  tx.allow_when_full()
 }
