@@ -6,6 +6,7 @@
 
 .word {
   width: auto;
+  max-width: 100%;
   padding: 0.15rem 0.4rem;
   border-radius: 0.3rem;
   font: 1.2rem / 1.6 var(--font-heading);
