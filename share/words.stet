@@ -13,3 +13,12 @@ pub fn words_of(text: Str) -> List<Text> {
 
 expect words_of(" Good?  No,\n\nnever\u{a0}good. ") == ["Good?", "No,", "never", "good."]
 expect words_of(" \u{3000}\n").is_empty()
+
+test "every character but the spaces ends up in a word, in order" (text: Text) {
+  var expected = ""
+  for c in text.chars {
+    if not c.is_space() { expected.push_char(c) }
+  }
+
+  expect words_of(text).join("") == expected
+}

@@ -51,6 +51,20 @@ test "a customer refuses with a note, which the marketer reads" with scenarios, 
   })
 }
 
+test "the marketer's screen follows each answer" with scenarios, test_tabs {
+  play(() => {
+    (ann, mo) = (joined("ann"), marketer("mo"))
+    id = written(ann, "Good wood.")
+    cut(mo, id, "++")
+    (tab, heading) = (mo.open_tab("/desk/{id}"), css(".sent h2"))
+    expect tab.has_text(heading, "Waiting for the customer's answer")
+    accept(ann, id)
+    expect becomes_true(15s, () => tab.has_text(heading, "On the public page now"))
+    ann.send(Server.answers.withdraw(id))
+    expect becomes_true(15s, () => tab.has_text(heading, "The customer withdrew"))
+  })
+}
+
 test "Approve is stopped once if the excerpt has just changed on the screen"
     with scenarios, test_tabs {
   play(() => {

@@ -25,6 +25,9 @@ test "staff land on the desk, which has the latest change first, and can sort an
     tab.type(css("input[type=search]"), "FINE cafe")
     wait(1s)
     expect tab.texts(css(".snippet")) == ["A fine café counter."] and tab.is_visible("All (3)")
+    tab.type(css("input[type=search]"), "cy")
+    wait(1s)
+    expect tab.texts(css(".snippet")) == ["Dusty."]
   })
 }
 

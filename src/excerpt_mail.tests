@@ -5,6 +5,7 @@ import ./excerpts { cut }
 import ./main { play }
 import ./people { id_of, marketer }
 import ./reviews { written }
+import ./wall { published }
 
 test "a customer is mailed a link to the excerpt, and none of their words"
     with scenarios, test_tabs {
@@ -31,5 +32,20 @@ test "a customer who can't sign in isn't mailed" with scenarios {
     cut(mo, id, "+")
     wait(1m)
     expect since.outgoing_calls("MAIL").is_empty()
+  })
+}
+
+test "when the relay is back, mail goes out only for the excerpts that still wait" with scenarios {
+  play(() => {
+    (ann, bo, mo) = (joined("ann"), joined("bo"), marketer("mo"))
+    scenarios.set_peer("smtp", :down)
+    cut(mo, written(ann, "Splendid."), "+")
+    _ = published(bo, mo, "Fine.", "+")
+    wait(1m)
+    since = checkpoint()
+    scenarios.set_peer("smtp", :ok)
+    wait(15m)
+    expect since.outgoing_calls("MAIL ann@example.com").size == 1
+    expect since.outgoing_calls("MAIL bo@example.com").is_empty()
   })
 }

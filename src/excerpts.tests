@@ -58,6 +58,7 @@ test "a customer can't cut their own review, even after joining the staff" with 
     expect ann.send(sending) fails e and e.kind is :forbidden
 
     admin.send(Server.people.set_role(id_of(admin, "ann"), :marketer))
+    expect ann.send(Server.account.me())?.is_reviewer == true
     expect not ann.send(Server.excerpts.open(id)).may_cut
     expect ann.send(sending) fails e and e.message.contains("a colleague has to cut it")
   })

@@ -37,7 +37,7 @@ test "going back to an excerpt that was once approved takes a new approval" {
   expect review.approved_at() is none
 }
 
-test "the history keeps the latest 30 steps" {
+test "the history keeps the latest 30 steps, and the revision counts them all" {
   var review = published()
   for _ in 0..20 {
     review.approve(now)
@@ -45,4 +45,5 @@ test "the history keeps the latest 30 steps" {
   }
 
   expect review.history.size == 30 and review.history[29].step is :withdrawn
+  expect review.revision == 42
 }

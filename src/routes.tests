@@ -10,7 +10,7 @@ import ./excerpts { cut, on_desk }
 import ./main { play }
 import ./people { id_of, marketer }
 import ./review { Wording }
-import ./reviews { own, written }
+import ./reviews { own, rewrite, written }
 import ./wall { public_quotes, published }
 
 test "an approval that a recut overtakes doesn't publish the new excerpt"
@@ -42,6 +42,22 @@ test "an old approval can't be replayed, even when the same excerpt is waiting a
     mo.send(Server.excerpts.retract(on_desk(mo, id)))
     cut(mo, id, "+")
     expect ann.send(approval) fails e and e.code == "changed_elsewhere"
+  })
+}
+
+test "a screen that's out of date can't refuse, delete or overwrite" with scenarios {
+  play(() => {
+    (ann, mo) = (joined("ann"), marketer("mo"))
+    stale = own(ann, written(ann, "Good."))
+    rewrite(ann, stale.id, "Great.")
+    cut(mo, stale.id, "+")
+    for call in [Server.answers.refuse(Seen.of(stale), ""), Server.reviews.delete(Seen.of(stale))] {
+      expect ann.send(call) fails e and e.code == "changed_elsewhere"
+    }
+
+    change = Edit.of(stale.wording, Wording { text: "Fair.", signature: "A." })
+    expect ann.send(Server.reviews.reword(stale.id, change)) fails e
+      and e.code == "changed_elsewhere"
   })
 }
 

@@ -2,20 +2,18 @@
 import editing { Draft }
 import icons { Icon }
 import router
-import ../../src/firm
 import ../../src/review { Wording }
 import ../../src/reviews
 import ./shell { Shell }
 
 view WriteScreen() at "/write" in Shell {
   live name = await Server.reviews.suggested_signature()
-  live profile = await Server.firm.profile()
   var draft = Draft<Wording>.blank().preset((edit new) => editing.enter(edit new.signature, @name))
 
   <title>"Write a review"</title>
   <main class="flow reading">
     <hgroup>
-      <h1>"How did {@profile.name} do?"</h1>
+      <h1>"How did we do?"</h1>
       <p>"Be as frank as you like. Nothing is published unless you approve the exact excerpt."</p>
     </hgroup>
     <form
