@@ -38,4 +38,8 @@ One server is for one firm.
 - A customer may approve an excerpt that they refused or withdrew, until the firm recuts or retracts it.
 - Disabling an account retracts its excerpts, since its owner could no longer withdraw them.
 - A customer who joins the staff keeps control of the reviews that they wrote before.
+- A customer is mailed for each excerpt that they're sent, unless it's no longer waiting when the mail goes. The mail has none of their words.
+- The author and the staff see a review's last 30 steps, with the names of the staff and the notes on refusals. A note has up to 300 characters.
+- The public page has the latest approval first, and 24 quotes to a page. A quote's line breaks become spaces.
+- The caution list holds up to 200 single words. Warnings go by the list as it is now, and changing it takes no excerpt down.
 - Caution words match whatever their case or the punctuation around them. A new firm starts with a list of common ones.
