@@ -28,10 +28,9 @@ Nothing shows that a reviewer really was a customer, and whoever runs the server
 - src/ is the server. review.stet has the steps that a review takes, state.stet the rules for every change, and access.stet who may see what.
 - site/src/ is the page, which starts in app.stet.
 
-The page uses Stet's look, data tables, tabs, menus, dialogs, toasts and undo. It leaves out three parts that might seem to fit:
+The page uses Stet's look, data tables, tabs, menus, dialogs, toasts, tooltips and undo. It leaves out two parts that might seem to fit:
 - extra/diff_view works out a difference for itself, so where a word is repeated it could strike out the wrong one. The comparison is drawn from the ticks.
 - MultiSelect lets anyone who adds a chip remove one, and a marketer mustn't remove a caution word.
-- A tooltip on each ellipsis would repeat what the public page says once in plain sight.
 
 ## Putting it online
 Stet's pages are experimental, and `stet doc KNOWN.pages` lists their known bugs.

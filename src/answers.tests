@@ -26,6 +26,8 @@ test "a customer compares both versions, approves, withdraws and approves again"
       == ["Good wood, bad glue, good people.", "Good wood, … good people."]
     expect tab.texts(css("mark")) == ["Good wood,", "good people."]
     expect tab.texts(css("del")) == ["bad glue,"] and tab.is_visible("2 of 6 words cut")
+    tab.hover(css(".ellipsis"))
+    expect becomes_true(2s, () => tab.is_visible("Words were cut here"))
 
     tab.click("Approve this excerpt")
     expect own(ann, id).stage is :public

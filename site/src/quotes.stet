@@ -17,5 +17,5 @@ pub view QuoteText(quote: Quote) {
 
 // Its shading tells it from an ellipsis that the customer typed.
 pub view Ellipsis() {
-  <span class="ellipsis" role="img" aria-label="words cut" title="Words were cut here">"…"</span>
+  <span class="ellipsis" role="img" aria-label="words cut" data-tip="Words were cut here">"…"</span>
 }
