@@ -44,6 +44,10 @@ fn slots_for(ticks: [Bool]) -> List<Slot> {
   claim if result.first() is some(:word(at)) { at == 0 }
   claim if result.last() is some(:word(at)) { at == ticks.size - 1 }
 
+  // Each ellipsis stands for a cut, and no cut gets two.
+  claim invents_no_cut(result, ticks.size)
+  claim every i in 1..result.size { result[i - 1] is :word(_) or result[i] is :word(_) }
+
   var slots = List<Slot>()
   for at, is_kept in ticks {
     if is_kept { slots.push(:word(at)) } else if at == 0 or ticks[at - 1] { slots.push(:ellipsis) }
@@ -64,5 +68,16 @@ spec fn is_in_order(slots: [Slot]) -> Bool {
 spec fn hides_no_cut(slots: [Slot]) -> Bool {
   every i in 1..slots.size {
     if slots[i - 1] is :word(left) and slots[i] is :word(right) { right == left + 1 }
+  }
+}
+
+// The customer wrote at least one word between an ellipsis's neighbors, or the review's ends.
+spec fn invents_no_cut(slots: [Slot], word_count: Int) -> Bool {
+  every i, slot in slots {
+    if slot is :ellipsis {
+      left = if slots.get(i - 1) is some(:word(at)) { at } else { -1 }
+      right = if slots.get(i + 1) is some(:word(at)) { at } else { word_count }
+      right - left > 1
+    }
   }
 }
