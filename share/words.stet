@@ -1,24 +1,37 @@
 // How a review is divided into the words that a marketer keeps or cuts.
-import unicode
 
 // A word is whatever lies between spaces, so its punctuation can't be cut off it.
 pub fn words_of(text: Str) -> List<Text> {
-  var words = List<Text>()
-  for word in unicode.split_where(text, c => c.is_space()) {
-    if not word.is_empty() { words.push(word) }
+  claim result.map(found => utf8_chars(found)) == between_spaces(utf8_chars(text))
+
+  var words = List<Text>(), word = ""
+  for c in text.chars {
+    invariant every letter in utf8_chars(word) { not is_space(letter) }
+    invariant between_spaces(utf8_chars(text))
+      == words.map(found => utf8_chars(found))
+        + between_spaces(utf8_chars(word) + utf8_chars(_rest))
+
+    if not c.is_space() {
+      word.push_char(c)
+    } else if not word.is_empty() {
+      words.push(word)
+      word.clear()
+    }
   }
+
+  if not word.is_empty() { words.push(word) }
 
   words
 }
 
-expect words_of(" Good?  No,\n\nnever\u{a0}good. ") == ["Good?", "No,", "never", "good."]
-expect words_of(" \u{3000}\n").is_empty()
+spec fn between_spaces(chars: [Int]) -> List<List<Int>> {
+  opaque
 
-test "every character but the spaces ends up in a word, in order" (text: Text) {
-  var expected = ""
-  for c in text.chars {
-    if not c.is_space() { expected.push_char(c) }
-  }
+  chars.split_where(c => is_space(c)).filter(run => run.size > 0)
+}
 
-  expect words_of(text).join("") == expected
+// Unicode's White_Space characters.
+spec fn is_space(c: Int) -> Bool {
+  c is 0x09..=0x0d | 0x20 | 0x85 | 0xa0 | 0x1680 | 0x2000..=0x200a | 0x2028 | 0x2029 | 0x202f
+    | 0x205f | 0x3000
 }

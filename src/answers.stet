@@ -17,6 +17,11 @@ export mutation approve(user: User, edit db: State, edit tx: Tx, seen: Seen<Show
       and shown.quote == seen.value.quote
   }
 
+  // The wording and the cut stay as they were.
+  claim db.review(seen.value.id)?.wording == (old db).review(seen.value.id)?.wording
+  claim db.review(seen.value.id)?.excerpt?.ticks == (old db).review(seen.value.id)?.excerpt?.ticks
+  claim db.reviews.differs_only_at((old db).reviews, seen.value.id)
+
   id = seen.value.id
   var saved = access.own_review(db, user, id)
   seen.check_unchanged(ShownReview(db, id, saved), has_changed)

@@ -61,6 +61,10 @@ pub type State {
 
 pub State is store.Tables
 
+// For claims, which never run, and so may look inside anyone's review.
+pub spec fn State.review(self, id: Str) -> Review? { opened(@reviews.row(id)) }
+pub spec fn State.author(self, id: Str) -> Text? { @reviews.row(id)?.owner }
+
 // Returns the caution words that these ticks would cut from the review.
 pub fn State.warnings_for(self, saved: Review, ticks: [Bool]) -> List<Text> {
   cautions_cut(words_of(saved.wording.text), ticks, @cautions)
