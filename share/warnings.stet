@@ -4,14 +4,28 @@ import unicode
 // Returns them in the caution list's order.
 pub fn cautions_cut(words: [Text], ticks: [Bool], cautions: [Text]) -> List<Text> {
   require ticks.size == words.size
+  claim every caution: Text {
+    result.has(caution) == (cautions.has(caution) and cuts(words, ticks, caution))
+  }
 
   var cut_keys = Set<Text>()
   for at, word in words {
+    invariant every key: Text {
+      cut_keys.has(key) == any done in 0..at { not ticks[done] and keys_in(words[done]).has(key) }
+    }
+
     if ticks[at] { continue }
     for key in keys_in(word) { cut_keys.add(key) }
   }
 
   cautions.filter(caution => cut_keys.has(key_of(caution)))
+}
+
+// Some word that isn't ticked counts as this caution word.
+pub spec fn cuts(words: [Text], ticks: [Bool], caution: Str) -> Bool {
+  any at, word in words {
+    ticks.get(at) == false and keys_in(word).has(key_of(caution))
+  }
 }
 
 // Says for each word whether cutting it would bring a warning.

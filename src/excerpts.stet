@@ -2,10 +2,12 @@
 import calls { Seen }
 import server/backend { Staff, Tx }
 import server/private_rows { Private }
+import ../share/warnings
+import ../share/words { words_of }
 import ./access
 import ./account
 import ./excerpt_mail
-import ./review { Review }
+import ./review { Excerpt, Review }
 import ./shown { ShownReview }
 import ./state { State }
 
@@ -30,6 +32,22 @@ export mutation send(
   ticks: List<Bool>,
   warned_of: List<Text>,
 ) {
+  spec words = words_of(seen.value.wording.text)
+
+  // Every listed word that it cuts is one that the marketer was warned of.
+  claim if succeeds {
+    every caution in db.cautions {
+      if warnings.cuts(words, ticks, caution) { warned_of.has(caution) }
+    }
+  }
+
+  // What's saved is those ticks, on the wording that the marketer saw.
+  claim if succeeds {
+    db.review(seen.value.id) is some(sent)
+      and sent.wording == seen.value.wording
+      and sent.excerpt == Excerpt { ticks, answer: :waiting }
+  }
+
   id = seen.value.id
   var saved = access.review_to_cut(db, staff, tx, id)
   seen.check_unchanged(ShownReview(db, id, saved))

@@ -13,7 +13,9 @@ import server/http
 import server/private_rows
 import server/saved_state
 import ./access
+import ./excerpts
 import ./people
+import ./review
 import ./routes
 import ./state { database }
 
@@ -24,6 +26,9 @@ claim never uses private_rows.read_as except [
   access.read_for_staff,
   state.State.rules,
 ]
+
+// Any other caller would get around the check of the caution words.
+claim never uses review.Review.cut except [excerpts.send]
 
 fn main() {
   system.private_file_modes()  // so that this machine's other users can't read what it saves

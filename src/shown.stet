@@ -1,4 +1,6 @@
 // A review as its author and the firm's staff see it.
+import ../share/warnings
+import ../share/words { words_of }
 import ./review { Event, Excerpt, Quote, Review, Stage, Wording }
 import ./state { State }
 
@@ -17,6 +19,15 @@ pub data ShownReview {
 }
 
 pub fn ShownReview.new(db: State, id: Str, saved: Review) -> ShownReview {
+  // The customer is told of just the listed words that the excerpt cuts.
+  claim if saved.excerpt is some(offered) {
+    every caution: Text {
+      result.cautions_cut.has(caution)
+        == (db.cautions.has(caution)
+          and warnings.cuts(words_of(saved.wording.text), offered.ticks, caution))
+    }
+  }
+
   Review { wording, excerpt, written_at, revision, history } = saved
   ShownReview {
     id,

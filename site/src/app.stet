@@ -2,6 +2,7 @@
 // import that file here.
 import calls { CallError }
 import site
+import ../../src/excerpts
 import ./account_screen
 import ./cautions_screen
 import ./cutting_screen
@@ -15,6 +16,12 @@ import ./review_screen
 import ./sign_in { SignInForm }
 import ./wall_screen
 import ./writing_screens
+
+// The page only tells the server that a marketer was warned of some words once they've said yes to
+// a warning about those words.
+claim before Server.excerpts.send(_, _, warned_of) {
+  warned_of.is_empty() or cutting_screen.confirm_cautions(warned_of) returned true
+}
 
 // The page's settings, which an ordinary app leaves as they are.
 const config = site.Config {}

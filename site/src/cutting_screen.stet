@@ -57,6 +57,8 @@ view CuttingScreen(id: Text) at "/desk/{id}" in Shell {
 }
 
 fn confirm_cautions(words: [Text]) -> Bool {
+  claim if result { dialog.confirm returned true }
+
   await dialog.confirm(
     "Is this cut fair?",
     "{warning_text(words)} The customer will get the same warning.",
