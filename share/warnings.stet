@@ -38,27 +38,32 @@ pub fn flag_cautions(words: [Text], cautions: [Text]) -> List<Bool> {
 pub fn bare_words(text: Str) -> List<Text> {
   var found = List<Text>()
   for part in unicode.split_where(text, c => not unicode.is_word_char(c) and not is_apostrophe(c)) {
-    bare = unicode.trim_where(part, is_apostrophe)
+    // An emoji can end in an invisible mark, which would pass for the next word's first letter.
+    bare = unicode.trim_where(part, c => is_apostrophe(c) or is_invisible(c))
     if not bare.is_empty() { found.push(bare) }
   }
 
   found
 }
 
-// "Didn't", "didn’t" and "didnt" all have one key.
+// "Didn't", "didn’t", "didnt" and "𝗱𝗶𝗱𝗻𝘁" all have one key.
 pub fn key_of(bare: Str) -> Text {
-  var letters = ""
-  for c in bare.chars {
-    if not is_apostrophe(c) { letters.push_char(c) }
+  letters = without(bare, is_apostrophe)
+  if letters.is_ascii() {
+    unicode.name_key(letters)
+  } else {
+    unicode.name_key(unicode.nfkc(letters))
   }
-
-  unicode.name_key(letters)
 }
 
 // A word also counts as what comes before its apostrophe, so "nothing's" has "nothing".
 fn keys_in(word: Str) -> List<Text> {
+  // An invisible character may divide two words, or be inside one, as a soft hyphen is.
+  var readings = bare_words(word)
+  if word.chars.any(is_invisible) { readings.append(bare_words(without(word, is_invisible))) }
+
   var keys = List<Text>()
-  for bare in bare_words(word) {
+  for bare in readings {
     (stem, _) = unicode.split_prefix_where(bare, c => not is_apostrophe(c))
     keys.extend([key_of(bare), key_of(stem)])
   }
@@ -66,4 +71,14 @@ fn keys_in(word: Str) -> List<Text> {
   keys
 }
 
-fn is_apostrophe(c: Char) -> Bool { c is '\'' | '’' | '‘' | 'ʼ' | '´' | '`' }
+fn without(text: Str, is_dropped: fn(Char) -> Bool) -> Text {
+  var rest = ""
+  for c in text.chars {
+    if not is_dropped(c) { rest.push_char(c) }
+  }
+
+  rest
+}
+
+fn is_invisible(c: Char) -> Bool { unicode.is_default_ignorable(c) }
+fn is_apostrophe(c: Char) -> Bool { c is '\'' | '’' | '‘' | 'ʼ' | '´' | '`' | '＇' }

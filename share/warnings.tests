@@ -17,9 +17,25 @@ test "only a caution word that's cut brings a warning, and just once" {
 test "case, punctuation and apostrophes don't hide one" {
   expect warned(each("NEVER!", "(never)", "'never'", "“Never,”", "good—never", "ok...never"), "-")
     == ["never"]
-  expect warned(each("Didn't", "didn’t", "didnt"), "-") == ["didn't"]
+  expect warned(each("Didn't", "didn’t", "didn´t", "didn＇t", "didnt"), "-") == ["didn't"]
   expect warned("Nothing's", "-") == ["nothing"]
   expect warned("HE\u{301}LAS", "-") == ["hélas"]
+}
+
+test "nor does an emoji beside it, a character that can't be seen, or a fancy font" {
+  expect warned(
+    each(
+      "⚠️never",
+      "good❤️never❤️",
+      "ne\u{ad}ver",
+      "good\u{200b}never",
+      "𝗻𝗲𝘃𝗲𝗿",
+      "ＮＥＶＥＲ",
+      "never²",
+      "never™",
+    ),
+    "-",
+  ) == ["never"]
 }
 
 test "a longer word that only contains one isn't one" {
@@ -27,3 +43,44 @@ test "a longer word that only contains one isn't one" {
 }
 
 expect flag_cautions(words_of("No, I know"), cautions) == [true, false, false]
+
+// ## Reviews that are built from known words, so that the warnings are known too
+
+table Root    | spelling: Str  | caution: Str {
+  plain       | "never"        | "never"
+  no          | "no"           | "no"
+  didnt       | "didn’t"       | "didn't"
+  nothings    | "nothing's"    | "nothing"
+  helas       | "he\u{301}las" | "hélas"
+  hyphenated  | "ex\u{ad}cept" | "except"
+  snow        | "snow"         | ""
+  nod         | "nod"          | ""
+  exceptional | "exceptional"  | ""
+}
+
+table Mark | text: Str {
+  bare     | ""
+  comma    | ","
+  quote    | "'"
+  bracket  | "("
+  dash     | "—"
+  glued    | "/fine-"
+  emoji    | "❤️"
+}
+
+data Token { before: Mark, root: Root, after: Mark, is_shouted: Bool, is_kept: Bool }
+
+fn Token.word(self) -> Text {
+  word: Text = "{@before.text}{@root.spelling}{@after.text}"
+  if @is_shouted { unicode.upper(word) } else { word }
+}
+
+test "however they're dressed, just the caution words are underlined, and warned of if cut" (
+  tokens: List<Token>,
+) {
+  words = words_of(tokens.map(token => token.word()).join(" "))
+  expect flag_cautions(words, cautions) == tokens.map(token => token.root.caution != "")
+  expect cautions_cut(words, tokens.map(token => token.is_kept), cautions) == cautions.filter(
+    caution => tokens.any(token => not token.is_kept and token.root.caution == caution)
+  )
+}

@@ -16,7 +16,7 @@ test "a marketer adds a word, and is told of a repeat or a phrase" with scenario
     tab.type("New word", "DIDNT")
     tab.click("Add")
     expect tab.is_visible("That's already on the list.")
-    tab.type("New word", each("apart from", "?!"))
+    tab.type("New word", each("apart from", "?!", "❤️"))
     tab.click("Add")
     expect tab.has_text(css("form"), "Enter one word")
   })
