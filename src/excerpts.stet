@@ -71,7 +71,22 @@ export mutation retract(staff: Staff, edit db: State, edit tx: Tx, seen: Seen<Sh
 }
 
 pub fn retract_all_by(edit db: State, staff: Staff, author_id: Str, now: Moment) {
-  for id in db.reviews.all_with_key(it => it.author, author_id).keys() {
+  // It leaves that author no excerpt, and touches nobody else's review.
+  claim every id: Text {
+    if (old db).author(id) == author_id {
+      db.review(id)?.excerpt is none
+    } else {
+      identical(db.reviews.row(id), (old db).reviews.row(id))
+    }
+  }
+
+  ids = db.reviews.all_with_key(it => it.author, author_id).keys()
+  for done, id in ids {
+    invariant every i in 0..done { db.review(ids[i])?.excerpt is none }
+    invariant every key: Text {
+      ids.has(key) or identical(db.reviews.row(key), (old db).reviews.row(key))
+    }
+
     invariant every key: Text {
       is_same_or_retracted((old db).reviews.row(key), db.reviews.row(key))
     }

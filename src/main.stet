@@ -10,6 +10,7 @@ import server/compression
 import server/config
 import server/earlier_pages
 import server/http
+import server/members
 import server/private_rows
 import server/saved_state
 import ./access
@@ -29,6 +30,9 @@ claim never uses private_rows.read_as except [
 
 // Any other caller would get around the check of the caution words.
 claim never uses review.Review.cut except [excerpts.send]
+
+// Any other caller would leave up excerpts that their author can no longer withdraw.
+claim never uses members.disable except [people.set_disabled]
 
 fn main() {
   system.private_file_modes()  // so that this machine's other users can't read what it saves

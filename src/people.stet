@@ -92,6 +92,12 @@ export mutation set_disabled(
   id: Text,
   is_disabled: Bool,
 ) {
+  claim if succeeds and is_disabled {
+    every review_id: Text {
+      if db.author(review_id) == id { db.review(review_id)?.excerpt is none }
+    }
+  }
+
   if is_disabled {
     members.disable(edit tx, id, members.as_staff(staff), database)
     excerpts.retract_all_by(edit db, staff, id, tx.now)
