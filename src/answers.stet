@@ -10,6 +10,8 @@ const has_changed =
   "This has changed since you saw it, so your answer wasn't saved. Please read it again."
 
 export mutation approve(user: User, edit db: State, edit tx: Tx, seen: Seen<ShownReview>) {
+  claim succeeds == may_answer(old db, user, seen.value)
+
   // What becomes public is the very quote that was on the customer's screen.
   claim if succeeds {
     db.reviews.row(seen.value.id) is some(stored)
@@ -36,6 +38,11 @@ export mutation refuse(
   seen: Seen<ShownReview>,
   note: Note,
 ) {
+  claim succeeds == may_answer(old db, user, seen.value)
+  claim if succeeds {
+    db.review(seen.value.id)?.excerpt?.answer == some(:refused(note))
+  }
+
   id = seen.value.id
   var saved = access.own_review(db, user, id)
   seen.check_unchanged(ShownReview(db, id, saved), has_changed)
@@ -55,4 +62,8 @@ export mutation withdraw(user: User, edit db: State, edit tx: Tx, id: Text) {
   saved.withdraw(tx.now)
   db.replace_review(id, saved)
   tx.allow_when_full()
+}
+
+spec fn may_answer(db: State, user: User, seen: ShownReview) -> Bool {
+  db.author(seen.id) == user.id and seen.is_current(db) and seen.excerpt is not none
 }

@@ -7,7 +7,7 @@ import ../share/words { words_of }
 import ./access
 import ./account
 import ./excerpt_mail
-import ./review { Excerpt, Review }
+import ./review { Review }
 import ./shown { ShownReview }
 import ./state { State }
 
@@ -34,35 +34,55 @@ export mutation send(
 ) {
   spec words = words_of(seen.value.wording.text)
 
-  // Every listed word that it cuts is one that the marketer was warned of.
-  claim if succeeds {
-    every caution in db.cautions {
-      if warnings.cuts(words, ticks, caution) { warned_of.has(caution) }
-    }
-  }
+  // It accepts just a new cut of someone else's review, as that is now, with all of its warnings.
+  claim succeeds
+    == (seen.value.is_current(old db)
+      and (old db).author(seen.value.id) != tx.user_id
+      and ticks.size == words.size
+      and ticks.has(true)
+      and seen.value.excerpt?.ticks != ticks
+      and has_every_warning(warned_of, words, ticks, (old db).cautions))
 
   // What's saved is those ticks, on the wording that the marketer saw.
-  claim if succeeds {
-    db.review(seen.value.id) is some(sent)
-      and sent.wording == seen.value.wording
-      and sent.excerpt == Excerpt { ticks, answer: :waiting }
-  }
+  claim if succeeds { db.review(seen.value.id)?.wording == seen.value.wording }
+  claim if succeeds { db.review(seen.value.id)?.excerpt?.ticks == ticks }
 
   id = seen.value.id
   var saved = access.review_to_cut(db, staff, tx, id)
   seen.check_unchanged(ShownReview(db, id, saved))
   saved.cut(ticks, account.name_of(db, staff.id), tx.now)
+  check_warned(db, saved, ticks, warned_of)
+  db.replace_review(id, saved)
+  excerpt_mail.ask_for_answer(edit tx, id)
+}
+
+fn check_warned(db: State, saved: Review, ticks: [Bool], warned_of: [Text]) {
+  claim succeeds == has_every_warning(warned_of, words_of(saved.wording.text), ticks, db.cautions)
+
   if db.warnings_for(saved, ticks).first_where(word => not warned_of.has(word)) is some(word) {
     fail calls.invalid(
       "This cuts “{word}”, which is on the caution list. Check it, and send it again."
     )
   }
+}
 
-  db.replace_review(id, saved)
-  excerpt_mail.ask_for_answer(edit tx, id)
+spec fn has_every_warning(
+  warned_of: [Text],
+  words: [Text],
+  ticks: [Bool],
+  cautions: [Text],
+) -> Bool {
+  opaque
+
+  every caution in cautions {
+    if warnings.cuts(words, ticks, caution) { warned_of.has(caution) }
+  }
 }
 
 export mutation retract(staff: Staff, edit db: State, edit tx: Tx, seen: Seen<ShownReview>) {
+  claim succeeds == seen.value.is_current(old db)
+  claim if succeeds { db.review(seen.value.id)?.excerpt is none }
+
   id = seen.value.id
   var saved = access.any_review(db, staff, id).review
   seen.check_unchanged(ShownReview(db, id, saved))

@@ -115,6 +115,8 @@ fn Review.answer(edit self, answer: Answer, step: Step, now: Moment) {
 // ## The firm's steps
 
 pub fn Review.cut(edit self, ticks: [Bool], staff_name: Str, now: Moment) {
+  claim succeeds == (fits(ticks, @wording.text) and (old @excerpt)?.ticks != ticks)
+  claim @wording == old @wording
   claim if succeeds {
     @excerpt is some(sent) and sent.ticks == ticks and sent.answer is :waiting
   }

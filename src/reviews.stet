@@ -24,6 +24,10 @@ export query suggested_signature(user: User, db: State) -> Text {
 
 // Returns the new review's id.
 export mutation write(user: User, edit db: State, edit tx: Tx, wording: Wording) -> Text {
+  claim if succeeds {
+    db.author(result) == user.id and db.review(result)?.wording == wording
+  }
+
   access.check_may_write(db, user, tx.role)
   id = tx.new_id()
   db.reviews.insert(id, Private(user.id, Review(wording, tx.now)))
@@ -37,6 +41,11 @@ export mutation reword(
   id: Text,
   change: Edit<Wording>,
 ) -> Wording {
+  claim if succeeds { db.review(id)?.wording == result }
+  claim if succeeds {
+    (old db).review(id) is some(was) and result == change.over(was.wording)
+  }
+
   var saved = access.own_review(db, user, id)
   wording = change.over(saved.wording)
   saved.reword(wording, tx.now)
@@ -45,6 +54,9 @@ export mutation reword(
 }
 
 export mutation delete(user: User, edit db: State, seen: Seen<ShownReview>) {
+  claim succeeds == ((old db).author(seen.value.id) == user.id and seen.value.is_current(old db))
+  claim if succeeds { db.review(seen.value.id) is none }
+
   id = seen.value.id
   seen.check_unchanged(ShownReview(db, id, access.own_review(db, user, id)))
   db.reviews.remove(id)

@@ -41,3 +41,8 @@ pub fn ShownReview.new(db: State, id: Str, saved: Review) -> ShownReview {
     history,
   }
 }
+
+// The review exists, and this is how it would be shown now.
+pub spec fn ShownReview.is_current(self, db: State) -> Bool {
+  db.review(@id) is some(saved) and ShownReview(db, @id, saved) == self
+}
