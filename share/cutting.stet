@@ -26,6 +26,16 @@ pub fn shorten(words: [Text], ticks: [Bool]) -> List<Piece> {
   })
 }
 
+// An excerpt gives no hint of which words were cut.
+pub proof fn hides_cut_words(words: [Text], others: [Text], ticks: [Bool]) {
+  require words.size == ticks.size and others.size == ticks.size
+  require every at, is_kept in ticks {
+    if is_kept { words[at] == others[at] }
+  }
+
+  claim shorten(words, ticks) == shorten(others, ticks)
+}
+
 fn slots_for(ticks: [Bool]) -> List<Slot> {
   // It has the ticked words, and no others.
   claim every slot in result {

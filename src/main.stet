@@ -16,6 +16,7 @@ import server/saved_state
 import ./access
 import ./excerpts
 import ./people
+import ./privacy
 import ./review
 import ./routes
 import ./state { database }
@@ -27,6 +28,8 @@ claim never uses private_rows.read_as except [
   access.read_for_staff,
   state.State.rules,
 ]
+
+claim never uses private_rows.Private.read_for_index except [state.ReviewIndexes.add_keys]
 
 // Any other caller would get around the check of the caution words.
 claim never uses review.Review.cut except [excerpts.send]

@@ -9,6 +9,10 @@ import ./shown { ShownReview }
 import ./state { State }
 
 export query mine(user: User, db: State) -> List<ShownReview> {
+  claim if succeeds {
+    every listed in result { db.author(listed.id) == user.id and listed.is_current(db) }
+  }
+
   access.own_review_ids(db, user).map(id => ShownReview(db, id, access.own_review(db, user, id)))
 }
 

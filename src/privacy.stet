@@ -1,0 +1,59 @@
+// Proves that a customer's calls can't tell someone else's review from one that doesn't exist.
+// Nothing runs this. The two lists, `reviews.mine` and `wall.page`, have claims of their own.
+import calls { Edit, Seen }
+import server/backend { Tx, User }
+import ./answers
+import ./review { Note, Wording }
+import ./reviews
+import ./shown { ShownReview }
+import ./state { State }
+
+// Each export that a customer can aim at a review, with its arguments. Add a case for a new one.
+pub type Attempt =
+  | open(id: Text)
+  | reword(id: Text, change: Edit<Wording>)
+  | delete(seen: Seen<ShownReview>)
+  | approve(seen: Seen<ShownReview>)
+  | refuse(seen: Seen<ShownReview>, note: Note)
+  | withdraw(id: Text)
+
+type Reply = opened(ShownReview) | reworded(Wording) | done
+type Outcome<E> = replied(Reply) | refused(E)
+
+fn outcome<E>(call: fn() -> Reply fails E) -> Outcome<E> {
+  :replied(call() catch refusal { return :refused(refusal) })
+}
+
+fn reply_to(attempt: Attempt, user: User, edit db: State, edit tx: Tx) -> Reply {
+  match attempt {
+    :open(id) => return :opened(reviews.one(user, db, id))
+    :reword(id, change) => return :reworded(reviews.reword(user, edit db, edit tx, id, change))
+    :delete(seen) => reviews.delete(user, edit db, seen)
+    :approve(seen) => answers.approve(user, edit db, edit tx, seen)
+    :refuse(seen, note) => answers.refuse(user, edit db, edit tx, seen, note)
+    :withdraw(id) => answers.withdraw(user, edit db, edit tx, id)
+  }
+
+  :done
+}
+
+// `fails nothing` makes sure that refusals are compared too.
+pub fn anothers_review_changes_no_reply(
+  edit db: State,
+  edit tx: Tx,
+  user: User,
+  attempt: Attempt,
+  hidden_id: Text,
+) -> ProofOnly<Bool> fails nothing {
+  claim result
+
+  if db.reviews.get(hidden_id)?.owner == user.id { return proof_only(true) }
+
+  var original = copy db
+  db.reviews.remove(hidden_id)
+
+  // allow(lost-edit): Only the replies are compared.
+  with_it = outcome(() => reply_to(attempt, user, edit original, edit tx))
+  without_it = outcome(() => reply_to(attempt, user, edit db, edit tx))
+  proof_only(identical(with_it, without_it))
+}
