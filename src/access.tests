@@ -1,15 +1,17 @@
 import calls { Seen }
 import server/access_test { Customer }
-import server/scenarios { anonymous }
+import server/scenarios { anonymous, checkpoint }
 import server/two_worlds
-import ./account { joined, signed_in }
+import ./account { joined, mailed_code, signed_in }
+import ./answers { accept }
 import ./excerpts { cut }
 import ./main { play }
 import ./people { invited, marketer }
-import ./review { Wording }
-import ./reviews { own }
+import ./reset
+import ./review { Stage, Wording }
+import ./reviews { own, written }
+import ./shown { ShownReview }
 import ./wall { published }
-import ./answers
 
 // This fails if a user can see or change what's another's, or use what's only for staff. It finds
 // each export by itself. What the app is meant to share is listed here.
@@ -41,9 +43,46 @@ test "only staff can tell what a member's email address is" with scenarios {
 test "outsiders can't tell that a review was written" with scenarios {
   set_time_limit(5m)
   two_worlds.run(play, worlds => {
-    (ann, bo) = (joined("ann"), joined("bo"))
+    (ann, bo, _) = (joined("ann"), joined("bo"), joined("cy"))
     writing = Server.reviews.write(Wording { text: "Dreadful.", signature: "Ann" })
-    _ = worlds.secretly(owner: ann, outsiders: [bo, anonymous()], () => ann.post_call(writing))
+    outsiders = [bo, anonymous()]
+    _ = worlds.secretly(owner: ann, outsiders: outsiders, () => ann.post_call(writing))
+
+    // The test can't make up a code that works. It's Cy's password, so that Bo stays signed in.
+    for outsider in outsiders {
+      since = checkpoint()
+      outsider.send(Server.reset.send_link("cy@example.com"))
+      outsider.send(Server.reset.set_password(mailed_code("cy", since), "another-password"))
+    }
+  })
+}
+
+test "outsiders can't tell of an excerpt that's waiting, refused or withdrawn" with scenarios {
+  set_time_limit(5m)
+  stage = each(Stage.waiting, :refused, :withdrawn)
+  two_worlds.run(play, worlds => {
+    (ann, bo, mo) = (joined("ann"), joined("bo"), marketer("mo"))
+    (bos_review, outsiders) = (own(bo, published(bo, mo, "Fine.", "+")), [bo, anonymous()])
+    secret = worlds.secretly(owner: ann, outsiders: outsiders, () => {
+      id = written(ann, "Dreadful work.")
+      cut(mo, id, "-+")
+      if stage is :refused {
+        ann.send(Server.answers.refuse(Seen.of(own(ann, id)), "Unfair."))
+      }
+
+      if stage is :withdrawn {
+        accept(ann, id)
+        ann.send(Server.answers.withdraw(id))
+      }
+
+      ann.post_call(Server.reviews.one(id))
+    })
+
+    // The test can't make up an answer, so this one has the secret's id.
+    guess = Seen.of(ShownReview { ..bos_review, id: secret.text_at("id") })
+    for outsider in outsiders {
+      _ = outsider.post_call(Server.answers.refuse(guess, "Unfair."))
+    }
   })
 }
 
