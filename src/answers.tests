@@ -1,5 +1,5 @@
 import test_tabs { css }
-import server/scenarios { TestClient, becomes_true }
+import server/scenarios { TestClient, becomes_true, wait }
 import ./account { joined, signed_in }
 import ./excerpts { cut }
 import ./main { play }
@@ -80,6 +80,52 @@ test "Approve is stopped once if the excerpt has just changed on the screen"
     expect tab.has_text(css("body"), "has changed since") and own(ann, id).stage is :waiting
     tab.click("Approve this excerpt")
     expect own(ann, id).stage is :public
+  })
+}
+
+test "a yes to publishing after all doesn't go to a cut that came while it was being asked"
+    with scenarios, test_tabs {
+  play(() => {
+    (ann, mo) = (joined("ann"), marketer("mo"))
+    id = published(ann, mo, "Far from good.", "+++")
+    ann.send(Server.answers.withdraw(id))
+    tab = ann.open_tab("/reviews/{id}")
+    tab.click("Approve this excerpt")
+    cut(mo, id, "--+")
+    wait(15s)
+    tab.click("Publish it")
+    expect tab.has_text(css("body"), "has changed since") and own(ann, id).stage is :waiting
+  })
+}
+
+test "a press that was meant for Withdraw doesn't approve a cut that has just come"
+    with scenarios, test_tabs {
+  play(() => {
+    (ann, mo) = (joined("ann"), marketer("mo"))
+    id = published(ann, mo, "Far from good.", "+++")
+    tab = ann.open_tab("/reviews/{id}")
+    cut(mo, id, "--+")
+    expect becomes_true(15s, () => tab.texts(css(".excerpt")) == ["… good."])
+
+    // Approve is now where Withdraw was.
+    tab.click(css(".answer button:last-child"))
+    expect tab.is_visible("Publish this new excerpt?") and own(ann, id).stage is :waiting
+    tab.click("Publish it")
+    expect own(ann, id).stage is :public
+  })
+}
+
+test "nor does it if the old cut was approved on the same screen" with scenarios, test_tabs {
+  play(() => {
+    (ann, mo) = (joined("ann"), marketer("mo"))
+    id = written(ann, "Far from good.")
+    cut(mo, id, "+++")
+    tab = ann.open_tab("/reviews/{id}")
+    tab.click("Approve this excerpt")
+    cut(mo, id, "--+")
+    expect becomes_true(15s, () => tab.texts(css(".excerpt")) == ["… good."])
+    tab.click(css(".answer button:last-child"))
+    expect tab.has_text(css("body"), "has changed since") and own(ann, id).stage is :waiting
   })
 }
 

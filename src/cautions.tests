@@ -1,10 +1,11 @@
 import test_tabs { css }
-import server/scenarios
+import server/scenarios { wait }
 import ./account { joined, signed_in }
 import ./excerpts { cut }
 import ./main { play }
 import ./people { marketer }
-import ./reviews { own, written }
+import ./reviews { own, rewrite, written }
+import ./wall { public_quotes, published }
 
 test "a marketer adds a word, and is told of a repeat or a phrase" with scenarios, test_tabs {
   play(() => {
@@ -73,6 +74,30 @@ test "the marketer is warned of each caution word that's cut, and so is the cust
     expect anns_tab.texts(css("del strong")) == ["Never", "but", "except"]
     expect anns_tab.texts(warning)
       == ["This excerpt cuts “but”, “except” and “never”, which may change the meaning."]
+  })
+}
+
+test "if the customer edits while a marketer is being warned, the old cut can't be sent"
+    with scenarios, test_tabs {
+  play(() => {
+    ann = joined("ann")
+    id = written(ann, "Never late, good.")
+    tab = marketer("mo").open_tab("/desk/{id}")
+    tab.click("Never")
+    tab.click("Send for approval")
+    expect tab.is_visible("Send it anyway")
+    rewrite(ann, id, "Never any good.")
+    wait(15s)
+    expect not tab.is_visible("Send it anyway") and own(ann, id).stage is :uncut
+  })
+}
+
+test "a word that's listed later is shown to the customer, and takes nothing down" with scenarios {
+  play(() => {
+    (ann, mo) = (joined("ann"), marketer("mo"))
+    id = published(ann, mo, "Sadly finished.", "-+")
+    mo.send(Server.cautions.add("sadly"))
+    expect own(ann, id).cautions_cut == ["sadly"] and public_quotes() == ["[…] finished."]
   })
 }
 

@@ -18,13 +18,15 @@ table prompt(stage: Stage) -> Str {
 pub view AnswerBar(review: ShownReview) {
   live decision = calls.deciding_on(review)
   var is_refusing = false
+  var began_public = review.stage is :public
 
   fn approve() {
-    // This button takes the place of Withdraw, where a double click would otherwise reach it.
-    detail = "It will go on the public page, with your signature."
-    if review.stage is not :waiting
-        and not await dialog.confirm("Publish it after all?", detail, accept: "Publish it") {
-      return
+    // This button takes the place of Withdraw, after a withdrawal or a recut, so a press may have
+    // been meant for that. `decision` doesn't stop a button that the recut itself has brought.
+    if review.stage is not :waiting or @began_public {
+      question = if review.stage is :waiting { "Publish this new excerpt?" } else { "Publish it after all?" }
+      detail = "It will go on the public page, with your signature."
+      if not await dialog.confirm(question, detail, accept: "Publish it") { return }
     }
 
     await Server.answers.approve(@decision.seen)

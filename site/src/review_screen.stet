@@ -32,7 +32,7 @@ view ReviewScreen(id: Text) at "/reviews/{id}" in Shell {
     } else {
       <Comparison review={@review}/>
     }
-    <AnswerBar review={@review}/>
+    <AnswerBar key={@review.id} review={@review}/>
     <History events={@review.history} reader={:customer}/>
   </main>
 }
