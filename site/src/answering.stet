@@ -24,7 +24,12 @@ pub view AnswerBar(review: ShownReview) {
     // This button takes the place of Withdraw, after a withdrawal or a recut, so a press may have
     // been meant for that. `decision` doesn't stop a button that the recut itself has brought.
     if review.stage is not :waiting or @began_public {
-      question = if review.stage is :waiting { "Publish this new excerpt?" } else { "Publish it after all?" }
+      question = if review.stage is :waiting {
+        "Publish this new excerpt?"
+      } else {
+        "Publish it after all?"
+      }
+
       detail = "It will go on the public page, with your signature."
       if not await dialog.confirm(question, detail, accept: "Publish it") { return }
     }
