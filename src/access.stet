@@ -45,6 +45,8 @@ pub fn own_review(db: State, user: User, id: Str) -> Review {
 
 // The newest comes first.
 pub fn own_review_ids(db: State, user: User) -> List<Text> {
+  claim every id: Text { result.has(id) == (db.author(id) == user.id) }
+
   db.reviews.all_with_key(it => it.author, user.id).reversed().keys()
 }
 

@@ -21,7 +21,7 @@ import ./review
 import ./routes
 import ./state { database }
 
-// Nothing else can look inside a saved review.
+// These two are the only ways to look inside a saved review.
 claim never uses private_rows.read_as except [
   access.read_public,
   access.read_own,

@@ -13,6 +13,8 @@ export query mine(user: User, db: State) -> List<ShownReview> {
     every listed in result { db.author(listed.id) == user.id and listed.is_current(db) }
   }
 
+  claim succeeds and result.map(listed => listed.id) == access.own_review_ids(db, user)
+
   access.own_review_ids(db, user).map(id => ShownReview(db, id, access.own_review(db, user, id)))
 }
 
