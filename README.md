@@ -7,25 +7,44 @@ A testimonial page for a small firm. Customers write private reviews. A marketer
 That needs Node 22.15 or later, and prints the mail that it would send. Open http://127.0.0.1:8081 and sign in. Name the firm from the account menu, and invite marketers at People. Customers join by themselves. Any admin can demote or disable another.
 
 ## What's proved and what's tested
-`stet prove` shows these of the server:
-- An excerpt has just the ticked words, in their original order, with an ellipsis wherever some were cut. Splitting a review into words is only tested, and so is that no ellipsis is added anywhere else.
-- The function that opens a review for visitors gives its excerpt and signature if, and only if, it's approved. That the public page lists them all, in order, is only tested.
-- Only its author can make a quote public, and an approval publishes the very quote that their page sent back with it. That an up-to-date approval is accepted is only tested.
-- A new cut always waits for a new answer, and editing a review or its signature discards its excerpt.
-- An author's withdrawal is never refused, and leaves nothing of that review public.
-- Only its author can write, edit or delete a review, or answer its excerpt.
-- Only staff can cut a review, and never their own. They can't add reviews.
-- Only staff can add caution words. Only an admin can remove one, or change the firm's profile.
+### Proved
+The numbers are those of the rules in NOTES.md.
 
-The compiler checks that only `State.rules` and three functions in src/access.stet can look inside a saved review.
+| Rule | What `stet prove` shows | Where the proof stops |
+|-|-|-|
+| 1 | A review is split at its spaces and nowhere else. An excerpt has just the ticked words, in their original order, and at least one. | Drawing them on the page is only tested. |
+| 2 | Each cut has one ellipsis, at the start and the end too, and none is added anywhere else. | The same. |
+| 3 | Only its author can make a quote public, and an approval publishes the very quote that their page sent back with it. | That the page sends what it showed is only tested. |
+| 3, 8 | Each quote that a visitor is sent is the excerpt and signature of a review whose approval stands. Every such review is on some page, with the latest approval first. | That none is listed twice is only tested. |
+| 4 | Only its author can answer an excerpt. Their approval or refusal is accepted if their screen is up to date. Their withdrawal is accepted even if it isn't, and leaves nothing of that review public. | They have to be able to sign in. |
+| 4 | Disabling an account retracts all of its excerpts. | That its owner can't approve another afterward is only tested. |
+| 5, 6 | A new cut always waits for a new answer, and editing a review or its signature discards its excerpt. | |
+| 7 | Only its author can write, edit or delete a review. Each of those takes effect if it's accepted, and an up-to-date deletion is accepted. | That a valid review or edit is accepted is only tested. |
+| 8 | A customer's list has just their own reviews. If they try to open, edit, delete or answer another's, they get the same refusal as if it didn't exist. An excerpt doesn't depend on what the cut words were. | Other calls are only tested, and so is that an excerpt hides how many words were cut. Nothing checks what timing gives away. |
+| 9, 10 | Only staff can cut a review, and never their own. They can't add reviews. A valid cut or retraction is accepted if their screen is up to date. | |
+| 11 | The server refuses a cut unless it's told that the marketer was warned of each caution word in it. The page only tells it so after their yes to a dialog. The customer is sent just the listed words that are cut. | Which spellings count as a caution word is only tested, and so is what the dialog says. This is proved of `excerpts.send`, so a new route that wrote an excerpt's fields itself wouldn't be covered. |
+| 12, 13 | Only staff can add caution words. Only an admin can remove one, or change the firm's profile. | That they can is only tested. |
 
-The rest is only tested, by `stet test --scripts`: the caution warnings, that outsiders learn nothing of a private review or of the words that were cut, that disabling an account takes its excerpts down, the mail, races, lost replies, crashes, and everything on the page.
+Who may change what, and rules 5 and 6, are in `State.rules`. They're proved for every route and job, and package.stet lets none skip that. They're about changes, and say nothing of rows that another release saved.
+
+The proofs are about calls that return. They trust Stet's store, its sign-in and its page runtime, so "accepted" means that the app's own code doesn't refuse. A disk can still fail.
+
+### Checked by the compiler
+- Only `State.rules`, the table's indexes and three functions in src/access.stet can look inside a saved review.
+- Only `excerpts.send` calls `Review.cut`, and only `people.set_disabled` calls `members.disable`.
+
+### Checked as it runs
+- At each change, that only staff set someone else's name. The proved rules in `State.rules` are checked again then too.
+- As a request is read, the lengths of its texts.
+
+### Only tested
+`stet test --scripts` tests the rest, which includes the limits of 20 reviews and 200 caution words, the history, the desk, accounts, the mail, races, lost replies, crashes, and all else on the page. src/model.tests compares the server with a plain model over generated steps. src/access.tests plays scenes with a secret and without it, and compares what outsiders are sent.
 
 Nothing shows that a reviewer really was a customer, and whoever runs the server can read its files and its mail.
 
 ## Reading the code
 - share/ has what the server and the page both use. cutting.stet makes an excerpt, and warnings.stet finds caution words.
-- src/ is the server. review.stet has the steps that a review takes, state.stet the rules for every change, and access.stet who may see what.
+- src/ is the server. review.stet has the steps that a review takes, state.stet the rules for every change, and access.stet who may see what. privacy.stet is a proof, and never runs.
 - site/src/ is the page, which starts in app.stet.
 
 The page uses Stet's look, data tables, tabs, menus, dialogs, toasts, tooltips and undo. It leaves out two parts that might seem to fit:
