@@ -11,6 +11,7 @@ const has_changed =
 
 export mutation approve(user: User, edit db: State, edit tx: Tx, seen: Seen<ShownReview>) {
   claim succeeds == may_answer(old db, user, seen.value)
+  claim only_answers(old db, db, seen.value.id)
 
   // What becomes public is the very quote that was on the customer's screen.
   claim if succeeds {
@@ -18,11 +19,6 @@ export mutation approve(user: User, edit db: State, edit tx: Tx, seen: Seen<Show
       and access.read_public(stored) is some(shown)
       and shown.quote == seen.value.quote
   }
-
-  // The wording and the cut stay as they were.
-  claim db.review(seen.value.id)?.wording == (old db).review(seen.value.id)?.wording
-  claim db.review(seen.value.id)?.excerpt?.ticks == (old db).review(seen.value.id)?.excerpt?.ticks
-  claim db.reviews.differs_only_at((old db).reviews, seen.value.id)
 
   id = seen.value.id
   var saved = access.own_review(db, user, id)
@@ -39,6 +35,7 @@ export mutation refuse(
   note: Note,
 ) {
   claim succeeds == may_answer(old db, user, seen.value)
+  claim only_answers(old db, db, seen.value.id)
   claim if succeeds {
     db.review(seen.value.id)?.excerpt?.answer == some(:refused(note))
   }
@@ -54,6 +51,7 @@ export mutation refuse(
 // server that's short of room.
 export mutation withdraw(user: User, edit db: State, edit tx: Tx, id: Text) {
   claim succeeds == ((old db).reviews.row(id)?.owner == user.id)
+  claim only_answers(old db, db, id)
   claim if succeeds {
     db.reviews.row(id) is some(stored) and access.read_public(stored) is none
   }
@@ -66,4 +64,12 @@ export mutation withdraw(user: User, edit db: State, edit tx: Tx, id: Text) {
 
 spec fn may_answer(db: State, user: User, seen: ShownReview) -> Bool {
   db.author(seen.id) == user.id and seen.is_current(db) and seen.excerpt is not none
+}
+
+// This review's author, wording and cut stay as they were, and so does every other review.
+spec fn only_answers(before: State, after: State, id: Str) -> Bool {
+  after.reviews.differs_only_at(before.reviews, id)
+    and after.author(id) == before.author(id)
+    and after.review(id)?.wording == before.review(id)?.wording
+    and after.review(id)?.excerpt?.ticks == before.review(id)?.excerpt?.ticks
 }

@@ -52,6 +52,10 @@ export mutation reword(
     (old db).review(id) is some(was) and result == change.over(was.wording)
   }
 
+  // The review is either untouched or left with no excerpt.
+  claim identical(db.review(id), (old db).review(id)) or db.review(id)?.excerpt is none
+  claim db.reviews.differs_only_at((old db).reviews, id)
+
   var saved = access.own_review(db, user, id)
   wording = change.over(saved.wording)
   saved.reword(wording, tx.now)
