@@ -129,6 +129,24 @@ test "nor does it if the old cut was approved on the same screen" with scenarios
   })
 }
 
+test "nor does a second press, if the cut came with the answer to the first"
+    with scenarios, test_tabs {
+  play(() => {
+    (ann, mo) = (joined("ann"), marketer("mo"))
+    id = written(ann, "Far from good.")
+    cut(mo, id, "+++")
+    tab = ann.open_tab("/reviews/{id}")
+    tab.click("Approve this excerpt")
+    tab.set_network(:late_request(2s))
+    tab.click("Withdraw my approval")
+    cut(mo, id, "--+")
+    wait(5s)
+    tab.set_network(:ok)
+    tab.click(css(".answer button:last-child"))
+    expect own(ann, id).stage is :waiting
+  })
+}
+
 test "a double click on Withdraw doesn't put the excerpt back up" with scenarios, test_tabs {
   play(() => {
     ann = joined("ann")
