@@ -5,7 +5,7 @@ import ./excerpts { cut }
 import ./main { play }
 import ./people { marketer }
 import ./reviews { own, written }
-import ./wall { published }
+import ./wall { public_quotes, published }
 
 pub fn accept(author: TestClient, id: Str) {
   author.send(Server.answers.approve(Seen.of(own(author, id))))
@@ -156,6 +156,53 @@ test "a double click on Withdraw doesn't put the excerpt back up" with scenarios
     // The second click lands on whichever button has taken the first one's place.
     for _ in 0..2 { tab.click(css(".answer button")) }
     expect own(ann, id).stage is :withdrawn
+  })
+}
+
+// What happens while a customer's screen is open. A press is on the answer bar's last button.
+type Happening = recut | answer_elsewhere | press | press_and_recut
+type Line = good | slow | lossy | down
+type Happenings = List<(Happening, Line)> where 2 <= it.size <= 6
+
+test "one press only publishes the excerpt that was waiting when the screen opened" (
+  opens_waiting: Bool,
+  happenings: Happenings,
+) with scenarios, test_tabs {
+  set_time_limit(5m)
+  play(() => {
+    (ann, mo) = (joined("ann"), marketer("mo"))
+    id = written(ann, "Far from good.")
+    if opens_waiting { cut(mo, id, "+++") }
+    (tab, button) = (ann.open_tab("/reviews/{id}"), css(".answer button:last-child"))
+
+    var recuts = 0
+    for (happening, line) in happenings {
+      was_public = own(ann, id).stage is :public
+      match line {
+        :good => {}
+        :slow => tab.set_network(:late_request(2s), optional: true)
+        :lossy => tab.set_network(:lost_reply(1), optional: true)
+        :down => tab.set_network(:offline, optional: true)
+      }
+
+      if happening is :press | :press_and_recut and tab.count(button) == 1 { tab.click(button) }
+      if happening is :recut | :press_and_recut {
+        cut(mo, id, ["--+", "+-+"][recuts % 2])
+        recuts += 1
+      }
+
+      if happening is :answer_elsewhere and own(ann, id).stage is not :uncut {
+        if was_public { ann.send(Server.answers.withdraw(id)) } else { accept(ann, id) }
+      }
+
+      wait(5s)
+      tab.set_network(:ok)
+      wait(45s)
+      if tab.is_visible("Publish it") { tab.press("escape") }
+      if not was_public and happening is not :answer_elsewhere {
+        expect public_quotes().all(quote => quote == "Far from good.")
+      }
+    }
   })
 }
 
