@@ -36,7 +36,7 @@ One server is for one firm.
 - The customer chooses the signature. Changing it counts as editing the review, but saving with no change doesn't.
 - A review has one excerpt at a time. Sending the one that it already has is refused, and leaves the customer's answer as it was.
 - A customer may approve an excerpt that they refused or withdrew, until the firm recuts or retracts it.
-- Where Approve has taken the place of Withdraw on a customer's screen, after a withdrawal or a recut, one press doesn't publish.
+- One press of Approve only publishes an excerpt that has been waiting since the customer opened the screen. For any other, they're asked to confirm.
 - Disabling an account retracts its excerpts, since its owner could no longer withdraw them.
 - A customer who joins the staff keeps control of the reviews that they wrote before.
 - A customer is mailed for each excerpt that they're sent, unless it's no longer waiting when the mail goes. The mail has none of their words.

@@ -67,8 +67,7 @@ test "the marketer's screen follows each answer" with scenarios, test_tabs {
   })
 }
 
-test "Approve is stopped once if the excerpt has just changed on the screen"
-    with scenarios, test_tabs {
+test "Approve asks first if the excerpt has just changed on the screen" with scenarios, test_tabs {
   play(() => {
     (ann, mo) = (joined("ann"), marketer("mo"))
     id = written(ann, "Good wood, bad glue.")
@@ -77,8 +76,8 @@ test "Approve is stopped once if the excerpt has just changed on the screen"
     cut(mo, id, "+--+")
     expect becomes_true(15s, () => tab.texts(css(".excerpt")) == ["Good … glue."])
     tab.click("Approve this excerpt")
-    expect tab.has_text(css("body"), "has changed since") and own(ann, id).stage is :waiting
-    tab.click("Approve this excerpt")
+    expect tab.is_visible("Publish this new excerpt?") and own(ann, id).stage is :waiting
+    tab.click("Publish it")
     expect own(ann, id).stage is :public
   })
 }
@@ -125,7 +124,7 @@ test "nor does it if the old cut was approved on the same screen" with scenarios
     cut(mo, id, "--+")
     expect becomes_true(15s, () => tab.texts(css(".excerpt")) == ["… good."])
     tab.click(css(".answer button:last-child"))
-    expect tab.has_text(css("body"), "has changed since") and own(ann, id).stage is :waiting
+    expect tab.is_visible("Publish this new excerpt?") and own(ann, id).stage is :waiting
   })
 }
 

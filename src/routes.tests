@@ -114,8 +114,9 @@ test "a review is written once and approved once, whatever the network does"
     id = copy ann.send(Server.reviews.mine())[0].id
     cut(mo, id, "+")
     wait(15s)
-    tab.set_network(:lost_reply(1))
     tab.click("Approve this excerpt")
+    tab.set_network(:lost_reply(1))
+    tab.click("Publish it")
     wait(45s)
     expect tab.texts(css(".history p"))
       == ["You approved the excerpt", "mo sent an excerpt", "You wrote the review"]

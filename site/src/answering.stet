@@ -18,23 +18,17 @@ table prompt(stage: Stage) -> Str {
 pub view AnswerBar(review: ShownReview) {
   live decision = calls.deciding_on(review)
   var is_refusing = false
-  var began_public = review.stage is :public
+  var opened_revision = review.revision
 
+  // This button can take the place of Withdraw, or of the Approve for an earlier cut, so a press
+  // may have been meant for that. One press is only enough if nothing has changed on this screen.
   fn approve() {
-    // This button takes the place of Withdraw, after a withdrawal or a recut, so a press may have
-    // been meant for that. `decision` doesn't stop a button that the recut itself has brought.
-    if review.stage is not :waiting or @began_public {
-      question = if review.stage is :waiting {
-        "Publish this new excerpt?"
-      } else {
-        "Publish it after all?"
-      }
-
-      detail = "It will go on the public page, with your signature."
-      if not await dialog.confirm(question, detail, accept: "Publish it") { return }
+    seen = calls.Seen.of(review)
+    if review.stage is not :waiting or review.revision != @opened_revision {
+      if not await confirm_publishing(review.stage) { return }
     }
 
-    await Server.answers.approve(@decision.seen)
+    await Server.answers.approve(seen)
     toasts.show("Thank you. Your excerpt is now public.", kind: :success)
   }
 
@@ -74,4 +68,14 @@ pub view AnswerBar(review: ShownReview) {
       </form>
     </dialog.Dialog>
   }
+}
+
+fn confirm_publishing(stage: Stage) -> Bool {
+  (question, detail) = if stage is :waiting {
+    ("Publish this new excerpt?", "It came while this page was open, so check that you've read it.")
+  } else {
+    ("Publish it after all?", "It will go on the public page, with your signature.")
+  }
+
+  await dialog.confirm(question, detail, accept: "Publish it")
 }
