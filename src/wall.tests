@@ -119,3 +119,13 @@ test "the 25th quote is on a second page, and a page that doesn't exist gives th
     expect anonymous().send(Server.wall.page(-1)).number == 1
   })
 }
+
+// ## Languages that are written from right to left
+
+test "cutting a review's first word doesn't turn the rest around" with scenarios, test_tabs {
+  play(() => {
+    // "In my view Acme are better than Zenith"
+    _ = published(joined("ann"), marketer("mo"), "לדעתי Acme טובים יותר מאשר Zenith", "-+++++")
+    expect open_tab("/").attribute(css(".excerpt"), "dir") == "rtl"
+  })
+}
