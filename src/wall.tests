@@ -129,3 +129,42 @@ test "cutting a review's first word doesn't turn the rest around" with scenarios
     expect open_tab("/").attribute(css(".excerpt"), "dir") == "rtl"
   })
 }
+
+table Language | word: Str | foreign_word: Str | direction: Str {
+  english      | "“good”"  | "חומוס"           | "ltr"
+  hebrew       | "(טוב)"   | "Acme"            | "rtl"
+  arabic       | "جيد"     | "Acme"            | "rtl"
+}
+
+data Token { is_foreign: Bool, is_kept: Bool }
+type Tokens = List<Token> where it.size <= 4
+
+test "every screen lays an excerpt out in its language's direction, whatever is cut" (
+  language: Language,
+  opening: Tokens,
+  has_foreign_paragraph: Bool,
+) with scenarios, test_tabs {
+  set_time_limit(5m)
+
+  // The paragraph is mostly in its own language, and at least one such word is kept.
+  tokens = opening + List.filled_by(5, i => Token { is_foreign: false, is_kept: i == 0 })
+  var text =
+    tokens.map(it => if it.is_foreign { language.foreign_word } else { language.word }).join(" ")
+  var pattern = tokens.map(it => if it.is_kept { "+" } else { "-" }).join("")
+  if has_foreign_paragraph {
+    text = "{language.foreign_word} ".repeat(10) + "\n" + text
+    pattern = "-".repeat(10) + pattern
+  }
+
+  play(() => {
+    (ann, mo) = (joined("ann"), marketer("mo"))
+    id = published(ann, mo, text, pattern)
+    desk = mo.open_tab("/desk/{id}")
+    expect desk.attribute(css(".preview .excerpt"), "dir") == language.direction
+    expect desk.attribute(css(".sent .excerpt"), "dir") == language.direction
+    comparison = ann.open_tab("/reviews/{id}")
+    expect comparison.attribute(css(".original"), "dir") == language.direction
+    expect comparison.attribute(css(".excerpt"), "dir") == language.direction
+    expect open_tab("/").attribute(css(".excerpt"), "dir") == language.direction
+  })
+}
