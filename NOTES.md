@@ -42,5 +42,6 @@ One server is for one firm.
 - A customer is mailed for each excerpt that they're sent, unless it's no longer waiting when the mail goes. The mail has none of their words.
 - The author and the staff see a review's last 30 steps, with the names of the staff and the notes on refusals. A note has up to 300 characters.
 - The public page has the latest approval first, and 24 quotes to a page. A quote's line breaks become spaces.
+- An excerpt that mixes left-to-right and right-to-left words is laid out like most of the words in the paragraphs that it comes from, cut or not.
 - The caution list holds up to 200 single words. Warnings go by the list as it is now, and changing it takes no excerpt down.
 - Caution words match whatever their case or lettering, the punctuation or emoji around them, or the apostrophes and invisible characters inside them. "Nothing's" also counts as "nothing". A new firm starts with a list of common ones.

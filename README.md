@@ -20,7 +20,7 @@ The numbers are those of the rules in NOTES.md.
 | 4 | Disabling an account retracts all of its excerpts. | That its owner can't approve another afterward is only tested. |
 | 5, 6 | A new cut always waits for a new answer, and editing a review or its signature discards its excerpt. | |
 | 7 | Only its author can write, edit or delete a review. Each of those takes effect if it's accepted, and an up-to-date deletion is accepted. | That a valid review or edit is accepted is only tested. |
-| 8 | A customer's list has just their own reviews. If they try to open, edit, delete or answer another's, they get the same refusal as if it didn't exist. An excerpt doesn't depend on what the cut words were. | Other calls are only tested, and so is that an excerpt hides how many words were cut. Nothing checks what timing gives away. |
+| 8 | A customer's list has just their own reviews. If they try to open, edit, delete or answer another's, they get the same refusal as if it didn't exist. An excerpt's words and ellipses don't depend on what the cut words were. | Its direction may, if it mixes left-to-right and right-to-left words. Other calls are only tested, and so is that an excerpt hides how many words were cut. Nothing checks what timing gives away. |
 | 9, 10 | Only staff can cut a review, and never their own. They can't add reviews. A valid cut or retraction is accepted if their screen is up to date. | |
 | 11 | The server refuses a cut unless it's told that the marketer was warned of each caution word in it. The page only tells it so after their yes to a dialog. The customer is sent just the listed words that are cut. | Which spellings count as a caution word is only tested, and so is what the dialog says. This is proved of `excerpts.send`, so a new route that wrote an excerpt's fields itself wouldn't be covered. |
 | 12, 13 | Only staff can add caution words. Only an admin can remove one, or change the firm's profile. | That they can is only tested. |

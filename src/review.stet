@@ -1,6 +1,7 @@
 // A review as it's saved, and each step that it can take. access.stet says who may take them.
 import calls
 import ../share/cutting { Piece, shorten }
+import ../share/direction { Direction, direction_of }
 import ../share/words { words_of }
 
 // A form shows the message that follows each `where`.
@@ -47,7 +48,7 @@ pub data Review {
 pub type Stage = uncut | waiting | public | refused | withdrawn
 
 // An excerpt as people read it.
-pub data Quote { pieces: List<Piece>, signature: Text }
+pub data Quote { pieces: List<Piece>, direction: Direction, signature: Text }
 
 fn fits(ticks: [Bool], text: Str) -> Bool { ticks.size == words_of(text).size and ticks.has(true) }
 
@@ -58,7 +59,11 @@ pub fn Review.new(wording: Wording, now: Moment) -> Review {
 // What the customer is asked about, whatever they've answered.
 pub fn Review.quote(self) -> Quote? {
   excerpt = try @excerpt
-  Quote { pieces: shorten(words_of(@wording.text), excerpt.ticks), signature: @wording.signature }
+  Quote {
+    pieces: shorten(words_of(@wording.text), excerpt.ticks),
+    direction: direction_of(@wording.text, excerpt.ticks),
+    signature: @wording.signature,
+  }
 }
 
 pub fn Review.stage(self) -> Stage {

@@ -2,6 +2,7 @@
 // approval.
 import server/backend { User }
 import ../share/cutting { shorten }
+import ../share/direction { direction_of }
 import ../share/words { words_of }
 import ./access { Testimonial }
 import ./review { Review }
@@ -58,5 +59,6 @@ spec fn is_approved_as(saved: Review?, shown: Testimonial) -> Bool {
   excerpt = review.excerpt else return false
   excerpt.answer == :approved(shown.approved_at)
     and shown.quote.pieces == shorten(words_of(review.wording.text), excerpt.ticks)
+    and shown.quote.direction == direction_of(review.wording.text, excerpt.ticks)
     and shown.quote.signature == review.wording.signature
 }

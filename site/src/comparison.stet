@@ -1,4 +1,5 @@
 // A review beside its excerpt, with the words that were cut struck out.
+import ../../share/direction { Direction }
 import ../../share/warnings { flag_cautions }
 import ../../share/words { words_of }
 import ../../src/shown { ShownReview }
@@ -13,7 +14,12 @@ pub view Comparison(review: ShownReview) {
   <div class="columns comparison">
     <figure class="card version">
       <h2 class="eyebrow">"What you wrote"</h2>
-      <StruckText words={words} ticks={ticks} cautions={review.cautions_cut}/>
+      <StruckText
+        words={words}
+        ticks={ticks}
+        cautions={review.cautions_cut}
+        direction={quote.direction}
+      />
       <small class="muted">
         "{ticks.count(is_kept => not is_kept)} of {words.size.with_noun("word", "words")} cut"
       </small>
@@ -28,10 +34,10 @@ pub view Comparison(review: ShownReview) {
   <CautionWarning cautions={review.cautions_cut}/>
 }
 
-view StruckText(words: List<Text>, ticks: List<Bool>, cautions: List<Text>) {
+view StruckText(words: List<Text>, ticks: List<Bool>, cautions: List<Text>, direction: Direction) {
   live is_caution = flag_cautions(words, cautions)
 
-  <blockquote class="prose original" dir="auto">
+  <blockquote class="prose original" dir={direction.name}>
     for (from, to) in runs(ticks) key from {
       if from > 0 { " " }
       if ticks[from] {

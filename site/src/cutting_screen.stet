@@ -4,6 +4,7 @@ import icons { Icon }
 import widgets/dialog
 import widgets/toasts
 import ../../share/cutting { shorten }
+import ../../share/direction { direction_of }
 import ../../share/warnings { cautions_cut }
 import ../../share/words { words_of }
 import ../../src/cautions
@@ -80,6 +81,11 @@ view Cutter(review: ShownReview, caution_list: List<Text>, on.send: Cut) {
   var ticks = review.excerpt?.ticks else List.filled(@words.size, true)
   live warned_of = cautions_cut(@words, @ticks, caution_list)
   live is_sent = review.excerpt?.ticks == @ticks
+  live preview = Quote {
+    pieces: shorten(@words, @ticks),
+    direction: direction_of(review.wording.text, @ticks),
+    signature: review.wording.signature,
+  }
 
   <div class="workbench">
     <div class="card stack">
@@ -95,11 +101,7 @@ view Cutter(review: ShownReview, caution_list: List<Text>, on.send: Cut) {
     <div class="card stack preview">
       <h2 class="eyebrow">"What visitors would read"</h2>
       if @ticks.has(true) {
-        <figure class="version">
-          <QuoteText
-            quote={Quote { pieces: shorten(@words, @ticks), signature: review.wording.signature }}
-          />
-        </figure>
+        <figure class="version"><QuoteText quote={@preview}/></figure>
       } else {
         <p class="empty">"Tick at least one word."</p>
       }

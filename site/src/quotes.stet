@@ -3,7 +3,7 @@
 import ../../src/review { Quote }
 
 pub view QuoteText(quote: Quote) {
-  <blockquote class="prose excerpt" dir="auto">
+  <blockquote class="prose excerpt" dir={quote.direction.name}>
     for i, piece in quote.pieces key i {
       if i > 0 { " " }
       match piece {

@@ -1,0 +1,48 @@
+// Keeps an excerpt's words in order on the screen, where some are written from right to left.
+import unicode
+import ./words { words_of }
+
+// These are named as HTML's `dir` names them.
+pub type Direction = ltr | rtl
+
+// A browser would go by the first word that's kept, so a cut could turn the sentence around. If the
+// kept words go both ways, this goes by most of the words in the paragraphs that they come from.
+pub fn direction_of(text: Str, ticks: [Bool]) -> Direction {
+  var kept = List<Direction>(), around = List<Direction>(), start = 0
+  for paragraph in text.lines() {
+    words = words_of(paragraph)
+    is_quoted = ticks[start..start + words.size].has(true)
+    for at, word in words {
+      direction = word_direction(word) else continue
+      if is_quoted { around.push(direction) }
+      if ticks[start + at] { kept.push(direction) }
+    }
+
+    start += words.size
+  }
+
+  if kept.has(:ltr) and kept.has(:rtl) { commonest(around) } else { commonest(kept) }
+}
+
+// The first one breaks a tie.
+fn commonest(directions: [Direction]) -> Direction {
+  lead = directions.sum(direction => if direction is :rtl { 1 } else { -1 })
+  if lead > 0 { :rtl } else if lead < 0 { :ltr } else { directions.first() else :ltr }
+}
+
+// Returns none for a word with no letters, such as a number.
+fn word_direction(word: Str) -> Direction? {
+  for c in word.chars {
+    if unicode.is_letter(c) {
+      return if is_in_rtl_block(c) { :rtl } else { :ltr }
+    }
+  }
+
+  none
+}
+
+// Unicode sets these aside for Hebrew, Arabic and the other scripts that run from the right.
+fn is_in_rtl_block(c: Char) -> Bool {
+  Int(c) is 0x590..=0x8ff | 0xfb1d..=0xfdff | 0xfe70..=0xfeff | 0x10800..=0x10fff
+    | 0x1e800..=0x1efff
+}
