@@ -168,3 +168,12 @@ test "every screen lays an excerpt out in its language's direction, whatever is 
     expect open_tab("/").attribute(css(".excerpt"), "dir") == language.direction
   })
 }
+
+test "cutting the end off a pasted phone number doesn't reverse the words after it"
+    with scenarios, test_tabs {
+  play(() => {
+    // An address book puts these marks around a number, to force it to run from the left.
+    _ = published(joined("ann"), marketer("mo"), "חייגו \u{202d}050 123\u{202c} שירות טוב", "++-++")
+    expect open_tab("/").texts(css(".excerpt")) == ["חייגו \u{202d}050\u{202c} … שירות טוב"]
+  })
+}
