@@ -177,3 +177,36 @@ test "cutting the end off a pasted phone number doesn't reverse the words after 
     expect open_tab("/").texts(css(".excerpt")) == ["חייגו \u{202d}050\u{202c} … שירות טוב"]
   })
 }
+
+table DirectionMark | opener: Char | closer: Char {
+  ltr_embedding     | '\u{202a}'   | '\u{202c}'
+  rtl_embedding     | '\u{202b}'   | '\u{202c}'
+  ltr_override      | '\u{202d}'   | '\u{202c}'
+  rtl_override      | '\u{202e}'   | '\u{202c}'
+  ltr_isolate       | '\u{2066}'   | '\u{2069}'
+  rtl_isolate       | '\u{2067}'   | '\u{2069}'
+  auto_isolate      | '\u{2068}'   | '\u{2069}'
+}
+
+test "no cut stretches a direction mark over a word that was outside it" with scenarios, test_tabs {
+  outer = each(DirectionMark.all)
+  var text = "", pattern = ""
+  for inner in DirectionMark.all {
+    for kept in ["+++", "+-+", "-++", "--+"] {
+      text += "{outer.opener}{inner.opener}a b{inner.closer}{outer.closer} x "
+      pattern += kept
+    }
+  }
+
+  play(() => {
+    _ = published(joined("ann"), marketer("mo"), text, pattern)
+    var awaited = List<Char>()
+    for c in open_tab("/").texts(css(".excerpt"))[0].chars {
+      if c == 'x' { expect awaited.is_empty() }
+      if awaited.last() == c { _ = awaited.pop() }
+      if DirectionMark.all.first_where(it => it.opener == c) is some(mark) {
+        awaited.push(mark.closer)
+      }
+    }
+  })
+}
