@@ -1,5 +1,6 @@
 // Keeps an excerpt's words in order on the screen, where some are written from right to left.
 import unicode
+import ./cutting { Piece }
 import ./words { words_of }
 
 // These are named as HTML's `dir` names them.
@@ -45,4 +46,31 @@ fn word_direction(word: Str) -> Direction? {
 fn is_in_rtl_block(c: Char) -> Bool {
   Int(c) is 0x590..=0x8ff | 0xfb1d..=0xfdff | 0xfe70..=0xfeff | 0x10800..=0x10fff
     | 0x1e800..=0x1efff
+}
+
+// Pasted text can be wrapped in invisible marks that force its direction, and a cut may take the
+// closing one. This returns what closes those that have been opened since the last ellipsis.
+pub fn closing_marks(pieces: [Piece]) -> Text {
+  start = (pieces.find_last_where(piece => piece is :ellipsis) else -1) + 1
+  var awaited = List<Char>()
+  for piece in pieces[start..] {
+    :word(word) = piece else panic("these follow the last ellipsis")
+    for c in word.chars {
+      if awaited.last() == c { _ = awaited.pop() }
+      if closer_of(c) is some(closer) { awaited.push(closer) }
+    }
+  }
+
+  var marks = ""
+  for closer in reverse awaited { marks.push_char(closer) }
+
+  marks
+}
+
+fn closer_of(c: Char) -> Char? {
+  match c {
+    '\u{202a}' | '\u{202b}' | '\u{202d}' | '\u{202e}' => '\u{202c}'  // embeddings and overrides
+    '\u{2066}'..='\u{2068}' => '\u{2069}'  // isolates
+    else => none
+  }
 }
