@@ -38,6 +38,23 @@ test "nor does an emoji beside it, a character that can't be seen, or a fancy fo
   ) == ["never"]
 }
 
+test "nor does a word that it's joined to, an emoji that's made of a letter or digit, or Turkish" {
+  (word, caution) = each(
+    ("wouldn't've", "wouldn't"),
+    ("d'aucun", "aucun"),
+    ("didn′t", "didn't"),
+    ("很好但是太贵", "但是"),
+    ("おすすめしない", "ない"),
+    ("ไม่ดี", "ไม่"),
+    ("服务never好", "never"),
+    ("1️⃣never", "never"),
+    ("ℹ️never", "never"),
+    ("DEĞİL", "değil"),
+    ("HAYIR", "hayır"),
+  )
+  expect cautions_cut([word], [false], [caution]) == [caution]
+}
+
 test "a longer word that only contains one isn't one" {
   expect warned("exceptional snow nevermore — ''", "-----").is_empty()
 }
