@@ -1,7 +1,9 @@
 import ./cutting { ticks }
 import ./words { words_of }
 
-const cautions: List<Text> = ["didn't", "except", "never", "no", "nothing", "hélas"]
+const cautions: List<Text> = [
+  "didn't", "except", "never", "no", "nothing", "hélas", "hayır", "但是", "ไม่",
+]
 
 fn warned(text: Str, pattern: Str) -> List<Text> {
   cautions_cut(words_of(text), ticks(pattern), cautions)
@@ -63,16 +65,20 @@ expect flag_cautions(words_of("No, I know"), cautions) == [true, false, false]
 
 // ## Reviews that are built from known words, so that the warnings are known too
 
-table Root    | spelling: Str  | caution: Str {
-  plain       | "never"        | "never"
-  no          | "no"           | "no"
-  didnt       | "didn’t"       | "didn't"
-  nothings    | "nothing's"    | "nothing"
-  helas       | "he\u{301}las" | "hélas"
-  hyphenated  | "ex\u{ad}cept" | "except"
-  snow        | "snow"         | ""
-  nod         | "nod"          | ""
-  exceptional | "exceptional"  | ""
+table Root     | spelling: Str  | caution: Str {
+  plain        | "never"        | "never"
+  no           | "no"           | "no"
+  didnt        | "didn’t"       | "didn't"
+  nothings     | "nothing's"    | "nothing"
+  helas        | "he\u{301}las" | "hélas"
+  hyphenated   | "ex\u{ad}cept" | "except"
+  turkish      | "hayır"        | "hayır"
+  chinese      | "但是"         | "但是"
+  thai         | "ไม่"           | "ไม่"
+  half_chinese | "但愿"         | ""
+  snow         | "snow"         | ""
+  nod          | "nod"          | ""
+  exceptional  | "exceptional"  | ""
 }
 
 table Mark | text: Str {
@@ -83,6 +89,11 @@ table Mark | text: Str {
   dash     | "—"
   glued    | "/fine-"
   emoji    | "❤️"
+  keycap   | "1️⃣"
+  info     | "ℹ️"
+  elision  | "'d'"
+  hanzi    | "很好"
+  kana     | "です"
 }
 
 data Token { before: Mark, root: Root, after: Mark, is_shouted: Bool, is_kept: Bool }
