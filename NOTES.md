@@ -44,4 +44,4 @@ One server is for one firm.
 - The public page has the latest approval first, and 24 quotes to a page. A quote's line breaks become spaces.
 - An excerpt that mixes left-to-right and right-to-left words is laid out like most of the words in the paragraphs that it comes from, cut or not.
 - The caution list holds up to 200 single words. Warnings go by the list as it is now, and changing it takes no excerpt down.
-- Caution words match whatever their case or lettering, the punctuation or emoji around them, or the apostrophes and invisible characters inside them. "Nothing's" also counts as "nothing". A new firm starts with a list of common ones.
+- Caution words match in capitals, and in bold, italic or full-width letters, whatever the punctuation, digits or emoji around them, or the apostrophes and invisible characters inside them. "Nothing's" also counts as "nothing", and "d'aucun" as "aucun". One in a script without spaces, such as Chinese or Thai, matches anywhere in a run. A new firm starts with a list of common ones.
