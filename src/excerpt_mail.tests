@@ -49,3 +49,29 @@ test "when the relay is back, mail goes out only for the excerpts that still wai
     expect since.outgoing_calls("MAIL bo@example.com").is_empty()
   })
 }
+
+test "an excerpt that was recut before its mail went brings no mail of its own" with scenarios {
+  play(() => {
+    (mo, id) = (marketer("mo"), written(joined("ann"), "Splendid banisters."))
+    scenarios.set_peer("smtp", :down)
+    for pattern in ["++", "+-", "-+"] { cut(mo, id, pattern) }
+    wait(1m)
+    since = checkpoint()
+    scenarios.set_peer("smtp", :ok)
+    wait(15m)
+    expect since.outgoing_calls("MAIL ann@example.com").size == 1
+  })
+}
+
+test "a customer who is let back in is mailed about an excerpt that came meanwhile" with scenarios {
+  play(() => {
+    (mo, id) = (marketer("mo"), written(joined("ann"), "Splendid."))
+    mo.send(Server.people.set_disabled(id_of(mo, "ann"), true))
+    cut(mo, id, "+")
+    wait(1m)
+    since = checkpoint()
+    mo.send(Server.people.set_disabled(id_of(mo, "ann"), false))
+    wait(1m)
+    expect since.outgoing_calls("MAIL ann@example.com").size == 1
+  })
+}
