@@ -1,7 +1,7 @@
 import test_tabs { open_tab }
 import server/scenarios { checkpoint, last_as_reply, wait }
 import ./account { joined, sign_in_by_form }
-import ./excerpts { cut }
+import ./excerpts { cut, on_desk }
 import ./main { play }
 import ./people { id_of, marketer }
 import ./reviews { written }
@@ -73,5 +73,43 @@ test "a customer who is let back in is mailed about an excerpt that came meanwhi
     mo.send(Server.people.set_disabled(id_of(mo, "ann"), false))
     wait(1m)
     expect since.outgoing_calls("MAIL ann@example.com").size == 1
+  })
+}
+
+type Step = recut | retract | disable | enable | stop_relay | start_relay
+type Steps = List<Step> where 8 <= it.size <= 16
+
+test "a waiting excerpt is mailed just once, as soon as its author can be reached" (steps: Steps)
+    with scenarios {
+  set_time_limit(5m)
+  play(() => {
+    (mo, id) = (marketer("mo"), written(joined("ann"), "Splendid banisters."))
+    var is_owed = false, is_disabled = false, is_relay_up = true, recuts = 0
+    for step in steps {
+      since = checkpoint()
+      match step {
+        :recut => {
+          cut(mo, id, ["+-", "-+"][recuts % 2])
+          recuts += 1
+          is_owed = true
+        }
+        :retract => mo.send(Server.excerpts.retract(on_desk(mo, id)))
+        :disable | :enable => {
+          is_disabled = step is :disable
+          mo.send(Server.people.set_disabled(id_of(mo, "ann"), is_disabled))
+        }
+        :stop_relay | :start_relay => {
+          is_relay_up = step is :start_relay
+          scenarios.set_peer("smtp", if is_relay_up { :ok } else { :down }, optional: true)
+        }
+      }
+
+      if step is :retract | :disable { is_owed = false }
+      wait(15m)
+      if not is_relay_up { continue }
+      is_due = is_owed and not is_disabled
+      expect since.outgoing_calls("MAIL ann@example.com").size == if is_due { 1 } else { 0 }
+      if is_due { is_owed = false }
+    }
   })
 }
