@@ -39,7 +39,7 @@ One server is for one firm.
 - One press of Approve only publishes an excerpt that has been waiting since the customer opened the screen. For any other, they're asked to confirm.
 - Disabling an account retracts its excerpts, since its owner could no longer withdraw them.
 - A customer who joins the staff keeps control of the reviews that they wrote before.
-- A customer is mailed for each excerpt that they're sent, unless it's no longer waiting when the mail goes. The mail has none of their words.
+- A customer is mailed for each excerpt that they're sent, unless it's no longer waiting when the mail goes. If their account is disabled, it goes once that's enabled. The mail has none of their words.
 - The author and the staff see a review's last 30 steps, with the names of the staff and the notes on refusals. A note has up to 300 characters.
 - The public page has the latest approval first, and 24 quotes to a page. A quote's line breaks become spaces.
 - An excerpt that mixes left-to-right and right-to-left words is laid out like most of the words in the paragraphs that it comes from, cut or not.

@@ -6,16 +6,25 @@ import server/jobs
 import server/mail
 import server/saved_state { Tx }
 import ./mail_settings
-import ./state { database }
+import ./state { database, State }
 
 // Each job holds a review's id.
 data Requests {}
 
 Requests is jobs.Queue { name = "approval-requests" }
 
-// The job is saved with the excerpt, so a crash or a relay that's down only delays the mail.
+// The job is saved with the excerpt, so a crash or a relay that's down only delays the mail. It
+// replaces any job for an earlier cut.
 pub fn ask_for_answer(edit tx: Tx, review_id: Str) {
+  Requests {}.remove_for(edit tx, review_id)
   Requests {}.add(edit tx, review_id, review_id)
+}
+
+// For an author who has just been enabled, since nothing was mailed to them while they weren't.
+pub fn ask_for_missed_answers(db: State, edit tx: Tx, author_id: Str) {
+  for id in db.reviews.all_with_key(it => it.author, author_id).keys() {
+    if db.reviews.find(it => it.waiting, id) is not none { ask_for_answer(edit tx, id) }
+  }
 }
 
 // Sends them until the server stops.

@@ -15,6 +15,7 @@ import ./excerpts
 import ./roles
 import ./roles { Role }
 import ./state { database, State }
+import ./excerpt_mail
 
 // If the role went to whoever joined first, a stranger could take over a new server. If no admin
 // can sign in, a new ADMIN_EMAIL adds another, who can then disable the old ones.
@@ -102,6 +103,8 @@ export mutation set_disabled(
     members.disable(edit tx, id, members.as_staff(staff), database)
     excerpts.retract_all_by(edit db, staff, id, tx.now)
   } else {
+    was_disabled = tx.members.get(id)?.disabled == true
     members.enable(edit tx, id, members.as_staff(staff), database)
+    if was_disabled { excerpt_mail.ask_for_missed_answers(db, edit tx, id) }
   }
 }
