@@ -128,3 +128,14 @@ test "if the customer edits while a marketer is cutting, the ticks start over"
     expect tab.has_text(css("body"), "has changed since") and own(ann, id).stage is :uncut
   })
 }
+
+test "a look at the caution list doesn't silently lose a marketer's ticks"
+    with scenarios, test_tabs {
+  play(() => {
+    id = written(joined("ann"), "Really good work.")
+    tab = marketer("mo").open_tab("/desk/{id}")
+    tab.click("Really")
+    tab.click("Caution list")  // A test's tab says no when it's asked whether to leave.
+    expect tab.is_visible("2 of 3 words kept")
+  })
+}
