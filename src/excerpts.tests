@@ -139,3 +139,36 @@ test "a look at the caution list doesn't silently lose a marketer's ticks"
     expect tab.is_visible("2 of 3 words kept")
   })
 }
+
+type Exit = link | back | reload | sign_out
+type Progress = untouched | ticked | undone | sent | sent_and_changed
+
+test "every way off the cutting screen asks first, just if there are unsent ticks"
+    with scenarios, test_tabs {
+  play(() => {
+    _ = written(joined("ann"), "Really good work.")
+    (tab, progress) = (marketer("mo").open_tab("/desk"), each(Progress.all))
+    tab.click("ann")
+    if progress is not :untouched { tab.click("Really") }
+    if progress is :undone { tab.click("Undo") }
+    if progress is :sent | :sent_and_changed { tab.click("Send for approval") }
+    if progress is :sent_and_changed { tab.click("work.") }
+
+    (preview, exit) = (tab.texts(css(".preview blockquote")), each(Exit.all))
+    match exit {
+      :link => tab.click("People")
+      :back => tab.back()
+      :reload => tab.reload()
+      :sign_out => {
+        tab.click("Account menu")
+        tab.click("Sign out")
+      }
+    }
+
+    is_unsent = progress is :ticked | :sent_and_changed
+    expect tab.browser_messages().is_empty() != is_unsent
+
+    // A test's tab says no, except at a reload.
+    if is_unsent and exit is not :reload { expect tab.texts(css(".preview blockquote")) == preview }
+  })
+}
