@@ -35,6 +35,7 @@ One server is for one firm.
 - A review has up to 2,000 characters, and a customer has up to 20 reviews.
 - The customer chooses the signature. Changing it counts as editing the review, but saving with no change doesn't.
 - A review has one excerpt at a time. Sending the one that it already has is refused, and leaves the customer's answer as it was.
+- A marketer's ticks aren't saved until they're sent, so the page asks before it's left with unsent ones. They start over if the customer edits the review's text.
 - A customer may approve an excerpt that they refused or withdrew, until the firm recuts or retracts it.
 - One press of Approve only publishes an excerpt that has been waiting since the customer opened the screen. For any other, they're asked to confirm.
 - Disabling an account retracts its excerpts, since its owner could no longer withdraw them.

@@ -1,6 +1,7 @@
 // Where a marketer cuts an excerpt from one review, and sees what became of the last.
 import calls
 import icons { Icon }
+import router
 import widgets/dialog
 import widgets/toasts
 import ../../share/cutting { shorten }
@@ -79,12 +80,19 @@ fn confirm_recut() -> Bool {
 view Cutter(review: ShownReview, caution_list: List<Text>, on.send: Cut) {
   live words = words_of(review.wording.text)
   var ticks = review.excerpt?.ticks else List.filled(@words.size, true)
+  var opening_ticks = copy @ticks
   live warned_of = cautions_cut(@words, @ticks, caution_list)
   live is_sent = review.excerpt?.ticks == @ticks
   live preview = Quote {
     pieces: shorten(@words, @ticks),
     direction: direction_of(review.wording.text, @ticks),
     signature: review.wording.signature,
+  }
+
+  task guard_unsent_ticks {
+    run while @ticks != @opening_ticks and not @is_sent
+
+    await router.ask_before_leaving("Leave without sending this cut?")
   }
 
   <div class="workbench">
