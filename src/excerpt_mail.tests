@@ -105,7 +105,7 @@ test "a waiting excerpt is mailed just once, as soon as its author can be reache
       }
 
       if step is :retract | :disable { is_owed = false }
-      wait(15m)
+      wait(if step is :start_relay { 11m } else { 10s })
       if not is_relay_up { continue }
       is_due = is_owed and not is_disabled
       expect since.outgoing_calls("MAIL ann@example.com").size == if is_due { 1 } else { 0 }
