@@ -98,6 +98,14 @@ test "a customer edits a review, and then deletes it" with scenarios, test_tabs 
   })
 }
 
+test "the time of each step can be read without a mouse" with scenarios, test_tabs {
+  play(() => {
+    ann = joined("ann")
+    tab = ann.open_tab("/reviews/{written(ann, "Quick work.")}")
+    expect tab.has_text(css(".history li"), "Mar 1, 2027, 9:00")
+  })
+}
+
 test "nobody else can open, edit or delete a review as their own" with scenarios {
   play(() => {
     ann = joined("ann")
