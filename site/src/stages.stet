@@ -1,5 +1,5 @@
 // How a review's stage and history are worded for its author and for the firm.
-import widgets/relative_time { RelativeTime }
+import locale
 import ../../src/review { Event, Stage, Step }
 
 pub type Reader = customer | firm
@@ -34,7 +34,7 @@ pub view History(events: List<Event>, reader: Reader) {
       for i, event in events.reversed() key i {
         <li>
           <p>{describe(event.step, @author)}</p>
-          <RelativeTime class="muted" at={event.at} is_past={true}/>
+          <span class="muted">{locale.date_time(event.at)}</span>
         </li>
       }
     </ol>
