@@ -144,3 +144,17 @@ test "a withdrawal that was confirmed holds, even if the server crashes or its d
     expect public_quotes().is_empty()
   })
 }
+
+// The server remembers each save for a day, even one that changes nothing.
+test "one account can save 2,000 times in a day, and no more" with scenarios {
+  set_time_limit(2m)
+  play(() => {
+    (ann, bo) = (joined("ann"), joined("bo"))
+    idle = Server.answers.withdraw(written(ann, "Good."))
+    for _ in 1..2_000 { ann.send(idle) }
+    expect ann.post_call(idle).status() == 429
+    _ = written(bo, "Fine.")
+    wait(25h)
+    ann.send(idle)
+  })
+}
