@@ -33,6 +33,7 @@ One server is for one firm.
 ## Other rules that people will notice
 - A word is whatever lies between spaces or line breaks, so its punctuation is kept or cut with it.
 - A review has up to 2,000 characters, and a customer has up to 20 reviews.
+- An account can save 2,000 times in a day. After that even a withdrawal has to wait.
 - The customer chooses the signature. Changing it counts as editing the review, but saving with no change doesn't.
 - A review has one excerpt at a time. Sending the one that it already has is refused, and leaves the customer's answer as it was.
 - A marketer's ticks aren't saved until they're sent, so the page asks before it's left with unsent ones. They start over if the customer edits the review's text.
