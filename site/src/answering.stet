@@ -23,6 +23,7 @@ pub view AnswerBar(review: ShownReview) {
   // This button can take the place of Withdraw, or of the Approve for an earlier cut, so a press
   // may have been meant for that. One press is only enough if nothing has changed on this screen.
   fn approve() {
+    // allow(unchecked-edit): The question below is asked after any change.
     seen = calls.Seen.of(review)
     if review.stage is not :waiting or review.revision != @opened_revision {
       if not await confirm_publishing(review.stage) { return }
