@@ -19,9 +19,9 @@ The numbers are those of the rules in NOTES.md.
 | 4 | Only its author can answer an excerpt. Their approval or refusal is accepted if their screen is up to date. Their withdrawal is accepted even if it isn't, and leaves nothing of that review public. | They have to be able to sign in. |
 | 4 | Disabling an account retracts all of its excerpts. | That its owner can't approve another afterward is only tested. |
 | 5, 6 | A new cut always waits for a new answer, and editing a review or its signature discards its excerpt. | |
-| 7 | Only its author can write, edit or delete a review. Each of those takes effect if it's accepted, and an up-to-date deletion is accepted. | That a valid review or edit is accepted is only tested. |
+| 7 | Only its author can write, edit or delete a review. Each of those takes effect if it's accepted, and an up-to-date deletion is accepted. A customer's valid review is accepted just if they have fewer than 20. No other customer can change any part of a review. | That a valid edit is accepted is only tested. |
 | 8 | A customer's list has just their own reviews. If they try to open, edit, delete or answer another's, they get the same refusal as if it didn't exist. An excerpt's words and ellipses don't depend on what the cut words were. | Its direction may, if it mixes left-to-right and right-to-left words. Other calls are only tested, and so is that an excerpt hides how many words were cut. Nothing checks what timing gives away. |
-| 9, 10 | Only staff can cut a review, and never their own. They can't add reviews. A valid cut or retraction is accepted if their screen is up to date. | |
+| 9, 10 | Only staff can cut a review, and never their own. They can't add reviews. A valid cut or retraction is accepted if their screen is up to date, and touches no other review. | This goes by accounts, and one person can have two. |
 | 11 | The server refuses a cut unless it's told that the marketer was warned of each caution word in it. The page only tells it so after their yes to a dialog. The customer is sent just the listed words that are cut. | Which spellings count as a caution word is only tested, and so is what the dialog says. This is proved of `excerpts.send`, so a new route that wrote an excerpt's fields itself wouldn't be covered. |
 | 12, 13 | Only staff can add caution words. Only an admin can remove one, or change the firm's profile. | That they can is only tested. |
 
@@ -32,6 +32,7 @@ The proofs are about calls that return. They trust Stet's store, its sign-in and
 ### Checked by the compiler
 - Only `State.rules`, the table's indexes and three functions in src/access.stet can look inside a saved review.
 - Only `excerpts.send` calls `Review.cut`, and only `people.set_disabled` calls `members.disable`.
+- Nothing calls `members.set_name`, and only the withdrawal of an invitation calls `members.remove_account`.
 
 ### Checked as it runs
 - At each change, that only staff set someone else's name. The proved rules in `State.rules` are checked again then too.

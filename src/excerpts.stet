@@ -46,6 +46,7 @@ export mutation send(
   // What's saved is those ticks, on the wording that the marketer saw.
   claim if succeeds { db.review(seen.value.id)?.wording == seen.value.wording }
   claim if succeeds { db.review(seen.value.id)?.excerpt?.ticks == ticks }
+  claim db.reviews.differs_only_at((old db).reviews, seen.value.id)
 
   id = seen.value.id
   var saved = access.review_to_cut(db, staff, tx, id)
@@ -82,6 +83,7 @@ spec fn has_every_warning(
 export mutation retract(staff: Staff, edit db: State, edit tx: Tx, seen: Seen<ShownReview>) {
   claim succeeds == seen.value.is_current(old db)
   claim if succeeds { db.review(seen.value.id)?.excerpt is none }
+  claim db.reviews.differs_only_at((old db).reviews, seen.value.id)
 
   id = seen.value.id
   var saved = access.any_review(db, staff, id).review

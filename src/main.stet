@@ -36,6 +36,10 @@ claim never uses review.Review.cut except [excerpts.send]
 
 // Any other caller would leave up excerpts that their author can no longer withdraw.
 claim never uses members.disable except [people.set_disabled]
+claim never uses members.remove_account except [members.withdraw_invitation]
+
+// Whoever could change a customer's address could sign in as them, and approve their excerpts.
+claim never uses members.set_name
 
 fn main() {
   system.private_file_modes()  // so that this machine's other users can't read what it saves

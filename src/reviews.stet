@@ -5,6 +5,7 @@ import server/private_rows { Private }
 import ./access
 import ./account
 import ./review { Review, Wording }
+import ./roles { Role }
 import ./shown { ShownReview }
 import ./state { State }
 
@@ -30,6 +31,8 @@ export query suggested_signature(user: User, db: State) -> Text {
 
 // Returns the new review's id.
 export mutation write(user: User, edit db: State, edit tx: Tx, wording: Wording) -> Text {
+  claim succeeds
+    == (tx.role < Role.marketer.rank() and access.own_review_ids(old db, user).size < 20)
   claim if succeeds {
     db.author(result) == user.id and db.review(result)?.wording == wording
   }
@@ -66,6 +69,7 @@ export mutation reword(
 export mutation delete(user: User, edit db: State, seen: Seen<ShownReview>) {
   claim succeeds == ((old db).author(seen.value.id) == user.id and seen.value.is_current(old db))
   claim if succeeds { db.review(seen.value.id) is none }
+  claim db.reviews.differs_only_at((old db).reviews, seen.value.id)
 
   id = seen.value.id
   seen.check_unchanged(ShownReview(db, id, access.own_review(db, user, id)))

@@ -147,6 +147,10 @@ pub State is saved_state.Stored {
     kept_answers = tx.keeps_rule("only its author answers an excerpt", answered_by_author)
     proved require kept_answers
 
+    by_insider = all_reviews(before, after, (author, _, _) => author == tx.user_id or is_staff)
+    kept_insiders = tx.keeps_rule("only its author and the staff change a review", by_insider)
+    proved require kept_insiders
+
     recut_waits = all_reviews(before, after, (_, was, now) => {
       not changes.is_new_cut(was, now) or now?.excerpt?.answer is some(:waiting)
     })

@@ -74,6 +74,13 @@ test "a review can't be passed to another author" {
   ) != ""
 }
 
+test "another customer can't take an excerpt down, or erase its history" {
+  was = cut("-++", approval)
+  now = each(uncut(), Review { ..was, history: [] })
+  expect verdict("mo", :marketer, was, uncut()) == ""
+  expect verdict("bo", :customer, was, now) == "only its author and the staff change a review"
+}
+
 test "the firm's staff can't add reviews" {
   expect verdict("ann", :marketer, none, uncut()) == "the firm's staff can't add reviews"
 }
