@@ -210,3 +210,11 @@ test "no cut stretches a direction mark over a word that was outside it" with sc
     }
   })
 }
+
+test "a cut between a foreign word and a score doesn't turn the score around"
+    with scenarios, test_tabs {
+  play(() => {
+    _ = published(joined("ann"), marketer("mo"), "The חומוס gets 1 / 5", "++-+++")
+    expect open_tab("/").texts(css(".excerpt")) == ["The חומוס\u{200e} … 1 / 5"]
+  })
+}
