@@ -218,3 +218,21 @@ test "a cut between a foreign word and a score doesn't turn the score around"
     expect open_tab("/").texts(css(".excerpt")) == ["The חומוס\u{200e} … 1 / 5"]
   })
 }
+
+test "no cut lets a foreign word set the direction of numbers or symbols"
+    with scenarios, test_tabs {
+  language = each(Language.all)
+  var text = "", pattern = ""
+  for before_cut in ["", "2", "—"] {
+    for after_cut in ["1", "$5", "٥", "★"] {
+      text += "{language.word} {language.foreign_word} {before_cut} {language.word} {after_cut} "
+      pattern += if before_cut == "" { "++-+" } else { "+++-+" }
+    }
+  }
+
+  play(() => {
+    _ = published(joined("ann"), marketer("mo"), text, pattern)
+    mark = if language.direction == "rtl" { "\u{200f}" } else { "\u{200e}" }
+    expect not open_tab("/").texts(css(".excerpt"))[0].replace("{mark} …", "").contains("…")
+  })
+}
