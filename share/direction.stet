@@ -48,9 +48,30 @@ fn is_in_rtl_block(c: Char) -> Bool {
     | 0x1e800..=0x1efff
 }
 
+// Returns the invisible marks to draw before the ellipsis at this position, so that what's before
+// a cut doesn't reorder what follows it.
+pub fn marks_at_cut(pieces: [Piece], at: Int, direction: Direction) -> Text {
+  before = pieces[..at]
+  var marks = closing_marks(before)
+
+  // A number is laid out like the last word before it, and the cut may have taken that word.
+  if before.last_where(piece => piece_direction(piece) is not none) is some(previous)
+      and piece_direction(previous) != direction
+      and pieces.get(at + 1) is some(next)
+      and piece_direction(next) != piece_direction(previous) {
+    marks.push_char(if direction is :rtl { '\u{200f}' } else { '\u{200e}' })
+  }
+
+  marks
+}
+
+fn piece_direction(piece: Piece) -> Direction? {
+  if piece is :word(word) { word_direction(word) } else { none }
+}
+
 // Pasted text can be wrapped in invisible marks that force its direction, and a cut may take the
 // closing one. This returns what closes those that have been opened since the last ellipsis.
-pub fn closing_marks(pieces: [Piece]) -> Text {
+fn closing_marks(pieces: [Piece]) -> Text {
   start = (pieces.find_last_where(piece => piece is :ellipsis) else -1) + 1
   var awaited = List<Char>()
   for piece in pieces[start..] {
@@ -70,7 +91,7 @@ pub fn closing_marks(pieces: [Piece]) -> Text {
 fn closer_of(c: Char) -> Char? {
   match c {
     '\u{202a}' | '\u{202b}' | '\u{202d}' | '\u{202e}' => '\u{202c}'  // embeddings and overrides
-    '\u{2066}'..='\u{2068}' => '\u{2069}'  // isolates
+    '\u{2066}'..='\u{2068}' => '\u{2069}'                            // isolates
     else => none
   }
 }

@@ -1,12 +1,12 @@
 // How an excerpt is drawn. Every screen uses this, so it looks the same where it's approved as
 // where it's published.
-import ../../share/direction { closing_marks }
+import ../../share/direction { marks_at_cut }
 import ../../src/review { Quote }
 
 pub view QuoteText(quote: Quote) {
   <blockquote class="prose excerpt" dir={quote.direction.name}>
     for i, piece in quote.pieces key i {
-      if piece is :ellipsis { "{closing_marks(quote.pieces[..i])}" }
+      if piece is :ellipsis { "{marks_at_cut(quote.pieces, i, quote.direction)}" }
       if i > 0 { " " }
       match piece {
         :word(text) => "{text}"
