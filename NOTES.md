@@ -2,9 +2,12 @@
 
 ## Open questions
 The brief is silent on these. Each says what the app does until the owner decides otherwise.
-- **Is a reviewer really a customer?** Anyone who confirms an email address can join and write. Nothing checks a purchase, or stops a marketer from joining under a second address.
+- **Is a reviewer really a customer?** Anyone who confirms an email address can join and write. Nothing checks a purchase, or stops a marketer from joining under a second address and approving their own quote. Invitations wouldn't stop that either, while marketers can send them.
 - **Does a caution word stop an excerpt?** No. The marketer has to acknowledge the warning, and the customer is shown it too.
 - **What is a word in a language without spaces?** Words are split only at spaces, so a run of Chinese or Japanese is kept or cut whole.
+- **May the firm keep asking after a refusal?** Yes. It can retract a refused excerpt and send the same one again, and each time the customer is mailed. Their only way to stop that is to delete the review. They could be given a "Don't ask again".
+- **Do other forms of a caution word count?** No, so each has to be listed. That goes for prefixes and vowel marks in Hebrew and Arabic, and for circled, underlined or small-capital letters.
+- **Is an account's limit of 2,000 saves a day right?** It keeps one account from filling the server's memory, though many together still could. Past it, even a withdrawal has to wait, which is the exception to rule 4.
 
 ## Rules that always hold
 One server is for one firm.
@@ -33,13 +36,13 @@ One server is for one firm.
 ## Other rules that people will notice
 - A word is whatever lies between spaces or line breaks, so its punctuation is kept or cut with it.
 - A review has up to 2,000 characters, and a customer has up to 20 reviews.
-- An account can save 2,000 times in a day. After that even a withdrawal has to wait.
 - The customer chooses the signature. Changing it counts as editing the review, but saving with no change doesn't.
 - A review has one excerpt at a time. Sending the one that it already has is refused, and leaves the customer's answer as it was.
 - A marketer's ticks aren't saved until they're sent, so the page asks before it's left with unsent ones. They start over if the customer edits the review's text.
 - A customer may approve an excerpt that they refused or withdrew, until the firm recuts or retracts it.
 - One press of Approve only publishes an excerpt that has been waiting since the customer opened the screen. For any other, they're asked to confirm.
 - Disabling an account retracts its excerpts, since its owner could no longer withdraw them.
+- Someone who has been invited can't join by themselves, even once the invitation has expired, unless the staff delete it.
 - A customer who joins the staff keeps control of the reviews that they wrote before.
 - A customer is mailed for each excerpt that they're sent, unless it's no longer waiting when the mail goes. If their account is disabled, it goes once that's enabled. The mail has none of their words.
 - The author and the staff see a review's last 30 steps, with the names of the staff and the notes on refusals. A note has up to 300 characters.

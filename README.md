@@ -12,11 +12,11 @@ The numbers are those of the rules in NOTES.md.
 
 | Rule | What `stet prove` shows | Where the proof stops |
 |-|-|-|
-| 1 | A review is split at its spaces and nowhere else. An excerpt has just the ticked words, in their original order, and at least one. | Drawing them on the page is only tested. |
+| 1 | A review is split at its spaces and nowhere else. An excerpt has just the ticked words, in their original order, and at least one. | Drawing them on the page is only tested. Where left-to-right and right-to-left words are mixed, the direction is a guess. |
 | 2 | Each cut has one ellipsis, at the start and the end too, and none is added anywhere else. | The same. |
 | 3 | Only its author can make a quote public, and an approval publishes the very quote that their page sent back with it. | That the page sends what it showed is only tested. |
 | 3, 8 | Each quote that a visitor is sent is the excerpt and signature of a review whose approval stands. Every such review is on some page, with the latest approval first. | That none is listed twice is only tested. |
-| 4 | Only its author can answer an excerpt. Their approval or refusal is accepted if their screen is up to date. Their withdrawal is accepted even if it isn't, and leaves nothing of that review public. | They have to be able to sign in. |
+| 4 | Only its author can answer an excerpt. Their approval or refusal is accepted if their screen is up to date. Their withdrawal is accepted even if it isn't, and leaves nothing of that review public. | They have to be able to sign in, and be under their limit of saves for the day. |
 | 4 | Disabling an account retracts all of its excerpts. | That its owner can't approve another afterward is only tested. |
 | 5, 6 | A new cut always waits for a new answer, and editing a review or its signature discards its excerpt. | |
 | 7 | Only its author can write, edit or delete a review. Each of those takes effect if it's accepted, and an up-to-date deletion is accepted. A customer's valid review is accepted just if they have fewer than 20. No other customer can change any part of a review. | That a valid edit is accepted is only tested. |
@@ -39,12 +39,12 @@ The proofs are about calls that return. They trust Stet's store, its sign-in and
 - As a request is read, the lengths of its texts.
 
 ### Only tested
-`stet test --scripts` tests the rest, which includes the limits of 20 reviews and 200 caution words, the history, the desk, accounts, the mail, races, lost replies, crashes, and all else on the page. src/model.tests compares the server with a plain model over generated steps. src/access.tests plays scenes with a secret and without it, and compares what outsiders are sent.
+`stet test --scripts` tests the rest, which includes the limits of 200 caution words and 2,000 saves a day, the history, the desk, accounts, the mail, races, lost replies, crashes, and all else on the page. src/model.tests compares the server with a plain model over generated steps. src/access.tests plays scenes with a secret and without it, and compares what outsiders are sent.
 
 Nothing shows that a reviewer really was a customer, and whoever runs the server can read its files and its mail.
 
 ## Reading the code
-- share/ has what the server and the page both use. cutting.stet makes an excerpt, and warnings.stet finds caution words.
+- share/ has what the server and the page both use. cutting.stet makes an excerpt, direction.stet keeps it in order on the screen, and warnings.stet finds caution words.
 - src/ is the server. review.stet has the steps that a review takes, state.stet the rules for every change, and access.stet who may see what. privacy.stet is a proof, and never runs.
 - site/src/ is the page, which starts in app.stet.
 
