@@ -11,11 +11,11 @@ import server/password_reset
 import ./account
 import ./account { UserName }
 import ./account_mail
+import ./excerpt_mail
 import ./excerpts
 import ./roles
 import ./roles { Role }
 import ./state { database, State }
-import ./excerpt_mail
 
 // If the role went to whoever joined first, a stranger could take over a new server. If no admin
 // can sign in, a new ADMIN_EMAIL adds another, who can then disable the old ones.
