@@ -6,23 +6,29 @@ import ./words { words_of }
 // These are named as HTML's `dir` names them.
 pub type Direction = ltr | rtl
 
-// A browser would go by the first word that's kept, so a cut could turn the sentence around. If the
-// kept words go both ways, this goes by most of the words in the paragraphs that they come from.
+// A browser would go by the first word that's kept, so a cut could turn the sentence around.
 pub fn direction_of(text: Str, ticks: [Bool]) -> Direction {
-  var kept = List<Direction>(), around = List<Direction>(), start = 0
-  for paragraph in text.lines() {
+  var kept = List<Direction>()
+  for at, word in words_of(text) {
+    if ticks[at] and word_direction(word) is some(direction) { kept.push(direction) }
+  }
+
+  if kept.has(:ltr) and kept.has(:rtl) { source_direction(text, ticks) } else { commonest(kept) }
+}
+
+// Goes by most of the words in the paragraphs that the excerpt comes from.
+pub fn source_direction(text: Str, ticks: [Bool]) -> Direction {
+  var directions = List<Direction>(), start = 0
+  for paragraph in unicode.split_where(text, c => c is '\n' | '\r' | '\u{2028}' | '\u{2029}') {
     words = words_of(paragraph)
-    is_quoted = ticks[start..start + words.size].has(true)
-    for at, word in words {
-      direction = word_direction(word) else continue
-      if is_quoted { around.push(direction) }
-      if ticks[start + at] { kept.push(direction) }
+    if ticks[start..start + words.size].has(true) {
+      directions.append(words.filter_map(word => word_direction(word)))
     }
 
     start += words.size
   }
 
-  if kept.has(:ltr) and kept.has(:rtl) { commonest(around) } else { commonest(kept) }
+  commonest(directions)
 }
 
 // The first one breaks a tie.

@@ -14,5 +14,9 @@ test "a tie goes by the customer's first word, even if that's cut" {
 test "no kind of line break moves a tick to another word" (parts: List<Text>) {
   text = (parts + ["טוב"]).join(each("\n", "\r\n", "\r", "\n\n", "\u{2028}"))
   count = words_of(text).size
-  expect direction_of(text, List.filled_by(count, at => at == count - 1)) is :rtl
+  expect source_direction(text, List.filled_by(count, at => at == count - 1)) is :rtl
+}
+
+test "nor does a byte order mark on a line of its own" {
+  expect source_direction("\u{feff}\nטוב", ticks("-+")) is :rtl
 }

@@ -130,6 +130,16 @@ test "cutting a review's first word doesn't turn the rest around" with scenarios
   })
 }
 
+test "keeping only its foreign words doesn't turn the original around" with scenarios, test_tabs {
+  play(() => {
+    ann = joined("ann")
+    id = published(ann, marketer("mo"), "לדעתי Acme טובים יותר מאשר Zenith", "-+---+")
+    tab = ann.open_tab("/reviews/{id}")
+    expect tab.attribute(css(".original"), "dir") == "rtl"
+    expect tab.attribute(css(".excerpt"), "dir") == "ltr"
+  })
+}
+
 table Language | word: Str | foreign_word: Str | direction: Str {
   english      | "“good”"  | "חומוס"           | "ltr"
   hebrew       | "(טוב)"   | "Acme"            | "rtl"

@@ -1,5 +1,5 @@
 // A review beside its excerpt, with the words that were cut struck out.
-import ../../share/direction { Direction }
+import ../../share/direction { Direction, source_direction }
 import ../../share/warnings { flag_cautions }
 import ../../share/words { words_of }
 import ../../src/shown { ShownReview }
@@ -18,7 +18,7 @@ pub view Comparison(review: ShownReview) {
         words={words}
         ticks={ticks}
         cautions={review.cautions_cut}
-        direction={quote.direction}
+        direction={source_direction(review.wording.text, ticks)}
       />
       <small class="muted">
         "{ticks.count(is_kept => not is_kept)} of {words.size.with_noun("word", "words")} cut"
