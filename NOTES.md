@@ -2,11 +2,6 @@
 
 ## Open questions
 The brief is silent on these. Each says what the app does until the owner decides otherwise.
-- **Is a reviewer really a customer?** Anyone who confirms an email address can join and write. Nothing checks a purchase, or stops a marketer from joining under a second address and approving their own quote. Invitations wouldn't stop that either, while marketers can send them.
-- **Does a caution word stop an excerpt?** No. The marketer has to acknowledge the warning, and the customer is shown it too.
-- **What is a word in a language without spaces?** Words are split only at spaces, so a run of Chinese or Japanese is kept or cut whole.
-- **May the firm keep asking after a refusal?** Yes. It can retract a refused excerpt and send the same one again, and each time the customer is mailed. Their only way to stop that is to delete the review. They could be given a "Don't ask again".
-- **Do other forms of a caution word count?** No, so each has to be listed. That goes for prefixes and vowel marks in Hebrew and Arabic, and for circled, underlined or small-capital letters.
 - **Is an account's limit of 2,000 saves a day right?** It keeps one account from filling the server's memory, though many together still could. Past it, even a withdrawal has to wait, which is the exception to rule 4.
 
 ## Rules that always hold
@@ -15,7 +10,7 @@ One server is for one firm.
 | Who | Sees | Does |
 |-|-|-|
 | A visitor | The firm's name and introduction, and each approved excerpt with its signature and the time of its approval | Joins as a customer |
-| A customer | That, and their own reviews | Writes, edits and deletes them. Approves or refuses an excerpt, and withdraws an approval |
+| A customer | That, and their own reviews | Writes, edits and deletes them. Approves or refuses an excerpt, withdraws an approval, and says "Don't ask again" |
 | A marketer | Every review, the caution list and the list of people | Cuts and retracts excerpts, adds caution words, and invites or disables customers |
 | An admin | The same | That, and removes caution words, describes the firm and gives out roles |
 
@@ -32,15 +27,21 @@ One server is for one firm.
 11. An excerpt that cuts a caution word isn't sent until the marketer has been warned of that word.
 12. Only staff add to the caution list. Only an admin removes from it, so a marketer can't silence a warning.
 13. Only an admin changes the firm's name or introduction.
+14. While I've said "Don't ask again", I'm sent no new excerpt of that review, and only I can lift that.
 
 ## Other rules that people will notice
-- A word is whatever lies between spaces or line breaks, so its punctuation is kept or cut with it.
+- Anyone who confirms an email address may join and review, so one person can have two accounts.
+- A word is whatever lies between spaces or line breaks, so its punctuation is kept or cut with it, and a run of Chinese or Japanese is kept or cut whole.
 - A review has up to 2,000 characters, and a customer has up to 20 reviews.
 - The customer chooses the signature. Changing it counts as editing the review, but saving with no change doesn't.
 - A review has one excerpt at a time. Sending the one that it already has is refused, and leaves the customer's answer as it was.
 - A marketer's ticks aren't saved until they're sent, so the page asks before it's left with unsent ones. They start over if the customer edits the review's text.
 - A customer may approve an excerpt that they refused or withdrew, until the firm recuts or retracts it.
 - One press of Approve only publishes an excerpt that has been waiting since the customer opened the screen. For any other, they're asked to confirm.
+- Each review has a "Don't ask again", which starts off. Only its author turns it on or off, at any stage. Editing, retracting and disabling leave it as it is.
+- "Don't ask again" leaves the present excerpt and its answer alone. The author can still answer, and staff can still retract.
+- Turning on "Don't ask again" drops any mail about that review that's held up. Turning it off sends none.
+- Staff see "Don't ask again" on the desk, and above the words to tick. The history has each change to it, and visitors learn nothing of it.
 - Disabling an account retracts its excerpts, since its owner could no longer withdraw them.
 - Someone who has been invited can't join by themselves, even once the invitation has expired, unless the staff delete it.
 - A customer who joins the staff keeps control of the reviews that they wrote before.
@@ -49,4 +50,5 @@ One server is for one firm.
 - The public page has the latest approval first, and 24 quotes to a page. A quote's line breaks become spaces.
 - An excerpt that mixes left-to-right and right-to-left words is laid out like most of the words in the paragraphs that it comes from, cut or not.
 - The caution list holds up to 200 single words. Warnings go by the list as it is now, and changing it takes no excerpt down.
+- A caution word warns, and doesn't block. Its other forms each have to be listed.
 - Caution words match in capitals, and in bold, italic or full-width letters, whatever the punctuation, digits or emoji around them, or the apostrophes and invisible characters inside them. "Nothing's" also counts as "nothing", and "d'aucun" as "aucun". One in a script without spaces, such as Chinese or Thai, matches anywhere in a run. A new firm starts with a list of common ones.

@@ -6,6 +6,11 @@ A testimonial page for a small firm. Customers write private reviews. A marketer
 
 That needs Node 22.15 or later, and prints the mail that it would send. Open http://127.0.0.1:8081 and sign in. Name the firm from the account menu, and invite marketers at People. Customers join by themselves. Any admin can demote or disable another.
 
+## Limits
+- Anyone who confirms an email address may review, and nothing checks a purchase. So one person can have two accounts, and a marketer could approve their own quote under a second address.
+- A caution word warns the marketer and the customer, and doesn't block the excerpt. Its other forms each have to be listed. That goes for prefixes and vowel marks in Hebrew and Arabic, and for circled, underlined or small-capital letters.
+- Words split only at spaces, so a run of Chinese or Japanese is kept or cut whole.
+
 ## What's proved and what's tested
 ### Proved
 The numbers are those of the rules in NOTES.md.
@@ -41,7 +46,7 @@ The proofs are about calls that return. They trust Stet's store, its sign-in and
 ### Only tested
 `stet test --scripts` tests the rest, which includes the limits of 200 caution words and 2,000 saves a day, the history, the desk, accounts, the mail, races, lost replies, crashes, and all else on the page. src/model.tests compares the server with a plain model over generated steps. src/access.tests plays scenes with a secret and without it, and compares what outsiders are sent.
 
-Nothing shows that a reviewer really was a customer, and whoever runs the server can read its files and its mail.
+Whoever runs the server can read its files and its mail.
 
 ## Reading the code
 - share/ has what the server and the page both use. cutting.stet makes an excerpt, direction.stet keeps it in order on the screen, and warnings.stet finds caution words.
