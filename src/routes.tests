@@ -2,9 +2,9 @@
 import calls { Edit, Seen }
 import tasks
 import test_tabs { css }
-import server/scenarios { kill, start, wait }
+import server/scenarios { TestClient, kill, start, wait }
 import ../share/cutting { ticks }
-import ./account { joined }
+import ./account { joined, signed_in }
 import ./answers { accept }
 import ./excerpts { cut, on_desk }
 import ./main { play }
@@ -145,6 +145,19 @@ test "a withdrawal that was confirmed holds, even if the server crashes or its d
   })
 }
 
+// ## The limit on saves
+
+// Saves a review with no change until that's refused.
+fn use_up_saves(author: TestClient, id: Str) {
+  wording = copy own(author, id).wording
+  idle = Server.reviews.reword(id, Edit.of(wording, wording))
+  for _ in 0..2_000 {
+    if author.post_call(idle).status() != 200 { break }
+  }
+
+  expect author.post_call(idle).status() == 429
+}
+
 // The server remembers each save for a day, even one that changes nothing.
 test "one account can save 2,000 times in a day, and no more" with scenarios {
   set_time_limit(2m)
@@ -156,5 +169,26 @@ test "one account can save 2,000 times in a day, and no more" with scenarios {
     _ = written(bo, "Fine.")
     wait(25h)
     ann.send(idle)
+  })
+}
+
+test "a customer who has used up their saves can withdraw, but not approve again"
+    with scenarios, test_tabs {
+  set_time_limit(5m)
+  play(() => {
+    (ann, mo) = (joined("ann"), marketer("mo"))
+    ids = ["Good.", "Tidy."].map(text => published(ann, mo, text, "+"))
+    use_up_saves(ann, ids[0])
+    for id in ids {
+      tab = signed_in("ann").open_tab("/reviews/{id}")
+      tab.click("Withdraw my approval")
+      expect tab.texts(css(".badge")) == ["Withdrawn"]
+    }
+
+    expect public_quotes().is_empty()
+    kill()
+    start([])
+    expect public_quotes().is_empty()
+    expect ann.post_call(Server.answers.approve(Seen.of(own(ann, ids[0])))).status() == 429
   })
 }
