@@ -2,7 +2,7 @@
 import calls { Edit, Seen }
 import tasks
 import test_tabs { css }
-import server/scenarios { TestClient, kill, start, wait }
+import server/scenarios { TestClient, count_writes_containing, kill, start, stored_rows, wait }
 import ../share/cutting { ticks }
 import ./account { joined, signed_in }
 import ./answers { accept }
@@ -190,5 +190,67 @@ test "a customer who has used up their saves can withdraw, but not approve again
     start([])
     expect public_quotes().is_empty()
     expect ann.post_call(Server.answers.approve(Seen.of(own(ann, ids[0])))).status() == 429
+  })
+}
+
+type Obstacle = nothing_else | lost_request | lost_reply | refused_save | restart | full_disk
+
+test "Withdraw takes a quote down whatever is in its way, with saves left or with none"
+    with scenarios, test_tabs {
+  set_time_limit(5m)
+  has_saves = each(true, false)
+  play(() => {
+    (ann, mo) = (joined("ann"), marketer("mo"))
+    ids = Obstacle.all.map(obstacle => published(ann, mo, obstacle.name, "+"))
+    if not has_saves { use_up_saves(ann, ids[0]) }
+
+    for at, obstacle in Obstacle.all {
+      tab = ann.open_tab("/reviews/{ids[at]}", browser: obstacle.name)
+      match obstacle {
+        :lost_request => tab.set_network(:lost_request(1))
+        :lost_reply => tab.set_network(:lost_reply(1))
+        :refused_save if not has_saves => {
+          tab.click("Delete")
+          tab.click("Delete it")
+        }
+        :restart => {
+          kill()
+          start([])
+        }
+        :full_disk => scenarios.main_host().edit_disk(disk => { disk.free_bytes = 0 })
+        :nothing_else | :refused_save => {}
+      }
+
+      tab.click("Withdraw my approval")
+      wait(45s)
+      expect not public_quotes().has(obstacle.name)
+      expect tab.texts(css(".badge")) == ["Withdrawn"]
+      tab.close()
+    }
+  })
+}
+
+test "past the limit, a withdrawal that takes nothing down stores nothing" with scenarios {
+  set_time_limit(5m)
+  play(() => {
+    ann = joined("ann")
+    id = published(ann, marketer("mo"), "Good.", "+")
+    use_up_saves(ann, id)
+    ann.send(Server.answers.withdraw(id))
+    (rows, writes) = (stored_rows().size, count_writes_containing(id))
+    for _ in 0..100 { ann.send(Server.answers.withdraw(id)) }
+    expect stored_rows().size == rows and count_writes_containing(id) == writes
+  })
+}
+
+test "a late copy of a withdrawal doesn't undo the approval that followed it" with scenarios {
+  play(() => {
+    ann = joined("ann")
+    id = published(ann, marketer("mo"), "Good.", "+")
+    with_one_key = ann.with_header("idempotency-key", "7f3a1c52-9be4-4d06-8a71-c20e5d94b618")
+    with_one_key.send(Server.answers.withdraw(id))
+    accept(ann, id)
+    with_one_key.send(Server.answers.withdraw(id))
+    expect public_quotes() == ["Good."]
   })
 }
