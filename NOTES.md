@@ -1,8 +1,7 @@
 # Notes
 
 ## Open questions
-The brief is silent on these. Each says what the app does until the owner decides otherwise.
-- **Is an account's limit of 2,000 saves a day right?** It keeps one account from filling the server's memory, though many together still could. Past it, even a withdrawal has to wait, which is the exception to rule 4.
+There are none.
 
 ## Rules that always hold
 One server is for one firm.
@@ -33,6 +32,7 @@ One server is for one firm.
 - Anyone who confirms an email address may join and review, so one person can have two accounts.
 - A word is whatever lies between spaces or line breaks, so its punctuation is kept or cut with it, and a run of Chinese or Japanese is kept or cut whole.
 - A review has up to 2,000 characters, and a customer has up to 20 reviews.
+- An account has 2,000 saves in any 24 hours. Past that, every save is refused but a withdrawal.
 - The customer chooses the signature. Changing it counts as editing the review, but saving with no change doesn't.
 - A review has one excerpt at a time. Sending the one that it already has is refused, and leaves the customer's answer as it was.
 - A marketer's ticks aren't saved until they're sent, so the page asks before it's left with unsent ones. They start over if the customer edits the review's text.

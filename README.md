@@ -10,6 +10,7 @@ That needs Node 22.15 or later, and prints the mail that it would send. Open htt
 - Anyone who confirms an email address may review, and nothing checks a purchase. So one person can have two accounts, and a marketer could approve their own quote under a second address.
 - A caution word warns the marketer and the customer, and doesn't block the excerpt. Its other forms each have to be listed. That goes for prefixes and vowel marks in Hebrew and Arabic, and for circled, underlined or small-capital letters.
 - Words split only at spaces, so a run of Chinese or Japanese is kept or cut whole.
+- An account has 2,000 saves a day, and can still withdraw after those. That keeps one account from filling the server's memory, though many together still could.
 
 ## What's proved and what's tested
 ### Proved
@@ -21,7 +22,7 @@ The numbers are those of the rules in NOTES.md.
 | 2 | Each cut has one ellipsis, at the start and the end too, and none is added anywhere else. | The same. |
 | 3 | Only its author can make a quote public, and an approval publishes the very quote that their page sent back with it. | That the page sends what it showed is only tested. |
 | 3, 8 | Each quote that a visitor is sent is the excerpt and signature of a review whose approval stands. Every such review is on some page, with the latest approval first. | That none is listed twice is only tested. |
-| 4 | Only its author can answer an excerpt. Their approval or refusal is accepted if their screen is up to date. Their withdrawal is accepted even if it isn't, and leaves nothing of that review public. | They have to be able to sign in, and be under their limit of saves for the day. |
+| 4 | Only its author can answer an excerpt. Their approval or refusal is accepted if their screen is up to date. Their withdrawal is accepted even if it isn't, and leaves nothing of that review public. | They have to be able to sign in, and be under their limit of saves to approve or refuse. The withdrawal's proof is of its transaction, `answers.take_down`. That the route runs that, even past the limit, is only tested. |
 | 4 | Disabling an account retracts all of its excerpts. | That its owner can't approve another afterward is only tested. |
 | 5, 6 | A new cut always waits for a new answer, and editing a review or its signature discards its excerpt. | |
 | 7 | Only its author can write, edit or delete a review. Each of those takes effect if it's accepted, and an up-to-date deletion is accepted. A customer's valid review is accepted just if they have fewer than 20. No other customer can change any part of a review. | That a valid edit is accepted is only tested. |

@@ -1,10 +1,12 @@
 // A customer's answer to an excerpt of their review.
 import calls { Seen }
-import server/backend { Tx, User }
+import error
+import server/backend { Request, Tx, User }
+import server/http
 import ./access
 import ./review { Note }
 import ./shown { ShownReview }
-import ./state { State }
+import ./state { database, State }
 
 const has_changed =
   "This has changed since you saw it, so your answer wasn't saved. Please read it again."
@@ -47,9 +49,27 @@ export mutation refuse(
   db.replace_review(id, saved)
 }
 
-// This takes no Seen, since a screen that's out of date mustn't keep someone's words up. Nor must a
-// server that's short of room.
-export mutation withdraw(user: User, edit db: State, edit tx: Tx, id: Text) {
+// This takes no Seen, since a screen that's out of date mustn't keep someone's words up. Nor must
+// the limit on saves, which would refuse a mutation that took `db` before it ran.
+export mutation withdraw(request: Request, user: User, id: Text) {
+  safe to repeat
+
+  // The limit counts the requests that are remembered, and `change` remembers none.
+  take_down_once(request, user, id) catch _ {
+    database.change(user, (db, tx) => take_down(user, edit db, edit tx, id))
+  }
+}
+
+// Remembers the request, so that a late copy of it can't undo a newer approval.
+fn take_down_once(request: Request, user: User, id: Text) {
+  _ = database.write(request, user, (db, tx) => {
+    take_down(user, edit db, edit tx, id) catch _ { fail error.not_found() }
+    http.empty(204)
+  })
+}
+
+// This only writes if a quote comes down, so it can't write more often than the author approves.
+pub fn take_down(user: User, edit db: State, edit tx: Tx, id: Text) {
   claim succeeds == ((old db).reviews.row(id)?.owner == user.id)
   claim only_answers(old db, db, id)
   claim if succeeds {
@@ -57,6 +77,7 @@ export mutation withdraw(user: User, edit db: State, edit tx: Tx, id: Text) {
   }
 
   var saved = access.own_review(db, user, id)
+  if saved.approved_at() is none { return }
   saved.withdraw(tx.now)
   db.replace_review(id, saved)
   tx.allow_when_full()

@@ -9,6 +9,7 @@ import ./shown { ShownReview }
 import ./state { State }
 
 // Each export that a customer can aim at a review, with its arguments. Add a case for a new one.
+// For a withdrawal, this covers its transaction.
 pub type Attempt =
   | open(id: Text)
   | reword(id: Text, change: Edit<Wording>)
@@ -31,7 +32,7 @@ fn reply_to(attempt: Attempt, user: User, edit db: State, edit tx: Tx) -> Reply 
     :delete(seen) => reviews.delete(user, edit db, seen)
     :approve(seen) => answers.approve(user, edit db, edit tx, seen)
     :refuse(seen, note) => answers.refuse(user, edit db, edit tx, seen, note)
-    :withdraw(id) => answers.withdraw(user, edit db, edit tx, id)
+    :withdraw(id) => answers.take_down(user, edit db, edit tx, id)
   }
 
   :done

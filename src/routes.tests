@@ -1,5 +1,5 @@
 // What happens between people, and when the network or the server lets them down.
-import calls { Edit, Seen }
+import calls { Edit, ExportCall, Seen }
 import tasks
 import test_tabs { css }
 import server/scenarios { TestClient, count_writes_containing, kill, start, stored_rows, wait }
@@ -147,10 +147,14 @@ test "a withdrawal that was confirmed holds, even if the server crashes or its d
 
 // ## The limit on saves
 
-// Saves a review with no change until that's refused.
-fn use_up_saves(author: TestClient, id: Str) {
+// A call that saves a review with no change.
+fn idle_save(author: TestClient, id: Str) -> ExportCall<Wording> {
   wording = copy own(author, id).wording
-  idle = Server.reviews.reword(id, Edit.of(wording, wording))
+  Server.reviews.reword(id, Edit.of(wording, wording))
+}
+
+fn use_up_saves(author: TestClient, id: Str) {
+  idle = idle_save(author, id)
   for _ in 0..2_000 {
     if author.post_call(idle).status() != 200 { break }
   }
@@ -163,12 +167,12 @@ test "one account can save 2,000 times in a day, and no more" with scenarios {
   set_time_limit(2m)
   play(() => {
     (ann, bo) = (joined("ann"), joined("bo"))
-    idle = Server.answers.withdraw(written(ann, "Good."))
-    for _ in 1..2_000 { ann.send(idle) }
+    idle = idle_save(ann, written(ann, "Good."))
+    for _ in 1..2_000 { _ = ann.send(idle) }
     expect ann.post_call(idle).status() == 429
     _ = written(bo, "Fine.")
     wait(25h)
-    ann.send(idle)
+    _ = ann.send(idle)
   })
 }
 
