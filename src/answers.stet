@@ -1,9 +1,10 @@
-// A customer's answer to an excerpt of their review.
+// A customer's answer to an excerpt of their review, and whether they'll hear of another.
 import calls { Seen }
 import error
 import server/backend { Request, Tx, User }
 import server/http
 import ./access
+import ./excerpt_mail
 import ./review { Note }
 import ./shown { ShownReview }
 import ./state { database, State }
@@ -83,14 +84,30 @@ pub fn take_down(user: User, edit db: State, edit tx: Tx, id: Text) {
   tx.allow_when_full()
 }
 
+// This takes no Seen either, or the firm could hold it off by sending one excerpt after another.
+export mutation set_dont_ask_again(user: User, edit db: State, edit tx: Tx, id: Text, is_on: Bool) {
+  claim succeeds == ((old db).author(id) == user.id)
+  claim if succeeds { db.review(id)?.dont_ask_again == is_on }
+  claim db.reviews.differs_only_at((old db).reviews, id)
+  claim db.review(id)?.wording == (old db).review(id)?.wording
+  claim db.review(id)?.excerpt == (old db).review(id)?.excerpt
+
+  var saved = access.own_review(db, user, id)
+  saved.set_dont_ask_again(is_on, tx.now)
+  db.replace_review(id, saved)
+  if is_on { excerpt_mail.cancel(edit tx, id) }
+}
+
 spec fn may_answer(db: State, user: User, seen: ShownReview) -> Bool {
   db.author(seen.id) == user.id and seen.is_current(db) and seen.excerpt is not none
 }
 
-// This review's author, wording and cut stay as they were, and so does every other review.
+// This review's author, wording, cut and "Don't ask again" stay as they were, and so does every
+// other review.
 spec fn only_answers(before: State, after: State, id: Str) -> Bool {
   after.reviews.differs_only_at(before.reviews, id)
     and after.author(id) == before.author(id)
     and after.review(id)?.wording == before.review(id)?.wording
     and after.review(id)?.excerpt?.ticks == before.review(id)?.excerpt?.ticks
+    and after.review(id)?.dont_ask_again == before.review(id)?.dont_ask_again
 }

@@ -1,10 +1,10 @@
 import test_tabs { css }
-import server/scenarios { TestClient, becomes_true, wait }
+import server/scenarios { TestClient, anonymous, becomes_true, checkpoint, kill, start, wait }
 import ./account { joined, signed_in }
-import ./excerpts { cut }
+import ./excerpts { cut, on_desk }
 import ./main { play }
-import ./people { marketer }
-import ./reviews { own, written }
+import ./people { id_of, marketer }
+import ./reviews { own, rewrite, written }
 import ./wall { public_quotes, published }
 
 pub fn accept(author: TestClient, id: Str) {
@@ -228,5 +228,81 @@ test "a review can't be approved before there's an excerpt" with scenarios {
     ann = joined("ann")
     expect accept(ann, written(ann, "Good wood.")) fails e
       and e.message == "There's no excerpt to answer."
+  })
+}
+
+// ## Don't ask again
+
+test "Don't ask again stops every excerpt of that review, until its author lifts it"
+    with scenarios {
+  play(() => {
+    (ann, bo, mo) = (joined("ann"), joined("bo"), marketer("mo"))
+    id = written(ann, "Not good at all")
+    cut(mo, id, "-+--", ["not"])
+    wait(1m)
+    since = checkpoint()
+    ann.send(Server.answers.refuse(Seen.of(own(ann, id)), ""))
+    ann.send(Server.answers.set_dont_ask_again(id, true))
+    mo.send(Server.excerpts.retract(on_desk(mo, id)))
+    for pattern in ["-+--", "-+++"] {
+      expect cut(mo, id, pattern, ["not"]) fails e and e.message.contains("Don't ask again")
+    }
+
+    rewrite(ann, id, "Not good at first")
+    for is_disabled in [true, false] {
+      mo.send(Server.people.set_disabled(id_of(mo, "ann"), is_disabled))
+    }
+
+    kill()
+    start([])
+    lifting = Server.answers.set_dont_ask_again(id, false)
+    for other in [mo, signed_in("admin"), bo] {
+      reply = other.post_call(lifting)
+      missing = other.post_call(Server.answers.set_dont_ask_again("no-such-id", false))
+      expect reply.status() == 404 and missing.status() == 404 and reply.body == missing.body
+    }
+
+    ann_again = signed_in("ann")
+    expect own(ann_again, id).dont_ask_again
+    ann_again.send(lifting)
+    wait(1m)
+    expect since.outgoing_calls("MAIL").is_empty()
+    cut(mo, id, "++++")
+    wait(1m)
+    expect since.outgoing_calls("MAIL ann@example.com").size == 1
+  })
+}
+
+test "it leaves a public quote up, and the author's other reviews open" with scenarios {
+  play(() => {
+    (ann, mo) = (joined("ann"), marketer("mo"))
+    (id, _) = (published(ann, mo, "Good wood.", "++"), published(ann, mo, "Tidy.", "+"))
+    (wall, earlier_screen) = (anonymous().post_call(Server.wall.page(1)), on_desk(mo, id))
+    wait(1h)
+    ann.send(Server.answers.set_dont_ask_again(id, true))
+    expect cut(mo, id, "+-") fails e and e.kind is :forbidden
+    expect mo.send(Server.excerpts.send(earlier_screen, [true, false], [])) fails e
+      and e.code == "changed_elsewhere"
+    expect anonymous().post_call(Server.wall.page(1)).body == wall.body
+    cut(mo, written(ann, "Bad glue."), "++")
+  })
+}
+
+test "it drops a mail that's held up for good, and the excerpt can still be approved"
+    with scenarios {
+  play(() => {
+    (ann, mo) = (joined("ann"), marketer("mo"))
+    id = written(ann, "Good wood.")
+    scenarios.set_peer("smtp", :down)
+    cut(mo, id, "++")
+    wait(1m)
+    ann.send(Server.answers.set_dont_ask_again(id, true))
+    ann.send(Server.answers.set_dont_ask_again(id, each(true, false)))
+    since = checkpoint()
+    scenarios.set_peer("smtp", :ok)
+    wait(2h)
+    expect since.outgoing_calls("MAIL").is_empty()
+    accept(ann, id)
+    expect public_quotes() == ["Good wood."]
   })
 }

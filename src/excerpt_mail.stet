@@ -16,9 +16,11 @@ Requests is jobs.Queue { name = "approval-requests" }
 // The job is saved with the excerpt, so a crash or a relay that's down only delays the mail. It
 // replaces any job for an earlier cut.
 pub fn ask_for_answer(edit tx: Tx, review_id: Str) {
-  Requests {}.remove_for(edit tx, review_id)
+  cancel(edit tx, review_id)
   Requests {}.add(edit tx, review_id, review_id)
 }
+
+pub fn cancel(edit tx: Tx, review_id: Str) { Requests {}.remove_for(edit tx, review_id) }
 
 // For an author who has just been enabled, since nothing was mailed to them while they weren't.
 pub fn ask_for_missed_answers(db: State, edit tx: Tx, author_id: Str) {

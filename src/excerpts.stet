@@ -34,10 +34,12 @@ export mutation send(
 ) {
   spec words = words_of(seen.value.wording.text)
 
-  // It accepts just a new cut of someone else's review, as that is now, with all of its warnings.
+  // It accepts just a new cut of someone else's review, as that is now, with all of its warnings,
+  // unless they've said "Don't ask again".
   claim succeeds
     == (seen.value.is_current(old db)
       and (old db).author(seen.value.id) != tx.user_id
+      and not seen.value.dont_ask_again
       and ticks.size == words.size
       and ticks.has(true)
       and seen.value.excerpt?.ticks != ticks

@@ -17,6 +17,7 @@ pub type Attempt =
   | approve(seen: Seen<ShownReview>)
   | refuse(seen: Seen<ShownReview>, note: Note)
   | withdraw(id: Text)
+  | set_dont_ask_again(id: Text, is_on: Bool)
 
 type Reply = opened(ShownReview) | reworded(Wording) | done
 type Outcome<E> = replied(Reply) | refused(E)
@@ -33,6 +34,7 @@ fn reply_to(attempt: Attempt, user: User, edit db: State, edit tx: Tx) -> Reply 
     :approve(seen) => answers.approve(user, edit db, edit tx, seen)
     :refuse(seen, note) => answers.refuse(user, edit db, edit tx, seen, note)
     :withdraw(id) => answers.take_down(user, edit db, edit tx, id)
+    :set_dont_ask_again(id, is_on) => answers.set_dont_ask_again(user, edit db, edit tx, id, is_on)
   }
 
   :done

@@ -30,19 +30,23 @@ pub type Step =
   | approved
   | refused(note: Note)
   | withdrawn
+  | stopped_asking
+  | allowed_asking
 
 // An event has none of the review's words, so those that the customer edits out are gone.
 pub data Event { step: Step, at: Moment }
 
 const max_events = 30
 
-// `revision` goes up at each step, so a late answer can't pass for one to a newer excerpt.
+// `revision` goes up whenever the wording, the excerpt or its answer changes, so a late answer
+// can't pass for one to a newer excerpt.
 pub data Review {
   wording: Wording,
   excerpt: Excerpt? = none,
   written_at: Moment,
   revision: Int = 1,
   history: List<Event> = [],
+  dont_ask_again: Bool = false,
 } where excerpt is not some(cut) or fits(cut.ticks, wording.text)
 
 pub type Stage = uncut | waiting | public | refused | withdrawn
@@ -117,13 +121,24 @@ fn Review.answer(edit self, answer: Answer, step: Step, now: Moment) {
   @record(step, now)
 }
 
+pub fn Review.set_dont_ask_again(edit self, is_on: Bool, now: Moment) {
+  if is_on == @dont_ask_again { return }
+  @dont_ask_again = is_on
+  @add_to_history(if is_on { :stopped_asking } else { :allowed_asking }, now)
+}
+
 // ## The firm's steps
 
 pub fn Review.cut(edit self, ticks: [Bool], staff_name: Str, now: Moment) {
-  claim succeeds == (fits(ticks, @wording.text) and (old @excerpt)?.ticks != ticks)
+  claim succeeds
+    == (not old @dont_ask_again and fits(ticks, @wording.text) and (old @excerpt)?.ticks != ticks)
   claim @wording == old @wording
   claim if succeeds {
     @excerpt is some(sent) and sent.ticks == ticks and sent.answer is :waiting
+  }
+
+  if @dont_ask_again {
+    fail calls.forbidden("The customer has said “Don't ask again” about this review.")
   }
 
   if not ticks.has(true) { fail calls.invalid("Tick at least one word to keep.") }
@@ -147,6 +162,10 @@ pub fn Review.retract(edit self, staff_name: Str, now: Moment) {
 
 fn Review.record(edit self, step: Step, now: Moment) {
   @revision += 1
+  @add_to_history(step, now)
+}
+
+fn Review.add_to_history(edit self, step: Step, now: Moment) {
   @history.push(Event { step, at: now })
   if @history.size > max_events { _ = @history.remove(0) }
 }

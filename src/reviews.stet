@@ -57,6 +57,7 @@ export mutation reword(
 
   // The review is either untouched or left with no excerpt.
   claim identical(db.review(id), (old db).review(id)) or db.review(id)?.excerpt is none
+  claim db.review(id)?.dont_ask_again == (old db).review(id)?.dont_ask_again
   claim db.reviews.differs_only_at((old db).reviews, id)
 
   var saved = access.own_review(db, user, id)

@@ -16,6 +16,7 @@ pub data ShownReview {
   cautions_cut: List<Text>,
   written_at: Moment,
   history: List<Event>,
+  dont_ask_again: Bool,
 }
 
 pub fn ShownReview.new(db: State, id: Str, saved: Review) -> ShownReview {
@@ -28,7 +29,7 @@ pub fn ShownReview.new(db: State, id: Str, saved: Review) -> ShownReview {
     }
   }
 
-  Review { wording, excerpt, written_at, revision, history } = saved
+  Review { wording, excerpt, written_at, revision, history, dont_ask_again } = saved
   ShownReview {
     id,
     revision,
@@ -39,6 +40,7 @@ pub fn ShownReview.new(db: State, id: Str, saved: Review) -> ShownReview {
     cautions_cut: if excerpt is some(sent) { db.warnings_for(saved, sent.ticks) } else { [] },
     written_at,
     history,
+    dont_ask_again,
   }
 }
 

@@ -174,6 +174,20 @@ pub State is saved_state.Stored {
     kept_consent =
       tx.keeps_rule("only its author makes a quote public, just as it was offered", has_consent)
     proved require kept_consent
+
+    set_by_author = all_reviews(before, after, (author, was, now) => {
+      author == tx.user_id or was?.dont_ask_again == now?.dont_ask_again
+    })
+
+    kept_choice = tx.keeps_rule("only its author changes Don't ask again", set_by_author)
+    proved require kept_choice
+
+    not_asked = all_reviews(before, after, (_, was, now) => {
+      was?.dont_ask_again != true or not changes.is_new_cut(was, now)
+    })
+
+    kept_peace = tx.keeps_rule("there's no new cut after Don't ask again", not_asked)
+    proved require kept_peace
   }
 }
 

@@ -111,10 +111,24 @@ test "an excerpt doesn't outlast an edit, even of a word that it cuts" {
     == "editing a review discards its excerpt"
 }
 
-// Whatever breaks the last rule breaks an earlier one first, so its test is tried by itself.
+// Whatever breaks the rule of consent breaks an earlier one first, so its test is tried by itself.
 test "a quote is newly public if it's approved, and visitors couldn't read it before" {
   now = cut("-++", approval)
   expect changes.newly_public(each(cut("-++", :withdrawn), cut("+++", approval)), now)
     == now.quote()
   expect changes.newly_public(now, each(now, cut("--+", :waiting))) is none
+}
+
+test "only its author changes Don't ask again" {
+  stopped = Review { ..uncut(), dont_ask_again: true }
+  (was, now) = each((uncut(), stopped), (stopped, uncut()))
+  expect verdict("ann", :customer, was, now) == ""
+  expect verdict("mo", :admin, was, now) == "only its author changes Don't ask again"
+}
+
+test "there's no new cut after Don't ask again" {
+  was = Review { ..each(uncut(), cut("+++", approval)), dont_ask_again: true }
+  expect verdict("mo", :marketer, was, Review { ..was, excerpt: none }) == ""
+  expect verdict("mo", :marketer, was, Review { ..cut("-++", :waiting), dont_ask_again: true })
+    == "there's no new cut after Don't ask again"
 }

@@ -51,5 +51,7 @@ fn describe(step: Step, author: Str) -> Text {
     :refused(note) if note.is_blank() => "{author} refused the excerpt"
     :refused(note) => "{author} refused the excerpt: “{note}”"
     :withdrawn => "{author} withdrew the approval"
+    :stopped_asking => "{author} turned on “Don't ask again”"
+    :allowed_asking => "{author} turned off “Don't ask again”"
   }
 }
