@@ -25,7 +25,7 @@ pub fn cancel(edit tx: Tx, review_id: Str) { Requests {}.remove_for(edit tx, rev
 // For an author who has just been enabled, since nothing was mailed to them while they weren't.
 pub fn ask_for_missed_answers(db: State, edit tx: Tx, author_id: Str) {
   for id in db.reviews.all_with_key(it => it.author, author_id).keys() {
-    if db.reviews.find(it => it.waiting, id) is not none { ask_for_answer(edit tx, id) }
+    if db.reviews.find(it => it.to_ask, id) is not none { ask_for_answer(edit tx, id) }
   }
 }
 
@@ -36,7 +36,7 @@ pub fn send_requests() {
 
 fn send(review_id: Str) {
   db = database.state()
-  (_, stored) = db.reviews.find(it => it.waiting, review_id) else return
+  (_, stored) = db.reviews.find(it => it.to_ask, review_id) else return
   author = database.members().get(stored.owner) else return
   if author.disabled { return }
 
@@ -51,7 +51,12 @@ fn send(review_id: Str) {
     text: "{db.firm.name} would like to quote your review.\n\n{link}\n\n{closing}",
   }
 
-  with mail.Transport = mailer.relay { jobs.require_sent(mail.try_send("", message)) }
+  // A relay can be slow, so this looks again just before the mail's last line.
+  verdict = mail.try_send_smtp_if(mailer.relay, "", message, () => {
+    database.state().reviews.find(it => it.to_ask, review_id) is not none
+  })
+
+  jobs.require_sent(verdict)
 }
 
 const closing =

@@ -1,6 +1,7 @@
 import test_tabs { open_tab }
-import server/scenarios { checkpoint, last_as_reply, wait }
-import ./account { joined, sign_in_by_form }
+import server/scenarios { checkpoint, kill, last_as_reply, start, wait }
+import ./account { joined, sign_in_by_form, signed_in }
+import ./answers
 import ./excerpts { cut, on_desk }
 import ./main { play }
 import ./people { id_of, marketer }
@@ -76,7 +77,29 @@ test "a customer who is let back in is mailed about an excerpt that came meanwhi
   })
 }
 
-type Step = recut | retract | disable | enable | stop_relay | start_relay
+test "a mail that a slow relay is holding up is dropped at Don't ask again" with scenarios {
+  play(() => {
+    (ann, mo, is_on) = (joined("ann"), marketer("mo"), each(true, false))
+    id = written(ann, "Splendid.")
+
+    // The test plays the relay, and is slow to greet the server.
+    kill()
+    scenarios.listen_at("relay", 2525)
+    start(["SMTP=127.0.0.1:2525"])
+    cut(mo, id, "+")
+    wait(5s)
+    ann.send(Server.answers.set_dont_ask_again(id, is_on))
+    var heard = ""
+    for answer in ["220 hello", "250 relay", "250 sender", "250 recipient", "354 go on"] {
+      for reply in scenarios.write("relay", "{answer}\r\n", 2s) { heard.add(reply.body) }
+    }
+
+    // A relay only takes a mail once it has the line with a dot.
+    expect heard.contains("RCPT TO:<ann@example.com>") and heard.contains("\r\n.\r\n") != is_on
+  })
+}
+
+type Step = recut | retract | disable | enable | stop_relay | start_relay | say_stop | lift_stop
 type Steps = List<Step> where 8 <= it.size <= 16
 
 test "a waiting excerpt is mailed just once, as soon as its author can be reached" (steps: Steps)
@@ -84,10 +107,11 @@ test "a waiting excerpt is mailed just once, as soon as its author can be reache
   set_time_limit(5m)
   play(() => {
     (mo, id) = (marketer("mo"), written(joined("ann"), "Splendid banisters."))
-    var is_owed = false, is_disabled = false, is_relay_up = true, recuts = 0
+    var is_owed = false, is_disabled = false, is_relay_up = true, is_stopped = false, recuts = 0
     for step in steps {
       since = checkpoint()
       match step {
+        :recut if is_stopped => { expect cut(mo, id, "++") fails e and e.kind is :forbidden }
         :recut => {
           cut(mo, id, ["+-", "-+"][recuts % 2])
           recuts += 1
@@ -102,9 +126,14 @@ test "a waiting excerpt is mailed just once, as soon as its author can be reache
           is_relay_up = step is :start_relay
           scenarios.set_peer("smtp", if is_relay_up { :ok } else { :down }, optional: true)
         }
+        :say_stop | :lift_stop if is_disabled => {}
+        :say_stop | :lift_stop => {
+          is_stopped = step is :say_stop
+          signed_in("ann").send(Server.answers.set_dont_ask_again(id, is_stopped))
+        }
       }
 
-      if step is :retract | :disable { is_owed = false }
+      if is_stopped or step is :retract | :disable { is_owed = false }
       wait(if step is :start_relay { 11m } else { 10s })
       if not is_relay_up { continue }
       is_due = is_owed and not is_disabled

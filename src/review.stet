@@ -80,6 +80,8 @@ pub fn Review.stage(self) -> Stage {
   }
 }
 
+pub fn Review.may_ask_for_answer(self) -> Bool { @stage() is :waiting and not @dont_ask_again }
+
 pub fn Review.changed_at(self) -> Moment { @history.last()?.at else @written_at }
 
 // Returns none unless an approval stands.

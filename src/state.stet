@@ -37,14 +37,14 @@ const usual_cautions: List<Text> = [
 pub data ReviewIndexes {
   author: store.Index<Text>,
   approved: store.Index<Moment>,
-  waiting: store.Index<Text>,
+  to_ask: store.Index<Text>,
 }
 
 pub ReviewIndexes is store.Indexes<Text, Private<Review>> {
   fn add_keys(edit self, id: Text, stored: Private<Review>) {
     @author.add(stored.owner)
     if stored.read_for_index(@approved).approved_at() is some(at) { @approved.add(at) }
-    if stored.read_for_index(@waiting).stage() is :waiting { @waiting.add_unique(id) }
+    if stored.read_for_index(@to_ask).may_ask_for_answer() { @to_ask.add_unique(id) }
   }
 }
 
