@@ -27,6 +27,7 @@ main > section { border-top: 1px solid var(--border) }
 
 main.reading { max-width: 48rem }
 main > form.card, main > p.alert, main > p.empty { max-width: none }
+.badges { --gap: 0.25rem; flex-wrap: wrap; padding-block: 0.25rem }
 .bare { margin: 0; padding: 0; list-style: none }
 
 /* A customer's words, wherever they're shown */

@@ -4,6 +4,7 @@ import ./account { joined, signed_in }
 import ./excerpts { cut, on_desk }
 import ./main { play }
 import ./people { id_of, marketer }
+import ./review { Stage }
 import ./reviews { own, rewrite, written }
 import ./wall { public_quotes, published }
 
@@ -304,5 +305,72 @@ test "it drops a mail that's held up for good, and the excerpt can still be appr
     expect since.outgoing_calls("MAIL").is_empty()
     accept(ann, id)
     expect public_quotes() == ["Good wood."]
+  })
+}
+
+test "its box is on the author's screen at every stage, and the history has each change"
+    with scenarios, test_tabs {
+  play(() => {
+    (ann, stage) = (joined("ann"), each(Stage.all))
+    id = written(ann, "Good wood.")
+    if stage is not :uncut { cut(marketer("mo"), id, "++") }
+    if stage is :public | :withdrawn { accept(ann, id) }
+    tab = ann.open_tab("/reviews/{id}")
+    if stage is :withdrawn { tab.click("Withdraw my approval") }
+    if stage is :refused {
+      tab.click("Refuse")
+      tab.click("Refuse it")
+    }
+
+    expect not tab.is_checked("Don't ask again")
+    for is_on in [true, false] {
+      tab.click("Don't ask again")
+      expect tab.is_checked("Don't ask again") == is_on
+      expect own(ann, id).dont_ask_again == is_on and own(ann, id).stage == stage
+    }
+
+    expect tab.texts(css(".history p"))[..2]
+      == ["You turned off “Don't ask again”", "You turned on “Don't ask again”"]
+  })
+}
+
+test "ticking it doesn't get in the way of an answer on the same screen" with scenarios, test_tabs {
+  play(() => {
+    (ann, approves) = (joined("ann"), each(true, false))
+    id = written(ann, "Good wood.")
+    cut(marketer("mo"), id, "++")
+    tab = ann.open_tab("/reviews/{id}")
+    tab.click("Don't ask again")
+    if approves {
+      tab.click("Approve this excerpt")
+    } else {
+      tab.click("Refuse")
+      tab.click("Refuse it")
+    }
+
+    expect own(ann, id).stage == if approves { :public } else { :refused }
+    expect tab.is_checked("Don't ask again")
+  })
+}
+
+test "staff see it on the desk and above the words, and an open screen keeps its ticks"
+    with scenarios, test_tabs {
+  play(() => {
+    (ann, mo) = (joined("ann"), marketer("mo"))
+    (id, _) = (written(ann, "Good wood."), written(ann, "Bad glue."))
+    (tab, notice) = (mo.open_tab("/desk/{id}"), css("header + .alert"))
+    tab.click("wood.")
+    expect tab.count(notice) == 0
+
+    ann.send(Server.answers.set_dont_ask_again(id, true))
+    expect becomes_true(15s, () => tab.is_disabled("Send for approval"))
+    expect tab.has_text(notice, "ann has said “Don't ask again”")
+    expect tab.texts(css(".history p"))[0] == "The customer turned on “Don't ask again”"
+    expect mo.open_tab("/desk", browser: "phone").texts(css("td .badge"))
+      == ["To cut", "Don't ask again", "To cut"]
+
+    ann.send(Server.answers.set_dont_ask_again(id, false))
+    expect becomes_true(15s, () => not tab.is_disabled("Send for approval"))
+    expect tab.count(notice) == 0 and tab.is_visible("1 of 2 words kept")
   })
 }

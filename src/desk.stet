@@ -8,7 +8,14 @@ import ./account
 import ./review { Stage }
 import ./state { State }
 
-pub data DeskRow { id: Text, customer: Text, text: Text, stage: Stage, changed_at: Moment }
+pub data DeskRow {
+  id: Text,
+  customer: Text,
+  text: Text,
+  stage: Stage,
+  dont_ask_again: Bool,
+  changed_at: Moment,
+}
 
 pub DeskRow is fields.Fields
 
@@ -22,6 +29,7 @@ export query list(staff: Staff, db: State, stage: Stage?, query: Query) -> Desk 
     customer: account.name_of(db, found.author_id),
     text: found.review.wording.text,
     stage: found.review.stage(),
+    dont_ask_again: found.review.dont_ask_again,
     changed_at: found.review.changed_at(),
   })
 

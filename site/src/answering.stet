@@ -1,4 +1,4 @@
-// The buttons by which a customer approves an excerpt, refuses it or takes it down.
+// How a customer approves an excerpt, refuses it, takes it down, or asks for no more.
 import calls
 import icons { Icon }
 import widgets/dialog
@@ -69,6 +69,26 @@ pub view AnswerBar(review: ShownReview) {
       </form>
     </dialog.Dialog>
   }
+}
+
+pub view DontAskAgain(review: ShownReview) {
+  live is_on =
+    Server.answers.set_dont_ask_again.pending_for(review.id)?.is_on else review.dont_ask_again
+
+  <div>
+    <label>
+      <input
+        type="checkbox"
+        aria-describedby="dont-ask-hint"
+        checked={@is_on}
+        on.change={Server.answers.set_dont_ask_again(review.id, checked)}
+      />
+      "Don't ask again"
+    </label>
+    <small id="dont-ask-hint" class="muted">
+      "While this is ticked, the firm can't send you a new excerpt of this review, or mail you about it. It doesn't take a quote down."
+    </small>
+  </div>
 }
 
 fn confirm_publishing(stage: Stage) -> Bool {

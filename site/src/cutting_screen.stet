@@ -43,6 +43,11 @@ view CuttingScreen(id: Text) at "/desk/{id}" in Shell {
         <StageBadge stage={@review.stage} reader={:firm}/>
       </div>
     </header>
+    if @review.dont_ask_again {
+      <p class="alert warning" role="alert">
+        "{@opened.customer} has said “Don't ask again”, so no new excerpt of this review can be sent. Only they can lift that."
+      </p>
+    }
     <SentExcerpt review={@review}/>
     if @opened.may_cut {
       <Cutter
@@ -116,12 +121,14 @@ view Cutter(review: ShownReview, caution_list: List<Text>, on.send: Cut) {
       <CautionWarning cautions={@warned_of}/>
       <button
         class="primary"
-        disabled={@is_sent or not @ticks.has(true)}
+        disabled={review.dont_ask_again or @is_sent or not @ticks.has(true)}
         on.click={await on.send(Cut { ticks: @ticks, warned_of: @warned_of })}
       >
         <Icon name={icons.send}/>"Send for approval"
       </button>
-      if @is_sent {
+      if review.dont_ask_again {
+        <small class="muted">"The customer has said “Don't ask again”."</small>
+      } else if @is_sent {
         <small class="muted">"The customer already has this excerpt."</small>
       }
     </div>

@@ -83,9 +83,16 @@ view ReviewTable(found: data_table.ServerPage<DeskRow>, query: Query, on.query: 
       match field {
         "customer" => <a class="row-link" href="/desk/{row.id}">{row.customer}</a>
         "text" => <span class="clamped snippet" dir="auto">{row.text}</span>
-        "stage" => <StageBadge stage={row.stage} reader={:firm}/>
+        "stage" => <StageCell row={row}/>
         else => <RelativeTime class="muted" at={row.changed_at} is_past={true}/>
       }
     }
   </DataTable>
+}
+
+view StageCell(row: DeskRow) {
+  <span class="row badges">
+    <StageBadge stage={row.stage} reader={:firm}/>
+    if row.dont_ask_again { <span class="badge">"Don't ask again"</span> }
+  </span>
 }

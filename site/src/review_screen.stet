@@ -6,7 +6,7 @@ import widgets/dialog
 import widgets/toasts
 import ../../src/reviews
 import ../../src/shown { ShownReview }
-import ./answering { AnswerBar }
+import ./answering { AnswerBar, DontAskAgain }
 import ./comparison { Comparison }
 import ./shell { Shell }
 import ./stages { History, StageBadge }
@@ -33,6 +33,7 @@ view ReviewScreen(id: Text) at "/reviews/{id}" in Shell {
       <Comparison review={@review}/>
     }
     <AnswerBar key={@review.id} review={@review}/>
+    <DontAskAgain review={@review}/>
     <History events={@review.history} reader={:customer}/>
   </main>
 }
