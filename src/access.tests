@@ -99,6 +99,16 @@ test "outsiders can't tell which words were cut from a public excerpt, or how ma
   })
 }
 
+test "outsiders can't tell that the author of a public quote has said Don't ask again"
+    with scenarios {
+  set_time_limit(5m)
+  two_worlds.run(play, worlds => {
+    (ann, bo, mo) = (joined("ann"), joined("bo"), marketer("mo"))
+    stopping = Server.answers.set_dont_ask_again(published(ann, mo, "Slow. Lovely.", "-+"), true)
+    _ = worlds.secretly(owner: ann, outsiders: [bo, anonymous()], () => ann.post_call(stopping))
+  })
+}
+
 // List what a lower role may use after `except`, so that a route that's added later is refused too.
 const only_for_admins = """
   /_calls/people/* except /_calls/people/list /_calls/people/invite /_calls/people/withdraw

@@ -33,6 +33,7 @@ type Action =
   | withdraw
   | retract
   | reword(Version)
+  | set_dont_ask_again(Bool)
   | restart
 
 type Author = ann | bo
@@ -41,12 +42,18 @@ type Author = ann | bo
 data Step { author: Author, action: Action, is_late: Bool }
 type Steps = List<Step> where 8 <= it.size <= 24
 
-data Model { version: Version = :first, cut: Cut? = :tail, stage: Stage = :public }
+data Model {
+  version: Version = :first,
+  cut: Cut? = :tail,
+  stage: Stage = :public,
+  dont_ask_again: Bool = false,
+}
 
 // Returns none if the action has to be refused.
 fn Model.after(self, action: Action, is_late: Bool) -> Model? {
   if is_late and action is :send(_, _) | :approve | :refuse | :retract { return none }
   match action {
+    :send(_, _) if @dont_ask_again => none
     :send(cut, _) if cut == @cut => none
     :send(:tail, false) if @version is :reversed => none
     :send(cut, _) => Model { ..self, cut, stage: :waiting }
@@ -55,7 +62,8 @@ fn Model.after(self, action: Action, is_late: Bool) -> Model? {
     :refuse => Model { ..self, stage: :refused }
     :withdraw if @stage is :public => Model { ..self, stage: :withdrawn }
     :retract => Model { ..self, cut: none, stage: :uncut }
-    :reword(version) if version != @version => Model { version, cut: none, stage: :uncut }
+    :reword(version) if version != @version => Model { ..self, version, cut: none, stage: :uncut }
+    :set_dont_ask_again(is_on) => Model { ..self, dont_ask_again: is_on }
     :withdraw | :reword(_) | :restart => self
   }
 }
@@ -80,6 +88,8 @@ fn is_accepted(action: Action, author: TestClient, staff: TestClient, shown: Sho
     :approve => author.post_call(Server.answers.approve(seen))
     :refuse => author.post_call(Server.answers.refuse(seen, ""))
     :withdraw => author.post_call(Server.answers.withdraw(shown.id))
+    :set_dont_ask_again(is_on) =>
+      author.post_call(Server.answers.set_dont_ask_again(shown.id, is_on))
     :reword(version) => {
       wording = Wording { text: version.text, signature: version.signature }
       author.post_call(
@@ -120,7 +130,7 @@ test "the server agrees with a plain model, whatever people do" (steps: Steps) w
 
       now = own(authors[who], ids[who])
       if now != current { old_screens[who] = current }
-      expect now.stage == models[who].stage
+      expect now.stage == models[who].stage and now.dont_ask_again == models[who].dont_ask_again
       expect anonymous()
           .send(Server.wall.page(1)).testimonials
           .map(it => Text("{as_text(it.quote.pieces)} {it.quote.signature}"))

@@ -100,6 +100,21 @@ test "an approval that races an edit, or its account being disabled, leaves noth
   })
 }
 
+test "Don't ask again wins against a cut at the same moment, or comes after it" with scenarios {
+  play(() => {
+    simulate(only: [], () => {
+      (ann, mo) = (joined("ann"), marketer("mo"))
+      id = written(ann, "Good.")
+      racing = [
+        mo.new_call(Server.excerpts.send(on_desk(mo, id), ticks("+"), [])),
+        ann.new_call(Server.answers.set_dont_ask_again(id, true)),
+      ]
+      _ = tasks.map_index(racing.size, i => racing[i].send())
+      expect own(ann, id).dont_ask_again and own(ann, id).history.last()?.step == :stopped_asking
+    })
+  })
+}
+
 test "a review is written once and approved once, whatever the network does"
     with scenarios, test_tabs {
   play(() => {
