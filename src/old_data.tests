@@ -1,0 +1,38 @@
+// Starts the server on data that an earlier release saved.
+import test_tabs
+import server/scenarios
+import ./account { signed_in }
+import ./main { play_with }
+import ./reviews
+import ./wall { public_quotes }
+
+// A scene saved these files with the types of saved/0002, in its first minute. Ann has three public
+// quotes, in which the signature, the review and the excerpt are each just U+200B. The admin has
+// invited bo@example.com as a marketer called Robert.
+const old_state: [u8] = embed "../test/old_data/state.0"
+const old_spare: [u8] = embed "../test/old_data/state.1"
+
+fn play_on_old_data(scene: fn()) {
+  play_with([("data/state.0", old_state), ("data/state.1", old_spare)], scene)
+}
+
+test "blank quotes that were saved earlier load, and can be withdrawn, rewritten or deleted"
+    with scenarios, test_tabs {
+  play_on_old_data(() => {
+    (ann, ending) = (signed_in("ann"), each("Withdraw my approval", "Edit", "Delete"))
+    expect public_quotes() == ["[…] \u{200b}", "\u{200b}", "Good."]
+    for review in ann.send(Server.reviews.mine()) {
+      tab = ann.open_tab("/reviews/{review.id}")
+      expect not tab.is_checked("Don't ask again")
+      tab.click(ending)
+      if ending == "Delete" { tab.click("Delete it") }
+      if ending == "Edit" {
+        tab.type("Your review", "Fine.")
+        tab.type("Sign it as", "Ann")
+        tab.click("Save")
+      }
+    }
+
+    expect public_quotes().is_empty()
+  })
+}
