@@ -1,10 +1,13 @@
 // Scenes get their users from `joined`, `signed_in` and `join_by_form`, and from people.tests.
 import test_tabs { BrowserTab, open_tab }
 import server/scenarios {
-  Checkpoint, Reply, TestClient, anonymous, as_user, becomes_true, checkpoint, last_as_reply,
+  Checkpoint, Reply, TestClient, anonymous, as_user, becomes_true, checkpoint, last_as_reply, day,
+  wait,
 }
 import ./main { play }
 import ./people { invited }
+import ./reset
+import ./roles { Role }
 
 // `Server.FILE.NAME(…)` makes the call that the page would. A client's `send` sends it and returns
 // the result, or fails as it would on the page. `post_call` returns the whole reply.
@@ -78,5 +81,42 @@ test "nobody joins without the code that was mailed to their address" with scena
     refusal = if anyone_may_join { "That code is wrong" } else { "You need an invitation" }
     expect post_join("bo", code).contains(refusal)
     expect anonymous().send(Server.account.sign_in("bo@example.com", "a-password")) fails _
+  })
+}
+
+// ## Joining after an invitation
+
+// Invites Bo under another name, and returns the code in his link.
+fn invite_bo(role: Role) -> Text {
+  since = checkpoint()
+  signed_in("admin").send(Server.people.invite("Robert", "bo@example.com", role))
+  mailed_code("bo", since)
+}
+
+fn try_to_join(name: Str) -> Reply {
+  since = checkpoint()
+  _ = post_join(name, none)
+  post_join(name, mailed_code(name, since))
+}
+
+// The names and roles that People has for Bo's address.
+fn listed_as() -> List<(Text, Role)> {
+  everyone = signed_in("admin").send(Server.people.list())
+  everyone
+    .filter(it => it.email.lower_ascii() == "bo@example.com")
+    .map(it => (copy it.name, it.role))
+}
+
+test "someone whose invitation has expired joins as a customer" with scenarios, test_tabs {
+  play(() => {
+    link_code = invite_bo(:marketer)
+    wait(day * 6, jumps: 10)
+    expect try_to_join("bo").text_at("code") == "invited"
+    wait(day * 2, jumps: 10)
+    tab = open_tab("/sign-in")
+    join_by_form(tab, "bo")
+    expect tab.address() == "/reviews" and listed_as() == [("bo", :customer)]
+    expect anonymous().send(Server.reset.set_password(link_code, "another-password")) fails e
+      and e.code == "bad-link"
   })
 }
