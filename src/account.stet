@@ -1,6 +1,7 @@
 // Joining, signing in, and a user's own account.
 import calls
 import server/backend { Password, Session, User }
+import server/members
 import ../share/joining { anyone_may_join }
 import ./access
 import ./account_mail
@@ -40,9 +41,12 @@ export mutation join(
 ) by anyone {
   safe to repeat
 
+  claim never uses members.set_role
+
   if not anyone_may_join { fail calls.forbidden("You need an invitation to join.") }
   account_mail.check_can_send()
   backend.sign_up_with_code(edit session, email, password, code, database, (draft, user) => {
+    draft.tx.guard_rule("joining never makes anyone staff", not access.is_staff(user.role))
     draft.state.names.insert(user.id, name)
   })
 }

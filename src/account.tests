@@ -1,11 +1,11 @@
 // Scenes get their users from `joined`, `signed_in` and `join_by_form`, and from people.tests.
 import test_tabs { BrowserTab, open_tab }
 import server/scenarios {
-  Checkpoint, Reply, TestClient, anonymous, as_user, becomes_true, checkpoint, last_as_reply, day,
-  wait,
+  Checkpoint, Reply, TestClient, anonymous, as_user, becomes_true, checkpoint, kill, last_as_reply,
+  day, start, wait,
 }
 import ./main { play }
-import ./people { invited }
+import ./people { id_of, invited }
 import ./reset
 import ./roles { Role }
 
@@ -118,5 +118,79 @@ test "someone whose invitation has expired joins as a customer" with scenarios, 
     expect tab.address() == "/reviews" and listed_as() == [("bo", :customer)]
     expect anonymous().send(Server.reset.set_password(link_code, "another-password")) fails e
       and e.code == "bad-link"
+  })
+}
+
+// After each of these, 60 hours pass. So an invitation expires before the third one after it.
+type Happening = invite(Role) | ask_for_link | guess_a_code | disable | enable | restart | idle
+type Happenings = List<Happening> where 2 <= it.size <= 6
+
+test "an address can join, as a customer, just if it has no valid invitation and isn't disabled" (
+  role: Role,
+  happenings: Happenings,
+  is_capitalized: Bool,
+) with scenarios {
+  set_time_limit(5m)
+  play(() => {
+    var link_codes = List<Text>(), age = 0s, is_disabled = false
+    for happening in [Happening.invite(role)] + happenings {
+      match happening {
+        :invite(offered) if not is_disabled => {
+          link_codes.push(invite_bo(offered))
+          age = 0s
+        }
+        :ask_for_link => anonymous().send(Server.reset.send_link("bo@example.com"))
+        :guess_a_code => {
+          expect post_join("bo", "k7qm-2x9d-ht4b").contains("That code is wrong")
+        }
+        :disable | :enable => {
+          is_disabled = happening is :disable
+          admin = signed_in("admin")
+          admin.send(Server.people.set_disabled(id_of(admin, "bo"), is_disabled))
+        }
+        :restart => {
+          kill()
+          start([])
+        }
+        :invite(_) | :idle => {}
+      }
+
+      wait(60h, jumps: 2)
+      age += 60h
+    }
+
+    (name, invitee) = (if is_capitalized { "Bo" } else { "bo" }, listed_as())
+    may_join = age > day * 7 and not is_disabled
+    expect invitee.size == 1 and (try_to_join(name).status() == 200) == may_join
+    if not may_join {
+      expect listed_as() == invitee
+      return
+    }
+
+    for code in link_codes {
+      expect anonymous().send(Server.reset.set_password(code, "another-password")) fails e
+        and e.code == "bad-link"
+    }
+
+    expect listed_as() == [(Text(name), :customer)]
+    expect signed_in("bo").send(Server.account.me())?.is_staff == false
+  })
+}
+
+test "either the link works or joining does, on each side of the invitation's last minute"
+    with scenarios {
+  play(() => {
+    _ = invite_bo(:admin)
+    wait(day * 3, jumps: 2)
+    (link_code, is_expired) = (invite_bo(:admin), each(true, false))
+    wait(day * 7 + if is_expired { 1m } else { -1m }, jumps: 2)
+    expect (try_to_join("bo").status() == 200) == is_expired
+    accepting = Server.reset.set_password(link_code, "a-password")
+    expect (anonymous().post_call(accepting).status() == 200) != is_expired
+    expect signed_in("bo").send(Server.account.me())?.is_staff == not is_expired
+
+    // Its account isn't an invitation any more, so it never expires.
+    wait(day * 8, jumps: 2)
+    expect try_to_join("bo").text_at("code") == "taken"
   })
 }
