@@ -1,7 +1,8 @@
 # Notes
 
 ## Open questions
-There are none.
+Each says what the app does until the owner decides otherwise.
+- **May a disabled invitee join once the invitation has expired?** No, since that would undo the staff's decision. They can once they're enabled, or the invitation is deleted.
 
 ## Rules that always hold
 One server is for one firm.
@@ -27,6 +28,7 @@ One server is for one firm.
 12. Only staff add to the caution list. Only an admin removes from it, so a marketer can't silence a warning.
 13. Only an admin changes the firm's name or introduction.
 14. While I've said "Don't ask again", I'm sent no new excerpt of that review, and only I can lift that.
+15. Joining by myself never makes me staff.
 
 ## Other rules that people will notice
 - Anyone who confirms an email address may join and review, so one person can have two accounts.
@@ -43,7 +45,8 @@ One server is for one firm.
 - Turning on "Don't ask again" drops any mail about that review that's held up. Turning it off sends none.
 - Staff see "Don't ask again" on the desk, and above the words to tick. The history has each change to it, and visitors learn nothing of it.
 - Disabling an account retracts its excerpts, since its owner could no longer withdraw them.
-- Someone who has been invited can't join by themselves, even once the invitation has expired, unless the staff delete it.
+- An invitation lasts for a week from when it was last sent, and its address can't join meanwhile. After that it joins like any other, as a customer under the name that's given then, and the old link stays dead. People lists the invitation until then.
+- An invitation from a release that didn't save its time frees its address a week after it was first sent, even if it was sent again.
 - A customer who joins the staff keeps control of the reviews that they wrote before.
 - A customer is mailed for each excerpt that they're sent, unless it's no longer waiting when the mail goes. If their account is disabled, it goes once that's enabled. The mail has none of their words.
 - The author and the staff see a review's last 30 steps, with the names of the staff and the notes on refusals. A note has up to 300 characters.

@@ -5,6 +5,7 @@ import server/members
 import ../share/joining { anyone_may_join }
 import ./access
 import ./account_mail
+import ./invitations
 import ./state { database, State }
 
 pub type UserName = state.UserName
@@ -45,6 +46,7 @@ export mutation join(
 
   if not anyone_may_join { fail calls.forbidden("You need an invitation to join.") }
   account_mail.check_can_send()
+  if code is some(mailed) { invitations.withdraw_if_expired(email, mailed) }
   backend.sign_up_with_code(edit session, email, password, code, database, (draft, user) => {
     draft.tx.guard_rule("joining never makes anyone staff", not access.is_staff(user.role))
     draft.state.names.insert(user.id, name)

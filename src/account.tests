@@ -1,4 +1,5 @@
 // Scenes get their users from `joined`, `signed_in` and `join_by_form`, and from people.tests.
+import tasks
 import test_tabs { BrowserTab, open_tab }
 import server/scenarios {
   Checkpoint, Reply, TestClient, anonymous, as_user, becomes_true, checkpoint, kill, last_as_reply,
@@ -93,14 +94,14 @@ fn invite_bo(role: Role) -> Text {
   mailed_code("bo", since)
 }
 
-fn try_to_join(name: Str) -> Reply {
+pub fn try_to_join(name: Str) -> Reply {
   since = checkpoint()
   _ = post_join(name, none)
   post_join(name, mailed_code(name, since))
 }
 
 // The names and roles that People has for Bo's address.
-fn listed_as() -> List<(Text, Role)> {
+pub fn listed_as() -> List<(Text, Role)> {
   everyone = signed_in("admin").send(Server.people.list())
   everyone
     .filter(it => it.email.lower_ascii() == "bo@example.com")
@@ -118,6 +119,8 @@ test "someone whose invitation has expired joins as a customer" with scenarios, 
     expect tab.address() == "/reviews" and listed_as() == [("bo", :customer)]
     expect anonymous().send(Server.reset.set_password(link_code, "another-password")) fails e
       and e.code == "bad-link"
+    expect becomes_true(1m, () => scenarios.stored_rows("invited_at").is_empty())
+    expect scenarios.stored_rows("names").size == 2
   })
 }
 
@@ -192,5 +195,25 @@ test "either the link works or joining does, on each side of the invitation's la
     // Its account isn't an invitation any more, so it never expires.
     wait(day * 8, jumps: 2)
     expect try_to_join("bo").text_at("code") == "taken"
+  })
+}
+
+test "of joining twice and a new invitation at the same moment, just one is saved" with scenarios {
+  play(() => {
+    _ = invite_bo(:admin)
+    scenarios.move_clock(day * 8)
+    (admin, since) = (signed_in("admin"), checkpoint())
+    _ = post_join("bo", none)
+    joining = Server.account.join("bo", "bo@example.com", "a-password", mailed_code("bo", since))
+    racing = [
+      anonymous().new_call(joining),
+      anonymous().new_call(joining),
+      admin.new_call(Server.people.invite("Robert", "bo@example.com", :admin)),
+    ]
+    simulate(only: [], () => {
+      saved = tasks.map_index(racing.size, i => racing[i].send().status() == 200)
+      expect saved.count(is_saved => is_saved) == 1
+      expect listed_as() == [if saved[2] { ("Robert", :admin) } else { ("bo", :customer) }]
+    })
   })
 }

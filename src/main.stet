@@ -15,6 +15,7 @@ import server/private_rows
 import server/saved_state
 import ./access
 import ./excerpts
+import ./invitations
 import ./people
 import ./privacy
 import ./review
@@ -40,6 +41,9 @@ claim never uses members.remove_account except [members.withdraw_invitation]
 
 // Whoever could change a customer's address could sign in as them, and approve their excerpts.
 claim never uses members.set_name
+
+// Every other change to an account is made with its caller's own permission.
+claim never uses members.allowed_by_app except [invitations.withdraw_if_expired]
 
 fn main() {
   system.private_file_modes()  // so that this machine's other users can't read what it saves

@@ -1,7 +1,7 @@
 // Starts the server on data that an earlier release saved.
 import test_tabs
-import server/scenarios
-import ./account { signed_in }
+import server/scenarios { day, wait }
+import ./account { listed_as, signed_in, try_to_join }
 import ./main { play_with }
 import ./reviews
 import ./wall { public_quotes }
@@ -34,5 +34,14 @@ test "blank quotes that were saved earlier load, and can be withdrawn, rewritten
     }
 
     expect public_quotes().is_empty()
+  })
+}
+
+test "an invitation that was sent earlier frees its address after its own week" with scenarios {
+  play_on_old_data(() => {
+    wait(day * 7 - 2m, jumps: 2)
+    expect try_to_join("bo").text_at("code") == "invited"
+    wait(4m)
+    expect try_to_join("bo").status() == 200 and listed_as() == [("bo", :customer)]
   })
 }

@@ -1,6 +1,7 @@
 // The server's routes.
 import server/backend
 import server/http
+import server/members
 import ./account
 import ./account_mail
 import ./answers
@@ -35,6 +36,7 @@ pub fn add(edit router: backend.Router) {
   reviews.add_routes(edit router)
   wall.add_routes(edit router)
   backend.add_sign_out(edit router, database)
+  members.on_removed(edit router, database, (db, _, id) => people.forget(edit db, id))
   router.background(() => account_mail.send_codes(database))
   router.background(() => account_mail.send_links(database))
   router.background(() => excerpt_mail.send_requests())

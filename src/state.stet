@@ -55,6 +55,9 @@ pub type State {
   // By user id. Show these to others, and not email addresses.
   pub names: store.Table<Text, UserName> = store.Table(),
 
+  // By user id. When each was last invited, which server/members doesn't tell.
+  pub invited_at: store.Table<Text, Moment> = store.Table(),
+
   // By id. A row's owner is its author, and access.stet says who may look inside it.
   pub reviews: store.Table<Text, Private<Review>, store.InMemory, ReviewIndexes> = store.Table(),
 }
@@ -99,7 +102,7 @@ pub State is saved_state.Stored {
   // nothing is saved.
   fn rules(before: State, after: State, edit tx: saved_state.Tx) {
     // A new table won't compile until it's listed here. Give it a rule, or write `name: _`.
-    State { firm, cautions, names, reviews } = after
+    State { firm, cautions, names, invited_at, reviews } = after
     is_staff = tx.role >= Role.marketer.rank()
     is_admin = tx.role >= Role.admin.rank()
 
@@ -115,6 +118,12 @@ pub State is saved_state.Stored {
 
     only_own_name = names.all_changes(before.names, (member_id, _, _) => member_id == tx.user_id)
     tx.guard_rule("only staff can set someone else's name", only_own_name or is_staff)
+
+    only_forgets = invited_at.all_changes(before.invited_at, (member_id, _, now) => {
+      member_id == tx.user_id and now is none
+    })
+
+    tx.guard_rule("only staff can date an invitation", only_forgets or is_staff)
 
     by_author = all_reviews(before, after, (author, was, now) => {
       author == tx.user_id or was?.wording == now?.wording

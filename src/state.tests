@@ -51,6 +51,12 @@ test "only staff can set someone else's name" {
   expect broken_rule(State {}, "mo", :marketer, db => db.names.put("ann", "Ann")) == ""
 }
 
+test "only staff can date an invitation" {
+  role = each(Role.all)
+  expect (broken_rule(State {}, "bo", role, db => db.invited_at.put("bo", Moment.epoch())) == "")
+    == (role is not :customer)
+}
+
 test "only its author writes, edits or deletes a review" {
   (was, now): (Review?, Review?) = each(
     (none, uncut()),

@@ -22,7 +22,7 @@ view ForgotPassword() at "/forgot-password" in Shell {
       <button class="primary">"Send a link"</button>
       <p role="status">
         if @is_sent {
-          "If that address has an account, a link is on its way. We send at most one every ten minutes. If your invitation has expired, ask to be invited again."
+          "If that address has an account, a link is on its way. We send at most one every ten minutes. If your invitation has expired, go back and create an account, or ask to be invited again."
         }
       </p>
       <a href="/sign-in">"Back"</a>
