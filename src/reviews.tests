@@ -1,7 +1,9 @@
 import test_tabs { css, open_tab }
 import server/scenarios { TestClient, anonymous }
 import ./account { join_by_form, joined, signed_in }
+import ./excerpts { cut }
 import ./main { play }
+import ./people { marketer }
 
 // Writes a review, and returns its id.
 pub fn written(author: TestClient, text: Str, signature: Str = "Ann B.") -> Text {
@@ -116,5 +118,34 @@ test "nobody else can open, edit or delete a review as their own" with scenarios
       expect other.send(Server.reviews.reword(seen.id, change)) fails e and e.kind is :not_found
       expect other.send(Server.reviews.delete(Seen.of(seen))) fails e and e.kind is :not_found
     }
+  })
+}
+
+// ## Text that can't be seen
+
+test "an invisible review or signature is refused as an empty one is" with scenarios, test_tabs {
+  play(() => {
+    ann = joined("ann")
+    tab = ann.open_tab(each("/write", "/reviews/{written(ann, "👍")}/edit"))
+    for (text, signature, field, message) in [
+      ("\u{200b} \u{2060}", "Ann", "Your review", "Write a review of up to 2,000 characters."),
+      ("Good.", "\u{200b}", "Sign it as", "Sign with up to 100 characters."),
+    ] {
+      tab.type("Your review", text)
+      tab.type("Sign it as", signature)
+      tab.click(css("form .primary"))
+      expect tab.is_visible(message) and tab.attribute(field, "aria-invalid") == "true"
+    }
+  })
+}
+
+test "an excerpt of just an invisible word is refused as an empty one is"
+    with scenarios, test_tabs {
+  play(() => {
+    (mo, id) = (marketer("mo"), written(joined("ann"), "bad \u{200b}"))
+    expect cut(mo, id, "-+") fails e and e.message == "Tick at least one word to keep."
+    tab = mo.open_tab("/desk/{id}")
+    tab.click("bad")
+    expect tab.is_visible("Tick at least one word.") and tab.is_disabled("Send for approval")
   })
 }
