@@ -3,6 +3,7 @@
 //
 // An excerpt is given as ticks, one for each of the review's words, which say whether it's kept.
 // There's no way to express a new word or another order in those.
+import ./words { is_visible }
 
 // An ellipsis is a case of its own, so that a page can tell it from one that the customer typed.
 pub type Piece = word(Text) | ellipsis
@@ -24,6 +25,16 @@ pub fn shorten(words: [Text], ticks: [Bool]) -> List<Piece> {
     :word(at) => Piece.word(words[at])
     :ellipsis => Piece.ellipsis
   })
+}
+
+pub fn keeps_visible_word(words: [Text], ticks: [Bool]) -> Bool {
+  claim result == any at, word in words { ticks.get(at) == true and is_visible(word) }
+
+  for at, word in words {
+    if ticks.get(at) == true and is_visible(word) { return true }
+  }
+
+  false
 }
 
 // An excerpt gives no hint of which words were cut.

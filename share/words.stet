@@ -1,4 +1,5 @@
 // How a review is divided into the words that a marketer keeps or cuts.
+import unicode
 
 // A word is whatever lies between spaces, so its punctuation can't be cut off it.
 pub fn words_of(text: Str) -> List<Text> {
@@ -23,6 +24,13 @@ pub fn words_of(text: Str) -> List<Text> {
 
   words
 }
+
+// Text that has only spaces, control characters and invisible ones counts as empty.
+pub fn is_visible(text: Str) -> Bool {
+  text.chars.any(c => not (c.is_space() or is_control(c) or unicode.is_default_ignorable(c)))
+}
+
+fn is_control(c: Char) -> Bool { Int(c) is 0..=0x1f | 0x7f..=0x9f }
 
 spec fn between_spaces(chars: [Int]) -> List<List<Int>> {
   opaque

@@ -1,4 +1,6 @@
 // What a change has done to a review, for `State.rules` to judge. The mutations don't use these.
+import ../share/cutting { keeps_visible_word }
+import ../share/words { is_visible, words_of }
 import ./review { Quote, Review }
 
 pub fn is_new_cut(was: Review?, now: Review?) -> Bool {
@@ -10,6 +12,17 @@ pub fn is_new_answer(was: Review?, now: Review?) -> Bool {
   now?.excerpt is not none
     and not is_new_cut(was, now)
     and now?.excerpt?.answer != was?.excerpt?.answer
+}
+
+// A blank that an earlier release saved may stay, so this only looks at what's new.
+pub fn adds_blank(was: Review?, now: Review?) -> Bool {
+  Review { wording, excerpt, .. } = now else return false
+  if was?.wording != wording and not (is_visible(wording.text) and is_visible(wording.signature)) {
+    return true
+  }
+
+  ticks = excerpt?.ticks else return false
+  is_new_cut(was, now) and not keeps_visible_word(words_of(wording.text), ticks)
 }
 
 // Returns the quote that visitors can now read, unless they could before.

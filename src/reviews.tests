@@ -1,9 +1,12 @@
 import test_tabs { css, open_tab }
 import server/scenarios { TestClient, anonymous }
+import ../share/words { blank_runs, words_of }
 import ./account { join_by_form, joined, signed_in }
 import ./excerpts { cut }
+import ./firm
 import ./main { play }
 import ./people { marketer }
+import ./review { ReviewText }
 
 // Writes a review, and returns its id.
 pub fn written(author: TestClient, text: Str, signature: Str = "Ann B.") -> Text {
@@ -147,5 +150,47 @@ test "an excerpt of just an invisible word is refused as an empty one is"
     tab = mo.open_tab("/desk/{id}")
     tab.click("bad")
     expect tab.is_visible("Tick at least one word.") and tab.is_disabled("Send for approval")
+  })
+}
+
+// Each pair picks a run of blank characters, and one from that run.
+type Blanks = List<(u8, u8)> where 1 <= it.size <= 4
+
+test "wherever text is required, blanks are refused, and one visible character is enough" (
+  blanks: Blanks,
+) with scenarios {
+  set_time_limit(5m)
+  var blank = ""
+  for (run, offset) in blanks {
+    (first, last) = blank_runs[Int(run) % blank_runs.size]
+    blank.push_char(Char.of(first + u32(offset) % (last - first + 1)) else panic("it's in a run"))
+  }
+
+  play(() => {
+    (ann, admin) = (joined("ann"), signed_in("admin"))
+    for (text, status) in [(copy blank, 400), (blank + "👍", 200)] {
+      (old_wording, old_profile) =
+        (Wording { text: "Good.", signature: "A." }, admin.send(Server.firm.profile()))
+
+      // The types refuse text that has only spaces.
+      if ReviewText.of(text) is none { continue }
+      for wording in [Wording { ..old_wording, text }, Wording { ..old_wording, signature: text }] {
+        id = ann.send(Server.reviews.write(old_wording))
+        expect ann.post_call(Server.reviews.write(wording)).status() == status
+        expect ann.post_call(Server.reviews.reword(id, Edit.of(old_wording, wording))).status()
+          == status
+      }
+
+      seen = Seen.of(own(ann, written(ann, "bad {text}")))
+      all_but_first = List.filled_by(words_of(text).size + 1, at => at > 0)
+      expect admin.post_call(Server.excerpts.send(seen, all_but_first, [])).status() == status
+
+      renaming = Edit.of(old_profile, firm.Profile { ..old_profile, name: text })
+      expect admin.post_call(Server.firm.describe(renaming)).status() == status
+      expect admin.post_call(Server.people.invite(text, "bo@example.com", :customer)).status()
+        == status
+      joining = Server.account.join(text, "cy@example.com", "a-password", none)
+      expect anonymous().post_call(joining).status() == status
+    }
   })
 }

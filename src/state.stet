@@ -197,6 +197,10 @@ pub State is saved_state.Stored {
 
     kept_peace = tx.keeps_rule("there's no new cut after Don't ask again", not_asked)
     proved require kept_peace
+
+    no_blank = all_reviews(before, after, (_, was, now) => not changes.adds_blank(was, now))
+    kept_visible = tx.keeps_rule("no new review, signature or excerpt is blank", no_blank)
+    proved require kept_visible
   }
 }
 

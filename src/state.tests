@@ -138,3 +138,13 @@ test "there's no new cut after Don't ask again" {
   expect verdict("mo", :marketer, was, Review { ..cut("-++", :waiting), dont_ask_again: true })
     == "there's no new cut after Don't ask again"
 }
+
+test "no new review, signature or excerpt is blank, but an old one can be answered" {
+  (rule, was) = ("no new review, signature or excerpt is blank", uncut("bad \u{200b}"))
+  expect verdict("ann", :customer, was, each(uncut("\u{200b}"), uncut(signature: "\u{200b}")))
+    == rule
+  sent = Review { ..was, excerpt: Excerpt { ticks: ticks("-+"), answer: :waiting } }
+  expect verdict("mo", :marketer, was, sent) == rule
+  refused = Review { ..was, excerpt: Excerpt { ticks: ticks("-+"), answer: :refused("") } }
+  expect verdict("ann", :customer, sent, refused) == ""
+}
