@@ -3,6 +3,7 @@
 ## Open questions
 Each says what the app does until the owner decides otherwise.
 - **May a disabled invitee join once the invitation has expired?** No, since that would undo the staff's decision. They can once they're enabled, or the invitation is deleted.
+- **May a blank excerpt or signature that's already saved still be approved?** Yes. Only new text and new cuts are refused, so a review that was signed with a blank can still be cut too.
 
 ## Rules that always hold
 One server is for one firm.
@@ -34,6 +35,7 @@ One server is for one firm.
 - Anyone who confirms an email address may join and review, so one person can have two accounts.
 - A word is whatever lies between spaces or line breaks, so its punctuation is kept or cut with it, and a run of Chinese or Japanese is kept or cut whole.
 - A review has up to 2,000 characters, and a customer has up to 20 reviews.
+- A review, a signature, an excerpt or a name is refused as empty if it has only spaces, control characters and Unicode's invisible (default-ignorable) characters. One that's already saved still loads, and its author can withdraw, rewrite or delete it.
 - An account has 2,000 saves in any 24 hours. Past that, every save is refused but a withdrawal.
 - The customer chooses the signature. Changing it counts as editing the review, but saving with no change doesn't.
 - A review has one excerpt at a time. Sending the one that it already has is refused, and leaves the customer's answer as it was.

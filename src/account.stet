@@ -3,12 +3,14 @@ import calls
 import server/backend { Password, Session, User }
 import server/members
 import ../share/joining { anyone_may_join }
+import ../share/words { is_visible }
 import ./access
 import ./account_mail
 import ./invitations
 import ./state { database, State }
 
-pub type UserName = state.UserName
+// The saved type allows an invisible name, since earlier releases did.
+pub type UserName = state.UserName where is_visible(it), "Enter a name of up to 100 characters."
 
 pub fn name_of(db: State, user_id: Str) -> Text { db.names.get(user_id) else "" }
 

@@ -2,6 +2,7 @@
 import calls { Seen }
 import server/backend { Staff, Tx }
 import server/private_rows { Private }
+import ../share/cutting { keeps_visible_word }
 import ../share/warnings
 import ../share/words { words_of }
 import ./access
@@ -41,7 +42,7 @@ export mutation send(
       and (old db).author(seen.value.id) != tx.user_id
       and not seen.value.dont_ask_again
       and ticks.size == words.size
-      and ticks.has(true)
+      and keeps_visible_word(words, ticks)
       and seen.value.excerpt?.ticks != ticks
       and has_every_warning(warned_of, words, ticks, (old db).cautions))
 

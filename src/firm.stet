@@ -1,6 +1,7 @@
 // The firm's name and introduction.
 import calls { Edit }
 import server/backend { Staff, Tx, User }
+import ../share/words { is_visible }
 import ./access
 import ./state { Firm, FirmName, Introduction, State }
 
@@ -21,6 +22,10 @@ export query profile_to_edit(staff: Staff, db: State) -> Profile {
 export mutation describe(_: Staff, edit db: State, edit tx: Tx, change: Edit<Profile>) -> Profile {
   access.check_may_describe_firm(tx.role)
   Profile { name, introduction } = change.over(profile_of(db.firm))
+  if not is_visible(name) {
+    fail calls.invalid("Enter a name of up to 60 characters.", field: "name")
+  }
+
   db.firm = Firm { name, introduction }
   profile_of(db.firm)
 }

@@ -1,8 +1,8 @@
 // A review as it's saved, and each step that it can take. access.stet says who may take them.
 import calls
-import ../share/cutting { Piece, shorten }
+import ../share/cutting { Piece, keeps_visible_word, shorten }
 import ../share/direction { Direction, direction_of }
-import ../share/words { words_of }
+import ../share/words { is_visible, words_of }
 
 // A form shows the message that follows each `where`.
 pub type ReviewText = Text
@@ -14,6 +14,17 @@ pub type Signature = Text
 
 // All that the customer writes. The signature goes beside an excerpt, so it's approved with it.
 pub data Wording { text: ReviewText, signature: Signature }
+
+// This isn't in the types, since earlier releases saved invisible text, and that has to load.
+pub fn Wording.check_visible(self) {
+  if not is_visible(@text) {
+    fail calls.invalid("Write a review of up to 2,000 characters.", field: "text")
+  }
+
+  if not is_visible(@signature) {
+    fail calls.invalid("Sign with up to 100 characters.", field: "signature")
+  }
+}
 
 pub type Note = Text where it.char_count() <= 300, "Keep the note to 300 characters."
 
@@ -133,7 +144,10 @@ pub fn Review.set_dont_ask_again(edit self, is_on: Bool, now: Moment) {
 
 pub fn Review.cut(edit self, ticks: [Bool], staff_name: Str, now: Moment) {
   claim succeeds
-    == (not old @dont_ask_again and fits(ticks, @wording.text) and (old @excerpt)?.ticks != ticks)
+    == (not old @dont_ask_again
+      and fits(ticks, @wording.text)
+      and keeps_visible_word(words_of(@wording.text), ticks)
+      and (old @excerpt)?.ticks != ticks)
   claim @wording == old @wording
   claim if succeeds {
     @excerpt is some(sent) and sent.ticks == ticks and sent.answer is :waiting
@@ -143,7 +157,10 @@ pub fn Review.cut(edit self, ticks: [Bool], staff_name: Str, now: Moment) {
     fail calls.forbidden("The customer has said “Don't ask again” about this review.")
   }
 
-  if not ticks.has(true) { fail calls.invalid("Tick at least one word to keep.") }
+  if not keeps_visible_word(words_of(@wording.text), ticks) {
+    fail calls.invalid("Tick at least one word to keep.")
+  }
+
   if not fits(ticks, @wording.text) {
     fail calls.invalid("Those ticks don't match the review's words.")
   }

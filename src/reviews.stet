@@ -2,6 +2,7 @@
 import calls { Edit, Seen }
 import server/backend { Tx, User }
 import server/private_rows { Private }
+import ../share/words { is_visible }
 import ./access
 import ./account
 import ./review { Review, Wording }
@@ -32,12 +33,16 @@ export query suggested_signature(user: User, db: State) -> Text {
 // Returns the new review's id.
 export mutation write(user: User, edit db: State, edit tx: Tx, wording: Wording) -> Text {
   claim succeeds
-    == (tx.role < Role.marketer.rank() and access.own_review_ids(old db, user).size < 20)
+    == (tx.role < Role.marketer.rank()
+      and access.own_review_ids(old db, user).size < 20
+      and is_visible(wording.text)
+      and is_visible(wording.signature))
   claim if succeeds {
     db.author(result) == user.id and db.review(result)?.wording == wording
   }
 
   access.check_may_write(db, user, tx.role)
+  wording.check_visible()
   id = tx.new_id()
   db.reviews.insert(id, Private(user.id, Review(wording, tx.now)))
   id
@@ -62,6 +67,7 @@ export mutation reword(
 
   var saved = access.own_review(db, user, id)
   wording = change.over(saved.wording)
+  wording.check_visible()
   saved.reword(wording, tx.now)
   db.replace_review(id, saved)
   wording

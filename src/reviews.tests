@@ -1,3 +1,4 @@
+import json
 import test_tabs { css, open_tab }
 import server/scenarios { TestClient, anonymous }
 import ../share/words { blank_runs, words_of }
@@ -187,10 +188,15 @@ test "wherever text is required, blanks are refused, and one visible character i
 
       renaming = Edit.of(old_profile, firm.Profile { ..old_profile, name: text })
       expect admin.post_call(Server.firm.describe(renaming)).status() == status
-      expect admin.post_call(Server.people.invite(text, "bo@example.com", :customer)).status()
-        == status
-      joining = Server.account.join(text, "cy@example.com", "a-password", none)
-      expect anonymous().post_call(joining).status() == status
+
+      // These are sent as JSON, since a test can't make a name that its type refuses.
+      inviting = json.fill(`{"name": ?, "email": "bo@example.com", "role": "customer"}`, text)
+      expect admin.post("/_calls/people/invite", inviting).status() == status
+      joining = json.fill(
+        `{"name": ?, "email": "cy@example.com", "password": "a-password", "code": null}`,
+        text,
+      )
+      expect anonymous().post("/_calls/account/join", joining).status() == status
     }
   })
 }

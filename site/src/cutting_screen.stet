@@ -4,7 +4,7 @@ import icons { Icon }
 import router
 import widgets/dialog
 import widgets/toasts
-import ../../share/cutting { shorten }
+import ../../share/cutting { keeps_visible_word, shorten }
 import ../../share/direction { direction_of }
 import ../../share/warnings { cautions_cut }
 import ../../share/words { words_of }
@@ -87,6 +87,7 @@ view Cutter(review: ShownReview, caution_list: List<Text>, on.send: Cut) {
   var ticks = review.excerpt?.ticks else List.filled(@words.size, true)
   var opening_ticks = copy @ticks
   live warned_of = cautions_cut(@words, @ticks, caution_list)
+  live has_words = keeps_visible_word(@words, @ticks)
   live is_sent = review.excerpt?.ticks == @ticks
   live preview = Quote {
     pieces: shorten(@words, @ticks),
@@ -113,7 +114,7 @@ view Cutter(review: ShownReview, caution_list: List<Text>, on.send: Cut) {
     </div>
     <div class="card stack preview">
       <h2 class="eyebrow">"What visitors would read"</h2>
-      if @ticks.has(true) {
+      if @has_words {
         <figure class="version"><QuoteText quote={@preview}/></figure>
       } else {
         <p class="empty">"Tick at least one word."</p>
@@ -121,7 +122,7 @@ view Cutter(review: ShownReview, caution_list: List<Text>, on.send: Cut) {
       <CautionWarning cautions={@warned_of}/>
       <button
         class="primary"
-        disabled={review.dont_ask_again or @is_sent or not @ticks.has(true)}
+        disabled={review.dont_ask_again or @is_sent or not @has_words}
         on.click={await on.send(Cut { ticks: @ticks, warned_of: @warned_of })}
       >
         <Icon name={icons.send}/>"Send for approval"
