@@ -40,6 +40,17 @@ def wait_for(log, pattern):
     raise SystemExit(f"The log never had {pattern}:\n{log.read_text()}")
 
 
+def check_desk_is_quick(staff, **asked):
+    """Returns the desk's page. It takes the best of three tries, since the machine may be busy."""
+    query = {"search": "", "filter": "", "sort": "", "page": 1, "page_size": 25} | asked
+    for _ in range(3):
+        started = time.monotonic()
+        page = staff("desk/list", stage=None, query=query)["page"]
+        if (seconds := time.monotonic() - started) < 0.2:
+            return page
+    raise SystemExit(f"The desk took {seconds:.1f} s for {str(asked):.60}")
+
+
 def publish_largest(log):
     admin, ann, visitor = new_caller(), new_caller(), new_caller()
     admin("account/sign_in", email="admin@example.com", password="a-password")
@@ -63,6 +74,9 @@ def publish_largest(log):
     shown = visitor("wall/page", wanted=1)["testimonials"]
     assert [it["quote"]["pieces"] for it in shown] == [expected] * 20
     assert len(ann("reviews/mine")) == 20
+
+    fields = [f"f{number}" for number in range(50_000)]
+    assert check_desk_is_quick(admin, sort=",".join(fields))["total"] == 20
 
 
 with tempfile.TemporaryDirectory() as folder:
