@@ -1,5 +1,5 @@
 #!/usr/bin/env python3
-"""Takes the largest reviews through the built server, with a full caution list."""
+"""Takes the largest reviews and queries through the built server, with a full caution list."""
 import http.cookiejar
 import json
 import os
@@ -51,6 +51,19 @@ def check_desk_is_quick(staff, **asked):
     raise SystemExit(f"The desk took {seconds:.1f} s for {str(asked):.60}")
 
 
+def ask_desk_for_largest(staff, words):
+    """Makes each part of a query huge. All 20 reviews have these words."""
+    fields = [f"f{number}" for number in range(50_000)]
+    for part in ("search", "filter", "sort"):
+        for items in (fields, ["customer"] * 50_000):
+            for separator in (" ", ",", ",-", ":x,", ""):
+                page = check_desk_is_quick(staff, **{part: separator.join(items)})
+                assert page["total"] == (0 if part == "search" else 20)
+
+    assert check_desk_is_quick(staff, search=" ".join(words * 50))["total"] == 20
+    assert check_desk_is_quick(staff, page=10**15, page_size=10**15)["total"] == 20
+
+
 def publish_largest(log):
     admin, ann, visitor = new_caller(), new_caller(), new_caller()
     admin("account/sign_in", email="admin@example.com", password="a-password")
@@ -74,9 +87,7 @@ def publish_largest(log):
     shown = visitor("wall/page", wanted=1)["testimonials"]
     assert [it["quote"]["pieces"] for it in shown] == [expected] * 20
     assert len(ann("reviews/mine")) == 20
-
-    fields = [f"f{number}" for number in range(50_000)]
-    assert check_desk_is_quick(admin, sort=",".join(fields))["total"] == 20
+    ask_desk_for_largest(admin, words)
 
 
 with tempfile.TemporaryDirectory() as folder:
