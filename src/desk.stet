@@ -35,20 +35,30 @@ export query list(staff: Staff, db: State, stage: Stage?, query: Query) -> Desk 
 
   counts = Stage.all.map(counted => Int(rows.count(row => row.stage == counted)))
 
-  wanted = query.search_words()
-  rows.retain(
-    row => (stage is none or row.stage == stage) and wanted.all(word => mentions(row, word))
-  )
+  wanted = search_words(query)
+  rows.retain(row => (stage is none or row.stage == stage) and mentions_all(row, wanted))
   sort(edit rows, query)
   Desk { page: query.page_of(rows), counts }
 }
 
-fn mentions(row: DeskRow, word: Str) -> Bool {
-  text_search.contains(row.customer, word) or text_search.contains(row.text, word)
+// These two stand in for Query's own methods, which take seconds if there are many words or fields.
+fn search_words(query: Query) -> Set<Text> {
+  Set.of(text_search.fold(query.search).words().list().map(word => Text(word)))
+}
+
+fn first_order(query: Query) -> data_table.Sort {
+  first = query.sort.split(',').list().first_where(field => field != "" and field != "-")
+  Query { sort: first else "" }.order("-changed_at")
+}
+
+fn mentions_all(row: DeskRow, wanted: Set<Text>) -> Bool {
+  if wanted.is_empty() { return true }
+  searched = text_search.fold("{row.customer} {row.text}")
+  wanted.all(word => searched.contains(word))
 }
 
 fn sort(edit rows: List<DeskRow>, query: Query) {
-  order = query.order("-changed_at")
+  order = first_order(query)
   match order.field {
     "customer" => rows.sort_by(row => text_search.fold(row.customer))
     "stage" => rows.sort_by(row => Int(row.stage))

@@ -72,3 +72,9 @@ test "customers and visitors can't see the desk" with scenarios, test_tabs {
     expect ann.open_tab("/").texts(css("nav a")) == ["Testimonials", "My reviews"]
   })
 }
+
+test "a search and a sort are read as the table reads them" (search: Text) {
+  query = Query { search, sort: each("", "customer", "-stage,customer", ",-,stage", "x,stage") }
+  expect search_words(query) == Set.of(query.search_words())
+  expect first_order(query) == query.order("-changed_at")
+}
