@@ -1,6 +1,6 @@
 // Keeps an excerpt's words in order on the screen, where some are written from right to left.
 import unicode
-import ./cutting { Piece }
+import ./cutting { Piece, shorten }
 import ./words { words_of }
 
 // These are named as HTML's `dir` names them.
@@ -8,12 +8,24 @@ pub type Direction = ltr | rtl
 
 // A browser would go by the first word that's kept, so a cut could turn the sentence around.
 pub fn direction_of(text: Str, ticks: [Bool]) -> Direction {
-  var kept = List<Direction>()
-  for at, word in words_of(text) {
-    if ticks[at] and word_direction(word) is some(direction) { kept.push(direction) }
-  }
+  require ticks.size == words_of(text).size
 
+  kept = shorten(words_of(text), ticks).filter_map(piece => piece_direction(piece))
   if kept.has(:ltr) and kept.has(:rtl) { source_direction(text, ticks) } else { commonest(kept) }
+}
+
+// The excerpt has a word that runs from the left, and one that runs from the right.
+pub spec fn mixes_directions(pieces: [Piece]) -> Bool {
+  pieces.any(piece => piece_direction(piece) == :ltr)
+    and pieces.any(piece => piece_direction(piece) == :rtl)
+}
+
+// Any other excerpt has one direction, whatever it was cut from.
+pub proof fn goes_by_kept_words(text: Str, ticks: [Bool], other_text: Str, other_ticks: [Bool]) {
+  require ticks.size == words_of(text).size and other_ticks.size == words_of(other_text).size
+  require shorten(words_of(text), ticks) == shorten(words_of(other_text), other_ticks)
+  claim mixes_directions(shorten(words_of(text), ticks))
+    or direction_of(text, ticks) == direction_of(other_text, other_ticks)
 }
 
 // Goes by most of the words in the paragraphs that the excerpt comes from.

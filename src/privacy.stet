@@ -1,9 +1,15 @@
-// Proves that a customer's calls can't tell someone else's review from one that doesn't exist.
-// Nothing runs this. The two lists, `reviews.mine` and `wall.page`, have claims of their own.
+// Proves that a customer's calls can't tell someone else's review from one that doesn't exist, and
+// that a quote gives away no cut word. Nothing runs this. The two lists, `reviews.mine` and
+// `wall.page`, have claims of their own.
 import calls { Edit, Seen }
 import server/backend { Tx, User }
+import server/private_rows { Private }
+import ../share/cutting { hides_cut_words }
+import ../share/direction { goes_by_kept_words, mixes_directions }
+import ../share/words { words_of }
+import ./access { Testimonial }
 import ./answers
-import ./review { Note, Wording }
+import ./review { Note, Quote, Review, Wording }
 import ./reviews
 import ./shown { ShownReview }
 import ./state { State }
@@ -59,4 +65,33 @@ pub fn anothers_review_changes_no_reply(
   with_it = outcome(() => reply_to(attempt, user, edit original, edit tx))
   without_it = outcome(() => reply_to(attempt, user, edit db, edit tx))
   proof_only(identical(with_it, without_it))
+}
+
+// Take any two reviews with the same excerpt, kept words and signature. Visitors get the same from
+// both, apart from the direction of an excerpt that mixes both directions.
+pub proof fn cut_words_change_no_quote(author: Text, one: Review, other: Review) {
+  spec words = words_of(one.wording.text)
+  spec other_words = words_of(other.wording.text)
+
+  require one.excerpt == other.excerpt and one.wording.signature == other.wording.signature
+  require one.excerpt is some(excerpt) and every at, is_kept in excerpt.ticks {
+    if is_kept { words[at] == other_words[at] }
+  }
+
+  claim if access.read_public(Private(author, one)) returns first {
+    if access.read_public(Private(author, other)) returns second {
+      without_mixed_direction(first) == without_mixed_direction(second)
+    }
+  }
+
+  if one.excerpt is some(sent) {
+    hides_cut_words(words, other_words, sent.ticks)
+    goes_by_kept_words(one.wording.text, sent.ticks, other.wording.text, sent.ticks)
+  }
+}
+
+spec fn without_mixed_direction(public: Testimonial?) -> Testimonial? {
+  shown = try public
+  if not mixes_directions(shown.quote.pieces) { return shown }
+  Testimonial { ..shown, quote: Quote { ..shown.quote, direction: :ltr } }
 }

@@ -47,3 +47,42 @@ test "the history keeps the latest 30 steps, and the revision counts them all" {
   expect review.history.size == 30 and review.history[29].step is :withdrawn
   expect review.revision == 42
 }
+
+table Word | text: Str | is_ltr: Bool | is_rtl: Bool {
+  english  | "“good”"  | true         | false
+  chinese  | "好"      | true         | false
+  hebrew   | "(טוב)"   | false        | true
+  arabic   | "جيد"     | false        | true
+  number   | "9"       | false        | false
+  numeral  | "٥"       | false        | false
+  symbol   | "/"       | false        | false
+}
+
+// A word that's kept, and two versions of what's cut before it.
+type CutWords = List<(Word, Bool)> where 1 <= it.size <= 3
+data Stretch { cuts: (CutWords, CutWords), kept: Word }
+type Stretches = List<Stretch> where 1 <= it.size <= 4
+
+fn quote_of(stretches: [Stretch], is_first_version: Bool) -> Quote? {
+  var text = "", pattern = ""
+  for stretch in stretches {
+    for (word, ends_line) in if is_first_version { stretch.cuts.0 } else { stretch.cuts.1 } {
+      text += "{word.text}{if ends_line { "\n" } else { " " }}"
+      pattern += "-"
+    }
+
+    text += "{stretch.kept.text} "
+    pattern += "+"
+  }
+
+  var review = Review(Wording { text, signature: "Ann" }, now)
+  review.cut(ticks(pattern), "Mo", now)
+  review.quote()
+}
+
+test "a quote that doesn't mix directions hides which words were cut, and how many" (
+  stretches: Stretches,
+) {
+  if stretches.any(it => it.kept.is_ltr) and stretches.any(it => it.kept.is_rtl) { return }
+  expect quote_of(stretches, true) == quote_of(stretches, false)
+}

@@ -130,6 +130,16 @@ test "cutting a review's first word doesn't turn the rest around" with scenarios
   })
 }
 
+test "visitors get the same quote, whichever language the cut word was in" with scenarios {
+  play(() => {
+    (ann, mo) = (joined("ann"), marketer("mo"))
+    for text in ["ציון 9 / 10", "Score 9 / 10"] { _ = published(ann, mo, text, "-+++", "Ann") }
+    quotes = anonymous().send(Server.wall.page(1)).testimonials.map(it => copy it.quote)
+    expect quotes[0] == quotes[1]
+    expect as_text(quotes[0].pieces) == "[…] 9 / 10" and quotes[0].direction is :ltr
+  })
+}
+
 test "keeping only its foreign words doesn't turn the original around" with scenarios, test_tabs {
   play(() => {
     ann = joined("ann")
