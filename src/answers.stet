@@ -61,7 +61,8 @@ export mutation withdraw(request: Request, user: User, id: Text) {
   }
 }
 
-// Remembers the request, so that a late copy of it can't undo a newer approval.
+// Remembers the request, so that a late copy of it can't undo a newer approval. `write` can't pass
+// on a refusal, so a caller who isn't the author gets theirs from `change`.
 fn take_down_once(request: Request, user: User, id: Text) {
   _ = database.write(request, user, (db, tx) => {
     take_down(user, edit db, edit tx, id) catch _ { fail error.not_found() }
@@ -71,6 +72,7 @@ fn take_down_once(request: Request, user: User, id: Text) {
 
 // This only writes if a quote comes down, so it can't write more often than the author approves.
 pub fn take_down(user: User, edit db: State, edit tx: Tx, id: Text) {
+  require tx.user_id == user.id
   claim succeeds == ((old db).reviews.row(id)?.owner == user.id)
   claim only_answers(old db, db, id)
   claim if succeeds {

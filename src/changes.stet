@@ -27,6 +27,8 @@ pub fn adds_blank(was: Review?, now: Review?) -> Bool {
 
 // Returns the quote that visitors can now read, unless they could before.
 pub fn newly_public(was: Review?, now: Review?) -> Quote? {
+  claim result is none or now?.excerpt?.answer is some(:approved(_))
+
   if approved_quote(now) == approved_quote(was) { none } else { approved_quote(now) }
 }
 

@@ -46,9 +46,10 @@ export mutation send(
       and seen.value.excerpt?.ticks != ticks
       and has_every_warning(warned_of, words, ticks, (old db).cautions))
 
-  // What's saved is those ticks, on the wording that the marketer saw.
+  // What's saved is those ticks, on the wording that the marketer saw, with no answer yet.
   claim if succeeds { db.review(seen.value.id)?.wording == seen.value.wording }
   claim if succeeds { db.review(seen.value.id)?.excerpt?.ticks == ticks }
+  claim if succeeds { db.review(seen.value.id)?.excerpt?.answer is some(:waiting) }
   claim db.reviews.differs_only_at((old db).reviews, seen.value.id)
 
   id = seen.value.id
@@ -127,5 +128,7 @@ spec fn is_same_or_retracted(was: Private<Review>?, now: Private<Review>?) -> Bo
   (some(old_row), some(new_row)) = (was, now) else return false
   before = old_row.read(private_rows.read_as(old_row.owner)) else return false
   after = new_row.read(private_rows.read_as(old_row.owner)) else return false
-  after.wording == before.wording and after.excerpt is none
+  after.wording == before.wording
+    and after.dont_ask_again == before.dont_ask_again
+    and after.excerpt is none
 }
