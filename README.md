@@ -1,6 +1,6 @@
 # Quote Me Fairly
 
-A testimonial page for a small firm. Customers write private reviews. A marketer shortens one by ticking the words to keep, and is warned if the cut includes a word from the firm's caution list, such as "never". The customer is mailed a link, compares both versions, and approves or refuses. Visitors read an excerpt only while that approval stands. NOTES.md has the rules.
+A testimonial page for a small firm. Customers write private reviews. A marketer shortens one by ticking the words to keep, and is warned if the cut includes a word from the firm's caution list, such as "never". The customer is mailed a link, compares both versions, and approves or refuses. Visitors read an excerpt only while that approval stands, and "Don't ask again" stops the firm from sending another. NOTES.md has the rules.
 
     ADMIN_EMAIL=you@example.com ADMIN_PASSWORD=… stet run --watch
 
@@ -18,7 +18,7 @@ The numbers are those of the rules in NOTES.md.
 
 | Rule | What `stet prove` shows | Where the proof stops |
 |-|-|-|
-| 1 | A review is split at its spaces and nowhere else. An excerpt has just the ticked words, in their original order, and at least one. | Drawing them on the page is only tested. Where left-to-right and right-to-left words are mixed, the direction is a guess. |
+| 1 | A review is split at its spaces and nowhere else. An excerpt has just the ticked words, in their original order, and at least one. No new excerpt, review or signature is blank. | Which characters count as blank is only tested, though for every character. Drawing the words on the page is only tested. Where left-to-right and right-to-left words are mixed, the direction is a guess. |
 | 2 | Each cut has one ellipsis, at the start and the end too, and none is added anywhere else. | The same. |
 | 3 | Only its author can make a quote public, and an approval publishes the very quote that their page sent back with it. | That the page sends what it showed is only tested. |
 | 3, 8 | Each quote that a visitor is sent is the excerpt and signature of a review whose approval stands. Every such review is on some page, with the latest approval first. | That none is listed twice is only tested. |
@@ -26,12 +26,13 @@ The numbers are those of the rules in NOTES.md.
 | 4 | Disabling an account retracts all of its excerpts. | That its owner can't approve another afterward is only tested. |
 | 5, 6 | A new cut always waits for a new answer, and editing a review or its signature discards its excerpt. | |
 | 7 | Only its author can write, edit or delete a review. Each of those takes effect if it's accepted, and an up-to-date deletion is accepted. A customer's valid review is accepted just if they have fewer than 20. No other customer can change any part of a review. | That a valid edit is accepted is only tested. |
-| 8 | A customer's list has just their own reviews. If they try to open, edit, delete or answer another's, they get the same refusal as if it didn't exist. An excerpt's words and ellipses don't depend on what the cut words were. | Its direction may, if it mixes left-to-right and right-to-left words. Other calls are only tested, and so is that an excerpt hides how many words were cut. Nothing checks what timing gives away. |
-| 9, 10 | Only staff can cut a review, and never their own. They can't add reviews. A valid cut or retraction is accepted if their screen is up to date, and touches no other review. | This goes by accounts, and one person can have two. |
+| 8 | A customer's list has just their own reviews. If they try to open, edit, delete or answer another's, they get the same refusal as if it didn't exist. Nothing in the quote that visitors get depends on what the cut words were, apart from the direction of one that mixes left-to-right and right-to-left words. | Which way a word runs is only tested. So are other calls, and that an excerpt hides how many words were cut. Nothing checks what timing gives away. |
+| 9, 10 | Only staff can cut a review, and never their own. They can't add reviews. A valid cut or retraction is accepted if their screen is up to date, unless rule 14 stops the cut, and touches no other review. | This goes by accounts, and one person can have two. |
 | 11 | The server refuses a cut unless it's told that the marketer was warned of each caution word in it. The page only tells it so after their yes to a dialog. The customer is sent just the listed words that are cut. | Which spellings count as a caution word is only tested, and so is what the dialog says. This is proved of `excerpts.send`, so a new route that wrote an excerpt's fields itself wouldn't be covered. |
 | 12, 13 | Only staff can add caution words. Only an admin can remove one, or change the firm's profile. | That they can is only tested. |
+| 14 | Only its author can change a review's "Don't ask again", and no new cut is saved while it's on. Their change is accepted from any screen, and leaves the excerpt and its answer alone. Editing and answering don't change it. | It counts as a save. That it stops the mail, and that staff see it, are only tested. A mail that the relay has already taken can't be called back. |
 
-Who may change what, and rules 5 and 6, are in `State.rules`. They're proved for every route and job, and package.stet lets none skip that. They're about changes, and say nothing of rows that another release saved.
+Who may change what, rules 5, 6 and 14, and the ban on blanks are in `State.rules`. They're proved for every route and job, and package.stet lets none skip that. They're about changes, and say nothing of rows that another release saved.
 
 The proofs are about calls that return. They trust Stet's store, its sign-in and its page runtime, so "accepted" means that the app's own code doesn't refuse. A disk can still fail.
 
@@ -39,13 +40,15 @@ The proofs are about calls that return. They trust Stet's store, its sign-in and
 - Only `State.rules`, the table's indexes and three functions in src/access.stet can look inside a saved review.
 - Only `excerpts.send` calls `Review.cut`, and only `people.set_disabled` calls `members.disable`.
 - Nothing calls `members.set_name`, and only the withdrawal of an invitation calls `members.remove_account`.
+- `account.join` never calls `members.set_role`, and only `invitations.withdraw_if_expired` uses the app's own permission to change an account.
 
 ### Checked as it runs
-- At each change, that only staff set someone else's name. The proved rules in `State.rules` are checked again then too.
+- At each change, that only staff set someone else's name or date an invitation. The proved rules in `State.rules` are checked again then too.
+- As someone joins, that their account isn't one of the staff's, which is rule 15.
 - As a request is read, the lengths of its texts.
 
 ### Only tested
-`stet test --scripts` tests the rest, which includes the limits of 200 caution words and 2,000 saves a day, the history, the desk, accounts, the mail, races, lost replies, crashes, and all else on the page. src/model.tests compares the server with a plain model over generated steps. src/access.tests plays scenes with a secret and without it, and compares what outsiders are sent.
+`stet test --scripts` tests the rest, which includes the limits of 200 caution words and 2,000 saves a day, the history, the desk, accounts, invitations, the mail, races, lost replies, crashes, and all else on the page. src/model.tests compares the server with a plain model over generated steps. src/access.tests plays scenes with a secret and without it, and compares what outsiders are sent. src/old_data.tests starts on data that an earlier release saved.
 
 Whoever runs the server can read its files and its mail.
 
