@@ -7,7 +7,6 @@ import ./excerpts { cut }
 import ./firm
 import ./main { play }
 import ./people { marketer }
-import ./review { ReviewText }
 
 // Writes a review, and returns its id.
 pub fn written(author: TestClient, text: Str, signature: Str = "Ann B.") -> Text {
@@ -170,33 +169,30 @@ test "wherever text is required, blanks are refused, and one visible character i
   play(() => {
     (ann, admin) = (joined("ann"), signed_in("admin"))
     for (text, status) in [(copy blank, 400), (blank + "👍", 200)] {
-      (old_wording, old_profile) =
-        (Wording { text: "Good.", signature: "A." }, admin.send(Server.firm.profile()))
-
-      // The types refuse text that has only spaces.
-      if ReviewText.of(text) is none { continue }
-      for wording in [Wording { ..old_wording, text }, Wording { ..old_wording, signature: text }] {
-        id = ann.send(Server.reviews.write(old_wording))
-        expect ann.post_call(Server.reviews.write(wording)).status() == status
-        expect ann.post_call(Server.reviews.reword(id, Edit.of(old_wording, wording))).status()
-          == status
+      good = Wording { text: "Good.", signature: "A." }
+      for wording in [Wording { ..good, text: "HERE" }, Wording { ..good, signature: "HERE" }] {
+        expect status_with(text, ann, Server.reviews.write(wording)) == status
+        id = ann.send(Server.reviews.write(good))
+        expect status_with(text, ann, Server.reviews.reword(id, Edit.of(good, wording))) == status
       }
 
       seen = Seen.of(own(ann, written(ann, "bad {text}")))
       all_but_first = List.filled_by(words_of(text).size + 1, at => at > 0)
       expect admin.post_call(Server.excerpts.send(seen, all_but_first, [])).status() == status
 
-      renaming = Edit.of(old_profile, firm.Profile { ..old_profile, name: text })
-      expect admin.post_call(Server.firm.describe(renaming)).status() == status
-
-      // These are sent as JSON, since a test can't make a name that its type refuses.
-      inviting = json.fill(`{"name": ?, "email": "bo@example.com", "role": "customer"}`, text)
-      expect admin.post("/_calls/people/invite", inviting).status() == status
-      joining = json.fill(
-        `{"name": ?, "email": "cy@example.com", "password": "a-password", "code": null}`,
-        text,
-      )
-      expect anonymous().post("/_calls/account/join", joining).status() == status
+      profile = admin.send(Server.firm.profile())
+      renaming = Server.firm.describe(Edit.of(profile, firm.Profile { ..profile, name: "HERE" }))
+      expect status_with(text, admin, renaming) == status
+      inviting = Server.people.invite("HERE", "bo@example.com", :customer)
+      expect status_with(text, admin, inviting) == status
+      joining = Server.account.join("HERE", "cy@example.com", "a-password", none)
+      expect status_with(text, anonymous(), joining) == status
     }
   })
+}
+
+// Sends a call with this text in place of "HERE", even if the argument's type would refuse it.
+fn status_with<T: Owned>(text: Text, caller: TestClient, call: calls.ExportCall<T>) -> Int {
+  body = call.body.replace(`"HERE"`, json.encode(text))
+  caller.post_call(calls.ExportCall { ..call, body }).status()
 }
