@@ -2,17 +2,16 @@
 
 ## Open questions
 Each says what the app does until the owner decides otherwise.
-- **May a disabled invitee join once the invitation has expired?** No, since that would undo the staff's decision. They can once they're enabled, or the invitation is deleted.
-- **May a blank excerpt or signature that's already saved still be approved?** Yes. Only new text and new cuts are refused, so a review that was signed with a blank can still be cut too.
+- **What should a showcase on a visitor's screen do while it can't reach the server?** It goes blank within the minute, with no error, since it can't tell that its approvals still stand. It comes back by itself.
 
 ## Rules that always hold
 One server is for one firm.
 
 | Who | Sees | Does |
 |-|-|-|
-| A visitor | The firm's name and introduction, and each approved excerpt with its signature and the time of its approval | Joins as a customer |
-| A customer | That, and their own reviews | Writes, edits and deletes them. Approves or refuses an excerpt, withdraws an approval, and says "Don't ask again" |
-| A marketer | Every review, the caution list and the list of people | Cuts and retracts excerpts, adds caution words, and invites or disables customers |
+| A visitor | The firm's name and introduction, and each approved excerpt with its signature and the time of its approval. The quotes of any showcase whose address they have | Joins as a customer |
+| A customer | That, their own reviews, and the names of the showcases that have their quotes | Writes, edits and deletes them. Approves or refuses an excerpt, withdraws an approval, and says "Don't ask again" |
+| A marketer | Every review and showcase, the caution list and the list of people | Cuts and retracts excerpts, makes showcases, adds caution words, and invites or disables customers |
 | An admin | The same | That, and removes caution words, describes the firm and gives out roles |
 
 1. An excerpt has only my words, in the order that I wrote them, and at least one of them.
@@ -30,12 +29,18 @@ One server is for one firm.
 13. Only an admin changes the firm's name or introduction.
 14. While I've said "Don't ask again", I'm sent no new excerpt of that review, and only I can lift that.
 15. Joining by myself never makes me staff.
+16. A showcase shows only the exact quotes that staff picked for it, each only while the approval that it was picked under stands.
+17. Only staff change a showcase, and that never changes my review or keeps me from withdrawing.
+18. Another site can frame a showcase, and no other screen.
+19. Visitors learn nothing from a showcase but the quotes that it shows now, and not its name.
+20. A change to a showcase from an out-of-date screen never loses a colleague's change, or brings back a quote that left.
 
 ## Other rules that people will notice
 - Anyone who confirms an email address may join and review, so one person can have two accounts.
 - A word is whatever lies between spaces or line breaks, so its punctuation is kept or cut with it, and a run of Chinese or Japanese is kept or cut whole.
 - A review has up to 2,000 characters, and a customer has up to 20 reviews.
 - A review, a signature, an excerpt or a name is refused as empty if it has only spaces, control characters and Unicode's invisible (default-ignorable) characters. One that's already saved still loads, and its author can withdraw, rewrite or delete it.
+- A blank excerpt or signature that's already saved may still be approved, and a review that was signed with a blank may still be cut.
 - An account has 2,000 saves in any 24 hours. Past that, every save is refused but a withdrawal.
 - The customer chooses the signature. Changing it counts as editing the review, but saving with no change doesn't.
 - A review has one excerpt at a time. Sending the one that it already has is refused, and leaves the customer's answer as it was.
@@ -48,6 +53,7 @@ One server is for one firm.
 - Staff see "Don't ask again" on the desk, and above the words to tick. The history has each change to it, and visitors learn nothing of it.
 - Disabling an account retracts its excerpts, since its owner could no longer withdraw them.
 - An invitation lasts for a week from when it was last sent, and its address can't join meanwhile. After that it joins like any other, as a customer under the name that's given then, and the old link stays dead. People lists the invitation until then.
+- A disabled invitee stays out even after the invitation expires, until they're enabled or the invitation is deleted.
 - An invitation from a release that didn't save its time frees its address a week after it was first sent, even if it was sent again.
 - A customer who joins the staff keeps control of the reviews that they wrote before.
 - A customer is mailed for each excerpt that they're sent, unless it's no longer waiting when the mail goes. If their account is disabled, it goes once that's enabled. The mail has none of their words.
@@ -57,3 +63,15 @@ One server is for one firm.
 - The caution list holds up to 200 single words. Warnings go by the list as it is now, and changing it takes no excerpt down.
 - A caution word warns, and doesn't block. Its other forms each have to be listed.
 - Caution words match in capitals, and in bold, italic or full-width letters, whatever the punctuation, digits or emoji around them, or the apostrophes and invisible characters inside them. "Nothing's" also counts as "nothing", and "d'aucun" as "aucun". One in a script without spaces, such as Chinese or Thai, matches anywhere in a run. A new firm starts with a list of common ones.
+- The firm has up to 20 showcases, listed by name. Deleting one asks first.
+- A showcase's name has up to 60 characters, and differs from the others by more than capitals or spaces at its ends. It's saved without those spaces.
+- A showcase holds up to 12 quotes, each once, and a new pick goes last. A quote may be in several.
+- Staff pick from the quotes that are public now, whenever they were approved. A search looks for each of its words in the excerpt and the signature, and not in what was cut.
+- A pick is refused if the approval that the marketer saw has ended, even if the same excerpt has been approved again. It's accepted whatever else has happened to the showcase, if there's room.
+- Moving or removing a quote is refused if the showcase's quotes or their order aren't what the screen showed. Deleting a showcase, or dismissing its mark, is refused if anything about it has changed.
+- Whatever takes a quote off the public page takes it out of every showcase at that moment, and frees its place. It only returns if staff pick it again.
+- A showcase that has lost a quote that way is marked until staff change its picks or dismiss the mark. Renaming leaves the mark.
+- A showcase keeps its address when it's renamed, and no later one gets it. An empty, deleted or unknown showcase shows nothing at all.
+- A showcase is the same whoever is signed in. Each load is current, and one that's on a screen catches up within a minute.
+- Before approving, a customer is told that the firm may also show the quote on its own site. Their review's screen names the showcases that have it.
+- Picking, moving or removing a quote sends no mail, adds no history, and never gets its author's next action refused. "Don't ask again" doesn't prevent it.
