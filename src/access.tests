@@ -136,6 +136,7 @@ fn set_up_users(name: Str) -> Customer {
       "/_calls/desk/*",
       "/_calls/excerpts/*",
       "/_calls/people/*",
+      "/_calls/showcases/*",
       "/_calls/firm/* except /_calls/firm/profile",
     ],
     refused: [

@@ -13,6 +13,7 @@ import ./firm
 import ./people
 import ./reset
 import ./reviews
+import ./showcases
 import ./state { database }
 import ./wall
 
@@ -34,6 +35,7 @@ pub fn add(edit router: backend.Router) {
   people.add_routes(edit router)
   reset.add_routes(edit router)
   reviews.add_routes(edit router)
+  showcases.add_routes(edit router)
   wall.add_routes(edit router)
   backend.add_sign_out(edit router, database)
   members.on_removed(edit router, database, (db, _, id) => people.forget(edit db, id))

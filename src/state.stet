@@ -9,6 +9,7 @@ import ../share/words { words_of }
 import ./changes
 import ./review { Review }
 import ./roles { Role }
+import ./showcase { Showcase }
 
 // A form shows the message that follows each `where`.
 pub type UserName = Text
@@ -60,6 +61,9 @@ pub type State {
 
   // By id. A row's owner is its author, and access.stet says who may look inside it.
   pub reviews: store.Table<Text, Private<Review>, store.InMemory, ReviewIndexes> = store.Table(),
+
+  // By id, which is in its public address.
+  pub showcases: store.Table<Text, Showcase> = store.Table(),
 }
 
 pub State is store.Tables
@@ -102,7 +106,7 @@ pub State is saved_state.Stored {
   // nothing is saved.
   fn rules(before: State, after: State, edit tx: saved_state.Tx) {
     // A new table won't compile until it's listed here. Give it a rule, or write `name: _`.
-    State { firm, cautions, names, invited_at, reviews } = after
+    State { firm, cautions, names, invited_at, reviews, showcases } = after
     is_staff = tx.role >= Role.marketer.rank()
     is_admin = tx.role >= Role.admin.rank()
 
@@ -201,6 +205,15 @@ pub State is saved_state.Stored {
     no_blank = all_reviews(before, after, (_, was, now) => not changes.adds_blank(was, now))
     kept_visible = tx.keeps_rule("no new review, signature or excerpt is blank", no_blank)
     proved require kept_visible
+
+    same_showcases = showcases.all_changes(before.showcases, (_, _, _) => false)
+    kept_showcases = tx.keeps_rule("only staff change a showcase", same_showcases or is_staff)
+    proved require kept_showcases
+
+    same_reviews = reviews.all_changes(before.reviews, (_, _, _) => false)
+    kept_apart =
+      tx.keeps_rule("changing a showcase changes no review", same_showcases or same_reviews)
+    proved require kept_apart
   }
 }
 

@@ -148,3 +148,27 @@ test "no new review, signature or excerpt is blank, but an old one can be answer
   refused = Review { ..was, excerpt: Excerpt { ticks: ticks("-+"), answer: :refused("") } }
   expect verdict("ann", :customer, sent, refused) == ""
 }
+
+test "only staff change a showcase" {
+  var before = State {}
+  before.showcases.put("1", Showcase { name: "Home" })
+  (role, id, name): (Role, Str, Str?) = (each(Role.all), each("1", "2"), each("Stairs", none))
+  rule = broken_rule(before, "mo", role, db => {
+    if name is some(given) {
+      db.showcases.put(id, Showcase { name: given })
+    } else {
+      db.showcases.remove("1")
+    }
+  })
+
+  expect rule == if role is :customer { "only staff change a showcase" } else { "" }
+}
+
+test "changing a showcase changes no review" {
+  var before = State {}
+  before.reviews.put("1", Private("ann", uncut()))
+  expect broken_rule(before, "mo", :marketer, db => {
+    db.showcases.put("1", Showcase { name: "Home" })
+    db.reviews.put("1", Private("ann", Review { ..uncut(), history: [] }))
+  }) == "changing a showcase changes no review"
+}

@@ -13,6 +13,7 @@ import ./my_reviews_screen
 import ./people_screen
 import ./reset_screens
 import ./review_screen
+import ./showcases_screen
 import ./sign_in { SignInForm }
 import ./wall_screen
 import ./writing_screens

@@ -44,6 +44,9 @@ view Sections(me: Me) {
       <a href="/desk" aria-current={if @section == "desk" { "page" }}>
         <Icon name={icons.scissors}/>"Reviews"
       </a>
+      <a href="/showcases" aria-current={if @section == "showcases" { "page" }}>
+        <Icon name={icons.panels_top_left}/>"Showcases"
+      </a>
       <a href="/cautions" aria-current={if @section == "cautions" { "page" }}>
         <Icon name={icons.triangle_alert}/>"Caution list"
       </a>

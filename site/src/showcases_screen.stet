@@ -1,0 +1,91 @@
+// The staff's list of showcases.
+import calls
+import editing { Draft }
+import icons { Icon }
+import widgets/dialog
+import widgets/toasts
+import ../../src/showcases { Naming, ShownShowcase }
+import ./layout { Field }
+import ./shell { Shell }
+
+view ShowcasesScreen() at "/showcases" in Shell {
+  live listed = await Server.showcases.list()
+
+  <title>"Showcases"</title>
+  <main class="flow reading">
+    <hgroup>
+      <h1>"Showcases"</h1>
+      <p>"Each is a set of public quotes, in your own order, for the firm's own site to show."</p>
+    </hgroup>
+    <form
+      class="row"
+      key={1}
+      on.submit={
+        _ = await Server.showcases.create(form)
+        form.reset()
+        toasts.show("The showcase has been created.", kind: :success)
+      }
+    >
+      <div>
+        <input name="name" aria-label="New showcase" placeholder="A name, such as Home" required/>
+      </div>
+      <button class="primary">"Create"</button>
+    </form>
+    if @listed.is_empty() { <p class="empty">"There are no showcases yet."</p> }
+    <ul class="stack bare" tabindex="-1">
+      for showcase in @listed { <ShowcaseCard showcase={showcase}/> }
+    </ul>
+  </main>
+}
+
+view ShowcaseCard(showcase: ShownShowcase) {
+  live decision = calls.deciding_on(showcase)
+  var is_renaming = false
+
+  fn delete() {
+    detail = "Any page that has its snippet will show nothing there. Its quotes stay public."
+    question = "Delete “{showcase.name}”?"
+    if await dialog.confirm(question, detail, accept: "Delete it", is_destructive: true) {
+      await Server.showcases.delete(@decision.seen)
+      toasts.show("The showcase has been deleted.")
+    }
+  }
+
+  <li class="card stack">
+    <div class="row">
+      <h2 dir="auto">{showcase.name}</h2>
+      <button class="ghost end" aria-label="Rename {showcase.name}" on.click={@is_renaming = true}>
+        <Icon name={icons.pencil}/>"Rename"
+      </button>
+      <button class="ghost" aria-label="Delete {showcase.name}" on.click={await delete()}>
+        <Icon name={icons.trash_2}/>"Delete"
+      </button>
+    </div>
+    if @is_renaming {
+      <RenameDialog showcase={showcase} on.close={@is_renaming = false}/>
+    }
+  </li>
+}
+
+view RenameDialog(showcase: ShownShowcase, on.close) {
+  var draft = Draft.of(Naming { name: showcase.name })
+
+  <dialog.Dialog aria-label="Rename the showcase" on.close={on.close()}>
+    <form
+      edits={edit @draft}
+      key={showcase.id}
+      on.submit={
+        await Server.showcases.rename(showcase.id, form)
+        on.close()
+      }
+    >
+      <h2>"Rename the showcase"</h2>
+      <Field label="Name" value={edit @draft.name} required autocomplete="off"/>
+      <p class="muted">"Its address stays the same. Customers whose quotes it has see its name."</p>
+      <footer>
+        <button type="button" on.click={on.close()}>"Cancel"</button>
+        <button class="primary">"Save"</button>
+      </footer>
+    </form>
+  </dialog.Dialog>
+}

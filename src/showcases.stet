@@ -1,0 +1,72 @@
+// The staff's list of showcases, where they create, rename and delete them.
+import calls { Edit, Seen }
+import codec
+import sha256
+import unicode
+import server/backend { Staff, Tx }
+import ./showcase { Showcase, ShowcaseName }
+import ./state { State }
+
+const max_showcases = 20
+
+// A screen may be out of date. So a change takes this back in place of an id, and is refused if any
+// of it has changed since.
+pub data ShownShowcase { key id: Text, name: ShowcaseName }
+
+pub fn ShownShowcase.new(id: Str, saved: Showcase) -> ShownShowcase {
+  ShownShowcase { id, name: saved.name }
+}
+
+pub const has_changed = "This showcase has changed since you saw it. Look it over, and try again."
+
+pub fn find(db: State, id: Str) -> Showcase {
+  db.showcases.get(id)
+    else fail calls.not_found("We can't find that showcase. It may have been deleted.")
+}
+
+export query list(_: Staff, db: State) -> List<ShownShowcase> {
+  listed = db.showcases.all().map(row => ShownShowcase(row.key(), row.value()))
+  listed.sorted_by(it => unicode.name_key(it.name))
+}
+
+// Returns the new showcase's id.
+export mutation create(_: Staff, edit db: State, edit tx: Tx, name: ShowcaseName) -> Text {
+  if db.showcases.size() >= max_showcases {
+    fail calls.invalid(
+      "There are {max_showcases} showcases already. Delete one first.",
+      field: "name",
+    )
+  }
+
+  // The id is in a public address, and one from `new_id` would tell visitors when it was made.
+  id = codec.hex(sha256.sha256(tx.new_id())[..16])
+  db.showcases.insert(id, Showcase { name: free_name(db, id, name) })
+  id
+}
+
+pub data Naming { name: ShowcaseName }
+
+export mutation rename(_: Staff, edit db: State, id: Text, change: Edit<Naming>) -> Naming {
+  var saved = find(db, id)
+  saved.name = free_name(db, id, change.over(Naming { name: saved.name }).name)
+  db.showcases.put(id, saved)
+  Naming { name: saved.name }
+}
+
+// Returns the name as it's to be saved, unless another showcase has it.
+fn free_name(db: State, id: Str, typed: ShowcaseName) -> ShowcaseName {
+  key = unicode.name_key(typed)
+  for row in db.showcases.all() {
+    if row.key() != id and unicode.name_key(row.value().name) == key {
+      fail calls.invalid("Another showcase has that name.", field: "name")
+    }
+  }
+
+  ShowcaseName.of(unicode.trim(typed)) else panic("trimming removes nothing that's visible")
+}
+
+export mutation delete(_: Staff, edit db: State, seen: Seen<ShownShowcase>) {
+  id = seen.value.id
+  seen.check_unchanged(ShownShowcase(id, find(db, id)), has_changed)
+  db.showcases.remove(id)
+}
