@@ -67,8 +67,8 @@ One server is for one firm.
 - A showcase's name has up to 60 characters, and differs from the others by more than capitals or spaces at its ends. It's saved without those spaces.
 - A showcase holds up to 12 quotes, each once, and a new pick goes last. A quote may be in several.
 - Staff pick from the quotes that are public now, whenever they were approved. A search looks for each of its words in the excerpt and the signature, and not in what was cut.
-- A pick is refused if the approval that the marketer saw has ended, even if the same excerpt has been approved again. It's accepted whatever else has happened to the showcase, if there's room.
-- Moving or removing a quote is refused if the showcase's quotes or their order aren't what the screen showed. Deleting a showcase, or dismissing its mark, is refused if anything about it has changed.
+- A pick is refused if the approval that the marketer saw has ended, even if the same excerpt has been approved again.
+- Picking, moving, removing, dismissing and deleting are refused, with a message, if the showcase has changed since the screen showed it. Renaming asks what to keep if its name has.
 - Whatever takes a quote off the public page takes it out of every showcase at that moment, and frees its place. It only returns if staff pick it again.
 - A showcase that has lost a quote that way is marked until staff change its picks or dismiss the mark. Renaming leaves the mark.
 - A showcase keeps its address when it's renamed, and no later one gets it. An empty, deleted or unknown showcase shows nothing at all.

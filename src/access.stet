@@ -7,6 +7,7 @@ import ../share/cutting { shorten }
 import ../share/words { words_of }
 import ./review { Quote, Review }
 import ./roles { Role }
+import ./showcase { Pick }
 import ./state { State }
 
 pub fn is_staff(rank: Int) -> Bool { rank >= Role.marketer.rank() }
@@ -27,6 +28,13 @@ pub fn read_public(stored: Private<Review>) -> Testimonial? {
 
   review = try stored.read(private_rows.read_as(stored.owner))
   Testimonial { approved_at: try review.approved_at(), quote: try review.quote() }
+}
+
+// The same for a showcase, but only while the very approval that was picked stands.
+pub fn picked_quote(db: State, pick: Pick) -> Testimonial? {
+  stored = try db.reviews.get(pick.review_id)
+  review = try stored.read(private_rows.read_as(stored.owner))
+  if review.revision == pick.revision { read_public(stored) } else { none }
 }
 
 // ## Customers

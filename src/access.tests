@@ -7,9 +7,11 @@ import ./answers { accept }
 import ./excerpts { cut }
 import ./main { play }
 import ./people { invited, marketer }
+import ./picks { add_pick }
 import ./reset
 import ./review { Stage, Wording }
 import ./reviews { own, written }
+import ./showcases { created }
 import ./shown { ShownReview }
 import ./wall { published }
 
@@ -128,6 +130,10 @@ fn set_up_users(name: Str) -> Customer {
   user.send(Server.answers.refuse(Seen.of(own(user, id)), "Too short."))
   cut(clerk, id, "+--+", ["but", "never"])
 
+  // Nor can it make up a pick.
+  showcase = created(clerk, "{name}'s page")
+  add_pick(clerk, showcase, published(user, clerk, "Neat work", "++"))
+
   Customer {
     people: [user],
     staff: [copy admin, copy clerk],  // They may see every user's data.
@@ -136,6 +142,7 @@ fn set_up_users(name: Str) -> Customer {
       "/_calls/desk/*",
       "/_calls/excerpts/*",
       "/_calls/people/*",
+      "/_calls/picks/*",
       "/_calls/showcases/*",
       "/_calls/firm/* except /_calls/firm/profile",
     ],

@@ -2,6 +2,7 @@
 import ../share/cutting { keeps_visible_word }
 import ../share/words { is_visible, words_of }
 import ./review { Quote, Review }
+import ./showcase { Pick }
 
 pub fn is_new_cut(was: Review?, now: Review?) -> Bool {
   now?.excerpt is not none and now?.excerpt?.ticks != was?.excerpt?.ticks
@@ -34,4 +35,18 @@ pub fn newly_public(was: Review?, now: Review?) -> Quote? {
 
 fn approved_quote(saved: Review?) -> Quote? {
   if saved?.excerpt?.answer is some(:approved(_)) { saved?.quote() } else { none }
+}
+
+// A revision stands for one quote and one answer, and an approval keeps its own until it ends.
+pub fn is_numbered_right(was: Review?, now: Review?) -> Bool {
+  (some(earlier), some(later)) = (was, now) else return true
+  if later.revision == earlier.revision {
+    return later.wording == earlier.wording and later.excerpt == earlier.excerpt
+  }
+
+  later.revision > earlier.revision and (earlier.approved_at() is none or later.approved_at() is none)
+}
+
+pub fn is_public(saved: Review?, pick: Pick) -> Bool {
+  saved?.revision == pick.revision and saved?.excerpt?.answer is some(:approved(_))
 }

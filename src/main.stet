@@ -25,6 +25,7 @@ import ./state { database }
 // These two are the only ways to look inside a saved review.
 claim never uses private_rows.read_as except [
   access.read_public,
+  access.picked_quote,
   access.read_own,
   access.read_for_staff,
   state.State.rules,

@@ -11,6 +11,7 @@ import ./excerpt_mail
 import ./excerpts
 import ./firm
 import ./people
+import ./picks
 import ./reset
 import ./reviews
 import ./showcases
@@ -33,6 +34,7 @@ pub fn add(edit router: backend.Router) {
   excerpts.add_routes(edit router)
   firm.add_routes(edit router)
   people.add_routes(edit router)
+  picks.add_routes(edit router)
   reset.add_routes(edit router)
   reviews.add_routes(edit router)
   showcases.add_routes(edit router)

@@ -4,17 +4,26 @@ import codec
 import sha256
 import unicode
 import server/backend { Staff, Tx }
-import ./showcase { Showcase, ShowcaseName }
+import ./access
+import ./showcase { Pick, Showcase, ShowcaseName }
 import ./state { State }
 
 const max_showcases = 20
 
 // A screen may be out of date. So a change takes this back in place of an id, and is refused if any
 // of it has changed since.
-pub data ShownShowcase { key id: Text, name: ShowcaseName }
+pub data ShownShowcase {
+  key id: Text,
+  revision: Int,
+  name: ShowcaseName,
+  picks: List<Pick>,
+  has_lost_quote: Bool,
+}
 
-pub fn ShownShowcase.new(id: Str, saved: Showcase) -> ShownShowcase {
-  ShownShowcase { id, name: saved.name }
+pub fn ShownShowcase.new(db: State, id: Str, saved: Showcase) -> ShownShowcase {
+  picks = saved.picks.filter(pick => access.picked_quote(db, pick) is not none)
+  has_lost_quote = picks.size < saved.picks.size
+  ShownShowcase { id, revision: saved.revision, name: saved.name, picks, has_lost_quote }
 }
 
 pub const has_changed = "This showcase has changed since you saw it. Look it over, and try again."
@@ -25,7 +34,7 @@ pub fn find(db: State, id: Str) -> Showcase {
 }
 
 export query list(_: Staff, db: State) -> List<ShownShowcase> {
-  listed = db.showcases.all().map(row => ShownShowcase(row.key(), row.value()))
+  listed = db.showcases.all().map(row => ShownShowcase(db, row.key(), row.value()))
   listed.sorted_by(it => unicode.name_key(it.name))
 }
 
@@ -67,6 +76,6 @@ fn free_name(db: State, id: Str, typed: ShowcaseName) -> ShowcaseName {
 
 export mutation delete(_: Staff, edit db: State, seen: Seen<ShownShowcase>) {
   id = seen.value.id
-  seen.check_unchanged(ShownShowcase(id, find(db, id)), has_changed)
+  seen.check_unchanged(ShownShowcase(db, id, find(db, id)), has_changed)
   db.showcases.remove(id)
 }

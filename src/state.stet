@@ -214,6 +214,20 @@ pub State is saved_state.Stored {
     kept_apart =
       tx.keeps_rule("changing a showcase changes no review", same_showcases or same_reviews)
     proved require kept_apart
+
+    // A pick names a revision, so this is what ties it to one quote and one approval.
+    numbered = all_reviews(before, after, (_, was, now) => changes.is_numbered_right(was, now))
+    kept_revisions = tx.keeps_rule("each approval has a revision of its own", numbered)
+    proved require kept_revisions
+
+    picks_stand = showcases.all_changes(before.showcases, (_, was, now) => {
+      picks = now?.picks else return true
+      was?.picks == picks
+        or picks.all(pick => changes.is_public(opened(reviews.get(pick.review_id)), pick))
+    })
+
+    kept_picks = tx.keeps_rule("only a quote that's public now is picked", picks_stand)
+    proved require kept_picks
   }
 }
 

@@ -2,6 +2,7 @@
 // would notice if a rule were weakened or removed.
 import ../share/cutting { ticks }
 import ./review { Answer, Excerpt, Wording }
+import ./showcase { Pick }
 
 const approval = Answer.approved(Moment.epoch())
 
@@ -13,8 +14,12 @@ fn broken_rule(before: State, user_id: Str, role: Role, make_edit: fn(edit State
   if tx.broken_rule is some(rule) { "{rule.text()}" } else { "" }
 }
 
-// The same, for a change to one of Ann's reviews.
+// The same, for a change that gives one of Ann's reviews its next revision.
 fn verdict(user_id: Str, role: Role, was: Review?, now: Review?) -> Text {
+  verdict_as_numbered(user_id, role, was, now.map(saved => Review { ..saved, revision: 2 }))
+}
+
+fn verdict_as_numbered(user_id: Str, role: Role, was: Review?, now: Review?) -> Text {
   var before = State {}
   if was is some(saved) { before.reviews.put("1", Private("ann", saved)) }
   broken_rule(before, user_id, role, after => {
@@ -171,4 +176,22 @@ test "changing a showcase changes no review" {
     db.showcases.put("1", Showcase { name: "Home" })
     db.reviews.put("1", Private("ann", Review { ..uncut(), history: [] }))
   }) == "changing a showcase changes no review"
+}
+
+test "each approval has a revision of its own" {
+  (was, rule) = (cut("-++", approval), "each approval has a revision of its own")
+  ended = Review { ..each(cut("-++", :withdrawn), uncut()), revision: each(0, 1) }
+  expect verdict_as_numbered("ann", :customer, was, ended) == rule
+  expect verdict("ann", :customer, was, ended) == "" and verdict("ann", :customer, was, was) == rule
+}
+
+test "only a quote that's public now is picked" {
+  var before = State {}
+  before.reviews.put("public", Private("ann", cut("-++", approval)))
+  before.reviews.put("waiting", Private("ann", cut("-++", :waiting)))
+  pick = Pick { review_id: each("public", "waiting", "deleted"), revision: each(0, 1, 2) }
+  is_public = pick == Pick { review_id: "public", revision: 1 }
+  showcase = Showcase { name: "Home", picks: [pick] }
+  expect broken_rule(before, "mo", :marketer, db => db.showcases.put("1", showcase))
+    == if is_public { "" } else { "only a quote that's public now is picked" }
 }

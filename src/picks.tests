@@ -1,0 +1,189 @@
+import server/scenarios { TestClient, anonymous, checkpoint, wait }
+import ../share/cutting { as_text }
+import ./account { joined, signed_in }
+import ./answers { accept }
+import ./excerpts { cut, on_desk }
+import ./main { play }
+import ./people { marketer }
+import ./reviews { own, rewrite }
+import ./showcases { created, give_name, on_screen }
+import ./wall { public_quotes, published }
+
+// A pick of the review's excerpt as it is now, whether or not that's public.
+pub fn pick_of(staff: TestClient, review_id: Str) -> Pick {
+  Pick { review_id, revision: on_desk(staff, review_id).value.revision }
+}
+
+pub fn add_pick(staff: TestClient, id: Str, review_id: Str) {
+  staff.send(Server.picks.add(on_screen(staff, id), pick_of(staff, review_id)))
+}
+
+// Publishes each word as a review, and picks them for a new showcase. Returns its id, and theirs.
+pub fn showcase_of(author: TestClient, staff: TestClient, words: [Str]) -> (Text, List<Text>) {
+  (id, review_ids) = (created(staff, "Home"), words.map(it => published(author, staff, it, "+")))
+  for review_id in review_ids { add_pick(staff, id, review_id) }
+  (id, review_ids)
+}
+
+// The picks at these positions, in this order.
+pub fn picks_at(seen: Seen<ShownShowcase>, positions: [Int]) -> List<Pick> {
+  positions.map(at => copy seen.value.picks[at])
+}
+
+pub fn rearrange(staff: TestClient, id: Str, positions: [Int]) {
+  seen = on_screen(staff, id)
+  staff.send(Server.picks.arrange(seen, picks_at(seen, positions)))
+}
+
+pub fn picked(staff: TestClient, id: Str) -> List<Text> {
+  staff.send(Server.picks.open(id)).quotes.map(it => as_text(it.testimonial.quote.pieces))
+}
+
+pub fn is_marked(staff: TestClient, id: Str) -> Bool { on_screen(staff, id).value.has_lost_quote }
+
+test "picking, moving and removing mail nobody, and change no review or public page"
+    with scenarios {
+  play(() => {
+    (ann, mo) = (joined("ann"), marketer("mo"))
+    ids = ["A", "B", "C"].map(text => published(ann, mo, text, "+"))
+    ann.send(Server.answers.set_dont_ask_again(ids[0], true))
+    wait(1m)
+    (since, mine) = (checkpoint(), ann.send(Server.reviews.mine()))
+    wall = anonymous().send(Server.wall.page(1))
+
+    id = created(mo, "Home")
+    for review_id in ids { add_pick(mo, id, review_id) }
+    expect picked(mo, id) == ["A", "B", "C"]
+    rearrange(mo, id, [2, 0, 1])
+    expect picked(mo, id) == ["C", "A", "B"]
+    rearrange(mo, id, [0, 2])
+    expect picked(mo, id) == ["C", "B"] and not is_marked(mo, id)
+
+    wait(1m)
+    expect since.outgoing_calls("MAIL ann@example.com").is_empty()
+    expect ann.send(Server.reviews.mine()) == mine and anonymous().send(Server.wall.page(1)) == wall
+  })
+}
+
+test "a quote stays for as long as its approval does" with scenarios {
+  play(() => {
+    (ann, mo) = (joined("ann"), marketer("mo"))
+    (id, ids) = showcase_of(ann, mo, ["A"])
+    accept(ann, ids[0])
+    rewrite(ann, ids[0], "A")
+    ann.send(Server.answers.set_dont_ask_again(ids[0], true))
+    expect picked(mo, id) == ["A"] and not is_marked(mo, id)
+  })
+}
+
+test "a pick is refused unless the approval that the marketer saw still stands" with scenarios {
+  play(() => {
+    (bo, mo) = (joined("bo"), marketer("mo"))
+    (id, review_id) = (created(mo, "Home"), published(bo, mo, "Really great value", "-++"))
+    var unwanted = [pick_of(mo, review_id)].list()
+    cut(signed_in("admin"), review_id, "++-")
+    for step in ["refuse", "approve", "withdraw", "approve"] {
+      current = pick_of(mo, review_id)
+      if public_quotes().is_empty() {
+        expect mo.send(Server.picks.add(on_screen(mo, id), current)) fails _
+      }
+
+      unwanted.push(current)
+      match step {
+        "refuse" => bo.send(Server.answers.refuse(Seen.of(own(bo, review_id)), ""))
+        "withdraw" => bo.send(Server.answers.withdraw(review_id))
+        else => accept(bo, review_id)
+      }
+
+      for pick in unwanted {
+        expect mo.send(Server.picks.add(on_screen(mo, id), pick)) fails e
+          and e.message == "That quote has come down since you saw it."
+      }
+    }
+
+    add_pick(mo, id, review_id)
+    expect picked(mo, id) == ["Really great […]"]
+  })
+}
+
+test "a showcase holds 12 quotes, each once, and one that comes down frees its place"
+    with scenarios {
+  play(() => {
+    (ann, mo) = (joined("ann"), marketer("mo"))
+    (id, ids) = showcase_of(ann, mo, "A B C D E F G H I J K L".words().list())
+    another = published(ann, mo, "M", "+")
+    expect add_pick(mo, id, ids[3]) fails e and e.message == "This showcase already has that quote."
+    expect add_pick(mo, id, another) fails e
+      and e.message == "This showcase is full, at 12 quotes. Remove one first."
+
+    ann.send(Server.answers.withdraw(ids[1]))
+    add_pick(mo, id, another)
+    expect picked(mo, id).join("") == "ACDEFGHIJKLM"
+  })
+}
+
+test "a new order can't add or repeat a quote" with scenarios {
+  play(() => {
+    (ann, mo) = (joined("ann"), marketer("mo"))
+    (id, _) = showcase_of(ann, mo, ["A", "B"])
+    (seen, other) = (on_screen(mo, id), pick_of(mo, published(ann, mo, "C", "+")))
+    for wanted in [picks_at(seen, [0, 0]), picks_at(seen, [0]) + [other]] {
+      expect mo.send(Server.picks.arrange(seen, wanted)) fails e and e.kind is :invalid
+    }
+  })
+}
+
+test "the mark stays until staff change the picks or dismiss it" with scenarios {
+  play(() => {
+    (ann, mo) = (joined("ann"), marketer("mo"))
+    (id, ids) = showcase_of(ann, mo, ["A", "B", "C"])
+    ann.send(Server.answers.withdraw(ids[1]))
+    accept(ann, ids[1])
+    give_name(mo, id, "Front page")
+    rearrange(mo, id, [0, 1])
+    expect picked(mo, id) == ["A", "C"] and is_marked(mo, id)
+
+    expected = each("ACB", "CA", "A", "AC")
+    match expected {
+      "ACB" => add_pick(mo, id, ids[1])
+      "CA" => rearrange(mo, id, [1, 0])
+      "A" => rearrange(mo, id, [0])
+      else => mo.send(Server.picks.dismiss_mark(on_screen(mo, id)))
+    }
+
+    expect picked(mo, id).join("") == expected and not is_marked(mo, id)
+  })
+}
+
+type Missed = withdrawal_and_pick | withdrawal | move | pick_and_removal
+
+test "a screen that missed a change can't pick, move, remove, dismiss or delete" with scenarios {
+  play(() => {
+    (ann, mo, admin) = (joined("ann"), marketer("mo"), signed_in("admin"))
+    (id, ids) = showcase_of(ann, mo, ["A", "B", "C"])
+    (stale, d) = (on_screen(mo, id), published(ann, mo, "D", "+"))
+    (missed, expected): (Missed, Str) = each(
+      (:withdrawal_and_pick, "ACD"),
+      (:withdrawal, "AC"),
+      (:move, "BAC"),
+      (:pick_and_removal, "ABC"),
+    )
+
+    if missed is :withdrawal_and_pick | :withdrawal { ann.send(Server.answers.withdraw(ids[1])) }
+    if missed is :withdrawal_and_pick | :pick_and_removal { add_pick(admin, id, d) }
+    if missed is :move { rearrange(admin, id, [1, 0, 2]) }
+    if missed is :pick_and_removal { rearrange(admin, id, [0, 1, 2]) }
+
+    for call in [
+      Server.picks.arrange(stale, picks_at(stale, [2, 0, 1])),
+      Server.picks.arrange(stale, picks_at(stale, [1, 2])),
+      Server.picks.dismiss_mark(stale),
+      Server.showcases.delete(stale),
+    ] {
+      expect mo.send(call) fails e and e.message == has_changed
+    }
+
+    expect mo.send(Server.picks.add(stale, pick_of(mo, d))) fails _
+    expect picked(mo, id).join("") == expected
+  })
+}
