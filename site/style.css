@@ -50,6 +50,10 @@ blockquote.prose { margin: 0; padding: 0; border: 0; color: inherit }
   print-color-adjust: exact;
 }
 
+/* A showcase lets the site that frames it show through. That needs the snippet's color scheme. */
+:root:has(.embed) { color-scheme: light }
+:root:has(.embed), body:has(.embed) { background: transparent }
+
 /* Signing in */
 .doorway { max-width: 28rem; padding-top: 6vh }
 .sign-in { width: 100%; max-width: 24rem; margin-inline: auto }

@@ -22,6 +22,7 @@ test "each route keeps users apart" with scenarios {
   access_test.run(play, set_up_users, [
     :shared("/_calls/account/join"),
     :shared("/_calls/reset/*"),
+    :shared("/_calls/embed/quotes"),
     :shared("/_calls/firm/profile"),
     :shared("/_calls/wall/page"),
   ])

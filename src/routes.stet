@@ -7,6 +7,7 @@ import ./account_mail
 import ./answers
 import ./cautions
 import ./desk
+import ./embed
 import ./excerpt_mail
 import ./excerpts
 import ./firm
@@ -31,6 +32,7 @@ pub fn add(edit router: backend.Router) {
   answers.add_routes(edit router)
   cautions.add_routes(edit router)
   desk.add_routes(edit router)
+  embed.add_routes(edit router)
   excerpts.add_routes(edit router)
   firm.add_routes(edit router)
   people.add_routes(edit router)

@@ -4,9 +4,7 @@
 .introduction { max-width: 38rem; font-size: 1.15rem; color: var(--muted-foreground) }
 
 .wall { columns: 19rem; column-gap: 1.25rem }
-.wall figure { margin-bottom: 1.25rem; padding: 1.5rem; break-inside: avoid }
-.wall figure::before { content: "“" / ""; height: 1.25rem; font: 700 3.5rem / 0.9 var(--font-heading); color: #d9a826 }
-.seal { display: flex; align-items: center; gap: 0.4rem }
+.wall :global(figure) { margin-bottom: 1.25rem }
 
 .promises h2 { margin-block: 0.75rem; font: 700 1.6rem var(--font-heading) }
 .promises h3 { display: flex; align-items: center; gap: 0.5rem; margin-bottom: 0.4rem; color: var(--primary-text) }

@@ -1,14 +1,13 @@
 // The public page.
 import icons { Icon }
-import locale
 import router
 import extra/data_table/pagination { Pagination }
-import ../../src/access { Testimonial }
 import ../../src/account
 import ../../src/firm
 import ../../src/wall
-import ./quotes { Ellipsis, QuoteText }
+import ./quotes { Ellipsis }
 import ./shell { Shell }
+import ./testimonial_card { TestimonialCard }
 
 view Wall(page: Int = 1) at "/" in Shell {
   live me = await Server.account.me()
@@ -48,18 +47,6 @@ view Wall(page: Int = 1) at "/" in Shell {
     }
     <Promises/>
   </main>
-}
-
-view TestimonialCard(testimonial: Testimonial) {
-  <figure class="card version">
-    <QuoteText quote={testimonial.quote}/>
-    if locale.local_date(testimonial.approved_at) is some(day) {
-      <small class="seal muted">
-        <Icon name={icons.badge_check} class="success"/>
-        "Approved by its author on {locale.date(day)}"
-      </small>
-    }
-  </figure>
 }
 
 view Promises() {
