@@ -27,6 +27,11 @@ pub fn shorten(words: [Text], ticks: [Bool]) -> List<Piece> {
   })
 }
 
+// For a search or a label. It doesn't tell a cut from an ellipsis that the customer typed.
+pub fn plain_text(pieces: [Piece]) -> Text {
+  pieces.map(piece => if piece is :word(text) { text } else { "…" }).join(" ")
+}
+
 pub fn keeps_visible_word(words: [Text], ticks: [Bool]) -> Bool {
   claim result == any at, word in words { ticks.get(at) == true and is_visible(word) }
 

@@ -142,6 +142,7 @@ fn set_up_users(name: Str) -> Customer {
       "/_calls/cautions/*",
       "/_calls/desk/*",
       "/_calls/excerpts/*",
+      "/_calls/offers/*",
       "/_calls/people/*",
       "/_calls/picks/*",
       "/_calls/showcases/*",

@@ -42,7 +42,7 @@ export query list(staff: Staff, db: State, stage: Stage?, query: Query) -> Desk 
 }
 
 // These two stand in for Query's own methods, which take seconds if there are many words or fields.
-fn search_words(query: Query) -> Set<Text> {
+pub fn search_words(query: Query) -> Set<Text> {
   Set.of(text_search.fold(query.search).words().list().map(word => Text(word)))
 }
 

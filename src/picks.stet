@@ -1,12 +1,13 @@
 // Which quotes a showcase has, and in what order.
 import calls { Seen }
 import server/backend { Staff }
+import ../share/picking { max_picks }
 import ./access { Testimonial }
-import ./showcase { Pick, max_picks }
+import ./showcase { Pick }
 import ./showcases { ShownShowcase, has_changed }
 import ./state { State }
 
-pub data PublicQuote { key pick: Pick, testimonial: Testimonial }
+pub data PublicQuote { pick: Pick, testimonial: Testimonial }
 
 // Returns none once that approval has ended.
 fn public_quote(db: State, pick: Pick) -> PublicQuote? {

@@ -1,4 +1,5 @@
-import server/scenarios { TestClient, anonymous, checkpoint, wait }
+import test_tabs { css }
+import server/scenarios { TestClient, anonymous, becomes_true, checkpoint, wait }
 import ../share/cutting { as_text }
 import ./account { joined, signed_in }
 import ./answers { accept }
@@ -185,5 +186,72 @@ test "a screen that missed a change can't pick, move, remove, dismiss or delete"
 
     expect mo.send(Server.picks.add(stale, pick_of(mo, d))) fails _
     expect picked(mo, id).join("") == expected
+  })
+}
+
+// ## The screens
+
+test "a marketer moves quotes by the keys, faster than the network, and removes one"
+    with scenarios, test_tabs {
+  play(() => {
+    mo = marketer("mo")
+    (id, _) = showcase_of(joined("ann"), mo, ["A", "B", "C"])
+    tab = mo.open_tab("/showcases/{id}")
+    tab.set_network(each(:ok, :late_reply(1s), :lost_reply(1)))
+    for (name, keys) in [("C", "space up up space"), ("A", "space down space")] {
+      tab.focus("Move {name}, by Ann B.")
+      for key in keys.words() { tab.press(key) }
+    }
+
+    expect tab.texts(css(".picks blockquote")) == ["C", "B", "A"]
+    tab.click("Remove B, by Ann B.")
+    wait(10s)
+    expect tab.texts(css(".picks blockquote")) == ["C", "A"] and picked(mo, id) == ["C", "A"]
+  })
+}
+
+test "a marketer moves a quote by tapping, on a phone" with scenarios, test_tabs {
+  play(() => {
+    mo = marketer("mo")
+    (id, _) = showcase_of(joined("ann"), mo, ["A", "B", "C"])
+    tab = mo.open_tab("/showcases/{id}")
+    tab.resize(320, 900)
+    tab.tap("Move C, by Ann B.")
+    tab.tap(css(".picks blockquote", text: "A"))
+    expect becomes_true(2s, () => picked(mo, id) == ["C", "A", "B"])
+    expect not tab.overflows_horizontally(css("html"))
+  })
+}
+
+test "a move that colleagues overtake goes back, and says why" with scenarios, test_tabs {
+  play(() => {
+    (ann, mo, admin) = (joined("ann"), marketer("mo"), signed_in("admin"))
+    (id, ids) = showcase_of(ann, mo, ["A", "B", "C"])
+    (tab, d) = (mo.open_tab("/showcases/{id}"), published(ann, mo, "D", "+"))
+    tab.set_network(:late_request(1s))
+    tab.focus("Move C, by Ann B.")
+    for key in "space up up space".words() { tab.press(key) }
+    ann.send(Server.answers.withdraw(ids[1]))
+    add_pick(admin, id, d)
+    wait(5s)
+    expect tab.has_text(css("body"), has_changed)
+    expect tab.texts(css(".picks blockquote")) == ["A", "C", "D"]
+  })
+}
+
+test "the Showcases screen marks just those that have lost a quote, until that's dismissed"
+    with scenarios, test_tabs {
+  play(() => {
+    (ann, mo) = (joined("ann"), marketer("mo"))
+    (_, ids) = showcase_of(ann, mo, ["A", "B"])
+    add_pick(mo, created(mo, "Stairs"), ids[0])
+    tab = mo.open_tab("/showcases")
+    expect tab.texts(css("li hgroup p")) == ["2 quotes", "1 quote"]
+      and tab.count(css(".alert")) == 0
+    ann.send(Server.answers.withdraw(ids[1]))
+    wait(2s)
+    expect tab.texts(css("li hgroup p")) == ["1 quote", "1 quote"] and tab.count(css(".alert")) == 1
+    tab.click("Dismiss the mark on Home")
+    expect tab.count(css(".alert")) == 0
   })
 }

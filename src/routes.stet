@@ -11,6 +11,7 @@ import ./embed
 import ./excerpt_mail
 import ./excerpts
 import ./firm
+import ./offers
 import ./people
 import ./picks
 import ./reset
@@ -35,6 +36,7 @@ pub fn add(edit router: backend.Router) {
   embed.add_routes(edit router)
   excerpts.add_routes(edit router)
   firm.add_routes(edit router)
+  offers.add_routes(edit router)
   people.add_routes(edit router)
   picks.add_routes(edit router)
   reset.add_routes(edit router)

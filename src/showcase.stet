@@ -1,8 +1,7 @@
 // A showcase as it's saved. It holds no words, only which approvals were picked. So a quote leaves
 // it at the moment that its approval ends, and nothing that a customer does has to change it.
+import ../share/picking { max_picks }
 import ../share/words { is_visible }
-
-pub const max_picks = 12
 
 // A form shows the message that follows `where`.
 pub type ShowcaseName = Text

@@ -36,7 +36,7 @@ export query page(_user: User?, db: State, wanted: Int) -> WallPage by anyone {
   WallPage { testimonials, total: ids.size, number, page_count }
 }
 
-fn approved_ids(db: State) -> List<Text> {
+pub fn approved_ids(db: State) -> List<Text> {
   claim every id: Text {
     result.has(id) == (db.review(id)?.excerpt?.answer is some(:approved(_)))
   }

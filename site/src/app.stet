@@ -15,6 +15,7 @@ import ./my_reviews_screen
 import ./people_screen
 import ./reset_screens
 import ./review_screen
+import ./showcase_screen
 import ./showcases_screen
 import ./sign_in { SignInForm }
 import ./wall_screen

@@ -1,5 +1,6 @@
 // How an excerpt is drawn. Every screen uses this, so it looks the same where it's approved as
 // where it's published.
+import ../../share/cutting { plain_text }
 import ../../share/direction { marks_at_cut }
 import ../../src/review { Quote }
 
@@ -21,3 +22,6 @@ pub view QuoteText(quote: Quote) {
 pub view Ellipsis() {
   <span class="ellipsis" role="img" aria-label="words cut" data-tip="Words were cut here">"…"</span>
 }
+
+// What a screen reader calls a quote's row.
+pub fn quote_label(quote: Quote) -> Text { "{plain_text(quote.pieces)}, by {quote.signature}" }

@@ -4,6 +4,7 @@ import editing { Draft }
 import icons { Icon }
 import widgets/dialog
 import widgets/toasts
+import ../../src/picks
 import ../../src/showcases { Naming, ShownShowcase }
 import ./layout { Field }
 import ./shell { Shell }
@@ -53,7 +54,10 @@ view ShowcaseCard(showcase: ShownShowcase) {
 
   <li class="card stack">
     <div class="row">
-      <h2 dir="auto">{showcase.name}</h2>
+      <hgroup>
+        <h2 dir="auto"><a href="/showcases/{showcase.id}">{showcase.name}</a></h2>
+        <p>{showcase.picks.size.with_noun("quote", "quotes")}</p>
+      </hgroup>
       <button class="ghost end" aria-label="Rename {showcase.name}" on.click={@is_renaming = true}>
         <Icon name={icons.pencil}/>"Rename"
       </button>
@@ -61,10 +65,27 @@ view ShowcaseCard(showcase: ShownShowcase) {
         <Icon name={icons.trash_2}/>"Delete"
       </button>
     </div>
+    <LostQuoteMark showcase={showcase}/>
     if @is_renaming {
       <RenameDialog showcase={showcase} on.close={@is_renaming = false}/>
     }
   </li>
+}
+
+pub view LostQuoteMark(showcase: ShownShowcase) {
+  live decision = calls.deciding_on(showcase)
+
+  if not showcase.has_lost_quote { return }
+  <div class="alert warning row">
+    <span>"This showcase has lost a quote, because its approval ended."</span>
+    <button
+      class="small end"
+      aria-label="Dismiss the mark on {showcase.name}"
+      on.click={await Server.picks.dismiss_mark(@decision.seen)}
+    >
+      "Dismiss"
+    </button>
+  </div>
 }
 
 view RenameDialog(showcase: ShownShowcase, on.close) {
