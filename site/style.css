@@ -18,6 +18,10 @@ main > section { border-top: 1px solid var(--border) }
 .brand { font: 600 1.15rem var(--font-heading) }
 .brand span { max-width: min(50vw, 20rem); overflow: hidden; text-overflow: ellipsis; white-space: nowrap }
 
+/* The staff's links only fit a tablet without their icons. */
+@media (48rem < width < 64rem) { .shell > header nav:has(a:nth-child(5)) svg { display: none } }
+@media (width > 48rem) { .shell > header nav { min-width: 0; padding: 3px; overflow-x: auto } }
+
 .eyebrow {
   font: 600 0.75rem var(--font-sans);
   letter-spacing: 0.08em;

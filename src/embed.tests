@@ -157,3 +157,21 @@ test "another site may frame a showcase, and no other screen" with scenarios {
     }
   })
 }
+
+test "staff get a preview, and a snippet that has no quote or name in it"
+    with scenarios, test_tabs {
+  play(() => {
+    (ann, mo) = (joined("ann"), marketer("mo"))
+    (id, ids) = showcase_of(ann, mo, ["Lovely", "Tidy"])
+    tab = mo.open_tab("/showcases/{id}")
+    expect tab.texts(css(".frame figure")) == open_tab("/embed/{id}").texts(css("figure"))
+    ann.send(Server.answers.withdraw(ids[0]))
+    wait(2s)
+    expect tab.texts(css(".frame blockquote")) == ["Tidy"]
+
+    tab.click("Copy code")
+    style = "width: 100%; height: 480px; border: 0; color-scheme: light"
+    expect tab.copied()
+      == "<iframe src=\"https://page.test/embed/{id}\" title=\"Testimonials\" style=\"{style}\"></iframe>"
+  })
+}

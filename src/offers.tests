@@ -48,7 +48,7 @@ test "a marketer pages, searches and picks, and is told why a 13th is refused"
     wait(2s)
 
     for number in 4..=13 { tab.click("Add q{number}, by Ann") }
-    expect tab.count(css(".badge", text: "Added")) == 10
+    expect tab.count(css("button", text: "Added")) == 10
     tab.click("Next page")
     tab.click("Add q1, by Ann")
     tab.type("Search by words or signature", "q3")

@@ -14,7 +14,7 @@ pub view QuotePicker(picked: List<Pick>, on.pick: Pick, on.close) {
 
   live columns = [
     data_table.column("quote", "Quote", sortable: false),
-    data_table.actions_column("Add"),
+    data_table.actions_column("Add", width: 88),
   ]
   live table = data_table.table(
     @found.value?.rows,
@@ -40,11 +40,16 @@ pub view QuotePicker(picked: List<Pick>, on.pick: Pick, on.close) {
         view cell(offer, field) {
           if field == "quote" {
             <figure class="version"><QuoteText quote={offer.quote}/></figure>
-          } else if picked.has(offer.pick) {
-            <span class="badge success">"Added"</span>
           } else {
-            <button class="small" aria-label="Add {quote_label(offer.quote)}" on.click={on.pick(offer.pick)}>
-              "Add"
+            // It stays a button once it's added, so that the focus keeps its place.
+            verb = if picked.has(offer.pick) { "Added" } else { "Add" }
+            <button
+              class="small"
+              aria-label="{verb} {quote_label(offer.quote)}"
+              aria-disabled={picked.has(offer.pick)}
+              on.click={on.pick(offer.pick)}
+            >
+              {verb}
             </button>
           }
         }

@@ -6,6 +6,7 @@ import ../../share/picking { max_picks }
 import ../../src/picks { PublicQuote }
 import ../../src/showcase { Pick }
 import ../../src/showcases { ShownShowcase }
+import ./embedding { Preview, Snippet }
 import ./quote_picker { QuotePicker }
 import ./quotes { QuoteText, quote_label }
 import ./shell { Shell }
@@ -19,6 +20,8 @@ view ShowcaseScreen(id: Text) at "/showcases/{id}" in Shell {
   // Each waits for the last, so that it isn't refused for having missed it.
   action add(pick: Pick) {
     queue if running
+
+    if @showcase.picks.has(pick) { return }
 
     // allow(unchecked-edit): The showcase is meant to change as they watch.
     await Server.picks.add(Seen.of(@showcase), pick)
@@ -37,6 +40,8 @@ view ShowcaseScreen(id: Text) at "/showcases/{id}" in Shell {
     </header>
     <LostQuoteMark showcase={@showcase}/>
     <PickList saved={@showcase} quotes={@opened.quotes}/>
+    <Preview id={id} quotes={@opened.quotes.map(it => it.testimonial)}/>
+    <Snippet id={id}/>
     if @is_picking {
       <QuotePicker picked={@showcase.picks} on.pick={add(value)} on.close={@is_picking = false}/>
     }

@@ -58,12 +58,14 @@ view ShowcaseCard(showcase: ShownShowcase) {
         <h2 dir="auto"><a href="/showcases/{showcase.id}">{showcase.name}</a></h2>
         <p>{showcase.picks.size.with_noun("quote", "quotes")}</p>
       </hgroup>
-      <button class="ghost end" aria-label="Rename {showcase.name}" on.click={@is_renaming = true}>
-        <Icon name={icons.pencil}/>"Rename"
-      </button>
-      <button class="ghost" aria-label="Delete {showcase.name}" on.click={await delete()}>
-        <Icon name={icons.trash_2}/>"Delete"
-      </button>
+      <div class="row end">
+        <button class="ghost" aria-label="Rename {showcase.name}" on.click={@is_renaming = true}>
+          <Icon name={icons.pencil}/>"Rename"
+        </button>
+        <button class="ghost" aria-label="Delete {showcase.name}" on.click={await delete()}>
+          <Icon name={icons.trash_2}/>"Delete"
+        </button>
+      </div>
     </div>
     <LostQuoteMark showcase={showcase}/>
     if @is_renaming {
