@@ -7,8 +7,9 @@ import ./answers { accept }
 import ./excerpts { cut, on_desk }
 import ./main { play }
 import ./people { id_of, marketer }
-import ./picks { add_pick, rearrange, showcase_of }
-import ./reviews { own, rewrite }
+import ./picks { add_pick, is_marked, rearrange, showcase_of }
+import ./reviews { own, rewrite, written }
+import ./routes { use_up_saves }
 import ./showcases { created, give_name, on_screen }
 import ./wall { public_quotes, published }
 
@@ -173,5 +174,83 @@ test "staff get a preview, and a snippet that has no quote or name in it"
     style = "width: 100%; height: 480px; border: 0; color-scheme: light"
     expect tab.copied()
       == "<iframe src=\"https://page.test/embed/{id}\" title=\"Testimonials\" style=\"{style}\"></iframe>"
+  })
+}
+
+// ## The customer
+
+const own_site = "The firm may also show an approved quote on its own site."
+
+test "a customer is told of the firm's own site before each way of approving"
+    with scenarios, test_tabs {
+  play(() => {
+    ann = joined("ann")
+    id = written(ann, "Good.")
+    cut(marketer("mo"), id, "+")
+    tab = ann.open_tab("/reviews/{id}")
+    for press in ["Approve this excerpt", "Withdraw my approval", "Approve this excerpt"] {
+      expect tab.has_text(css(".answer"), own_site)
+      wait(1s)
+      tab.click(press)
+    }
+
+    expect tab.has_text(css("dialog"), own_site)
+  })
+}
+
+test "a withdrawal past the limit leaves every showcase, and a new approval returns to none"
+    with scenarios, test_tabs {
+  set_time_limit(5m)
+  play(() => {
+    (ann, bo, mo) = (joined("ann"), joined("bo"), marketer("mo"))
+    (anns, bos) = (published(ann, mo, "A", "+"), published(bo, mo, "B", "+"))
+    (front, kitchens) = (created(mo, "Front page"), created(mo, "Kitchens"))
+    for id in [published(joined("cy"), mo, "C", "+"), anns, bos] { add_pick(mo, front, id) }
+    add_pick(mo, kitchens, anns)
+    expect bo.open_tab("/reviews/{bos}").texts(css(".showcases li")) == ["Front page"]
+
+    use_up_saves(ann, anns)
+    tab = ann.open_tab("/reviews/{anns}")
+    expect tab.texts(css(".showcases li")) == ["Front page", "Kitchens"]
+    tab.click("Withdraw my approval")
+    expect showcased(front) == ["C", "B"] and showcased(kitchens).is_empty()
+    expect is_marked(mo, front) and is_marked(mo, kitchens)
+    expect not tab.is_visible("On the firm's own site")
+    tab.close()
+
+    wait(48h, jumps: 4)
+    accept(ann, anns)
+    expect public_quotes() == ["A", "C", "B"]
+    expect showcased(front) == ["C", "B"] and showcased(kitchens).is_empty()
+    expect ann.send(Server.reviews.showcase_names(anns)).is_empty()
+
+    add_pick(mo, front, anns)
+    expect showcased(front) == ["C", "B", "A"]
+    expect not is_marked(mo, front) and is_marked(mo, kitchens)
+    expect ann.send(Server.reviews.showcase_names(anns)) == ["Front page"]
+  })
+}
+
+test "a pick doesn't get its author's deletion refused, and a visitor sees the quote go"
+    with scenarios, test_tabs {
+  play(() => {
+    (ann, mo) = (joined("ann"), marketer("mo"))
+    (id, review_id) = (created(mo, "Home"), published(ann, mo, "Good.", "+"))
+    ann.send(Server.answers.set_dont_ask_again(review_id, true))
+    (tab, seen) = (ann.open_tab("/reviews/{review_id}"), Seen.of(own(ann, review_id)))
+    add_pick(mo, id, review_id)
+    visitor = open_tab("/embed/{id}")
+    expect visitor.texts(css("blockquote")) == ["Good."]
+
+    if each(true, false) {
+      ann.send(Server.reviews.delete(seen))
+    } else {
+      expect becomes_true(2s, () => tab.texts(css(".showcases li")) == ["Home"])
+      tab.click("Delete")
+      tab.click("Delete it")
+    }
+
+    expect ann.send(Server.reviews.mine()).is_empty()
+    expect becomes_true(1m, () => drawn(visitor) == "")
   })
 }

@@ -18,6 +18,7 @@ import ./state { State }
 // For a withdrawal, this covers its transaction.
 pub type Attempt =
   | open(id: Text)
+  | showcase_names(id: Text)
   | reword(id: Text, change: Edit<Wording>)
   | delete(seen: Seen<ShownReview>)
   | approve(seen: Seen<ShownReview>)
@@ -25,7 +26,7 @@ pub type Attempt =
   | withdraw(id: Text)
   | set_dont_ask_again(id: Text, is_on: Bool)
 
-type Reply = opened(ShownReview) | reworded(Wording) | done
+type Reply = opened(ShownReview) | named(List<Text>) | reworded(Wording) | done
 type Outcome<E> = replied(Reply) | refused(E)
 
 fn outcome<E>(call: fn() -> Reply fails E) -> Outcome<E> {
@@ -35,6 +36,7 @@ fn outcome<E>(call: fn() -> Reply fails E) -> Outcome<E> {
 fn reply_to(attempt: Attempt, user: User, edit db: State, edit tx: Tx) -> Reply {
   match attempt {
     :open(id) => return :opened(reviews.one(user, db, id))
+    :showcase_names(id) => return :named(reviews.showcase_names(user, db, id))
     :reword(id, change) => return :reworded(reviews.reword(user, edit db, edit tx, id, change))
     :delete(seen) => reviews.delete(user, edit db, seen)
     :approve(seen) => answers.approve(user, edit db, edit tx, seen)

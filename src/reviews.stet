@@ -1,5 +1,6 @@
 // A customer's own reviews.
 import calls { Edit, Seen }
+import unicode
 import server/backend { Tx, User }
 import server/private_rows { Private }
 import ../share/words { is_visible }
@@ -7,6 +8,7 @@ import ./access
 import ./account
 import ./review { Review, Wording }
 import ./roles { Role }
+import ./showcase { Pick }
 import ./shown { ShownReview }
 import ./state { State }
 
@@ -22,6 +24,15 @@ export query mine(user: User, db: State) -> List<ShownReview> {
 
 export query one(user: User, db: State, id: Text) -> ShownReview {
   ShownReview(db, id, access.own_review(db, user, id))
+}
+
+// The showcases that have its quote. This isn't in ShownReview, or a pick would get the author's
+// next action refused as out of date.
+export query showcase_names(user: User, db: State, id: Text) -> List<Text> {
+  pick = Pick { review_id: id, revision: access.own_review(db, user, id).revision }
+  if access.picked_quote(db, pick) is none { return [] }
+  having = db.showcases.all().values().filter(it => it.picks.has(pick))
+  having.map(it => Text(it.name)).sorted_by(name => unicode.name_key(name))
 }
 
 // The form asks for this, so that nobody types a review that would then be refused.

@@ -168,7 +168,7 @@ fn idle_save(author: TestClient, id: Str) -> ExportCall<Wording> {
   Server.reviews.reword(id, Edit.of(wording, wording))
 }
 
-fn use_up_saves(author: TestClient, id: Str) {
+pub fn use_up_saves(author: TestClient, id: Str) {
   idle = idle_save(author, id)
   for _ in 0..2_000 {
     if author.post_call(idle).status() != 200 { break }

@@ -15,6 +15,8 @@ table prompt(stage: Stage) -> Str {
   :withdrawn => "You took this excerpt down. It stays down unless you approve it again."
 }
 
+const own_site = "The firm may also show an approved quote on its own site."
+
 pub view AnswerBar(review: ShownReview) {
   live decision = calls.deciding_on(review)
   var is_refusing = false
@@ -34,7 +36,10 @@ pub view AnswerBar(review: ShownReview) {
   }
 
   <div class="card row answer" tabindex="-1">
-    <p>{prompt(review.stage)}</p>
+    <p>
+      {prompt(review.stage)}
+      if review.stage is not :uncut { " " <span class="muted">{own_site}</span> }
+    </p>
     if review.stage is :waiting {
       <button on.click={@is_refusing = true}><Icon name={icons.x}/>"Refuse"</button>
     }
@@ -98,5 +103,5 @@ fn confirm_publishing(stage: Stage) -> Bool {
     ("Publish it after all?", "It will go on the public page, with your signature.")
   }
 
-  await dialog.confirm(question, detail, accept: "Publish it")
+  await dialog.confirm(question, "{detail} {own_site}", accept: "Publish it")
 }

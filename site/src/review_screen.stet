@@ -13,6 +13,7 @@ import ./stages { History, StageBadge }
 
 view ReviewScreen(id: Text) at "/reviews/{id}" in Shell {
   live review = await Server.reviews.one(id)
+  live showcase_names = await Server.reviews.showcase_names(id)
 
   <title>"Your review"</title>
   <main class="flow">
@@ -34,8 +35,24 @@ view ReviewScreen(id: Text) at "/reviews/{id}" in Shell {
     }
     <AnswerBar key={@review.id} review={@review}/>
     <DontAskAgain review={@review}/>
+
+    // This is below the controls, since the page drops a click on one that has just moved.
+    <InShowcases names={@showcase_names}/>
     <History events={@review.history} reader={:customer}/>
   </main>
+}
+
+view InShowcases(names: List<Text>) {
+  if names.is_empty() { return }
+  <section class="stack">
+    <hgroup>
+      <h2>"On the firm's own site"</h2>
+      <p>"Your quote is in these showcases. Withdrawing your approval takes it out of them too."</p>
+    </hgroup>
+    <ul class="showcases">
+      for name in names { <li><bdi>{name}</bdi></li> }
+    </ul>
+  </section>
 }
 
 view DeleteButton(review: ShownReview) {

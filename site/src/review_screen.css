@@ -1,0 +1,1 @@
+.showcases { margin: 0; overflow-wrap: anywhere }
