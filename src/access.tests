@@ -4,14 +4,15 @@ import server/scenarios { anonymous, checkpoint }
 import server/two_worlds
 import ./account { joined, mailed_code, signed_in }
 import ./answers { accept }
+import ./embed
 import ./excerpts { cut }
 import ./main { play }
 import ./people { invited, marketer }
-import ./picks { add_pick }
+import ./picks { add_pick, showcase_of }
 import ./reset
 import ./review { Stage, Wording }
 import ./reviews { own, written }
-import ./showcases { created }
+import ./showcases { created, give_name, on_screen }
 import ./shown { ShownReview }
 import ./wall { published }
 
@@ -112,6 +113,28 @@ test "outsiders can't tell that the author of a public quote has said Don't ask 
   })
 }
 
+test "outsiders can't tell a showcase's name, or that it has lost a quote" with scenarios {
+  set_time_limit(5m)
+  two_worlds.run(play, worlds => {
+    (ann, bo, mo) = (joined("ann"), joined("bo"), marketer("mo"))
+    _ = published(bo, mo, "Fine.", "+")
+    (id, _) = showcase_of(ann, mo, ["Good."])
+    (lost, guess) = (published(ann, mo, "Tidy.", "+"), on_screen(mo, id))
+    outsiders = [bo, anonymous()]
+    _ = worlds.secretly(owner: mo, outsiders: outsiders, () => {
+      give_name(mo, id, "Kitchens")
+      add_pick(mo, id, lost)
+      mo.post_call(Server.picks.open(id))
+    })
+
+    ann.send(Server.answers.withdraw(lost))
+    for outsider in outsiders {
+      expect outsider.send(Server.embed.quotes(id)).size == 1
+      _ = outsider.post_call(Server.picks.arrange(guess, []))
+    }
+  })
+}
+
 // List what a lower role may use after `except`, so that a route that's added later is refused too.
 const only_for_admins = """
   /_calls/people/* except /_calls/people/list /_calls/people/invite /_calls/people/withdraw
@@ -126,14 +149,14 @@ fn set_up_users(name: Str) -> Customer {
   ((clerk, _), (leaver, leaver_id)) =
     (invited("clerk-{name}", :marketer), invited("left-{name}", :marketer))
 
+  // This gives one of their reviews a showcase to name.
+  showcase = created(clerk, "{name}'s page")
+  add_pick(clerk, showcase, published(user, clerk, "Neat work", "++"))
+
   // The test can't make up an answer that works, since that has to match an excerpt.
   id = published(user, clerk, "Slow but never sloppy", "-+++")
   user.send(Server.answers.refuse(Seen.of(own(user, id)), "Too short."))
   cut(clerk, id, "+--+", ["but", "never"])
-
-  // Nor can it make up a pick.
-  showcase = created(clerk, "{name}'s page")
-  add_pick(clerk, showcase, published(user, clerk, "Neat work", "++"))
 
   Customer {
     people: [user],

@@ -5,11 +5,15 @@ import server/scenarios { TestClient, anonymous, kill, start, wait }
 import ../share/cutting { as_text, ticks }
 import ./account { joined }
 import ./answers
+import ./embed
 import ./excerpts
 import ./main { play }
 import ./people { marketer }
+import ./picks { add_pick, is_marked, pick_of }
 import ./review { Stage, Wording }
 import ./reviews { own, written }
+import ./showcase { Pick }
+import ./showcases { ShownShowcase, created, on_screen }
 import ./shown { ShownReview }
 import ./wall { published }
 
@@ -135,6 +139,126 @@ test "the server agrees with a plain model, whatever people do" (steps: Steps) w
           .send(Server.wall.page(1)).testimonials
           .map(it => Text("{as_text(it.quote.pieces)} {it.quote.signature}"))
         == on_wall.filter_map(author => models[author].quote())
+    }
+  })
+}
+
+// ## Showcases
+
+type Change = pick | remove | move_to_top | dismiss
+type Page = home | kitchens
+
+// A late change is sent from a screen that missed the step before.
+type Event = on_review(Author, Action) | on_showcase(Page, Change, Author, is_late: Bool)
+type Events = List<Event> where 8 <= it.size <= 24
+
+// Unlike the server's, this is rewritten whenever a quote comes down.
+data Lineup { authors: List<Author>, is_marked: Bool = false }
+
+// Returns none if the change has to be refused.
+fn Lineup.after(self, change: Change, author: Author, is_public: Bool) -> Lineup? {
+  others = @authors.filter(it => it != author)
+  match change {
+    :pick if is_public and not @authors.has(author) => Lineup { authors: others + [author] }
+    :pick => none
+    :dismiss => Lineup { authors: @authors }
+    _ if not @authors.has(author) => self
+    :remove => Lineup { authors: others }
+    :move_to_top if @authors[0] == author => self
+    :move_to_top => Lineup { authors: [author] + others }
+  }
+}
+
+fn is_change_accepted(
+  change: Change,
+  staff: TestClient,
+  seen: Seen<ShownShowcase>,
+  pick: Pick,
+) -> Bool {
+  theirs = seen.value.picks.filter(it => it.review_id == pick.review_id)
+  others = seen.value.picks.filter(it => it.review_id != pick.review_id)
+  reply = staff.post_call(match change {
+    :pick => Server.picks.add(seen, pick)
+    :remove => Server.picks.arrange(seen, others)
+    :move_to_top => Server.picks.arrange(seen, theirs + others)
+    :dismiss => Server.picks.dismiss_mark(seen)
+  })
+
+  expect reply.status() < 500
+  reply.status() == 200
+}
+
+// What the marketer has in front of them, with the model of it.
+data Screen {
+  showcases: List<Seen<ShownShowcase>>,
+  picks: List<Pick>,
+  lineups: List<Lineup>,
+  models: List<Model>,
+}
+
+test "showcases agree with a plain model, whatever people do" (events: Events) with scenarios {
+  set_time_limit(5m)
+  play(() => {
+    (authors, mo) = ([joined("ann"), joined("bo")], marketer("mo"))
+    versions = [Version.first, :resigned]
+    ids = List.filled_by(
+      2,
+      i => published(authors[i], mo, versions[i].text, Cut.tail.pattern, versions[i].signature),
+    )
+    pages = Page.all.map(page => created(mo, page.name))
+    for id in ids { add_pick(mo, pages[0], id) }
+    var models = versions.map(version => Model { version }), last_screen: Screen? = none
+    var lineups = [Lineup { authors: [:ann, :bo] }, Lineup { authors: [] }]
+
+    for event in events {
+      wait(1s)
+      showcases = pages.map(id => on_screen(mo, id))
+      screen = Screen { showcases, picks: ids.map(id => pick_of(mo, id)), lineups, models }
+      match event {
+        :on_review(author, action) => {
+          who = Int(author)
+          next = models[who].after(action, false)
+          expect is_accepted(action, authors[who], mo, own(authors[who], ids[who]))
+            == (next is not none)
+          if next is some(model) { models[who] = model }
+          for edit lineup in lineups {
+            if models[who].stage is not :public and lineup.authors.has(author) {
+              lineup = Lineup {
+                authors: lineup.authors.filter(it => it != author),
+                is_marked: true,
+              }
+            }
+          }
+        }
+        :on_showcase(page, change, author, is_late) => {
+          (at, who) = (Int(page), Int(author))
+          seen = if is_late { last_screen else screen } else { screen }
+          is_public = seen.models[who].stage is :public and models[who].stage is :public
+          next = if seen.lineups[at] == lineups[at] {
+            lineups[at].after(change, author, is_public)
+          } else {
+            none
+          }
+
+          expect is_change_accepted(change, mo, seen.showcases[at], seen.picks[who])
+            == (next is not none)
+          if next is some(lineup) { lineups[at] = lineup }
+        }
+      }
+
+      last_screen = screen
+      for at, lineup in lineups {
+        expect is_marked(mo, pages[at]) == lineup.is_marked
+        expect anonymous()
+            .send(Server.embed.quotes(pages[at]))
+            .map(it => Text("{as_text(it.quote.pieces)} {it.quote.signature}"))
+          == lineup.authors.filter_map(author => models[Int(author)].quote())
+      }
+
+      for who, author in Author.all {
+        expect authors[who].send(Server.reviews.showcase_names(ids[who]))
+          == Page.all.filter(it => lineups[Int(it)].authors.has(author)).map(it => Text(it.name))
+      }
     }
   })
 }

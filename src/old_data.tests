@@ -2,8 +2,11 @@
 import test_tabs
 import server/scenarios { day, wait }
 import ./account { listed_as, signed_in, try_to_join }
+import ./embed { showcased }
 import ./main { play_with }
+import ./picks { add_pick }
 import ./reviews
+import ./showcases { created }
 import ./wall { public_quotes }
 
 // A scene saved these files with the types of saved/0002, in its first minute. Ann has three public
@@ -43,5 +46,17 @@ test "an invitation that was sent earlier frees its address after its own week" 
     expect try_to_join("bo").text_at("code") == "invited"
     wait(4m)
     expect try_to_join("bo").status() == 200 and listed_as() == [("bo", :customer)]
+  })
+}
+
+test "earlier data has no showcases, and its public quotes can be picked" with scenarios {
+  play_on_old_data(() => {
+    // Every scene uses the same idempotency keys, so this waits for the saved ones to expire.
+    wait(day * 2, jumps: 2)
+    admin = signed_in("admin")
+    expect admin.send(Server.showcases.list()).is_empty()
+    id = created(admin, "Home")
+    for review in signed_in("ann").send(Server.reviews.mine()) { add_pick(admin, id, review.id) }
+    expect showcased(id) == ["[…] \u{200b}", "\u{200b}", "Good."]
   })
 }

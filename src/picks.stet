@@ -61,5 +61,5 @@ export mutation dismiss_mark(_: Staff, edit db: State, seen: Seen<ShownShowcase>
   saved = showcases.find(db, id)
   current = ShownShowcase(db, id, saved)
   seen.check_unchanged(current, has_changed)
-  db.showcases.put(id, saved.with_picks(current.picks))
+  if current.has_lost_quote { db.showcases.put(id, saved.with_picks(current.picks)) }
 }

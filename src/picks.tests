@@ -1,13 +1,17 @@
+import calls { Edit }
+import tasks
 import test_tabs { css }
+import extra/data_table { Query }
 import server/scenarios { TestClient, anonymous, becomes_true, checkpoint, wait }
 import ../share/cutting { as_text }
 import ./account { joined, signed_in }
 import ./answers { accept }
 import ./excerpts { cut, on_desk }
 import ./main { play }
+import ./offers
 import ./people { marketer }
 import ./reviews { own, rewrite }
-import ./showcases { created, give_name, on_screen }
+import ./showcases { Naming, created, give_name, on_screen }
 import ./wall { public_quotes, published }
 
 // A pick of the review's excerpt as it is now, whether or not that's public.
@@ -186,6 +190,55 @@ test "a screen that missed a change can't pick, move, remove, dismiss or delete"
 
     expect mo.send(Server.picks.add(stale, pick_of(mo, d))) fails _
     expect picked(mo, id).join("") == expected
+  })
+}
+
+test "of picks, a move and a withdrawal at the same moment, none that's accepted is lost"
+    with scenarios {
+  play(() => {
+    simulate(only: [], () => {
+      (ann, mo, max) = (joined("ann"), marketer("mo"), marketer("max"))
+      (id, _) = showcase_of(ann, mo, ["A", "B"])
+      (c, d) = (published(ann, mo, "C", "+"), published(ann, mo, "D", "+"))
+      seen = on_screen(mo, id)
+      racing = [
+        mo.new_call(Server.picks.add(seen, pick_of(mo, c))),
+        max.new_call(Server.picks.add(seen, pick_of(mo, d))),
+        mo.new_call(Server.picks.arrange(seen, picks_at(seen, [1, 0]))),
+        ann.new_call(Server.answers.withdraw(c)),
+      ]
+      saved = tasks.map_index(racing.size, i => racing[i].send().status() == 200)
+      expect saved[3] and saved[..3].count(is_saved => is_saved) == 1
+      expect picked(mo, id).join("")
+        == if saved[1] { "ABD" } else if saved[2] { "BA" } else { "AB" }
+      expect is_marked(mo, id) == saved[0]
+    })
+  })
+}
+
+test "a customer and a visitor can't list, create, rename, change or delete showcases"
+    with scenarios {
+  play(() => {
+    (ann, mo) = (joined("ann"), marketer("mo"))
+    (id, _) = showcase_of(ann, mo, ["A"])
+    (seen, pick) = (on_screen(mo, id), pick_of(mo, published(ann, mo, "B", "+")))
+    renaming = Edit.of(Naming { name: "Home" }, Naming { name: "Mine" })
+    for (outsider, status) in [(ann, 403), (anonymous(), 401)] {
+      replies = [
+        outsider.post_call(Server.showcases.list()),
+        outsider.post_call(Server.showcases.create("Mine")),
+        outsider.post_call(Server.showcases.rename(id, renaming)),
+        outsider.post_call(Server.showcases.delete(seen)),
+        outsider.post_call(Server.offers.search(Query {})),
+        outsider.post_call(Server.picks.open(id)),
+        outsider.post_call(Server.picks.add(seen, pick)),
+        outsider.post_call(Server.picks.arrange(seen, [])),
+        outsider.post_call(Server.picks.dismiss_mark(seen)),
+      ]
+      for reply in replies { expect reply.status() == status }
+    }
+
+    expect mo.send(Server.showcases.list()) == [seen.value]
   })
 }
 
