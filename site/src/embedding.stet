@@ -9,9 +9,11 @@ import ./embed_screen { ShowcaseQuotes }
 const frame_style = "width: 100%; height: 480px; border: 0; color-scheme: light"
 
 pub view Snippet(id: Text) {
-  var origin = window.location.origin
+  var origin = ""
   live snippet =
     "<iframe src=\"{@origin}/embed/{id}\" title=\"Testimonials\" style=\"{frame_style}\"></iframe>"
+
+  task find_origin { @origin = window.location.origin }
 
   <section class="stack">
     <hgroup>
