@@ -9,6 +9,7 @@ import ./review { Quote, Review }
 import ./roles { Role }
 import ./showcase { Pick }
 import ./state { State }
+import ./wall
 
 pub fn is_staff(rank: Int) -> Bool { rank >= Role.marketer.rank() }
 pub fn is_admin(rank: Int) -> Bool { rank >= Role.admin.rank() }
@@ -32,6 +33,9 @@ pub fn read_public(stored: Private<Review>) -> Testimonial? {
 
 // The same for a showcase, but only while the very approval that was picked stands.
 pub fn picked_quote(db: State, pick: Pick) -> Testimonial? {
+  claim (result is not none) == db.stands(pick)
+  claim if result is some(shown) { wall.is_approved_as(db.review(pick.review_id), shown) }
+
   stored = try db.reviews.get(pick.review_id)
   review = try stored.read(private_rows.read_as(stored.owner))
   if review.revision == pick.revision { read_public(stored) } else { none }

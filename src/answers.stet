@@ -4,6 +4,7 @@ import error
 import server/backend { Request, Tx, User }
 import server/http
 import ./access
+import ./changes
 import ./excerpt_mail
 import ./review { Note }
 import ./shown { ShownReview }
@@ -105,11 +106,12 @@ spec fn may_answer(db: State, user: User, seen: ShownReview) -> Bool {
 }
 
 // This review's author, wording, cut and "Don't ask again" stay as they were, and so does every
-// other review.
+// other review. Its revision follows the answer.
 spec fn only_answers(before: State, after: State, id: Str) -> Bool {
   after.reviews.differs_only_at(before.reviews, id)
     and after.author(id) == before.author(id)
     and after.review(id)?.wording == before.review(id)?.wording
     and after.review(id)?.excerpt?.ticks == before.review(id)?.excerpt?.ticks
     and after.review(id)?.dont_ask_again == before.review(id)?.dont_ask_again
+    and changes.is_numbered_right(before.review(id), after.review(id))
 }

@@ -44,9 +44,20 @@ pub fn is_numbered_right(was: Review?, now: Review?) -> Bool {
     return later.wording == earlier.wording and later.excerpt == earlier.excerpt
   }
 
-  later.revision > earlier.revision and (earlier.approved_at() is none or later.approved_at() is none)
+  later.revision > earlier.revision
+    and (earlier.approved_at() is none or later.approved_at() is none)
 }
 
 pub fn is_public(saved: Review?, pick: Pick) -> Bool {
   saved?.revision == pick.revision and saved?.excerpt?.answer is some(:approved(_))
+}
+
+// The harm that the numbering is meant to prevent. No change to a review brings back a quote that
+// has left a showcase, or alters one that's there. The first claim carries that to the next change.
+pub proof fn no_pick_returns_or_changes(was: Review, now: Review, pick: Pick) {
+  require is_numbered_right(was, now) and pick.revision <= was.revision
+  claim pick.revision <= now.revision
+  claim if is_public(now, pick) {
+    is_public(was, pick) and now.wording == was.wording and now.excerpt == was.excerpt
+  }
 }

@@ -7,6 +7,7 @@ import ../share/warnings
 import ../share/words { words_of }
 import ./access
 import ./account
+import ./changes
 import ./excerpt_mail
 import ./review { Review }
 import ./shown { ShownReview }
@@ -131,4 +132,5 @@ spec fn is_same_or_retracted(was: Private<Review>?, now: Private<Review>?) -> Bo
   after.wording == before.wording
     and after.dont_ask_again == before.dont_ask_again
     and after.excerpt is none
+    and changes.is_numbered_right(before, after)
 }

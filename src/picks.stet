@@ -22,6 +22,17 @@ export query open(_: Staff, db: State, id: Text) -> OpenShowcase {
 }
 
 export mutation add(_: Staff, edit db: State, seen: Seen<ShownShowcase>, pick: Pick) {
+  claim succeeds
+    == (seen.value.is_current(old db)
+      and (old db).stands(pick)
+      and not seen.value.picks.has(pick)
+      and seen.value.picks.size < 12)
+  claim if succeeds {
+    db.showcases.row(seen.value.id)?.picks == seen.value.picks + [pick]
+  }
+
+  claim only_sets_picks(old db, db, seen.value.id)
+
   id = seen.value.id
   saved = showcases.find(db, id)
   current = ShownShowcase(db, id, saved)
@@ -40,6 +51,18 @@ export mutation add(_: Staff, edit db: State, seen: Seen<ShownShowcase>, pick: P
 
 // Moves or removes quotes. `wanted` has the ones to keep, in their new order.
 export mutation arrange(_: Staff, edit db: State, seen: Seen<ShownShowcase>, wanted: List<Pick>) {
+  claim succeeds == (seen.value.is_current(old db) and is_selection(wanted, seen.value.picks))
+  claim if succeeds {
+    every pick in wanted { seen.value.picks.has(pick) }
+  }
+
+  claim if succeeds and wanted != seen.value.picks {
+    db.showcases.row(seen.value.id)?.picks == wanted
+  }
+
+  claim if wanted == seen.value.picks { identical(db.showcases, (old db).showcases) }
+  claim only_sets_picks(old db, db, seen.value.id)
+
   id = seen.value.id
   saved = showcases.find(db, id)
   current = ShownShowcase(db, id, saved)
@@ -57,9 +80,21 @@ fn is_selection(wanted: [Pick], picks: [Pick]) -> Bool {
 }
 
 export mutation dismiss_mark(_: Staff, edit db: State, seen: Seen<ShownShowcase>) {
+  claim succeeds == seen.value.is_current(old db)
+  claim if succeeds { db.showcases.row(seen.value.id)?.picks == seen.value.picks }
+  claim only_sets_picks(old db, db, seen.value.id)
+
   id = seen.value.id
   saved = showcases.find(db, id)
   current = ShownShowcase(db, id, saved)
   seen.check_unchanged(current, has_changed)
   if current.has_lost_quote { db.showcases.put(id, saved.with_picks(current.picks)) }
+}
+
+// This showcase keeps its name, and every other stays as it was. New picks get a new revision.
+spec fn only_sets_picks(before: State, after: State, id: Str) -> Bool {
+  (was, now) = (before.showcases.row(id), after.showcases.row(id))
+  after.showcases.differs_only_at(before.showcases, id)
+    and now?.name == was?.name
+    and (now == was or (was is some(earlier) and now?.revision == earlier.revision + 1))
 }

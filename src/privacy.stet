@@ -66,6 +66,16 @@ pub fn anothers_review_changes_no_reply(
   // allow(lost-edit): Only the replies are compared.
   with_it = outcome(() => reply_to(attempt, user, edit original, edit tx))
   without_it = outcome(() => reply_to(attempt, user, edit db, edit tx))
+
+  // The prover only gets there a case at a time.
+  prove if attempt is :open(_) { identical(with_it, without_it) }
+  prove if attempt is :showcase_names(_) { identical(with_it, without_it) }
+  prove if attempt is :reword(_, _) { identical(with_it, without_it) }
+  prove if attempt is :delete(_) { identical(with_it, without_it) }
+  prove if attempt is :approve(_) { identical(with_it, without_it) }
+  prove if attempt is :refuse(_, _) { identical(with_it, without_it) }
+  prove if attempt is :withdraw(_) { identical(with_it, without_it) }
+  prove if attempt is :set_dont_ask_again(_, _) { identical(with_it, without_it) }
   proof_only(identical(with_it, without_it))
 }
 

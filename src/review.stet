@@ -3,6 +3,7 @@ import calls
 import ../share/cutting { Piece, keeps_visible_word, shorten }
 import ../share/direction { Direction, direction_of }
 import ../share/words { is_visible, words_of }
+import ./changes
 
 // A form shows the message that follows each `where`.
 pub type ReviewText = Text
@@ -113,6 +114,7 @@ pub fn Review.approve(edit self, now: Moment) {
   claim succeeds == (old @excerpt is not none)
   claim if succeeds { @excerpt?.answer is some(:approved(_)) }
   claim @wording == old @wording and @excerpt?.ticks == (old @excerpt)?.ticks
+  claim changes.is_numbered_right(old self, self)
 
   if @approved_at() is none { @answer(:approved(now), :approved, now) }
 }

@@ -3,12 +3,14 @@ import calls { Edit, Seen }
 import unicode
 import server/backend { Tx, User }
 import server/private_rows { Private }
+import server/store
 import ../share/words { is_visible }
 import ./access
 import ./account
+import ./changes
 import ./review { Review, Wording }
 import ./roles { Role }
-import ./showcase { Pick }
+import ./showcase { Pick, Showcase }
 import ./shown { ShownReview }
 import ./state { State }
 
@@ -29,9 +31,24 @@ export query one(user: User, db: State, id: Text) -> ShownReview {
 // The showcases that have its quote. This isn't in ShownReview, or a pick would get the author's
 // next action refused as out of date.
 export query showcase_names(user: User, db: State, id: Text) -> List<Text> {
+  claim succeeds == (db.author(id) == user.id)
+  claim if succeeds and db.review(id) is some(saved) {
+    spec current = Pick { review_id: id, revision: saved.revision }
+    result == if db.stands(current) { names_having(db.showcases, current) } else { [] }
+  }
+
   pick = Pick { review_id: id, revision: access.own_review(db, user, id).revision }
   if access.picked_quote(db, pick) is none { return [] }
-  having = db.showcases.all().values().filter(it => it.picks.has(pick))
+  names_having(db.showcases, pick)
+}
+
+fn names_having(showcases: store.Table<Text, Showcase>, pick: Pick) -> List<Text> {
+  claim every name: Text {
+    result.has(name)
+      == any it in showcases.all().values() { it.name == name and it.picks.has(pick) }
+  }
+
+  having = showcases.all().values().filter(it => it.picks.has(pick))
   having.map(it => Text(it.name)).sorted_by(name => unicode.name_key(name))
 }
 
@@ -73,6 +90,7 @@ export mutation reword(
 
   // The review is either untouched or left with no excerpt.
   claim identical(db.review(id), (old db).review(id)) or db.review(id)?.excerpt is none
+  claim changes.is_numbered_right((old db).review(id), db.review(id))
   claim db.review(id)?.dont_ask_again == (old db).review(id)?.dont_ask_again
   claim db.reviews.differs_only_at((old db).reviews, id)
 

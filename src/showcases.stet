@@ -21,9 +21,18 @@ pub data ShownShowcase {
 }
 
 pub fn ShownShowcase.new(db: State, id: Str, saved: Showcase) -> ShownShowcase {
+  claim result.picks == saved.picks.filter(pick => db.stands(pick))
+  claim result.has_lost_quote == any pick in saved.picks { not db.stands(pick) }
+  claim result.id == id and result.name == saved.name and result.revision == saved.revision
+
   picks = saved.picks.filter(pick => access.picked_quote(db, pick) is not none)
   has_lost_quote = picks.size < saved.picks.size
   ShownShowcase { id, revision: saved.revision, name: saved.name, picks, has_lost_quote }
+}
+
+// The showcase exists, and this is how it would be shown now.
+pub spec fn ShownShowcase.is_current(self, db: State) -> Bool {
+  db.showcases.row(@id) is some(saved) and ShownShowcase(db, @id, saved) == self
 }
 
 pub const has_changed = "This showcase has changed since you saw it. Look it over, and try again."
@@ -40,6 +49,16 @@ export query list(_: Staff, db: State) -> List<ShownShowcase> {
 
 // Returns the new showcase's id.
 export mutation create(_: Staff, edit db: State, edit tx: Tx, name: ShowcaseName) -> Text {
+  claim if succeeds {
+    (old db).showcases.size() < 20 and (old db).showcases.row(result) is none
+  }
+
+  claim if succeeds {
+    db.showcases.row(result) is some(new) and new.picks.is_empty()
+  }
+
+  claim if succeeds { db.showcases.differs_only_at((old db).showcases, result) }
+
   if db.showcases.size() >= max_showcases {
     fail calls.invalid(
       "There are {max_showcases} showcases already. Delete one first.",
@@ -56,6 +75,9 @@ export mutation create(_: Staff, edit db: State, edit tx: Tx, name: ShowcaseName
 pub data Naming { name: ShowcaseName }
 
 export mutation rename(_: Staff, edit db: State, id: Text, change: Edit<Naming>) -> Naming {
+  claim db.showcases.row(id)?.picks == (old db).showcases.row(id)?.picks
+  claim db.showcases.differs_only_at((old db).showcases, id)
+
   var saved = find(db, id)
   saved.name = free_name(db, id, change.over(Naming { name: saved.name }).name)
   db.showcases.put(id, saved)
@@ -75,6 +97,10 @@ fn free_name(db: State, id: Str, typed: ShowcaseName) -> ShowcaseName {
 }
 
 export mutation delete(_: Staff, edit db: State, seen: Seen<ShownShowcase>) {
+  claim succeeds == seen.value.is_current(old db)
+  claim if succeeds { db.showcases.row(seen.value.id) is none }
+  claim db.showcases.differs_only_at((old db).showcases, seen.value.id)
+
   id = seen.value.id
   seen.check_unchanged(ShownShowcase(db, id, find(db, id)), has_changed)
   db.showcases.remove(id)

@@ -9,7 +9,7 @@ import ../share/words { words_of }
 import ./changes
 import ./review { Review }
 import ./roles { Role }
-import ./showcase { Showcase }
+import ./showcase { Pick, Showcase }
 
 // A form shows the message that follows each `where`.
 pub type UserName = Text
@@ -71,6 +71,11 @@ pub State is store.Tables
 // For claims, which never run, and so may look inside anyone's review.
 pub spec fn State.review(self, id: Str) -> Review? { opened(@reviews.row(id)) }
 pub spec fn State.author(self, id: Str) -> Text? { @reviews.row(id)?.owner }
+
+// The very approval that was picked still stands.
+pub spec fn State.stands(self, pick: Pick) -> Bool {
+  changes.is_public(@review(pick.review_id), pick)
+}
 
 // Returns the caution words that these ticks would cut from the review.
 pub fn State.warnings_for(self, saved: Review, ticks: [Bool]) -> List<Text> {

@@ -2,7 +2,6 @@
 // would notice if a rule were weakened or removed.
 import ../share/cutting { ticks }
 import ./review { Answer, Excerpt, Wording }
-import ./showcase { Pick }
 
 const approval = Answer.approved(Moment.epoch())
 

@@ -54,7 +54,7 @@ pub fn approved_ids(db: State) -> List<Text> {
 spec fn WallPage.skipped(self) -> Int { (@number - 1) * page_size }
 
 // This doesn't call `read_public` or `Review.quote`, so that it can't share a mistake with them.
-spec fn is_approved_as(saved: Review?, shown: Testimonial) -> Bool {
+pub spec fn is_approved_as(saved: Review?, shown: Testimonial) -> Bool {
   review = saved else return false
   excerpt = review.excerpt else return false
   excerpt.answer == :approved(shown.approved_at)

@@ -36,7 +36,12 @@ pub view QuotePicker(picked: List<Pick>, on.pick: Pick, on.close) {
         <button class="primary end" on.click={on.close()}>"Done"</button>
       </div>
       <data_table.Search table={@table} label="Search by words or signature" autofocus/>
-      <data_table.Table table={@table} label="Public quotes" empty="No quote is public yet." cards={false}>
+      <data_table.Table
+        table={@table}
+        label="Public quotes"
+        empty="No quote is public yet."
+        cards={false}
+      >
         view cell(offer, field) {
           if field == "quote" {
             <figure class="version"><QuoteText quote={offer.quote}/></figure>
