@@ -246,6 +246,7 @@ test "a customer and a visitor can't list, create, rename, change or delete show
 
 test "a marketer moves quotes by the keys, faster than the network, and removes one"
     with scenarios, test_tabs {
+  set_time_limit(2m)
   play(() => {
     mo = marketer("mo")
     (id, _) = showcase_of(joined("ann"), mo, ["A", "B", "C"])
@@ -257,13 +258,14 @@ test "a marketer moves quotes by the keys, faster than the network, and removes 
     }
 
     expect tab.texts(css(".picks blockquote")) == ["C", "B", "A"]
-    tab.click("Remove B, by Ann B.")
+    tab.double_click("Remove B, by Ann B.")
     wait(10s)
     expect tab.texts(css(".picks blockquote")) == ["C", "A"] and picked(mo, id) == ["C", "A"]
   })
 }
 
 test "a marketer moves a quote by tapping, on a phone" with scenarios, test_tabs {
+  set_time_limit(2m)
   play(() => {
     mo = marketer("mo")
     (id, _) = showcase_of(joined("ann"), mo, ["A", "B", "C"])

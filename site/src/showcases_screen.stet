@@ -16,7 +16,9 @@ view ShowcasesScreen() at "/showcases" in Shell {
   <main class="flow reading">
     <hgroup>
       <h1>"Showcases"</h1>
-      <p>"Each is a set of public quotes, in your own order, for the firm's own site to show."</p>
+      <p>
+        "Each is a set of public quotes for the firm's own site to show. Visitors don't see its name, but the customers who are quoted in it do."
+      </p>
     </hgroup>
     <form
       class="row"
@@ -104,7 +106,7 @@ view RenameDialog(showcase: ShownShowcase, on.close) {
     >
       <h2>"Rename the showcase"</h2>
       <Field label="Name" value={edit @draft.name} required autocomplete="off"/>
-      <p class="muted">"Its address stays the same. Customers whose quotes it has see its name."</p>
+      <p class="muted">"Its address stays the same."</p>
       <footer>
         <button type="button" on.click={on.close()}>"Cancel"</button>
         <button class="primary">"Save"</button>
