@@ -1,10 +1,22 @@
 # Quote Me Fairly
 
-A testimonial page for a small firm. Customers write private reviews. A marketer shortens one by ticking the words to keep, and is warned if the cut includes a word from the firm's caution list, such as "never". The customer is mailed a link, compares both versions, and approves or refuses. Visitors read an excerpt only while that approval stands, and "Don't ask again" stops the firm from sending another. NOTES.md has the rules.
+A testimonial page for a small firm. Customers write private reviews. A marketer shortens one by ticking the words to keep, and is warned if the cut includes a word from the firm's caution list, such as "never". The customer is mailed a link, compares both versions, and approves or refuses. Visitors read an excerpt only while that approval stands, and "Don't ask again" stops the firm from sending another. Staff can also put chosen quotes on the firm's own site, in showcases. NOTES.md has the rules.
 
     ADMIN_EMAIL=you@example.com ADMIN_PASSWORD=… stet run --watch
 
 That needs Node 22.15 or later, and prints the mail that it would send. Open http://127.0.0.1:8081 and sign in. Name the firm from the account menu, and invite marketers at People. Customers join by themselves. Any admin can demote or disable another.
+
+## Showing quotes on your own site
+1. At Showcases, create one and open it. Add up to 12 public quotes, and put them in order by dragging, tapping or the keys.
+2. Copy its snippet, and paste it into your page's HTML. The snippet uses the address at which you opened the app, so use the public one.
+
+       <iframe src="https://quotes.example.com/embed/…" title="Testimonials" style="width: 100%; height: 480px; border: 0; color-scheme: light"></iframe>
+
+You only paste it once. It has none of the quotes, and a page that's open catches up within a minute when you change the showcase or an approval ends.
+- Set the `height` to suit your page. Visitors scroll down to the quotes that don't fit. Keep `color-scheme`, which lets your page's background show through.
+- An empty or deleted showcase shows nothing, though the frame keeps its height. One that's open also goes blank while it can't reach the server. If the server is down as your page loads, the browser or your proxy may show its own error there.
+- It needs JavaScript. If your site is on https the app has to be too, and if your site has a content security policy, add the app to its `frame-src`.
+- Any site may frame an address under /embed/, and no other. Don't let a proxy add `X-Frame-Options` to those.
 
 ## Limits
 - Anyone who confirms an email address may review, and nothing checks a purchase. So one person can have two accounts, and a marketer could approve their own quote under a second address.
@@ -31,13 +43,16 @@ The numbers are those of the rules in NOTES.md.
 | 11 | The server refuses a cut unless it's told that the marketer was warned of each caution word in it. The page only tells it so after their yes to a dialog. The customer is sent just the listed words that are cut. | Which spellings count as a caution word is only tested, and so is what the dialog says. This is proved of `excerpts.send`, so a new route that wrote an excerpt's fields itself wouldn't be covered. |
 | 12, 13 | Only staff can add caution words. Only an admin can remove one, or change the firm's profile. | That they can is only tested. |
 | 14 | Only its author can change a review's "Don't ask again", and no new cut is saved while it's on. Their change is accepted from any screen, and leaves the excerpt and its answer alone. Editing and answering don't change it. | It counts as a save. That it stops the mail, and that staff see it, are only tested. A mail that the relay has already taken can't be called back. |
+| 16, 19 | A visitor is sent the quote of each of a showcase's picks whose approval stands, in their order, and no other. An unknown showcase sends none. Only a quote that's public can be picked, and no change to a review alters a picked quote or brings back one that left. | A pick names a review's id and revision, so this trusts the store never to reuse an id. That the page draws them and catches up in a minute is only tested, and so is that nothing else it's sent has the name. |
+| 17 | Only staff change a showcase, and no change touches both a showcase and a review. Rule 4's proof holds whatever the showcases have. An author is sent the names of just the showcases that have their quote. | That picking sends no mail is only tested. |
+| 20 | A pick, move, removal, dismissal or deletion is only accepted if the screen has the showcase as it is now, and touches no other. A pick is then accepted just if its approval stands, it's new there, and there are fewer than 12. It goes last. A move or removal adds no quote, and renaming changes none. A showcase is marked just if one of its saved picks has come down. There's no 21st showcase. | That the page sends what it showed is only tested. So are the rules for names, an out-of-date renaming, and that a move repeats no quote. |
 
-Who may change what, rules 5, 6 and 14, and the ban on blanks are in `State.rules`. They're proved for every route and job, and package.stet lets none skip that. They're about changes, and say nothing of rows that another release saved.
+Who may change what, rules 5, 6 and 14, the numbering of revisions, what may be picked and the ban on blanks are in `State.rules`. They're proved for every route and job, and package.stet lets none skip that. They're about changes, and say nothing of rows that another release saved.
 
 The proofs are about calls that return. They trust Stet's store, its sign-in and its page runtime, so "accepted" means that the app's own code doesn't refuse. A disk can still fail.
 
 ### Checked by the compiler
-- Only `State.rules`, the table's indexes and three functions in src/access.stet can look inside a saved review.
+- Only `State.rules`, the table's indexes and four functions in src/access.stet can look inside a saved review.
 - Only `excerpts.send` calls `Review.cut`, and only `people.set_disabled` calls `members.disable`.
 - Nothing calls `members.set_name`, and only the withdrawal of an invitation calls `members.remove_account`.
 - `account.join` never calls `members.set_role`, and only `invitations.withdraw_if_expired` uses the app's own permission to change an account.
@@ -48,18 +63,19 @@ The proofs are about calls that return. They trust Stet's store, its sign-in and
 - As a request is read, the lengths of its texts.
 
 ### Only tested
-`stet test --scripts` tests the rest, which includes the limits of 200 caution words and 2,000 saves a day, the history, the desk, accounts, invitations, the mail, races, lost replies, crashes, and all else on the page. src/model.tests compares the server with a plain model over generated steps. src/access.tests plays scenes with a secret and without it, and compares what outsiders are sent. src/old_data.tests starts on data that an earlier release saved.
+`stet test --scripts` tests the rest, which includes the limits of 200 caution words and 2,000 saves a day, the history, the desk, the search of public quotes, showcases' addresses, accounts, invitations, the mail, races, lost replies, crashes, and all else on the page. src/model.tests compares the server with a plain model over generated steps. src/access.tests plays scenes with a secret and without it, and compares what outsiders are sent. src/old_data.tests starts on data that an earlier release saved. Rule 18 is only tested: src/embed.tests reads the headers, and test/framing.py pastes the snippet into another site in Chromium.
 
 Whoever runs the server can read its files and its mail.
 
 ## Reading the code
 - share/ has what the server and the page both use. cutting.stet makes an excerpt, direction.stet keeps it in order on the screen, and warnings.stet finds caution words.
-- src/ is the server. review.stet has the steps that a review takes, state.stet the rules for every change, and access.stet who may see what. privacy.stet is a proof, and never runs.
+- src/ is the server. review.stet has the steps that a review takes, state.stet the rules for every change, and access.stet who may see what. showcase.stet says how a quote leaves a showcase. privacy.stet is a proof, and never runs.
 - site/src/ is the page, which starts in app.stet.
 
-The page uses Stet's look, data tables, tabs, menus, dialogs, toasts, tooltips and undo. It leaves out two parts that might seem to fit:
+The page uses Stet's look, data tables, tabs, menus, dialogs, toasts, tooltips, undo, sortable lists and code view. It leaves out three parts that might seem to fit:
 - extra/diff_view works out a difference for itself, so where a word is repeated it could strike out the wrong one. The comparison is drawn from the ticks.
 - MultiSelect lets anyone who adds a chip remove one, and a marketer mustn't remove a caution word.
+- A combobox would suit picking by a short label, but staff need to read a whole quote and page through the rest. So they pick from a data table.
 
 ## Putting it online
 Stet's pages are experimental, and `stet doc KNOWN.pages` lists their known bugs.
