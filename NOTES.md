@@ -2,14 +2,14 @@
 
 ## Open questions
 Each says what the app does until the owner decides otherwise.
-- **What should a showcase on a visitor's screen do while it can't reach the server?** It goes blank within the minute, with no error, since it can't tell that its approvals still stand. It comes back by itself.
+- **Should a quote that was approved before quotes had a month show one?** It does, though its author's comparison didn't have that line. Like the approval date, the month is the app's own record and none of their words. They aren't asked again or mailed, and they can withdraw.
 
 ## Rules that always hold
 One server is for one firm.
 
 | Who | Sees | Does |
 |-|-|-|
-| A visitor | The firm's name and introduction, and each approved excerpt with its signature and the time of its approval. The quotes of any showcase whose address they have | Joins as a customer |
+| A visitor | The firm's name and introduction, and each approved excerpt with its signature, the month in which its review was written and the time of its approval. The quotes of any showcase whose address they have | Joins as a customer |
 | A customer | That, their own reviews, and the names of the showcases that have their quotes | Writes, edits and deletes them. Approves or refuses an excerpt, withdraws an approval, and says "Don't ask again" |
 | A marketer | Every review and showcase, the caution list and the list of people | Cuts and retracts excerpts, makes showcases, adds caution words, and invites or disables customers |
 | An admin | The same | That, and removes caution words, describes the firm and gives out roles |
@@ -21,7 +21,7 @@ One server is for one firm.
 5. Recutting an excerpt takes it down until I approve the new one.
 6. Editing my review takes its excerpt down, and discards it.
 7. Only I can write, edit or delete my review.
-8. Visitors and other customers learn nothing of my review but the approved excerpt.
+8. Visitors and other customers learn nothing of my review but the approved excerpt, and with it the month in which I wrote the review.
 9. Only the firm's staff cut excerpts, and nobody cuts their own review.
 10. The firm's staff can't add reviews.
 11. An excerpt that cuts a caution word isn't sent until the marketer has been warned of that word.
@@ -34,6 +34,8 @@ One server is for one firm.
 18. Another site can frame a showcase, and no other screen.
 19. Visitors learn nothing from a showcase but the quotes that it shows now, and not its name.
 20. A change to a showcase from an out-of-date screen never loses a colleague's change, or brings back a quote that left.
+21. A month that's shown is the one in which that review was first saved.
+22. Visitors are never sent the day or the time at which a review was written.
 
 ## Other rules that people will notice
 - Anyone who confirms an email address may join and review, so one person can have two accounts.
@@ -59,6 +61,10 @@ One server is for one firm.
 - A customer is mailed for each excerpt that they're sent, unless it's no longer waiting when the mail goes. If their account is disabled, it goes once that's enabled. The mail has none of their words.
 - The author and the staff see a review's last 30 steps, with the names of the staff and the notes on refusals. A note has up to 300 characters.
 - The public page has the latest approval first, and 24 quotes to a page. A quote's line breaks become spaces.
+- A quote has a line such as "Written in March 2027" between its signature and its approval date, even if both are in one month. Nobody types it, changes it or turns it off.
+- That line is on the public page, in a showcase and its preview, and in "What visitors would read" for the marketer and the customer. The staff's other lists of quotes leave it out.
+- The month goes by UTC, and is in English for every reader. Editing, recutting and approving again don't move it, but a review that's deleted and written again is a new one.
+- The month isn't one of the excerpt's words, so it's never ticked, counted, warned of or searched.
 - An excerpt that mixes left-to-right and right-to-left words is laid out like most of the words in the paragraphs that it comes from, cut or not.
 - The caution list holds up to 200 single words. Warnings go by the list as it is now, and changing it takes no excerpt down.
 - A caution word warns, and doesn't block. Its other forms each have to be listed.
@@ -73,5 +79,6 @@ One server is for one firm.
 - A showcase that has lost a quote that way is marked until staff change its picks or dismiss the mark. Renaming leaves the mark.
 - A showcase keeps its address when it's renamed, and no later one gets it. An empty, deleted or unknown showcase shows nothing at all.
 - A showcase is the same whoever is signed in. Each load is current, and one that's on a screen catches up within a minute.
+- A showcase on a screen that can't reach the server goes blank within the minute, with no error, since it can't tell that its approvals still stand. It comes back by itself.
 - Before approving, a customer is told that the firm may also show the quote on its own site. Their review's screen names the showcases that have it.
 - Picking, moving or removing a quote sends no mail, adds no history, and never gets its author's next action refused. "Don't ask again" doesn't prevent it.
