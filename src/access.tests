@@ -1,12 +1,12 @@
 import calls { Seen }
 import server/access_test { Customer }
-import server/scenarios { anonymous, checkpoint }
+import server/scenarios { Reply, TestClient, anonymous, checkpoint }
 import server/two_worlds
 import ./account { joined, mailed_code, signed_in }
 import ./answers { accept }
 import ./embed
 import ./excerpts { cut }
-import ./main { play }
+import ./main { play, wait_until }
 import ./people { invited, marketer }
 import ./picks { add_pick, showcase_of }
 import ./reset
@@ -101,6 +101,35 @@ test "outsiders can't tell which words were cut from a public excerpt, or how ma
       () => ann.post_call(Server.reviews.one(published(ann, mo, "Far too dear. Lovely.", "---+"))),
     )
   })
+}
+
+test "outsiders can't tell on which day of its month a review was written" with scenarios {
+  set_time_limit(5m)
+  two_worlds.run(play, worlds => {
+    wait_until("2027-03-02T10:00:00Z")
+    (ann, bo, mo) = (joined("ann"), joined("bo"), marketer("mo"))
+    (id, outsiders) = (created(mo, "Home"), [bo, anonymous()])
+    _ = worlds.secretly_either(
+      owner: ann,
+      outsiders: outsiders,
+      () => write_at(ann, "2027-03-02T10:30:00Z"),
+      () => write_at(ann, "2027-03-28T17:45:00Z"),
+    )
+
+    review_id = copy ann.send(Server.reviews.mine())[0].id
+    cut(mo, review_id, "++-")
+    accept(ann, review_id)
+    add_pick(mo, id, review_id)
+    for outsider in outsiders { expect outsider.send(Server.embed.quotes(id)).size == 1 }
+  })
+}
+
+// Whenever it's written, this returns on the first of April.
+fn write_at(author: TestClient, timestamp: Str) -> Reply {
+  wait_until(timestamp)
+  reply = author.post_call(Server.reviews.one(written(author, "Tidy fitters, mostly")))
+  wait_until("2027-04-01T08:00:00Z")
+  reply
 }
 
 test "outsiders can't tell that the author of a public quote has said Don't ask again"

@@ -1,5 +1,6 @@
 // Scenes run the real main on a simulated network, disk and clock.
 import server/scenarios
+import ../share/months { moment }
 import ./account { joined }  // so that stet eval has it
 
 // Starts the server and runs a scene. Put any settings that the server needs here, as in "LIMIT=5".
@@ -16,3 +17,6 @@ pub fn play_with(files: [(Str, [u8])], scene: fn()) {
 
   scenarios.run(main, settings: settings, files: files, scene)
 }
+
+// A session lasts for 30 days, so people sign in again after a longer wait.
+pub fn wait_until(timestamp: Str) { scenarios.wait(moment(timestamp) - Clock.now(), jumps: 2) }

@@ -7,10 +7,10 @@ import ./account { joined }
 import ./answers
 import ./embed
 import ./excerpts
-import ./main { play }
+import ./main { play, wait_until }
 import ./people { marketer }
 import ./picks { add_pick, is_marked, pick_of }
-import ./review { Stage, Wording }
+import ./review { Quote, Stage, Wording }
 import ./reviews { own, written }
 import ./showcase { Pick }
 import ./showcases { ShownShowcase, created, on_screen }
@@ -51,6 +51,7 @@ data Model {
   cut: Cut? = :tail,
   stage: Stage = :public,
   dont_ask_again: Bool = false,
+  written_in: Text = "2027-03",
 }
 
 // Returns none if the action has to be refused.
@@ -79,7 +80,21 @@ fn Model.quote(self) -> Text? {
     pieces.push(if pattern[at] == '+' { word } else { "[…]" })
   }
 
-  "{pieces.join(" ").replace("[…] […]", "[…]")} {@version.signature}"
+  "{pieces.join(" ").replace("[…] […]", "[…]")} {@version.signature} {@written_in}"
+}
+
+fn as_read(quote: Quote) -> Text {
+  "{as_text(quote.pieces)} {quote.signature} {quote.written_in}"
+}
+
+// Ann writes on the last evening of March, and Bo in April, which is when the steps are taken.
+const months: List<Text> = ["2027-03", "2027-04"]
+
+fn published_in_turn(authors: [TestClient], staff: TestClient, versions: [Version]) -> List<Text> {
+  List.filled_by(2, i => {
+    wait(2h * i, jumps: 1)
+    published(authors[i], staff, versions[i].text, Cut.tail.pattern, versions[i].signature)
+  })
 }
 
 fn is_accepted(action: Action, author: TestClient, staff: TestClient, shown: ShownReview) -> Bool {
@@ -114,9 +129,10 @@ fn is_accepted(action: Action, author: TestClient, staff: TestClient, shown: Sho
 test "the server agrees with a plain model, whatever people do" (steps: Steps) with scenarios {
   set_time_limit(5m)
   play(() => {
+    wait_until("2027-03-31T23:00:00Z")
     (authors, mo) = ([joined("ann"), joined("bo")], marketer("mo"))
-    ids = authors.map(author => published(author, mo, Version.first.text, Cut.tail.pattern, "A."))
-    var models = [Model {}, Model {}], on_wall: List<Int> = [1, 0]
+    ids = published_in_turn(authors, mo, [:first, :first])
+    var models = months.map(written_in => Model { written_in }), on_wall: List<Int> = [1, 0]
     var old_screens: List<ShownReview?> = [none, none]
 
     for step in steps {
@@ -135,9 +151,7 @@ test "the server agrees with a plain model, whatever people do" (steps: Steps) w
       now = own(authors[who], ids[who])
       if now != current { old_screens[who] = current }
       expect now.stage == models[who].stage and now.dont_ask_again == models[who].dont_ask_again
-      expect anonymous()
-          .send(Server.wall.page(1)).testimonials
-          .map(it => Text("{as_text(it.quote.pieces)} {it.quote.signature}"))
+      expect anonymous().send(Server.wall.page(1)).testimonials.map(it => as_read(it.quote))
         == on_wall.filter_map(author => models[author].quote())
     }
   })
@@ -199,15 +213,14 @@ data Screen {
 test "showcases agree with a plain model, whatever people do" (events: Events) with scenarios {
   set_time_limit(5m)
   play(() => {
+    wait_until("2027-03-31T23:00:00Z")
     (authors, mo) = ([joined("ann"), joined("bo")], marketer("mo"))
     versions = [Version.first, :resigned]
-    ids = List.filled_by(
-      2,
-      i => published(authors[i], mo, versions[i].text, Cut.tail.pattern, versions[i].signature),
-    )
+    ids = published_in_turn(authors, mo, versions)
     pages = Page.all.map(page => created(mo, page.name))
     for id in ids { add_pick(mo, pages[0], id) }
-    var models = versions.map(version => Model { version }), last_screen: Screen? = none
+    var models = List.filled_by(2, i => Model { version: versions[i], written_in: months[i] })
+    var last_screen: Screen? = none
     var lineups = [Lineup { authors: [:ann, :bo] }, Lineup { authors: [] }]
 
     for event in events {
@@ -249,9 +262,7 @@ test "showcases agree with a plain model, whatever people do" (events: Events) w
       last_screen = screen
       for at, lineup in lineups {
         expect is_marked(mo, pages[at]) == lineup.is_marked
-        expect anonymous()
-            .send(Server.embed.quotes(pages[at]))
-            .map(it => Text("{as_text(it.quote.pieces)} {it.quote.signature}"))
+        expect anonymous().send(Server.embed.quotes(pages[at])).map(it => as_read(it.quote))
           == lineup.authors.filter_map(author => models[Int(author)].quote())
       }
 

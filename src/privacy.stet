@@ -1,7 +1,8 @@
 // Proves that a customer's calls can't tell someone else's review from one that doesn't exist, and
-// that a quote gives away no cut word. Nothing runs this. The two lists, `reviews.mine` and
-// `wall.page`, have claims of their own.
+// that a quote gives away no cut word, nor the day of writing. Nothing runs this. The two lists,
+// `reviews.mine` and `wall.page`, have claims of their own.
 import calls { Edit, Seen }
+import time
 import server/backend { Tx, User }
 import server/private_rows { Private }
 import ../share/cutting { hides_cut_words }
@@ -79,13 +80,14 @@ pub fn anothers_review_changes_no_reply(
   proof_only(identical(with_it, without_it))
 }
 
-// Take any two reviews with the same excerpt, kept words and signature. Visitors get the same from
-// both, apart from the direction of an excerpt that mixes both directions.
+// Take any two reviews with the same excerpt, kept words, signature and month. Visitors get the
+// same from both, apart from the direction of an excerpt that mixes both directions.
 pub proof fn cut_words_change_no_quote(author: Text, one: Review, other: Review) {
   spec words = words_of(one.wording.text)
   spec other_words = words_of(other.wording.text)
 
   require one.excerpt == other.excerpt and one.wording.signature == other.wording.signature
+  require is_same_month(one.written_at, other.written_at)
   require one.excerpt is some(excerpt) and every at, is_kept in excerpt.ticks {
     if is_kept { words[at] == other_words[at] }
   }
@@ -106,4 +108,18 @@ spec fn without_mixed_direction(public: Testimonial?) -> Testimonial? {
   shown = try public
   if not mixes_directions(shown.quote.pieces) { return shown }
   Testimonial { ..shown, quote: Quote { ..shown.quote, direction: :ltr } }
+}
+
+// Take any two reviews that read the same, and were written at any two moments of one month.
+// Visitors get the same from both, whatever their histories.
+pub proof fn day_of_writing_changes_no_quote(author: Text, one: Review, other: Review) {
+  require one.wording == other.wording and one.excerpt == other.excerpt
+  require is_same_month(one.written_at, other.written_at)
+  claim if access.read_public(Private(author, one)) returns first {
+    if access.read_public(Private(author, other)) returns second { first == second }
+  }
+}
+
+spec fn is_same_month(one: Moment, other: Moment) -> Bool {
+  time.date(one).year == time.date(other).year and time.date(one).month == time.date(other).month
 }

@@ -1,7 +1,9 @@
 // A review as it's saved, and each step that it can take. access.stet says who may take them.
 import calls
+import time { YearMonth }
 import ../share/cutting { Piece, keeps_visible_word, shorten }
 import ../share/direction { Direction, direction_of }
+import ../share/months { month_of }
 import ../share/words { is_visible, words_of }
 import ./changes
 
@@ -63,8 +65,8 @@ pub data Review {
 
 pub type Stage = uncut | waiting | public | refused | withdrawn
 
-// An excerpt as people read it.
-pub data Quote { pieces: List<Piece>, direction: Direction, signature: Text }
+// An excerpt as people read it. Visitors are sent this, so it has no room for the day of writing.
+pub data Quote { pieces: List<Piece>, direction: Direction, signature: Text, written_in: YearMonth }
 
 fn fits(ticks: [Bool], text: Str) -> Bool { ticks.size == words_of(text).size and ticks.has(true) }
 
@@ -79,6 +81,7 @@ pub fn Review.quote(self) -> Quote? {
     pieces: shorten(words_of(@wording.text), excerpt.ticks),
     direction: direction_of(@wording.text, excerpt.ticks),
     signature: @wording.signature,
+    written_in: month_of(@written_at),
   }
 }
 

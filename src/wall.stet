@@ -1,5 +1,6 @@
 // The public page's excerpts. They're read from the reviews each time, so no copy can outlast an
 // approval.
+import time
 import server/backend { User }
 import ../share/cutting { shorten }
 import ../share/direction { direction_of }
@@ -53,7 +54,7 @@ pub fn approved_ids(db: State) -> List<Text> {
 
 spec fn WallPage.skipped(self) -> Int { (@number - 1) * page_size }
 
-// This doesn't call `read_public` or `Review.quote`, so that it can't share a mistake with them.
+// This doesn't call `read_public`, `Review.quote` or `month_of`, so it can't share their mistakes.
 pub spec fn is_approved_as(saved: Review?, shown: Testimonial) -> Bool {
   review = saved else return false
   excerpt = review.excerpt else return false
@@ -61,4 +62,6 @@ pub spec fn is_approved_as(saved: Review?, shown: Testimonial) -> Bool {
     and shown.quote.pieces == shorten(words_of(review.wording.text), excerpt.ticks)
     and shown.quote.direction == direction_of(review.wording.text, excerpt.ticks)
     and shown.quote.signature == review.wording.signature
+    and shown.quote.written_in.year == time.date(review.written_at).year
+    and shown.quote.written_in.month == time.date(review.written_at).month
 }

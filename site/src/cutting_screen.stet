@@ -6,6 +6,7 @@ import widgets/dialog
 import widgets/toasts
 import ../../share/cutting { keeps_visible_word, shorten }
 import ../../share/direction { direction_of }
+import ../../share/months { month_of }
 import ../../share/warnings { cautions_cut }
 import ../../share/words { words_of }
 import ../../src/cautions
@@ -93,6 +94,7 @@ view Cutter(review: ShownReview, caution_list: List<Text>, on.send: Cut) {
     pieces: shorten(@words, @ticks),
     direction: direction_of(review.wording.text, @ticks),
     signature: review.wording.signature,
+    written_in: month_of(review.written_at),
   }
 
   task guard_unsent_ticks {
