@@ -1,9 +1,9 @@
 // Starts the server on data that an earlier release saved.
-import test_tabs
+import test_tabs { css, open_tab }
 import server/scenarios { day, wait }
 import ./account { listed_as, signed_in, try_to_join }
 import ./embed { showcased }
-import ./main { play_with }
+import ./main { play_with, wait_until }
 import ./picks { add_pick }
 import ./reviews
 import ./showcases { created }
@@ -58,5 +58,12 @@ test "earlier data has no showcases, and its public quotes can be picked" with s
     id = created(admin, "Home")
     for review in signed_in("ann").send(Server.reviews.mine()) { add_pick(admin, id, review.id) }
     expect showcased(id) == ["[…] \u{200b}", "\u{200b}", "Good."]
+  })
+}
+
+test "quotes that were approved earlier say when they were written" with scenarios, test_tabs {
+  play_on_old_data(() => {
+    wait_until("2029-05-01T09:00:00Z")
+    expect open_tab("/").texts(css(".written")) == List.filled(3, Text("Written in March 2027"))
   })
 }

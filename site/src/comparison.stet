@@ -4,7 +4,7 @@ import ../../share/warnings { flag_cautions }
 import ../../share/words { words_of }
 import ../../src/shown { ShownReview }
 import ./caution_warning { CautionWarning }
-import ./quotes { QuoteText }
+import ./quotes { QuoteText, WrittenIn }
 
 pub view Comparison(review: ShownReview) {
   ticks = review.excerpt?.ticks else return
@@ -29,6 +29,7 @@ pub view Comparison(review: ShownReview) {
         if review.stage is :public { "What visitors read" } else { "What visitors would read" }
       </h2>
       <QuoteText quote={quote}/>
+      <WrittenIn month={quote.written_in}/>
     </figure>
   </div>
   <CautionWarning cautions={review.cautions_cut}/>

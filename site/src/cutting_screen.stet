@@ -14,7 +14,7 @@ import ../../src/excerpts
 import ../../src/review { Answer, Quote }
 import ../../src/shown { ShownReview }
 import ./caution_warning { CautionWarning, warning_text }
-import ./quotes { QuoteText }
+import ./quotes { QuoteText, WrittenIn }
 import ./shell { Shell }
 import ./stages { History, StageBadge }
 import ./word_picker { WordPicker }
@@ -117,7 +117,10 @@ view Cutter(review: ShownReview, caution_list: List<Text>, on.send: Cut) {
     <div class="card stack preview">
       <h2 class="eyebrow">"What visitors would read"</h2>
       if @has_words {
-        <figure class="version"><QuoteText quote={@preview}/></figure>
+        <figure class="version">
+          <QuoteText quote={@preview}/>
+          <WrittenIn month={@preview.written_in}/>
+        </figure>
       } else {
         <p class="empty">"Tick at least one word."</p>
       }

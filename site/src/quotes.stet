@@ -1,5 +1,6 @@
 // How an excerpt is drawn. Every screen uses this, so it looks the same where it's approved as
 // where it's published.
+import time { YearMonth }
 import ../../share/cutting { plain_text }
 import ../../share/direction { marks_at_cut }
 import ../../src/review { Quote }
@@ -16,6 +17,11 @@ pub view QuoteText(quote: Quote) {
     }
   </blockquote>
   <figcaption>{quote.signature}</figcaption>
+}
+
+// This goes under the signature wherever a quote is shown as visitors read it.
+pub view WrittenIn(month: YearMonth) {
+  <small class="written muted">"Written in {time.month_names[month.month - 1]} {month.year}"</small>
 }
 
 // Its shading tells it from an ellipsis that the customer typed.

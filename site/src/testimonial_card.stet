@@ -2,11 +2,12 @@
 import icons { Icon }
 import locale
 import ../../src/access { Testimonial }
-import ./quotes { QuoteText }
+import ./quotes { QuoteText, WrittenIn }
 
 pub view TestimonialCard(testimonial: Testimonial) {
   <figure class="card version">
     <QuoteText quote={testimonial.quote}/>
+    <WrittenIn month={testimonial.quote.written_in}/>
     if locale.local_date(testimonial.approved_at) is some(day) {
       <small class="seal muted">
         <Icon name={icons.badge_check} class="success"/>
