@@ -94,6 +94,7 @@ export mutation set_dont_ask_again(user: User, edit db: State, edit tx: Tx, id: 
   claim db.reviews.differs_only_at((old db).reviews, id)
   claim db.review(id)?.wording == (old db).review(id)?.wording
   claim db.review(id)?.excerpt == (old db).review(id)?.excerpt
+  claim db.review(id)?.written_at == (old db).review(id)?.written_at
 
   var saved = access.own_review(db, user, id)
   saved.set_dont_ask_again(is_on, tx.now)
@@ -105,12 +106,13 @@ spec fn may_answer(db: State, user: User, seen: ShownReview) -> Bool {
   db.author(seen.id) == user.id and seen.is_current(db) and seen.excerpt is not none
 }
 
-// This review's author, wording, cut and "Don't ask again" stay as they were, and so does every
-// other review. Its revision follows the answer.
+// This review's author, wording, date, cut and "Don't ask again" stay as they were, and so does
+// every other review. Its revision follows the answer.
 spec fn only_answers(before: State, after: State, id: Str) -> Bool {
   after.reviews.differs_only_at(before.reviews, id)
     and after.author(id) == before.author(id)
     and after.review(id)?.wording == before.review(id)?.wording
+    and after.review(id)?.written_at == before.review(id)?.written_at
     and after.review(id)?.excerpt?.ticks == before.review(id)?.excerpt?.ticks
     and after.review(id)?.dont_ask_again == before.review(id)?.dont_ask_again
     and changes.is_numbered_right(before.review(id), after.review(id))

@@ -130,6 +130,7 @@ spec fn is_same_or_retracted(was: Private<Review>?, now: Private<Review>?) -> Bo
   before = old_row.read(private_rows.read_as(old_row.owner)) else return false
   after = new_row.read(private_rows.read_as(old_row.owner)) else return false
   after.wording == before.wording
+    and after.written_at == before.written_at
     and after.dont_ask_again == before.dont_ask_again
     and after.excerpt is none
     and changes.is_numbered_right(before, after)

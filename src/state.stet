@@ -211,6 +211,14 @@ pub State is saved_state.Stored {
     kept_visible = tx.keeps_rule("no new review, signature or excerpt is blank", no_blank)
     proved require kept_visible
 
+    // A quote's month comes from this, so moving it would make old praise look fresh.
+    dated_once = all_reviews(before, after, (_, was, now) => {
+      now is none or now?.written_at == (was?.written_at else tx.now)
+    })
+
+    kept_dates = tx.keeps_rule("a review keeps the time at which it was first saved", dated_once)
+    proved require kept_dates
+
     same_showcases = showcases.all_changes(before.showcases, (_, _, _) => false)
     kept_showcases = tx.keeps_rule("only staff change a showcase", same_showcases or is_staff)
     proved require kept_showcases

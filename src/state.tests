@@ -153,6 +153,15 @@ test "no new review, signature or excerpt is blank, but an old one can be answer
   expect verdict("ann", :customer, sent, refused) == ""
 }
 
+test "a review keeps the time at which it was first saved" {
+  rule = "a review keeps the time at which it was first saved"
+  moved = Review { ..uncut(), written_at: Moment.epoch() + each(1ms, -1ms, 2_400h) }
+  expect verdict("ann", :customer, each(none, uncut()), moved) == rule
+  expect verdict("mo", :admin, moved, uncut()) == rule
+  expect verdict("ann", :customer, moved, uncut("Very good")) == rule
+  expect verdict("ann", :customer, moved, Review { ..moved, wording: uncut("Good").wording }) == ""
+}
+
 test "only staff change a showcase" {
   var before = State {}
   before.showcases.put("1", Showcase { name: "Home" })
