@@ -28,7 +28,9 @@ export mutation approve(user: User, edit db: State, edit tx: Tx, seen: Seen<Show
   var saved = access.own_review(db, user, id)
   seen.check_unchanged(ShownReview(db, id, saved), has_changed)
   saved.approve(tx.now)
+  spec approved = saved
   db.replace_review(id, saved)
+  prove identical(db.review(id), some(approved))
 }
 
 export mutation refuse(

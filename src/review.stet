@@ -117,7 +117,7 @@ pub fn Review.approve(edit self, now: Moment) {
   claim succeeds == (old @excerpt is not none)
   claim if succeeds { @excerpt?.answer is some(:approved(_)) }
   claim @wording == old @wording and @excerpt?.ticks == (old @excerpt)?.ticks
-  claim @written_at == old @written_at
+  claim @written_at == old @written_at and @dont_ask_again == old @dont_ask_again
   claim changes.is_numbered_right(old self, self)
 
   if @approved_at() is none { @answer(:approved(now), :approved, now) }
