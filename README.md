@@ -1,6 +1,6 @@
 # Quote Me Fairly
 
-A testimonial page for a small firm. Customers write private reviews. A marketer shortens one by ticking the words to keep, and is warned if the cut includes a word from the firm's caution list, such as "never". The customer is mailed a link, compares both versions, and approves or refuses. Visitors read an excerpt only while that approval stands, and "Don't ask again" stops the firm from sending another. Staff can also put chosen quotes on the firm's own site, in showcases. NOTES.md has the rules.
+A testimonial page for a small firm. Customers write private reviews. A marketer shortens one by ticking the words to keep, and is warned if the cut includes a word from the firm's caution list, such as "never". The customer is mailed a link, compares both versions, and approves or refuses. Visitors read an excerpt only while that approval stands, with the month in which the review was first saved. "Don't ask again" stops the firm from sending another. Staff can also put chosen quotes on the firm's own site, in showcases. NOTES.md has the rules.
 
     ADMIN_EMAIL=you@example.com ADMIN_PASSWORD=… stet run --watch
 
@@ -21,6 +21,7 @@ You only paste it once. It has none of the quotes, and a page that's open catche
 ## Limits
 - Anyone who confirms an email address may review, and nothing checks a purchase. So one person can have two accounts, and a marketer could approve their own quote under a second address.
 - A caution word warns the marketer and the customer, and doesn't block the excerpt. Its other forms each have to be listed. That goes for prefixes and vowel marks in Hebrew and Arabic, and for circled, underlined or small-capital letters.
+- A quote's month goes by UTC, and its approval date by the reader's clock. So west of UTC, one that's written and approved as a month begins can seem to have been approved before it was written.
 - Words split only at spaces, so a run of Chinese or Japanese is kept or cut whole.
 - An account has 2,000 saves a day, and can still withdraw after those. That keeps one account from filling the server's memory, though many together still could.
 
@@ -46,8 +47,10 @@ The numbers are those of the rules in NOTES.md.
 | 16, 19 | A visitor is sent the quote of each of a showcase's picks whose approval stands, in their order, and no other. An unknown showcase sends none. Only a quote that's public can be picked, and no change to a review alters a picked quote or brings back one that left. | A pick names a review's id and revision, so this trusts the store never to reuse an id. That the page draws them and catches up in a minute is only tested, and so is that nothing else it's sent has the name. |
 | 17 | Only staff change a showcase, and no change touches both a showcase and a review. Rule 4's proof holds whatever the showcases have. An author is sent the names of just the showcases that have their quote. | That picking sends no mail is only tested. |
 | 20 | A pick, move, removal, dismissal or deletion is only accepted if the screen has the showcase as it is now, and touches no other. A pick is then accepted just if its approval stands, it's new there, and there are fewer than 12. It goes last. A move or removal adds no quote, and renaming changes none. A showcase is marked just if one of its saved picks has come down. There's no 21st showcase. | That the page sends what it showed is only tested. So are the rules for names, an out-of-date renaming, and that a move repeats no quote. |
+| 21 | A review is saved with the time of the change that adds it, and no later change moves that. Each quote on the public page or in a showcase is sent with the year and month of that time. | It trusts the server's clock, and Stet's calendar for the date in UTC. That the page words the month rightly, and has the same one in the previews, is only tested. |
+| 22 | Two reviews that read the same, and were written at any two moments of one month, give visitors the same quote, whatever their histories. | That nothing else they're sent has the day is only tested. They still get the time of the approval, which may be that same day. |
 
-Who may change what, rules 5, 6 and 14, the numbering of revisions, what may be picked and the ban on blanks are in `State.rules`. They're proved for every route and job, and package.stet lets none skip that. They're about changes, and say nothing of rows that another release saved.
+Who may change what, rules 5, 6 and 14, a review's date, the numbering of revisions, what may be picked and the ban on blanks are in `State.rules`. They're proved for every route and job, and package.stet lets none skip that. They're about changes, and say nothing of rows that another release saved.
 
 The proofs are about calls that return. They trust Stet's store, its sign-in and its page runtime, so "accepted" means that the app's own code doesn't refuse. A disk can still fail.
 
