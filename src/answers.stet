@@ -50,7 +50,9 @@ export mutation refuse(
   var saved = access.own_review(db, user, id)
   seen.check_unchanged(ShownReview(db, id, saved), has_changed)
   saved.refuse(note, tx.now)
+  spec refused = saved
   db.replace_review(id, saved)
+  prove identical(db.review(id), some(refused))
 }
 
 // This takes no Seen, since a screen that's out of date mustn't keep someone's words up. Nor must
@@ -85,7 +87,9 @@ pub fn take_down(user: User, edit db: State, edit tx: Tx, id: Text) {
   var saved = access.own_review(db, user, id)
   if saved.approved_at() is none { return }
   saved.withdraw(tx.now)
+  spec withdrawn = saved
   db.replace_review(id, saved)
+  prove identical(db.review(id), some(withdrawn))
   tx.allow_when_full()
 }
 
