@@ -1,6 +1,6 @@
 # Quote Me Fairly
 
-A testimonial page for a small firm. Customers write private reviews. A marketer shortens one by ticking the words to keep, and is warned if the cut includes a word from the firm's caution list, such as "never". The customer is mailed a link, compares both versions, and approves or refuses. Visitors read an excerpt only while that approval stands, with the month in which the review was first saved. "Don't ask again" stops the firm from sending another. Staff can also put chosen quotes on the firm's own site, in showcases. NOTES.md has the rules.
+A testimonial page for a small firm. Customers write private reviews. A marketer shortens one by ticking the words to keep, and is warned if the cut includes a word from the firm's caution list, such as "never". The customer is mailed a link, compares both versions, and approves or refuses. Visitors read an excerpt only while that approval stands, with the month in which the review was first saved. "Don't ask again" stops the firm from sending another. Staff can also put chosen quotes on the firm's own site, in showcases. NOTES.md has the rules, and REVIEWS.md the known bugs.
 
     ADMIN_EMAIL=you@example.com ADMIN_PASSWORD=… stet run --watch
 
@@ -27,32 +27,36 @@ You only paste it once. It has none of the quotes, and a page that's open catche
 
 ## What's proved and what's tested
 ### Proved
-The numbers are those of the rules in NOTES.md.
+`stet prove` shows these. The numbers are those of the rules in NOTES.md.
 
-| Rule | What `stet prove` shows | Where the proof stops |
+| Rule | What's proved | What isn't |
 |-|-|-|
-| 1 | A review is split at its spaces and nowhere else. An excerpt has just the ticked words, in their original order, and at least one. No new excerpt, review or signature is blank. | Which characters count as blank is only tested, though for every character. Drawing the words on the page is only tested. Where left-to-right and right-to-left words are mixed, the direction is a guess. |
-| 2 | Each cut has one ellipsis, at the start and the end too, and none is added anywhere else. | The same. |
-| 3 | Only its author can make a quote public, and an approval publishes the very quote that their page sent back with it. | That the page sends what it showed is only tested. |
-| 3, 8 | Each quote that a visitor is sent is the excerpt and signature of a review whose approval stands. Every such review is on some page, with the latest approval first. | That none is listed twice is only tested. |
-| 4 | Only its author can answer an excerpt. Their approval or refusal is accepted if their screen is up to date. Their withdrawal is accepted even if it isn't, and leaves nothing of that review public. | They have to be able to sign in, and be under their limit of saves to approve or refuse. The withdrawal's proof is of its transaction, `answers.take_down`. That the route runs that, even past the limit, is only tested. |
+| 1, 2 | An excerpt has just the ticked words, in their original order, and at least one. Words are split at spaces and nowhere else. Each cut has one ellipsis, at the start and the end too, and none is added anywhere else. | The order on the screen. In a quote that mixes left-to-right and right-to-left words, a cut can make two of them change places (REVIEWS.md). |
+| 1 | No new excerpt, review or signature is blank. | Which characters count as blank is only tested. |
+| 3 | Only its author can make a quote public. What's published is exactly the quote that their page sent with the approval. | Asking first about an excerpt that has just changed is only tested, and it fails after the browser's Back (REVIEWS.md). |
+| 3, 8 | The public page has every quote whose approval stands, and no other, with the latest approval first. | That none is listed twice is only tested. |
+| 4 | Only its author can answer an excerpt. They can approve or refuse from a screen that's up to date. The step that withdraws an approval works from any screen, and leaves nothing of that review public. | That Withdraw always reaches that step, even past the limit on saves, is only tested. |
 | 4 | Disabling an account retracts all of its excerpts. | That its owner can't approve another afterward is only tested. |
-| 5, 6 | A new cut always waits for a new answer, and editing a review or its signature discards its excerpt. | |
-| 7 | Only its author can write, edit or delete a review. Each of those takes effect if it's accepted, and an up-to-date deletion is accepted. A customer's valid review is accepted just if they have fewer than 20. No other customer can change any part of a review. | That a valid edit is accepted is only tested. |
-| 8 | A customer's list has just their own reviews. If they try to open, edit, delete or answer another's, they get the same refusal as if it didn't exist. Nothing in the quote that visitors get depends on what the cut words were, apart from the direction of one that mixes left-to-right and right-to-left words. | Which way a word runs is only tested. So are other calls, and that an excerpt hides how many words were cut. Nothing checks what timing gives away. |
-| 9, 10 | Only staff can cut a review, and never their own. They can't add reviews. A valid cut or retraction is accepted if their screen is up to date, unless rule 14 stops the cut, and touches no other review. | This goes by accounts, and one person can have two. |
-| 11 | The server refuses a cut unless it's told that the marketer was warned of each caution word in it. The page only tells it so after their yes to a dialog. The customer is sent just the listed words that are cut. | Which spellings count as a caution word is only tested, and so is what the dialog says. This is proved of `excerpts.send`, so a new route that wrote an excerpt's fields itself wouldn't be covered. |
+| 5, 6 | A new cut always waits for a new answer. Editing a review or its signature discards its excerpt. | |
+| 7 | Only its author can write, edit or delete a review, and what they send is what's saved. A customer can write up to 20, and delete one from a screen that's up to date. No other customer can change any part of it. | That a valid edit is accepted is only tested. |
+| 8 | A customer's list has just their own reviews. If they try to open, edit, delete or answer another's, they're refused as if it didn't exist. A quote gives away none of the cut words, though they can set the direction of one that mixes directions. | That other calls give nothing away is only tested. So are which way a word runs, and that a quote hides how many words were cut. Nothing checks what timing gives away. |
+| 9, 10 | Only staff can cut a review, and never their own. They can't add reviews. From a screen that's up to date they can retract an excerpt, or send a valid cut unless rule 14 stops it. Neither touches another review. | This goes by accounts, and one person can have two. Staff can still rewrite the reviews that they wrote as customers. |
+| 11 | A cut is only sent once the marketer has said yes to a warning about each caution word that was found among the cut words. The customer is told of those words too. | Finding them is only tested, and it misses some, such as Greek in capitals (REVIEWS.md). The server takes the page's word that the marketer said yes. |
 | 12, 13 | Only staff can add caution words. Only an admin can remove one, or change the firm's profile. | That they can is only tested. |
-| 14 | Only its author can change a review's "Don't ask again", and no new cut is saved while it's on. Their change is accepted from any screen, and leaves the excerpt and its answer alone. Editing and answering don't change it. | It counts as a save. That it stops the mail, and that staff see it, are only tested. A mail that the relay has already taken can't be called back. |
-| 16, 19 | A visitor is sent the quote of each of a showcase's picks whose approval stands, in their order, and no other. An unknown showcase sends none. Only a quote that's public can be picked, and no change to a review alters a picked quote or brings back one that left. | A pick names a review's id and revision, so this trusts the store never to reuse an id. That the page draws them and catches up in a minute is only tested, and so is that nothing else it's sent has the name. |
-| 17 | Only staff change a showcase, and no change touches both a showcase and a review. Rule 4's proof holds whatever the showcases have. An author is sent the names of just the showcases that have their quote. | That picking sends no mail is only tested. |
-| 20 | A pick, move, removal, dismissal or deletion is only accepted if the screen has the showcase as it is now, and touches no other. A pick is then accepted just if its approval stands, it's new there, and there are fewer than 12. It goes last. A move or removal adds no quote, and renaming changes none. A showcase is marked just if one of its saved picks has come down. There's no 21st showcase. | That the page sends what it showed is only tested. So are the rules for names, an out-of-date renaming, and that a move repeats no quote. |
-| 21 | A review is saved with the time of the change that adds it, and no later change moves that. Each quote on the public page or in a showcase is sent with the year and month of that time. | It trusts the server's clock, and Stet's calendar for the date in UTC. That the page words the month rightly, and has the same one in the previews, is only tested. |
-| 22 | Two reviews that read the same, and were written at any two moments of one month, give visitors the same quote, whatever their histories. | That nothing else they're sent has the day is only tested. They still get the time of the approval, which may be that same day. |
+| 14 | No new cut is saved while "Don't ask again" is on. Only the review's author can turn it on or off, which works from any screen and leaves the excerpt and its answer alone. Editing and answering don't change it. | That it stops the mail is only tested. A mail that has already gone can't be called back. |
+| 16, 19 | A showcase has just the picked quotes whose approvals still stand, in the order that staff gave them. An unknown showcase has none. Only a public quote can be picked, and no change to a review alters a picked quote or brings back one that left. | That visitors are never sent the showcase's name is only tested. |
+| 17 | Only staff change a showcase, and that changes no review and stops no withdrawal. An author is told the names of just the showcases that have their quote. | That picking sends no mail is only tested. |
+| 20 | Picking, moving, removing, dismissing and deleting only work from a screen that has the showcase as it is now, and touch no other showcase. A public quote can then be picked if it's new there and there are fewer than 12, and it goes last. Moving, removing and renaming add no quote. A showcase is marked just while one of its saved picks is down. There are at most 20 showcases. | The rules for names, renaming from an out-of-date screen, and that a move repeats no quote are only tested. |
+| 21 | Each quote on the public page or in a showcase has the year and month in which its review was first saved. Nothing moves that. | The month in the marketer's preview is only tested. |
+| 22 | A quote is the same whichever day and time of that month its review was written. | That nothing else gives visitors the day is only tested. They do get the exact time of the approval, which may be that same day. |
 
-Who may change what, rules 5, 6 and 14, a review's date, the numbering of revisions, what may be picked and the ban on blanks are in `State.rules`. They're proved for every route and job, and package.stet lets none skip that. They're about changes, and say nothing of rows that another release saved.
+These gaps apply to every row:
+- **What's on the screen is only tested.** The proofs cover what the server saves and sends, and the marketer's yes in rule 11. They don't cover how the page draws and words things, that it sends back what it showed, or how soon an open page drops a quote that has come down.
+- **Who counts as staff or an admin isn't proved.** The proofs go by the role that an account has. Giving out roles, inviting and who may disable whom are only tested.
+- **"Can" means that the app's own rules don't refuse.** The person still has to sign in, and a disk can fail. Past 2,000 saves in a day, every change but a withdrawal is refused.
+- **They trust Stet and the machine:** the sign-in, the page's runtime, the calendar, the server's clock, and a store that never reuses an id. They say nothing of a call that crashes, or of whether data from an earlier release kept the rules.
 
-The proofs are about calls that return. They trust Stet's store, its sign-in and its page runtime, so "accepted" means that the app's own code doesn't refuse. A disk can still fail.
+If you add a route or a job, `State.rules` covers it too, and package.stet lets none skip that. It has who may change a review, a showcase, the caution list or the firm's profile. It also has rules 5 and 6, no cut after "Don't ask again", no new blanks, a review's date, and which quotes may be picked and stay picked. The rest, including rule 11 and what each person is sent, is proved only of today's routes.
 
 ### Checked by the compiler
 - Only `State.rules`, the table's indexes and four functions in src/access.stet can look inside a saved review.
