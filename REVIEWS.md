@@ -47,3 +47,54 @@ Each is a gap that README.md or NOTES.md names, or that follows from one of thei
 - What an open public page is sent as a review is written, which is nothing.
 - A relay that defers or refuses some addresses among good ones, or is over its quota. Addresses with accents, "+" and an apostrophe.
 - 2,000 and 2,001 emoji. With 2,000 reviews of full length, about 1,500 of them public, each list took under 0.2 seconds.
+
+## 8 January 2027, a second review, of a68e5b9
+The code is the same as above, so those five bugs are still open. I read it, and looked where that review didn't, with the built server, Chromium, and scenes that aren't committed. Nothing that I tried published a quote without its approval, or showed a review to an outsider.
+
+### Bugs, worst first
+1. **"What you wrote" drops the review's line breaks, so the comparison can hide an unfair cut.**
+   - Input: write `Finished on time? No` and, on a second line, `problems with every door`. Keep just "No" and "problems", send that, and open the comparison.
+   - Right: the original is on two lines, as she wrote it, so she and the marketer can see that the cut joins two complaints into praise. SPEC.md has her compare both versions, and NOTES.md only turns a quote's line breaks into spaces.
+   - Seen: "What you wrote" is "Finished on time? No problems with every door", which makes "… No problems …" look faithful. There's no warning, since "No" is kept. The desk and the words to tick also run the lines together, so staff can't see the break on any screen. Her screen did show line breaks until there was an excerpt.
+2. **After a mail outage of more than three days, a customer is never told of a waiting excerpt.**
+   - Input, in a scene: `set_peer("smtp", :down)`, send Ann an excerpt, wait four days, `set_peer("smtp", :ok)`, wait a day, and restart.
+   - Right: she's mailed once the relay is back, as she is after two days. NOTES.md says that she's mailed for each excerpt unless it's no longer waiting, and gives no time limit.
+   - Seen: she gets no mail, and only the server's log says so. To staff the excerpt is still waiting for her answer, and sending it again is refused with "The customer already has this excerpt".
+3. **A press on Withdraw while the page is loading can be dropped, with no message.**
+   - Input: Ann has a public quote, and a browser in American English and New York's time zone. She opens My reviews. Clear the browser's cache but not its cookies, and slow its network to 400 ms and 50 KB a second. She opens her review's address, and presses "Withdraw my approval" as soon as it's drawn.
+   - Right: the quote comes down, or she's told to press again. Rule 4 says that she can always withdraw.
+   - Seen: for about 2.5 seconds the screen looks ready, and a press then does nothing, even once the page has loaded. The quote stays public, with no notice. The badge does still say Public, and a later press works. On a first visit in UTC, Approve and "Don't ask again" are dropped too. It didn't happen with a full cache, in British English, or on a first visit from another zone.
+4. **An ordinary Persian word can't be added to the caution list.**
+   - Input: add `نمی<U+200C>کنم` ("I don't"), in its standard spelling, which has a zero-width non-joiner after the third letter.
+   - Right: it's added. By NOTES.md it's a single word, and the list takes those.
+   - Seen: "Enter one word, with no spaces or hyphens, of up to 30 letters.", though it has neither. Hebrew `הו״ל` and Catalan `col·lapse` are refused the same way. Spelled without the non-joiner, the Persian word is accepted, and warns of the standard spelling.
+5. **A web address in the introduction, or in a refusal's note, pushes the page off a phone's screen.**
+   - Input: set the introduction to `Read our policy at https://www.examplekitchens.co.uk/about/customer_reviews`, and open the public page 375 pixels wide.
+   - Right: it wraps, as a long word in a quote does.
+   - Seen: the page is 506 pixels wide and scrolls sideways, with its top line cut off. A note with a link of 67 characters makes the marketer's screen 575 wide.
+6. **Among right-to-left words to tick, the arrow keys go the wrong way.**
+   - Input: on the cutting screen for `עבודה טובה מאוד באמת`, press the second word, and then the Right arrow.
+   - Right: the focus goes to the word on its right.
+   - Seen: it goes to the word on its left, and the Left arrow goes right.
+
+### For the owner to decide
+I saw each of these happen.
+- **An admin's invitations outlive their account.** One invited a second address as an admin, and was then disabled. The link still worked, and gave an admin's account.
+- **Staff can send a refused excerpt again and again, by retracting it first.** Doing that 35 times sent 35 mails, and pushed the refusal and its note out of the history. Only "Don't ask again" stops it.
+- **A stranger can end an invitation's link,** by entering its address at "Forgot your password?". The invitee is mailed a new link, which only lasts for the rest of the first one's week, even if that's an hour.
+- **A withdrawn quote comes back if the end of the saved data is lost,** as in a copy that didn't finish. After the server was killed, I cut its file short within the last change. It started with the quote public, and said only in its log that it had dropped some bytes. README.md doesn't say what going back to older data does to withdrawals.
+- **A deleted review's words stay on the disk for a while,** though its author is told that the firm can no longer read it. They were gone after a clean restart.
+- **A showcase shows an error on the firm's site if its frame is sandboxed without `allow-same-origin`.** It says "This page did not load fully", and has no quotes. Staff are told that the snippet works in any web page.
+- **Two marks that pass for an apostrophe hide a caution word.** Cutting `don׳t`, with a Hebrew geresh, or `didnʻt`, with U+02BB, brings no warning.
+
+### Tried, with no bug found
+- Writing, cutting, approving and saving unchanged in Chromium, with a byte order mark, a NUL, half an emoji, unusual spaces or HTML in the review. Writing and deleting a 20th review.
+- "never" between each of some 9,000 punctuation marks and symbols, which all warn. Searches with accents, capitals and either apostrophe. Odd page numbers, sorts and addresses.
+- Two admins demoting each other at once, 60 times. Demoting a marketer whose screens are open. Inviting a member's address, an expired invitee's "Forgot your password?", and a call from another origin.
+- Reloading halfway through joining, changing a password with other tabs open, and signing out with unsent ticks or a draft, and then going Back.
+- A restart, and a proxy that answers 502, 404 or 403, under unsent ticks, a draft, a showcase and an open comparison. A recut during that, or while the page loads, isn't published by one press.
+- A withdrawal, or a colleague's move or removal, while a showcase's quote is being moved. A showcase on a dark site, and eight on one page. Withdrawing with nine tabs open.
+- A second server on the same data, a missing folder with DATA_THERE, and data that's cut off halfway, all of which refuse to start.
+- A public page of 24 quotes with 500 cuts each, which was served in under 0.1 seconds.
+
+I couldn't try `stet deploy docker` or out/backup, since this copy of Stet lacks the tool that writes them.
