@@ -1,4 +1,4 @@
-import test_tabs { css }
+import test_tabs { BrowserTab, css }
 import server/scenarios { TestClient, anonymous, becomes_true, checkpoint, kill, start, wait }
 import ./account { joined, signed_in }
 import ./excerpts { cut, on_desk }
@@ -144,6 +144,54 @@ test "nor does a second press, if the cut came with the answer to the first"
     tab.set_network(:ok)
     tab.click(css(".answer button:last-child"))
     expect own(ann, id).stage is :waiting
+  })
+}
+
+// Holds back the review's next result, so that Back has only the old one to show.
+fn hold_back_review(tab: BrowserTab, is_offline: Bool) {
+  if is_offline {
+    tab.set_network(:offline, optional: true)
+  } else {
+    tab.set_network(:late_reply(2s), only: "/_calls/reviews/one", optional: true)
+  }
+}
+
+test "Approve asks first if a recut replaced the excerpt that Back showed"
+    with scenarios, test_tabs {
+  play(() => {
+    (ann, mo, text) = (joined("ann"), marketer("mo"), "Really good work, shame about the price")
+    id = written(ann, text)
+    cut(mo, id, "+++++++")
+    if each(true, false) { accept(ann, id) }
+    tab = ann.open_tab("/reviews/{id}")
+    tab.click("My reviews")
+    cut(mo, id, "+++----")
+    hold_back_review(tab, is_offline: each(false, true))
+    tab.back()
+    expect tab.texts(css(".excerpt")) == [text]
+
+    tab.set_network(:ok)
+    wait(20s)
+    expect tab.texts(css(".excerpt")) == ["Really good work, …"]
+    tab.click("Approve this excerpt")
+    expect tab.is_visible("Publish this new excerpt?") and public_quotes().is_empty()
+    tab.click("Publish it")
+    expect public_quotes() == ["Really good work, […]"]
+  })
+}
+
+test "one press publishes a recut that's the first excerpt that the screen draws"
+    with scenarios, test_tabs {
+  play(() => {
+    (ann, mo) = (joined("ann"), marketer("mo"))
+    id = published(ann, mo, "Really good work, shame about the price", "+++++++")
+    tab = ann.open_tab("/reviews/{id}")
+    tab.click("My reviews")
+    cut(mo, id, "+++----")
+    wait(15s)
+    if each(true, false) { tab.visit("/reviews/{id}") } else { tab.click("Compare and answer") }
+    tab.click("Approve this excerpt")
+    expect public_quotes() == ["Really good work, […]"]
   })
 }
 
