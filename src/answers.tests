@@ -195,6 +195,66 @@ test "one press publishes a recut that's the first excerpt that the screen draws
   })
 }
 
+type Arrival = link | back | forward | reload
+type Meanwhile = nothing | recut | same_cut_again | dont_ask_again
+
+test "however she gets there, one press publishes just what was waiting at the screen's first draw" (
+  left_at: Stage,
+  arrival: Arrival,
+  meanwhile: Meanwhile,
+  is_offline: Bool,
+  is_recut_later: Bool,
+) with scenarios, test_tabs {
+  set_time_limit(5m)
+  play(() => {
+    (ann, mo) = (joined("ann"), marketer("mo"))
+    id = written(ann, "Far from good.")
+    if left_at is not :uncut { cut(mo, id, "+++") }
+    if left_at is :public | :withdrawn { accept(ann, id) }
+    if left_at is :withdrawn { ann.send(Server.answers.withdraw(id)) }
+    if left_at is :refused { ann.send(Server.answers.refuse(Seen.of(own(ann, id)), "")) }
+
+    tab = ann.open_tab("/reviews")
+    tab.click(css("li a"))
+    if arrival is :forward { tab.back() } else if arrival is not :reload { tab.click("My reviews") }
+    match meanwhile {
+      :nothing => {}
+      :recut => cut(mo, id, "--+")
+      :same_cut_again => {
+        mo.send(Server.excerpts.retract(on_desk(mo, id)))
+        cut(mo, id, "+++")
+      }
+      :dont_ask_again => {
+        for is_on in [true, false] { ann.send(Server.answers.set_dont_ask_again(id, is_on)) }
+      }
+    }
+
+    wait(15s)
+    if arrival is :back | :forward { hold_back_review(tab, is_offline) }
+    match arrival {
+      :link => tab.click(css("li a"))
+      :back => tab.back()
+      :forward => tab.forward()
+      :reload => tab.reload()
+    }
+
+    expect tab.title() == "Your review"
+    first = tab.texts(css(".badge, .excerpt"))
+    tab.set_network(:ok)
+    if is_recut_later { cut(mo, id, "+-+") }
+    wait(45s)
+    if own(ann, id).stage is :uncut | :public { return }
+
+    // The same words, sent again, look no different. But they haven't been waiting all along.
+    was_resent = meanwhile is :same_cut_again and arrival is :back | :forward
+    is_unchanged = tab.texts(css(".badge, .excerpt")) == first and not was_resent
+    has_waited = first[0] == "Needs your answer" and is_unchanged
+    tab.click("Approve this excerpt")
+    expect public_quotes().size == if has_waited { 1 } else { 0 }
+    expect tab.is_visible("Publish it") != has_waited
+  })
+}
+
 test "a double click on Withdraw doesn't put the excerpt back up" with scenarios, test_tabs {
   play(() => {
     ann = joined("ann")
