@@ -48,7 +48,7 @@ One server is for one firm.
 - A review has one excerpt at a time. Sending the one that it already has is refused, and leaves the customer's answer as it was.
 - A marketer's ticks aren't saved until they're sent, so the page asks before it's left with unsent ones. They start over if the customer edits the review's text.
 - A customer may approve an excerpt that they refused or withdrew, until the firm recuts or retracts it.
-- One press of Approve only publishes an excerpt that has been waiting since the customer opened the screen. For any other, they're asked to confirm.
+- One press of Approve only publishes an excerpt that has been waiting since its screen was first drawn, whether the customer came by a link, a reload, Back or Forward. For any other they're asked to confirm, even if the screen had no excerpt at first.
 - Each review has a "Don't ask again", which starts off. Only its author turns it on or off, at any stage. Editing, retracting and disabling leave it as it is.
 - "Don't ask again" leaves the present excerpt and its answer alone. The author can still answer, and staff can still retract.
 - Turning on "Don't ask again" drops any mail about that review that's held up. Turning it off sends none.

@@ -33,7 +33,7 @@ You only paste it once. It has none of the quotes, and a page that's open catche
 |-|-|-|
 | 1, 2 | An excerpt has just the ticked words, in their original order, and at least one. Words are split at spaces and nowhere else. Each cut has one ellipsis, at the start and the end too, and none is added anywhere else. | The order on the screen. In a quote that mixes left-to-right and right-to-left words, a cut can make two of them change places (REVIEWS.md). |
 | 1 | No new excerpt, review or signature is blank. | Which characters count as blank is only tested. |
-| 3 | Only its author can make a quote public. What's published is exactly the quote that their page sent with the approval. | Asking first about an excerpt that has just changed is only tested, and it fails after the browser's Back (REVIEWS.md). |
+| 3 | Only its author can make a quote public. What's published is exactly the quote that their page sent with the approval. | Asking first about an excerpt that has just changed is only tested. |
 | 3, 8 | The public page has every quote whose approval stands, and no other, with the latest approval first. | That none is listed twice is only tested. |
 | 4 | Only its author can answer an excerpt. They can approve or refuse from a screen that's up to date. The step that withdraws an approval works from any screen, and leaves nothing of that review public. | That Withdraw always reaches that step, even past the limit on saves, is only tested. |
 | 4 | Disabling an account retracts all of its excerpts. | That its owner can't approve another afterward is only tested. |

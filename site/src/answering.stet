@@ -1,6 +1,7 @@
 // How a customer approves an excerpt, refuses it, takes it down, or asks for no more.
 import calls
 import icons { Icon }
+import router
 import widgets/dialog
 import widgets/toasts
 import ../../src/answers
@@ -17,17 +18,34 @@ table prompt(stage: Stage) -> Str {
 
 const own_site = "The firm may also show an approved quote on its own site."
 
+// What a review's screen first drew, until another screen takes its place. This can't be the view's
+// own var, since after Back the view draws its old results, and then starts over with new ones.
+data Draw { path: Text, revision: Int }
+var first_draw: Draw? = none
+
+live shown_path = Text(router.shown_url().cut('#').0.cut('?').0)
+
+task forget_first_draw {
+  restart on @shown_path
+
+  if @first_draw?.path != @shown_path { @first_draw = none }
+}
+
 pub view AnswerBar(review: ShownReview) {
   live decision = calls.deciding_on(review)
+  live this_draw = Draw { path: @shown_path, revision: review.revision }
   var is_refusing = false
-  var opened_revision = review.revision
+
+  task note_first_draw {
+    if @first_draw?.path != @shown_path { @first_draw = @this_draw }
+  }
 
   // This button can take the place of Withdraw, or of the Approve for an earlier cut, so a press
   // may have been meant for that. One press is only enough if nothing has changed on this screen.
   fn approve() {
     // allow(unchecked-edit): The question below is asked after any change.
     seen = calls.Seen.of(review)
-    if review.stage is not :waiting or review.revision != @opened_revision {
+    if review.stage is not :waiting or @this_draw != @first_draw {
       if not await confirm_publishing(review.stage) { return }
     }
 
