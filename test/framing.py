@@ -2,13 +2,12 @@
 """Pastes a showcase's snippet into a page of another site, and opens that in Chromium."""
 import contextlib
 import http.server
-import json
 import os
 import threading
 from pathlib import Path
 
 from helpers import chromium
-from helpers.built_server import ADMIN, SITE, admin_and_customer, create_showcase, publish, running
+from helpers.built_server import ADMIN, SITE, admin_and_customer, create_showcase, publish, running, sign_in
 
 QUOTES = "[...document.querySelectorAll('blockquote')].map(it => it.textContent)"
 
@@ -34,11 +33,7 @@ def other_site(html):
 
 
 def copy_snippet(tab, showcase):
-    tab.send("Page.navigate", url=f"{SITE}/healthz")
-    tab.wait_for("location.pathname == '/healthz'")
-    sign_in = {"method": "POST", "headers": {"content-type": "application/json"}, "body": json.dumps(ADMIN)}
-    tab.evaluate(f"fetch('/_calls/account/sign_in', {json.dumps(sign_in)}).then(() => window.is_in = true)")
-    tab.wait_for("window.is_in")
+    sign_in(tab, ADMIN)
     tab.send("Page.navigate", url=f"{SITE}/showcases/{showcase}")
     return tab.wait_for("document.body.textContent.match(/<iframe src=.http.*<.iframe>/)?.[0]")
 

@@ -13,6 +13,7 @@ from pathlib import Path
 
 SITE = os.environ["URL"].rstrip("/")
 ADMIN = {"email": "admin@example.com", "password": "a-password"}
+ANN = {"email": "ann@example.com", "password": "a-password"}
 
 
 def new_caller():
@@ -46,10 +47,24 @@ def admin_and_customer(log):
     admin("account/sign_in", **ADMIN)
 
     # With SMTP=log, the server prints the code that it would have mailed.
-    account = {"name": "Ann", "email": "ann@example.com", "password": "a-password"}
+    account = {"name": "Ann"} | ANN
     ann("account/join", **account, code=None)
     ann("account/join", **account, code=wait_for(log, r"mail: +(\w{4}-\w{4}-\w{4})")[1])
     return admin, ann
+
+
+def visit(tab, path):
+    """Loads a new document, and returns once that has begun to come."""
+    tab.evaluate("window.is_old = true")
+    tab.send("Page.navigate", url=SITE + path)
+    tab.wait_for("!window.is_old")
+
+
+def sign_in(tab, account):
+    visit(tab, "/healthz")
+    request = {"method": "POST", "headers": {"content-type": "application/json"}, "body": json.dumps(account)}
+    tab.evaluate(f"fetch('/_calls/account/sign_in', {json.dumps(request)}).then(() => window.is_in = true)")
+    tab.wait_for("window.is_in")
 
 
 def publish(author, staff, text, ticks, signature):
