@@ -3,6 +3,7 @@
 ## Open questions
 Each says what the app does until the owner decides otherwise.
 - **Should a quote that was approved before quotes had a month show one?** It does, though its author's comparison didn't have that line. Like the approval date, the month is the app's own record and none of their words. They aren't asked again or mailed, and they can withdraw.
+- **Should a quote that all runs one way keep the places that its words had in a review of the other direction?** It's read in its own direction instead. English words from a Hebrew review run from the left, first word first, since a visitor who sees no Hebrew would otherwise read them backward. Its numbers follow that direction too.
 
 ## Rules that always hold
 One server is for one firm.
@@ -14,14 +15,14 @@ One server is for one firm.
 | A marketer | Every review and showcase, the caution list and the list of people | Cuts and retracts excerpts, makes showcases, adds caution words, and invites or disables customers |
 | An admin | The same | That, and removes caution words, describes the firm and gives out roles |
 
-1. An excerpt has only my words, in the order that I wrote them, and at least one of them.
+1. An excerpt has only my words, and at least one of them. They read in the order that I wrote them, wherever it's drawn.
 2. Wherever my words were cut there's an ellipsis, at the start and the end too. The app adds none anywhere else.
 3. Nothing of mine becomes public unless I approve it, and then it's exactly the excerpt and signature that I was shown.
 4. Only I can approve, refuse or withdraw an excerpt of my review, and I can always withdraw.
 5. Recutting an excerpt takes it down until I approve the new one.
 6. Editing my review takes its excerpt down, and discards it.
 7. Only I can write, edit or delete my review.
-8. Visitors and other customers learn nothing of my review but the approved excerpt, and with it the month in which I wrote the review.
+8. Visitors and other customers learn nothing of my review but the approved excerpt, what its layout needs, and with it the month in which I wrote the review.
 9. Only the firm's staff cut excerpts, and nobody cuts their own review.
 10. The firm's staff can't add reviews.
 11. An excerpt that cuts a caution word isn't sent until the marketer has been warned of that word.
@@ -66,6 +67,8 @@ One server is for one firm.
 - The month goes by UTC, and is in English for every reader. Editing, recutting and approving again don't move it, but a review that's deleted and written again is a new one.
 - The month isn't one of the excerpt's words, so it's never ticked, counted, warned of or searched.
 - An excerpt that mixes left-to-right and right-to-left words is laid out like most of the words in the paragraphs that it comes from, cut or not.
+- On each line of such an excerpt, kept words stand to the left and right of each other as they did in the review. Arabic numerals count as right-to-left.
+- In such an excerpt, a line break of the review keeps the words on its two sides in separate runs, unless both lines are all in the opposite direction.
 - The caution list holds up to 200 single words. Warnings go by the list as it is now, and changing it takes no excerpt down.
 - A caution word warns, and doesn't block. Its other forms each have to be listed.
 - Caution words match in capitals, and in bold, italic or full-width letters, whatever the punctuation, digits or emoji around them, or the apostrophes and invisible characters inside them. "Nothing's" also counts as "nothing", and "d'aucun" as "aucun". One in a script without spaces, such as Chinese or Thai, matches anywhere in a run. A new firm starts with a list of common ones.

@@ -22,6 +22,8 @@ You only paste it once. It has none of the quotes, and a page that's open catche
 - Anyone who confirms an email address may review, and nothing checks a purchase. So one person can have two accounts, and a marketer could approve their own quote under a second address.
 - A caution word warns the marketer and the customer, and doesn't block the excerpt. Its other forms each have to be listed. That goes for prefixes and vowel marks in Hebrew and Arabic, and for circled, underlined or small-capital letters.
 - A quote's month goes by UTC, and its approval date by the reader's clock. So west of UTC, one that's written and approved as a month begins can seem to have been approved before it was written.
+- In a quote that mixes left-to-right and right-to-left words, visitors are sent where the direction turns. That can tell which way some cut words ran, but not what they were or how many.
+- Invisible direction marks in pasted text can defeat that. Cutting "03" from a pasted phone number can turn "555 1234" into "1234 555". A few rare symbols, such as musical ones, can be misplaced too. The customer's preview shows what visitors would get.
 - Words split only at spaces, so a run of Chinese or Japanese is kept or cut whole.
 - An account has 2,000 saves a day, and can still withdraw after those. That keeps one account from filling the server's memory, though many together still could.
 
@@ -31,7 +33,7 @@ You only paste it once. It has none of the quotes, and a page that's open catche
 
 | Rule | What's proved | What isn't |
 |-|-|-|
-| 1, 2 | An excerpt has just the ticked words, in their original order, and at least one. Words are split at spaces and nowhere else. Each cut has one ellipsis, at the start and the end too, and none is added anywhere else. | The order on the screen. In a quote that mixes left-to-right and right-to-left words, a cut can make two of them change places (REVIEWS.md). |
+| 1, 2 | An excerpt has just the ticked words, in their original order, and at least one. Words are split at spaces and nowhere else. Each cut has one ellipsis, at the start and the end too, and none is added anywhere else. | The order on the screen is only tested, against Chromium's layout of the whole review. Limits, above, has the exceptions. |
 | 1 | No new excerpt, review or signature is blank. | Which characters count as blank is only tested. |
 | 3 | Only its author can make a quote public. What's published is exactly the quote that their page sent with the approval. | Asking first about an excerpt that has just changed is only tested. |
 | 3, 8 | The public page has every quote whose approval stands, and no other, with the latest approval first. | That none is listed twice is only tested. |
@@ -39,7 +41,7 @@ You only paste it once. It has none of the quotes, and a page that's open catche
 | 4 | Disabling an account retracts all of its excerpts. | That its owner can't approve another afterward is only tested. |
 | 5, 6 | A new cut always waits for a new answer. Editing a review or its signature discards its excerpt. | |
 | 7 | Only its author can write, edit or delete a review, and what they send is what's saved. A customer can write up to 20, and delete one from a screen that's up to date. No other customer can change any part of it. | That a valid edit is accepted is only tested. |
-| 8 | A customer's list has just their own reviews. If they try to open, edit, delete or answer another's, they're refused as if it didn't exist. A quote gives away none of the cut words, though they can set the direction of one that mixes directions. | That other calls give nothing away is only tested. So are which way a word runs, and that a quote hides how many words were cut. Nothing checks what timing gives away. |
+| 8 | A customer's list has just their own reviews. If they try to open, edit, delete or answer another's, they're refused as if it didn't exist. A quote gives away none of the cut words, though they can set the layout of one that mixes directions. | That other calls give nothing away is only tested. So are which way a word runs, and that a quote hides how many words were cut. Nothing checks what timing gives away. |
 | 9, 10 | Only staff can cut a review, and never their own. They can't add reviews. From a screen that's up to date they can retract an excerpt, or send a valid cut unless rule 14 stops it. Neither touches another review. | This goes by accounts, and one person can have two. Staff can still rewrite the reviews that they wrote as customers. |
 | 11 | A cut is only sent once the marketer has said yes to a warning about each caution word that was found among the cut words. The customer is told of those words too. | Finding them is only tested, and it misses some, such as Greek in capitals (REVIEWS.md). The server takes the page's word that the marketer said yes. |
 | 12, 13 | Only staff can add caution words. Only an admin can remove one, or change the firm's profile. | That they can is only tested. |
@@ -70,12 +72,12 @@ If you add a route or a job, `State.rules` covers it too, and package.stet lets 
 - As a request is read, the lengths of its texts.
 
 ### Only tested
-`stet test --scripts` tests the rest, which includes the limits of 200 caution words and 2,000 saves a day, the history, the desk, the search of public quotes, showcases' addresses, accounts, invitations, the mail, races, lost replies, crashes, and all else on the page. src/model.tests compares the server with a plain model over generated steps. src/access.tests plays scenes with a secret and without it, and compares what outsiders are sent. src/old_data.tests starts on data that an earlier release saved. Rule 18 is only tested: src/embed.tests reads the headers, and test/framing.py pastes the snippet into another site in Chromium.
+`stet test --scripts` tests the rest, which includes the limits of 200 caution words and 2,000 saves a day, the history, the desk, the search of public quotes, showcases' addresses, accounts, invitations, the mail, races, lost replies, crashes, and all else on the page. src/model.tests compares the server with a plain model over generated steps. src/access.tests plays scenes with a secret and without it, and compares what outsiders are sent. src/old_data.tests starts on data that an earlier release saved. Rule 18 is only tested: src/embed.tests reads the headers, and test/framing.py pastes the snippet into another site in Chromium. test/word_order.py measures where that draws the words of mixed quotes.
 
 Whoever runs the server can read its files and its mail.
 
 ## Reading the code
-- share/ has what the server and the page both use. cutting.stet makes an excerpt, direction.stet keeps it in order on the screen, and warnings.stet finds caution words.
+- share/ has what the server and the page both use. cutting.stet makes an excerpt, direction.stet and bidi.stet keep it in order on the screen, and warnings.stet finds caution words.
 - src/ is the server. review.stet has the steps that a review takes, state.stet the rules for every change, and access.stet who may see what. showcase.stet says how a quote leaves a showcase. privacy.stet is a proof, and never runs.
 - site/src/ is the page, which starts in app.stet.
 

@@ -1,10 +1,8 @@
 // Keeps an excerpt's words in order on the screen, where some are written from right to left.
 import unicode
-import ./cutting { Piece, shorten }
-import ./words { words_of }
-
-// These are named as HTML's `dir` names them.
-pub type Direction = ltr | rtl
+import ./bidi { Direction, closer_of, has_direction, inner_chars, is_in_rtl_block }
+import ./cutting { Piece, plain_text, shorten }
+import ./words { lines_of, words_of }
 
 // A browser would go by the first word that's kept, so a cut could turn the sentence around.
 pub fn direction_of(text: Str, ticks: [Bool]) -> Direction {
@@ -31,8 +29,7 @@ pub proof fn goes_by_kept_words(text: Str, ticks: [Bool], other_text: Str, other
 // Goes by most of the words in the paragraphs that the excerpt comes from.
 pub fn source_direction(text: Str, ticks: [Bool]) -> Direction {
   var directions = List<Direction>(), start = 0
-  for paragraph in unicode.split_where(text, c => c is '\n' | '\r' | '\u{2028}' | '\u{2029}') {
-    words = words_of(paragraph)
+  for words in lines_of(text) {
     if ticks[start..start + words.size].has(true) {
       directions.append(words.filter_map(word => word_direction(word)))
     }
@@ -60,31 +57,114 @@ fn word_direction(word: Str) -> Direction? {
   none
 }
 
-// Unicode sets these aside for Hebrew, Arabic and the other scripts that run from the right.
-fn is_in_rtl_block(c: Char) -> Bool {
-  Int(c) is 0x590..=0x8ff | 0xfb1d..=0xfdff | 0xfe70..=0xfeff | 0x10800..=0x10fff
-    | 0x1e800..=0x1efff
-}
-
-// Returns the invisible marks to draw before the ellipsis at this position, so that what's before
-// a cut doesn't reorder what follows it.
-pub fn marks_at_cut(pieces: [Piece], at: Int, direction: Direction) -> Text {
-  before = pieces[..at]
-  var marks = closing_marks(before)
-
-  // A number is laid out like the last word before it, and the cut may have taken that word.
-  if before.last_where(piece => piece_direction(piece) is not none) is some(previous)
-      and piece_direction(previous) != direction
-      and pieces.get(at + 1) is some(next)
-      and piece_direction(next) != piece_direction(previous) {
-    marks.push_char(if direction is :rtl { '\u{200f}' } else { '\u{200e}' })
-  }
-
-  marks
-}
-
 fn piece_direction(piece: Piece) -> Direction? {
   if piece is :word(word) { word_direction(word) } else { none }
+}
+
+// ## Runs that go against the excerpt's direction
+
+// Says where each such run starts and ends, by characters of the excerpt's plain text. They're
+// worked out from the whole review. A browser has only the kept words to go by, so it would join
+// two runs that a cut word held apart, and they would change places.
+pub fn turns_of(text: Str, ticks: [Bool], direction: Direction) -> List<Int> {
+  require ticks.size == words_of(text).size
+  claim result.is_empty() or runs_against(shorten(words_of(text), ticks), direction)
+
+  words = words_of(text)
+  if not runs_against(shorten(words, ticks), direction) { return [] }
+  changes_in(kept_chars(inner_chars_of_review(text, direction), words, ticks))
+}
+
+pub fn runs_against(pieces: [Piece], direction: Direction) -> Bool {
+  pieces.any(piece => piece is :word(word) and has_direction(word, direction.opposite()))
+}
+
+// The same as `inner_chars`, for all of the review's words with one space between each two.
+fn inner_chars_of_review(text: Str, direction: Direction) -> List<Bool> {
+  var passages = List<List<Text>>()
+  for line in lines_of(text) {
+    if line.is_empty() { continue }
+    if passages.last() is some(above) and reads_on(above, line, direction) {
+      passages[passages.size - 1].extend(line)
+    } else {
+      passages.push(line)
+    }
+  }
+
+  passages.flat_map(words => inner_chars(words.join(" "), direction) + [false])
+}
+
+// A line break ends a run, but not between two lines that are all in the opposite direction.
+// Nothing shows the break in a quote, so a reader would take those for one, with its halves
+// swapped.
+fn reads_on(above: [Text], below: [Text], direction: Direction) -> Bool {
+  has_direction(above[above.size - 1], direction.opposite())
+    and has_direction(below[0], direction.opposite())
+    and not above.any(word => has_direction(word, direction))
+    and not below.any(word => has_direction(word, direction))
+}
+
+// Shortens the review's flags as its words are shortened. An ellipsis is only in a run that has all
+// of its cut, and the words on both sides.
+fn kept_chars(is_inner: [Bool], words: [Text], ticks: [Bool]) -> List<Bool> {
+  var kept = List<Bool>(), start = 0, kept_end: Int? = none
+  for at, word in words {
+    end = start + word.char_count()
+    if ticks[at] {
+      if kept_end is some(from) {
+        gap = if ticks[at - 1] { " " } else { " … " }
+        kept.grow_by(gap.char_count(), not is_inner[from..start].has(false))
+      } else if at > 0 {
+        kept.grow_by("… ".char_count(), false)
+      }
+
+      kept.extend(is_inner[start..end])
+      kept_end = end
+    }
+
+    start = end + 1
+  }
+
+  kept
+}
+
+// Returns where each run of true flags starts, and where it ends.
+fn changes_in(flags: [Bool]) -> List<Int> {
+  var places = List<Int>()
+  for at in 0..=flags.size {
+    if (flags.get(at) == true) != (flags.get(at - 1) == true) { places.push(at) }
+  }
+
+  places
+}
+
+// Divides an excerpt at its turns, so every second stretch goes against its direction. In these, a
+// `word` is any text between ellipses, with its spaces.
+pub fn stretches_of(pieces: [Piece], turns: [Int]) -> List<List<Piece>> {
+  var stretches: List<List<Piece>> = [[]], at = 0
+  for i, piece in pieces {
+    for c in "{if i > 0 { " " } else { "" }}{plain_text([piece])}".chars {
+      if c == ' ' and piece is :ellipsis {
+        add_text(edit stretches[stretches.size - 1], closing_marks(pieces[..i]))
+      }
+
+      if turns.get(stretches.size - 1) == at { stretches.push([]) }
+      edit stretch = stretches[stretches.size - 1]
+      if c == '…' and piece is :ellipsis {
+        stretch.push(:ellipsis)
+      } else {
+        add_text(edit stretch, "{c}")
+      }
+
+      at += 1
+    }
+  }
+
+  stretches
+}
+
+fn add_text(edit stretch: List<Piece>, more: Str) {
+  if edit stretch.last() is some(:word(text)) { text.add(more) } else { stretch.push(:word(more)) }
 }
 
 // Pasted text can be wrapped in invisible marks that force its direction, and a cut may take the
@@ -104,12 +184,4 @@ fn closing_marks(pieces: [Piece]) -> Text {
   for closer in reverse awaited { marks.push_char(closer) }
 
   marks
-}
-
-fn closer_of(c: Char) -> Char? {
-  match c {
-    '\u{202a}' | '\u{202b}' | '\u{202d}' | '\u{202e}' => '\u{202c}'  // embeddings and overrides
-    '\u{2066}'..='\u{2068}' => '\u{2069}'                            // isolates
-    else => none
-  }
 }

@@ -25,6 +25,13 @@ pub fn words_of(text: Str) -> List<Text> {
   words
 }
 
+// Returns the words of each line. A blank line has none.
+pub fn lines_of(text: Str) -> List<List<Text>> {
+  unicode.split_where(text.replace("\r\n", "\n"), is_line_break).map(line => words_of(line))
+}
+
+fn is_line_break(c: Char) -> Bool { c is '\n' | '\r' | '\u{2028}' | '\u{2029}' }
+
 // Text that has only spaces, control characters and invisible ones counts as empty.
 pub fn is_visible(text: Str) -> Bool {
   text.chars.any(c => not (c.is_space() or is_control(c) or unicode.is_default_ignorable(c)))

@@ -46,3 +46,13 @@ test "every character is visible but those" {
     expect is_visible("{c}") != blank_runs.any(((first, last)) => first <= code <= last)
   }
 }
+
+test "each kind of line break ends one line, and a blank line has no words" {
+  text = ["a b", "c", " ", "d"].join(each("\n", "\r\n", "\r", "\u{2028}", "\u{2029}"))
+  expect lines_of(text) == [["a", "b"], ["c"], [], ["d"]]
+}
+
+test "the lines have just the text's words" (parts: List<Text>) {
+  text = parts.join(each("\n", "\r\n", " "))
+  expect lines_of(text).flat_map(line => line) == words_of(text)
+}

@@ -6,7 +6,7 @@ import time
 import server/backend { Tx, User }
 import server/private_rows { Private }
 import ../share/cutting { hides_cut_words }
-import ../share/direction { goes_by_kept_words, mixes_directions }
+import ../share/direction { goes_by_kept_words, mixes_directions, runs_against }
 import ../share/words { words_of }
 import ./access { Testimonial }
 import ./answers
@@ -81,7 +81,7 @@ pub fn anothers_review_changes_no_reply(
 }
 
 // Take any two reviews with the same excerpt, kept words, signature and month. Visitors get the
-// same from both, apart from the direction of an excerpt that mixes both directions.
+// same from both, apart from the layout of an excerpt that mixes both directions.
 pub proof fn cut_words_change_no_quote(author: Text, one: Review, other: Review) {
   spec words = words_of(one.wording.text)
   spec other_words = words_of(other.wording.text)
@@ -94,7 +94,7 @@ pub proof fn cut_words_change_no_quote(author: Text, one: Review, other: Review)
 
   claim if access.read_public(Private(author, one)) returns first {
     if access.read_public(Private(author, other)) returns second {
-      without_mixed_direction(first) == without_mixed_direction(second)
+      without_mixed_layout(first) == without_mixed_layout(second)
     }
   }
 
@@ -104,10 +104,16 @@ pub proof fn cut_words_change_no_quote(author: Text, one: Review, other: Review)
   }
 }
 
-spec fn without_mixed_direction(public: Testimonial?) -> Testimonial? {
+spec fn without_mixed_layout(public: Testimonial?) -> Testimonial? {
   shown = try public
-  if not mixes_directions(shown.quote.pieces) { return shown }
-  Testimonial { ..shown, quote: Quote { ..shown.quote, direction: :ltr } }
+  Quote { pieces, direction, turns, .. } = shown.quote
+  quote = Quote {
+    ..shown.quote,
+    direction: if mixes_directions(pieces) { :ltr } else { direction },
+    turns: if mixes_directions(pieces) or runs_against(pieces, direction) { [] } else { turns },
+  }
+
+  Testimonial { ..shown, quote }
 }
 
 // Take any two reviews that read the same, and were written at any two moments of one month.

@@ -1,8 +1,9 @@
 // A review as it's saved, and each step that it can take. access.stet says who may take them.
 import calls
 import time { YearMonth }
+import ../share/bidi { Direction }
 import ../share/cutting { Piece, keeps_visible_word, shorten }
-import ../share/direction { Direction, direction_of }
+import ../share/direction { direction_of, turns_of }
 import ../share/months { month_of }
 import ../share/words { is_visible, words_of }
 import ./changes
@@ -66,7 +67,13 @@ pub data Review {
 pub type Stage = uncut | waiting | public | refused | withdrawn
 
 // An excerpt as people read it. Visitors are sent this, so it has no room for the day of writing.
-pub data Quote { pieces: List<Piece>, direction: Direction, signature: Text, written_in: YearMonth }
+pub data Quote {
+  pieces: List<Piece>,
+  direction: Direction,
+  turns: List<Int>,
+  signature: Text,
+  written_in: YearMonth,
+}
 
 fn fits(ticks: [Bool], text: Str) -> Bool { ticks.size == words_of(text).size and ticks.has(true) }
 
@@ -77,9 +84,11 @@ pub fn Review.new(wording: Wording, now: Moment) -> Review {
 // What the customer is asked about, whatever they've answered.
 pub fn Review.quote(self) -> Quote? {
   excerpt = try @excerpt
+  direction = direction_of(@wording.text, excerpt.ticks)
   Quote {
     pieces: shorten(words_of(@wording.text), excerpt.ticks),
-    direction: direction_of(@wording.text, excerpt.ticks),
+    direction,
+    turns: turns_of(@wording.text, excerpt.ticks, direction),
     signature: @wording.signature,
     written_in: month_of(@written_at),
   }

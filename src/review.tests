@@ -84,5 +84,11 @@ test "a quote that doesn't mix directions hides which words were cut, and how ma
   stretches: Stretches,
 ) {
   if stretches.any(it => it.kept.is_ltr) and stretches.any(it => it.kept.is_rtl) { return }
-  expect quote_of(stretches, true) == quote_of(stretches, false)
+  (some(one), some(other)) = (quote_of(stretches, true), quote_of(stretches, false)) else {
+    panic("both have an excerpt")
+  }
+
+  // Arabic numerals follow each other from the right, even in a quote that runs from the left.
+  is_mixed = one.direction is :ltr and stretches.any(it => it.kept is :numeral)
+  expect one == if is_mixed { Quote { ..other, turns: one.turns } } else { other }
 }

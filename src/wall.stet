@@ -3,7 +3,7 @@
 import time
 import server/backend { User }
 import ../share/cutting { shorten }
-import ../share/direction { direction_of }
+import ../share/direction { direction_of, turns_of }
 import ../share/words { words_of }
 import ./access { Testimonial }
 import ./review { Review }
@@ -61,6 +61,7 @@ pub spec fn is_approved_as(saved: Review?, shown: Testimonial) -> Bool {
   excerpt.answer == :approved(shown.approved_at)
     and shown.quote.pieces == shorten(words_of(review.wording.text), excerpt.ticks)
     and shown.quote.direction == direction_of(review.wording.text, excerpt.ticks)
+    and shown.quote.turns == turns_of(review.wording.text, excerpt.ticks, shown.quote.direction)
     and shown.quote.signature == review.wording.signature
     and shown.quote.written_in.year == time.date(review.written_at).year
     and shown.quote.written_in.month == time.date(review.written_at).month

@@ -235,7 +235,9 @@ test "a cut between a foreign word and a score doesn't turn the score around"
     with scenarios, test_tabs {
   play(() => {
     _ = published(joined("ann"), marketer("mo"), "The חומוס gets 1 / 5", "++-+++")
-    expect open_tab("/").texts(css(".excerpt")) == ["The חומוס\u{200e} … 1 / 5"]
+    tab = open_tab("/")
+    expect tab.texts(css(".excerpt")) == ["The חומוס … 1 / 5"]
+    expect tab.texts(css(".excerpt [dir=rtl]")) == ["חומוס"]
   })
 }
 
@@ -252,7 +254,11 @@ test "no cut lets a foreign word set the direction of numbers or symbols"
 
   play(() => {
     _ = published(joined("ann"), marketer("mo"), text, pattern)
-    mark = if language.direction == "rtl" { "\u{200f}" } else { "\u{200e}" }
-    expect not open_tab("/").texts(css(".excerpt"))[0].replace("{mark} …", "").contains("…")
+
+    // Each foreign word is set apart, and so is closed off before the cut.
+    tab = open_tab("/")
+    runs = tab.texts(css(".excerpt bdi"))
+    expect runs.count(run => run.starts_with(language.foreign_word)) == 12
+    expect tab.count(css(".excerpt > .ellipsis")) == 12
   })
 }

@@ -1,5 +1,6 @@
 // A review beside its excerpt, with the words that were cut struck out.
-import ../../share/direction { Direction, source_direction }
+import ../../share/bidi { Direction }
+import ../../share/direction { source_direction }
 import ../../share/warnings { flag_cautions }
 import ../../share/words { words_of }
 import ../../src/shown { ShownReview }

@@ -5,7 +5,7 @@ import router
 import widgets/dialog
 import widgets/toasts
 import ../../share/cutting { keeps_visible_word, shorten }
-import ../../share/direction { direction_of }
+import ../../share/direction { direction_of, turns_of }
 import ../../share/months { month_of }
 import ../../share/warnings { cautions_cut }
 import ../../share/words { words_of }
@@ -90,9 +90,11 @@ view Cutter(review: ShownReview, caution_list: List<Text>, on.send: Cut) {
   live warned_of = cautions_cut(@words, @ticks, caution_list)
   live has_words = keeps_visible_word(@words, @ticks)
   live is_sent = review.excerpt?.ticks == @ticks
+  live direction = direction_of(review.wording.text, @ticks)
   live preview = Quote {
     pieces: shorten(@words, @ticks),
-    direction: direction_of(review.wording.text, @ticks),
+    direction: @direction,
+    turns: turns_of(review.wording.text, @ticks, @direction),
     signature: review.wording.signature,
     written_in: month_of(review.written_at),
   }

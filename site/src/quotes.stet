@@ -1,22 +1,30 @@
 // How an excerpt is drawn. Every screen uses this, so it looks the same where it's approved as
 // where it's published.
 import time { YearMonth }
-import ../../share/cutting { plain_text }
-import ../../share/direction { marks_at_cut }
+import ../../share/cutting { Piece, plain_text }
+import ../../share/direction { stretches_of }
 import ../../src/review { Quote }
 
 pub view QuoteText(quote: Quote) {
   <blockquote class="prose excerpt" dir={quote.direction.name}>
-    for i, piece in quote.pieces key i {
-      if piece is :ellipsis { "{marks_at_cut(quote.pieces, i, quote.direction)}" }
-      if i > 0 { " " }
-      match piece {
-        :word(text) => "{text}"
-        :ellipsis => <Ellipsis/>
+    for i, stretch in stretches_of(quote.pieces, quote.turns) key i {
+      if i % 2 == 0 {
+        <Stretch pieces={stretch}/>
+      } else {
+        <bdi dir={quote.direction.opposite().name}><Stretch pieces={stretch}/></bdi>
       }
     }
   </blockquote>
   <figcaption>{quote.signature}</figcaption>
+}
+
+view Stretch(pieces: List<Piece>) {
+  for i, piece in pieces key i {
+    match piece {
+      :word(text) => "{text}"
+      :ellipsis => <Ellipsis/>
+    }
+  }
 }
 
 // This goes under the signature wherever a quote is shown as visitors read it.
