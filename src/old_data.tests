@@ -1,6 +1,6 @@
 // Starts the server on data that an earlier release saved.
 import test_tabs { css, open_tab }
-import server/scenarios { day, wait }
+import server/scenarios { checkpoint, day, kill, start, wait }
 import ./account { listed_as, signed_in, try_to_join }
 import ./embed { showcased }
 import ./main { play_with, wait_until }
@@ -8,6 +8,7 @@ import ./picks { add_pick }
 import ./reviews
 import ./showcases { created }
 import ./wall { public_quotes }
+import ./written_in { lines }
 
 // A scene saved these files with the types of saved/0002, in its first minute. Ann has three public
 // quotes, in which the signature, the review and the excerpt are each just U+200B. The admin has
@@ -65,5 +66,72 @@ test "quotes that were approved earlier say when they were written" with scenari
   play_on_old_data(() => {
     wait_until("2029-05-01T09:00:00Z")
     expect open_tab("/").texts(css(".written")) == List.filled(3, Text("Written in March 2027"))
+  })
+}
+
+// ## Data with the types of saved/0004
+
+// A scene saved these in its first minute. Ann's "Tidy fitters, …" is public and in a showcase, and
+// Bo's "Great value" is waiting. Hu, a second admin, has invited spare@example.com as an admin, di
+// as a marketer and cy as a customer.
+const later_spare: [u8] = embed "../test/old_data/0004/state.0"
+const later_state: [u8] = embed "../test/old_data/0004/state.1"
+
+pub fn play_on_later_data(scene: fn()) {
+  play_with([("data/state.0", later_spare), ("data/state.1", later_state)], () => {
+    wait(day * 2, jumps: 2)  // for the saved idempotency keys to expire
+    scene()
+  })
+}
+
+test "a quote that was approved earlier has no month until it's approved again"
+    with scenarios, test_tabs {
+  play_on_later_data(() => {
+    since = checkpoint()
+    wait_until("2027-05-03T12:00:00Z")
+    (ann, admin) = (signed_in("ann"), signed_in("admin"))
+    id = copy ann.send(Server.reviews.mine())[0].id
+    showcase = copy admin.send(Server.showcases.list())[0].id
+    comparison = ann.open_tab("/reviews/{id}")
+    if each(false, true) { comparison.click("Don't ask again") }
+    if each(false, true) {
+      kill()
+      start([])
+    }
+
+    quote: List<Text> = ["Tidy fitters, …", "Ann"]
+    approved = quote + ["Approved by its author on Mar 1, 2027"]
+    (wall, framed) = (open_tab("/"), open_tab("/embed/{showcase}"))
+    expect lines(wall, ".wall") == approved and lines(framed, ".showcase") == approved
+    expect wall.received_text().contains("Tidy")
+      and not wall.received_text().contains("\"2027-03\"")
+    expect lines(admin.open_tab("/showcases/{showcase}"), ".frame") == approved
+    comparison.reload()
+    expect lines(comparison, ".offered") == quote
+
+    // The marketer's preview has no month while it's of that very excerpt.
+    desk = admin.open_tab("/desk/{id}")
+    expect lines(desk, ".preview figure") == quote
+    desk.click("Tidy")
+    expect lines(desk, ".preview figure") == ["… fitters, …", "Ann", "Written in March 2027"]
+
+    comparison.click("Withdraw my approval")
+    expect lines(comparison, ".offered") == quote + ["Written in March 2027"]
+    comparison.click("Approve this excerpt")
+    comparison.click("Publish it")
+    expect lines(open_tab("/"), ".wall")
+      == quote + ["Written in March 2027", "Approved by its author on May 3, 2027"]
+    expect showcased(showcase).is_empty() and since.outgoing_calls("MAIL").is_empty()
+  })
+}
+
+test "an excerpt that was waiting earlier is previewed with its month, and has it once approved"
+    with scenarios, test_tabs {
+  play_on_later_data(() => {
+    tab = signed_in("bo").open_tab("/reviews")
+    tab.click("Compare and answer")
+    expect lines(tab, ".offered") == ["Great value", "Bo", "Written in March 2027"]
+    tab.click("Approve this excerpt")
+    expect lines(open_tab("/"), ".wall")[..3] == ["Great value", "Bo", "Written in March 2027"]
   })
 }

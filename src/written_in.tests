@@ -16,7 +16,7 @@ import ./wall { published }
 import ./cautions
 
 // The lines of the quotes that are inside this, from top to bottom.
-fn lines(tab: BrowserTab, within: Str) -> List<Text> {
+pub fn lines(tab: BrowserTab, within: Str) -> List<Text> {
   tab.texts(css("{within} :is(blockquote, figcaption, small)"))
 }
 
