@@ -84,7 +84,8 @@ fn Model.quote(self) -> Text? {
 }
 
 fn as_read(quote: Quote) -> Text {
-  "{as_text(quote.pieces)} {quote.signature} {quote.written_in}"
+  month = quote.written_in else panic("each of these was approved with its month")
+  "{as_text(quote.pieces)} {quote.signature} {month}"
 }
 
 // Ann writes on the last evening of March, and Bo in April, which is when the steps are taken.

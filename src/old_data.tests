@@ -1,6 +1,6 @@
 // Starts the server on data that an earlier release saved.
 import test_tabs { css, open_tab }
-import server/scenarios { checkpoint, day, kill, start, wait }
+import server/scenarios { anonymous, checkpoint, day, kill, start, wait }
 import ./account { listed_as, signed_in, try_to_join }
 import ./embed { showcased }
 import ./main { play_with, wait_until }
@@ -133,5 +133,16 @@ test "an excerpt that was waiting earlier is previewed with its month, and has i
     expect lines(tab, ".offered") == ["Great value", "Bo", "Written in March 2027"]
     tab.click("Approve this excerpt")
     expect lines(open_tab("/"), ".wall")[..3] == ["Great value", "Bo", "Written in March 2027"]
+  })
+}
+
+// A release that adds to a quote fails this, unless it leaves alone those that are already
+// approved.
+test "visitors are sent nothing of an earlier approval that its author wasn't shown"
+    with scenarios {
+  play_on_later_data(() => {
+    expect anonymous().post_call(Server.wall.page(1)).json_at("testimonials.0.quote")
+      == `{"pieces":[{"word":"Tidy"},{"word":"fitters,"},"ellipsis"],"direction":"ltr","turns":[],`
+        + `"signature":"Ann","written_in":null}`
   })
 }

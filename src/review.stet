@@ -35,7 +35,8 @@ pub type Note = Text where it.char_count() <= 300, "Keep the note to 300 charact
 pub type Answer = waiting | approved(at: Moment) | refused(note: Note) | withdrawn
 
 // The answer is inside the excerpt, so that replacing or discarding one takes the other with it.
-pub data Excerpt { ticks: List<Bool>, answer: Answer }
+// Approvals that earlier releases saved count as given without the month on the screen.
+pub data Excerpt { ticks: List<Bool>, answer: Answer, is_month_approved: Bool = false }
 
 pub type Step =
   | written
@@ -72,7 +73,7 @@ pub data Quote {
   direction: Direction,
   turns: List<Int>,
   signature: Text,
-  written_in: YearMonth,
+  written_in: YearMonth?,
 }
 
 fn fits(ticks: [Bool], text: Str) -> Bool { ticks.size == words_of(text).size and ticks.has(true) }
@@ -145,7 +146,7 @@ pub fn Review.withdraw(edit self, now: Moment) {
 
 fn Review.answer(edit self, answer: Answer, step: Step, now: Moment) {
   ticks = copy (@excerpt else fail calls.invalid("There's no excerpt to answer.")).ticks
-  @excerpt = Excerpt { ticks, answer }
+  @excerpt = Excerpt { ticks, answer, is_month_approved: answer is :approved(_) }
   @record(step, now)
 }
 

@@ -203,3 +203,10 @@ test "only a quote that's public now is picked" {
   expect broken_rule(before, "mo", :marketer, db => db.showcases.put("1", showcase))
     == if is_public { "" } else { "only a quote that's public now is picked" }
 }
+
+test "nobody can add its month to an approval that was given without one" {
+  was = cut("-++", approval)
+  excerpt = Excerpt { ticks: ticks("-++"), answer: approval, is_month_approved: true }
+  now = Review { ..was, excerpt, revision: each(1, 2) }
+  expect verdict_as_numbered(each("ann", "mo"), :admin, was, now) != ""
+}

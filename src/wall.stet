@@ -63,6 +63,11 @@ pub spec fn is_approved_as(saved: Review?, shown: Testimonial) -> Bool {
     and shown.quote.direction == direction_of(review.wording.text, excerpt.ticks)
     and shown.quote.turns == turns_of(review.wording.text, excerpt.ticks, shown.quote.direction)
     and shown.quote.signature == review.wording.signature
-    and shown.quote.written_in.year == time.date(review.written_at).year
-    and shown.quote.written_in.month == time.date(review.written_at).month
+    and if shown.quote.written_in is some(month) {
+      excerpt.is_month_approved
+        and month.year == time.date(review.written_at).year
+        and month.month == time.date(review.written_at).month
+    } else {
+      not excerpt.is_month_approved
+    }
 }

@@ -30,7 +30,7 @@ pub view Comparison(review: ShownReview) {
         if review.stage is :public { "What visitors read" } else { "What visitors would read" }
       </h2>
       <QuoteText quote={quote}/>
-      <WrittenIn month={quote.written_in}/>
+      <WrittenIn quote={quote}/>
     </figure>
   </div>
   <CautionWarning cautions={review.cautions_cut}/>

@@ -121,7 +121,7 @@ view Cutter(review: ShownReview, caution_list: List<Text>, on.send: Cut) {
       if @has_words {
         <figure class="version">
           <QuoteText quote={@preview}/>
-          <WrittenIn month={@preview.written_in}/>
+          <WrittenIn quote={@preview}/>
         </figure>
       } else {
         <p class="empty">"Tick at least one word."</p>

@@ -1,6 +1,6 @@
 // How an excerpt is drawn. Every screen uses this, so it looks the same where it's approved as
 // where it's published.
-import time { YearMonth }
+import time
 import ../../share/cutting { Piece, plain_text }
 import ../../share/direction { stretches_of }
 import ../../src/review { Quote }
@@ -28,7 +28,8 @@ view Stretch(pieces: List<Piece>) {
 }
 
 // This goes under the signature wherever a quote is shown as visitors read it.
-pub view WrittenIn(month: YearMonth) {
+pub view WrittenIn(quote: Quote) {
+  month = quote.written_in else return
   <small class="written muted">"Written in {time.month_names[month.month - 1]} {month.year}"</small>
 }
 

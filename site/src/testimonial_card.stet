@@ -7,7 +7,7 @@ import ./quotes { QuoteText, WrittenIn }
 pub view TestimonialCard(testimonial: Testimonial) {
   <figure class="card version">
     <QuoteText quote={testimonial.quote}/>
-    <WrittenIn month={testimonial.quote.written_in}/>
+    <WrittenIn quote={testimonial.quote}/>
     if locale.local_date(testimonial.approved_at) is some(day) {
       <small class="seal muted">
         <Icon name={icons.badge_check} class="success"/>
