@@ -2,7 +2,6 @@
 
 ## Open questions
 Each says what the app does until the owner decides otherwise.
-- **Should a quote that was approved before quotes had a month show one?** It does, though its author's comparison didn't have that line. Like the approval date, the month is the app's own record and none of their words. They aren't asked again or mailed, and they can withdraw.
 - **Should a quote that all runs one way keep the places that its words had in a review of the other direction?** It's read in its own direction instead. English words from a Hebrew review run from the left, first word first, since a visitor who sees no Hebrew would otherwise read them backward. Its numbers follow that direction too.
 
 ## Rules that always hold
@@ -10,19 +9,19 @@ One server is for one firm.
 
 | Who | Sees | Does |
 |-|-|-|
-| A visitor | The firm's name and introduction, and each approved excerpt with its signature, the month in which its review was written and the time of its approval. The quotes of any showcase whose address they have | Joins as a customer |
+| A visitor | The firm's name and introduction, and each approved excerpt with its signature and the time of its approval, and the month in which its review was written if that was approved too. The quotes of any showcase whose address they have | Joins as a customer |
 | A customer | That, their own reviews, and the names of the showcases that have their quotes | Writes, edits and deletes them. Approves or refuses an excerpt, withdraws an approval, and says "Don't ask again" |
 | A marketer | Every review and showcase, the caution list and the list of people | Cuts and retracts excerpts, makes showcases, adds caution words, and invites or disables customers |
 | An admin | The same | That, and removes caution words, describes the firm and gives out roles |
 
 1. An excerpt has only my words, and at least one of them. They read in the order that I wrote them, wherever it's drawn.
 2. Wherever my words were cut there's an ellipsis, at the start and the end too. The app adds none anywhere else.
-3. Nothing of mine becomes public unless I approve it, and then it's exactly the excerpt and signature that I was shown.
+3. Nothing of mine becomes public unless I approve it, and then it's exactly the excerpt, signature and month that I was shown.
 4. Only I can approve, refuse or withdraw an excerpt of my review, and I can always withdraw.
 5. Recutting an excerpt takes it down until I approve the new one.
 6. Editing my review takes its excerpt down, and discards it.
 7. Only I can write, edit or delete my review.
-8. Visitors and other customers learn nothing of my review but the approved excerpt, what its layout needs, and with it the month in which I wrote the review.
+8. Visitors and other customers learn nothing of my review but the approved excerpt, what its layout needs, and the month in which I wrote the review if I approved that.
 9. Only the firm's staff cut excerpts, and nobody cuts their own review.
 10. The firm's staff can't add reviews.
 11. An excerpt that cuts a caution word isn't sent until the marketer has been warned of that word.
@@ -35,7 +34,7 @@ One server is for one firm.
 18. Another site can frame a showcase, and no other screen.
 19. Visitors learn nothing from a showcase but the quotes that it shows now, and not its name.
 20. A change to a showcase from an out-of-date screen never loses a colleague's change, or brings back a quote that left.
-21. A month that's shown is the one in which that review was first saved.
+21. A month that's shown is the one in which that review was first saved. It's only public under an approval that was given with it on the screen.
 22. Visitors are never sent the day or the time at which a review was written.
 
 ## Other rules that people will notice
@@ -64,6 +63,7 @@ One server is for one firm.
 - The public page has the latest approval first, and 24 quotes to a page. A quote's line breaks become spaces.
 - A quote has a line such as "Written in March 2027" between its signature and its approval date, even if both are in one month. Nobody types it, changes it or turns it off.
 - That line is on the public page, in a showcase and its preview, and in "What visitors would read" for the marketer and the customer. The staff's other lists of quotes leave it out.
+- An approval from a release that didn't record the month's approval counts as given without it. Its quote has no such line on any screen, and visitors aren't sent the month. Any excerpt that isn't public is previewed with its month, and has it once it's approved.
 - The month goes by UTC, and is in English for every reader. Editing, recutting and approving again don't move it, but a review that's deleted and written again is a new one.
 - The month isn't one of the excerpt's words, so it's never ticked, counted, warned of or searched.
 - An excerpt that mixes left-to-right and right-to-left words is laid out like most of the words in the paragraphs that it comes from, cut or not.

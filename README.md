@@ -1,6 +1,6 @@
 # Quote Me Fairly
 
-A testimonial page for a small firm. Customers write private reviews. A marketer shortens one by ticking the words to keep, and is warned if the cut includes a word from the firm's caution list, such as "never". The customer is mailed a link, compares both versions, and approves or refuses. Visitors read an excerpt only while that approval stands, with the month in which the review was first saved. "Don't ask again" stops the firm from sending another. Staff can also put chosen quotes on the firm's own site, in showcases. NOTES.md has the rules, and REVIEWS.md the known bugs.
+A testimonial page for a small firm. Customers write private reviews. A marketer shortens one by ticking the words to keep, and is warned if the cut includes a word from the firm's caution list, such as "never". The customer is mailed a link, compares both versions, and approves or refuses. Visitors read an excerpt only while that approval stands, with the month in which the review was first saved, if that was on the screen when it was approved. "Don't ask again" stops the firm from sending another. Staff can also put chosen quotes on the firm's own site, in showcases. NOTES.md has the rules, and REVIEWS.md the known bugs.
 
     ADMIN_EMAIL=you@example.com ADMIN_PASSWORD=… stet run --watch
 
@@ -49,7 +49,7 @@ You only paste it once. It has none of the quotes, and a page that's open catche
 | 16, 19 | A showcase has just the picked quotes whose approvals still stand, in the order that staff gave them. An unknown showcase has none. Only a public quote can be picked, and no change to a review alters a picked quote or brings back one that left. | That visitors are never sent the showcase's name is only tested. |
 | 17 | Only staff change a showcase, and that changes no review and stops no withdrawal. An author is told the names of just the showcases that have their quote. | That picking sends no mail is only tested. |
 | 20 | Picking, moving, removing, dismissing and deleting only work from a screen that has the showcase as it is now, and touch no other showcase. A public quote can then be picked if it's new there and there are fewer than 12, and it goes last. Moving, removing and renaming add no quote. A showcase is marked just while one of its saved picks is down. There are at most 20 showcases. | The rules for names, renaming from an out-of-date screen, and that a move repeats no quote are only tested. |
-| 21 | Each quote on the public page or in a showcase has the year and month in which its review was first saved. Nothing moves that. | The month in the marketer's preview is only tested. |
+| 21 | A quote on the public page or in a showcase has a month just if its approval is recorded as covering one. That's the year and month in which its review was first saved, and nothing moves it. An excerpt that isn't public is offered with its month. | That earlier releases' approvals load without that record is only tested. So is the month in the marketer's preview. |
 | 22 | A quote is the same whichever day and time of that month its review was written. | That nothing else gives visitors the day is only tested. They do get the exact time of the approval, which may be that same day. |
 
 These gaps apply to every row:

@@ -62,10 +62,12 @@ test "earlier data has no showcases, and its public quotes can be picked" with s
   })
 }
 
-test "quotes that were approved earlier say when they were written" with scenarios, test_tabs {
+test "quotes that were approved earlier don't say when they were written"
+    with scenarios, test_tabs {
   play_on_old_data(() => {
     wait_until("2029-05-01T09:00:00Z")
-    expect open_tab("/").texts(css(".written")) == List.filled(3, Text("Written in March 2027"))
+    tab = open_tab("/")
+    expect tab.count(css(".excerpt")) == 3 and tab.count(css(".written")) == 0
   })
 }
 
@@ -143,6 +145,6 @@ test "visitors are sent nothing of an earlier approval that its author wasn't sh
   play_on_later_data(() => {
     expect anonymous().post_call(Server.wall.page(1)).json_at("testimonials.0.quote")
       == `{"pieces":[{"word":"Tidy"},{"word":"fitters,"},"ellipsis"],"direction":"ltr","turns":[],`
-        + `"signature":"Ann","written_in":null}`
+        + `"signature":"Ann"}`
   })
 }

@@ -84,14 +84,17 @@ pub fn Review.new(wording: Wording, now: Moment) -> Review {
 
 // What the customer is asked about, whatever they've answered.
 pub fn Review.quote(self) -> Quote? {
+  claim if @stage() is :waiting | :refused | :withdrawn { result?.written_in is not none }
+
   excerpt = try @excerpt
   direction = direction_of(@wording.text, excerpt.ticks)
+  has_month = excerpt.answer is not :approved(_) or excerpt.is_month_approved
   Quote {
     pieces: shorten(words_of(@wording.text), excerpt.ticks),
     direction,
     turns: turns_of(@wording.text, excerpt.ticks, direction),
     signature: @wording.signature,
-    written_in: month_of(@written_at),
+    written_in: if has_month { month_of(@written_at) } else { none },
   }
 }
 

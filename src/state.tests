@@ -32,7 +32,8 @@ fn uncut(text: Str = "Not very good", signature: Str = "Ann") -> Review {
 }
 
 fn cut(pattern: Str, answer: Answer) -> Review {
-  Review { ..uncut(), excerpt: Excerpt { ticks: ticks(pattern), answer } }
+  excerpt = Excerpt { ticks: ticks(pattern), answer, is_month_approved: answer == approval }
+  Review { ..uncut(), excerpt }
 }
 
 test "only an admin describes the firm" {
@@ -205,8 +206,7 @@ test "only a quote that's public now is picked" {
 }
 
 test "nobody can add its month to an approval that was given without one" {
-  was = cut("-++", approval)
-  excerpt = Excerpt { ticks: ticks("-++"), answer: approval, is_month_approved: true }
-  now = Review { ..was, excerpt, revision: each(1, 2) }
+  was = Review { ..uncut(), excerpt: Excerpt { ticks: ticks("-++"), answer: approval } }
+  now = Review { ..cut("-++", approval), revision: each(1, 2) }
   expect verdict_as_numbered(each("ann", "mo"), :admin, was, now) != ""
 }

@@ -96,7 +96,7 @@ view Cutter(review: ShownReview, caution_list: List<Text>, on.send: Cut) {
     direction: @direction,
     turns: turns_of(review.wording.text, @ticks, @direction),
     signature: review.wording.signature,
-    written_in: month_of(review.written_at),
+    written_in: if @is_sent { review.quote?.written_in } else { month_of(review.written_at) },
   }
 
   task guard_unsent_ticks {
