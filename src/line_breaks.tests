@@ -1,0 +1,47 @@
+// A review's line breaks, in the comparison and among the words to tick.
+import test_tabs { BrowserTab, css }
+import server/scenarios
+import ./account { joined }
+import ./excerpts { cut }
+import ./main { play }
+import ./people { marketer }
+import ./reviews { written }
+
+// Returns the words to tick, with a text for each row.
+fn rows(tab: BrowserTab) -> List<Text> {
+  List.filled_by(tab.count(css(".sentence")), i => {
+    tab.texts(css(".sentence:nth-child({i + 1}) .word")).join(" ")
+  })
+}
+
+const line_height = 32.0
+
+// Returns each line of "What you wrote", going by where its kept and its cut words are drawn.
+fn drawn_lines(tab: BrowserTab) -> List<Text> {
+  (top, runs) = (tab.bounding_box(css(".original")).y, css(".original :is(mark, del)"))
+  var lines = List<List<Text>>()
+  texts = tab.texts(runs)
+  for i, box in tab.bounding_boxes(runs) {
+    number = ((box.y - top) / line_height).round().to_int() else panic("it's on the screen")
+    while lines.size <= number { lines.push([]) }
+    lines[number].push(texts[i])
+  }
+
+  lines.map(line => line.join(" "))
+}
+
+test "a cut that joins two lines doesn't look faithful" with scenarios, test_tabs {
+  set_time_limit(5m)
+  play(() => {
+    (ann, mo) = (joined("ann"), marketer("mo"))
+    text: Text = "Finished on time? No{each("\n", "\n\n")}problems with every door"
+    id = written(ann, text)
+    cut(mo, id, "---++---")
+    tab = ann.open_tab("/reviews/{id}")
+    expect drawn_lines(tab).join("\n") == text
+    expect tab.texts(css("mark")) == ["No", "problems"]
+    expect tab.texts(css(".excerpt")) == ["… No problems …"] and tab.is_visible("6 of 8 words cut")
+    expect rows(mo.open_tab("/desk/{id}"))
+      == ["Finished on time?", "No", "problems with every door"]
+  })
+}
