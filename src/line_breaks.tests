@@ -45,3 +45,39 @@ test "a cut that joins two lines doesn't look faithful" with scenarios, test_tab
       == ["Finished on time?", "No", "problems with every door"]
   })
 }
+
+table Break | text: Str  | count: Int {
+  space     | " "        | 0
+  plain     | "\n"       | 1
+  windows   | "\r\n"     | 1
+  old_mac   | "\r"       | 1
+  unicode   | "\u{2028}" | 1
+  blank     | "\n\n"     | 2
+  spaced    | " \n \n\n" | 3
+}
+
+// Each word has what comes before it, and whether it's kept.
+type Draft = List<(Break, Bool)> where 2 <= it.size <= 8
+
+test "each word is on the line that its author put it on, whatever is cut" (draft: Draft)
+    with scenarios, test_tabs {
+  set_time_limit(5m)
+  var text = "", pattern = "", lines: List<List<Text>> = [[]]
+  for at, (before, is_kept) in draft + [(Break.space, true)] {
+    text += "{before.text}w{at}"
+    pattern += if is_kept { "+" } else { "-" }
+    lines.grow_by(before.count, [])
+    lines[lines.size - 1].push("w{at}")
+  }
+
+  expected = lines.map(line => line.join(" "))
+  play(() => {
+    (ann, mo) = (joined("ann"), marketer("mo"))
+    id = written(ann, text)
+    cut(mo, id, pattern)
+    expect drawn_lines(ann.open_tab("/reviews/{id}")) == expected
+    desk = mo.open_tab("/desk/{id}")
+    expect rows(desk) == expected.filter(line => line != "")
+    expect desk.bounding_box(css(".sent .excerpt")).height == line_height
+  })
+}
