@@ -61,6 +61,7 @@ One server is for one firm.
 - A customer is mailed for each excerpt that they're sent, unless it's no longer waiting when the mail goes. If their account is disabled, it goes once that's enabled. The mail has none of their words.
 - The author and the staff see a review's last 30 steps, with the names of the staff and the notes on refusals. A note has up to 300 characters.
 - The public page has the latest approval first, and 24 quotes to a page. A quote's line breaks become spaces.
+- "What you wrote" keeps the review's line breaks and blank lines, whether the words around them are kept or cut. Among the words to tick, each line and each sentence starts a row. The desk's list runs lines together.
 - A quote has a line such as "Written in March 2027" between its signature and its approval date, even if both are in one month. Nobody types it, changes it or turns it off.
 - That line is on the public page, in a showcase and its preview, and in "What visitors would read" for the marketer and the customer. The staff's other lists of quotes leave it out.
 - An approval from a release that didn't record the month's approval counts as given without it. Its quote has no such line on any screen, and visitors aren't sent the month. Any excerpt that isn't public is previewed with its month, and has it once it's approved.

@@ -30,6 +30,17 @@ pub fn lines_of(text: Str) -> List<List<Text>> {
   unicode.split_where(text.replace("\r\n", "\n"), is_line_break).map(line => words_of(line))
 }
 
+// Returns where each line starts and ends among the text's words.
+pub fn line_ranges(text: Str) -> List<(Int, Int)> {
+  var ranges = List<(Int, Int)>(), from = 0
+  for line in lines_of(text) {
+    ranges.push((from, from + line.size))
+    from += line.size
+  }
+
+  ranges
+}
+
 fn is_line_break(c: Char) -> Bool { c is '\n' | '\r' | '\u{2028}' | '\u{2029}' }
 
 // Text that has only spaces, control characters and invisible ones counts as empty.

@@ -1,8 +1,7 @@
 // A review beside its excerpt, with the words that were cut struck out.
-import ../../share/bidi { Direction }
 import ../../share/direction { source_direction }
 import ../../share/warnings { flag_cautions }
-import ../../share/words { words_of }
+import ../../share/words { line_ranges, words_of }
 import ../../src/shown { ShownReview }
 import ./caution_warning { CautionWarning }
 import ./quotes { QuoteText, WrittenIn }
@@ -15,12 +14,7 @@ pub view Comparison(review: ShownReview) {
   <div class="columns comparison">
     <figure class="card version">
       <h2 class="eyebrow">"What you wrote"</h2>
-      <StruckText
-        words={words}
-        ticks={ticks}
-        cautions={review.cautions_cut}
-        direction={source_direction(review.wording.text, ticks)}
-      />
+      <StruckText text={review.wording.text} ticks={ticks} cautions={review.cautions_cut}/>
       <small class="muted">
         "{ticks.count(is_kept => not is_kept)} of {words.size.with_noun("word", "words")} cut"
       </small>
@@ -36,31 +30,35 @@ pub view Comparison(review: ShownReview) {
   <CautionWarning cautions={review.cautions_cut}/>
 }
 
-view StruckText(words: List<Text>, ticks: List<Bool>, cautions: List<Text>, direction: Direction) {
-  live is_caution = flag_cautions(words, cautions)
+view StruckText(text: Str, ticks: List<Bool>, cautions: List<Text>) {
+  live words = words_of(text)
+  live is_caution = flag_cautions(@words, cautions)
 
-  <blockquote class="prose original" dir={direction.name}>
-    for (from, to) in runs(ticks) key from {
-      if from > 0 { " " }
-      if ticks[from] {
-        <mark>{words[from..to].join(" ")}</mark>
-      } else {
-        <del>
-          for at in from..to {
-            if at > from { " " }
-            if @is_caution[at] { <strong>{words[at]}</strong> } else { "{words[at]}" }
-          }
-        </del>
+  <blockquote class="prose original" dir={source_direction(text, ticks).name}>
+    for number, (start, end) in line_ranges(text) key number {
+      if number > 0 { "\n" }
+      for (from, to) in runs(ticks, start, end) key from {
+        if from > start { " " }
+        if ticks[from] {
+          <mark>{@words[from..to].join(" ")}</mark>
+        } else {
+          <del>
+            for at in from..to {
+              if at > from { " " }
+              if @is_caution[at] { <strong>{@words[at]}</strong> } else { "{@words[at]}" }
+            }
+          </del>
+        }
       }
     }
   </blockquote>
 }
 
-// Returns where each run of kept words, or of cut ones, starts and ends.
-fn runs(ticks: [Bool]) -> List<(Int, Int)> {
-  var ranges = List<(Int, Int)>(), from = 0
-  for at, is_kept in ticks {
-    if ticks.get(at + 1) != is_kept {
+// Returns where each run of kept words, or of cut ones, starts and ends within one line.
+fn runs(ticks: [Bool], start: Int, end: Int) -> List<(Int, Int)> {
+  var ranges = List<(Int, Int)>(), from = start
+  for at in start..end {
+    if at + 1 == end or ticks[at + 1] != ticks[at] {
       ranges.push((from, at + 1))
       from = at + 1
     }

@@ -114,7 +114,7 @@ view Cutter(review: ShownReview, caution_list: List<Text>, on.send: Cut) {
           <span class="wide-only">" Hold Shift for a run of words."</span>
         </p>
       </hgroup>
-      <WordPicker words={@words} caution_list={caution_list} ticks={edit @ticks}/>
+      <WordPicker text={review.wording.text} caution_list={caution_list} ticks={edit @ticks}/>
     </div>
     <div class="card stack preview">
       <h2 class="eyebrow">"What visitors would read"</h2>

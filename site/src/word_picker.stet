@@ -1,11 +1,13 @@
-// A review's words as things to tick, with a row for each sentence.
+// A review's words as things to tick, with a new row for each sentence and each line.
 import icons { Icon }
 import extra/undo
 import widgets/list_keys
 import ../../share/warnings { flag_cautions }
+import ../../share/words { line_ranges, words_of }
 
-pub view WordPicker(words: List<Text>, caution_list: List<Text>, edit ticks: List<Bool>) {
-  live is_caution = flag_cautions(words, caution_list)
+pub view WordPicker(text: Str, caution_list: List<Text>, edit ticks: List<Bool>) {
+  live words = words_of(text)
+  live is_caution = flag_cautions(@words, caution_list)
   var history = undo.History<List<Bool>>.new()
 
   // Tab stops only at this word, and Shift extends a tick from the one that was last ticked.
@@ -27,13 +29,13 @@ pub view WordPicker(words: List<Text>, caution_list: List<Text>, edit ticks: Lis
   fn move_focus(pressed: KeyEvent) {
     move = list_keys.move_for(pressed.key, :row) else return
     pressed.prevent_default()
-    @focused = list_keys.item_after(move, @focused, words.size, :stop, _ => true) else return
+    @focused = list_keys.item_after(move, @focused, @words.size, :stop, _ => true) else return
     Window.focus("word-{@focused}")
   }
 
   <div class="row tools">
-    <button class="small" on.click={tick(0, words.size, true)}>"Keep all"</button>
-    <button class="small" on.click={tick(0, words.size, false)}>"Clear"</button>
+    <button class="small" on.click={tick(0, @words.size, true)}>"Keep all"</button>
+    <button class="small" on.click={tick(0, @words.size, false)}>"Clear"</button>
     <button
       class="small ghost"
       disabled={not @history.can_undo()}
@@ -42,11 +44,11 @@ pub view WordPicker(words: List<Text>, caution_list: List<Text>, edit ticks: Lis
       <Icon name={icons.undo_2}/>"Undo"
     </button>
     <span class="muted end" role="status">
-      "{@ticks.count(is_kept => is_kept)} of {words.size.with_noun("word", "words")} kept"
+      "{@ticks.count(is_kept => is_kept)} of {@words.size.with_noun("word", "words")} kept"
     </span>
   </div>
   <div role="group" aria-label="Words to keep">
-    for number, (from, to) in sentences(words) key number {
+    for number, (from, to) in sentences(text) key number {
       <div class="sentence" dir="auto">
         <input
           type="checkbox"
@@ -65,7 +67,7 @@ pub view WordPicker(words: List<Text>, caution_list: List<Text>, edit ticks: Lis
               tabindex={if at == @focused { 0 } else { -1 }}
               on.click={toggle(at, event.shift)}
             >
-              {words[at]}
+              {@words[at]}
             </button>
           }
         </div>
@@ -75,12 +77,15 @@ pub view WordPicker(words: List<Text>, caution_list: List<Text>, edit ticks: Lis
 }
 
 // Returns where each sentence starts and ends. It only arranges the rows, so a guess will do.
-fn sentences(words: [Text]) -> List<(Int, Int)> {
+fn sentences(text: Str) -> List<(Int, Int)> {
+  words = words_of(text)
   var ranges = List<(Int, Int)>(), from = 0
-  for at, word in words {
-    if at == words.size - 1 or sentence_endings.any(ending => word.ends_with(ending)) {
-      ranges.push((from, at + 1))
-      from = at + 1
+  for (start, end) in line_ranges(text) {
+    for at in start..end {
+      if at + 1 == end or sentence_endings.any(ending => words[at].ends_with(ending)) {
+        ranges.push((from, at + 1))
+        from = at + 1
+      }
     }
   }
 
@@ -89,4 +94,4 @@ fn sentences(words: [Text]) -> List<(Int, Int)> {
 
 const sentence_endings: List<Text> = [".", "!", "?", ".)", ".”", ".\""]
 
-expect sentences(["Why?", "It", "cost", "1.5k!", "Oh", "well"]) == [(0, 1), (1, 4), (4, 6)]
+expect sentences("Why? It cost 1.5k! Oh well") == [(0, 1), (1, 4), (4, 6)]
