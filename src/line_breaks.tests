@@ -41,6 +41,7 @@ test "a cut that joins two lines doesn't look faithful" with scenarios, test_tab
     expect drawn_lines(tab).join("\n") == text
     expect tab.texts(css("mark")) == ["No", "problems"]
     expect tab.texts(css(".excerpt")) == ["… No problems …"] and tab.is_visible("6 of 8 words cut")
+    expect tab.bounding_box(css(".excerpt")).height == line_height
     expect rows(mo.open_tab("/desk/{id}"))
       == ["Finished on time?", "No", "problems with every door"]
   })
@@ -56,18 +57,23 @@ table Break | text: Str  | count: Int {
   spaced    | " \n \n\n" | 3
 }
 
-// Each word has what comes before it, and whether it's kept.
-type Draft = List<(Break, Bool)> where 2 <= it.size <= 8
-
-test "each word is on the line that its author put it on, whatever is cut" (draft: Draft)
+test "each word is on the line that its author put it on, whatever is cut"
     with scenarios, test_tabs {
   set_time_limit(5m)
+
+  // Each kind of break comes between kept words, between cut ones, and between one of each.
   var text = "", pattern = "", lines: List<List<Text>> = [[]]
-  for at, (before, is_kept) in draft + [(Break.space, true)] {
-    text += "{before.text}w{at}"
-    pattern += if is_kept { "+" } else { "-" }
-    lines.grow_by(before.count, [])
-    lines[lines.size - 1].push("w{at}")
+  for kind in Break.all {
+    for pair in ["++", "+-", "-+", "--"] {
+      for i, before in [Break.plain, kind] {
+        word: Text = "w{pattern.size + i}"
+        text += "{before.text}{word}"
+        lines.grow_by(before.count, [])
+        lines[lines.size - 1].push(word)
+      }
+
+      pattern += pair
+    }
   }
 
   expected = lines.map(line => line.join(" "))
@@ -76,8 +82,6 @@ test "each word is on the line that its author put it on, whatever is cut" (draf
     id = written(ann, text)
     cut(mo, id, pattern)
     expect drawn_lines(ann.open_tab("/reviews/{id}")) == expected
-    desk = mo.open_tab("/desk/{id}")
-    expect rows(desk) == expected.filter(line => line != "")
-    expect desk.bounding_box(css(".sent .excerpt")).height == line_height
+    expect rows(mo.open_tab("/desk/{id}")) == expected.filter(line => line != "")
   })
 }
