@@ -63,6 +63,8 @@ def open_tab():
     with tempfile.TemporaryDirectory(ignore_cleanup_errors=True) as profile:
         # Without site isolation, a frame from another site can be read through its tab.
         flags = "--headless --no-sandbox --no-proxy-server --disable-site-isolation-trials"
+        # A page that can tell that it's being driven treats an early press differently.
+        flags += " --disable-blink-features=AutomationControlled"
         browser = subprocess.Popen(
             [PATH, *flags.split(), "--remote-debugging-pipe", f"--user-data-dir={profile}"],
             preexec_fn=connect_pipes,

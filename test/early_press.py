@@ -1,0 +1,75 @@
+#!/usr/bin/env python3
+"""Presses a review's controls in Chromium, while the page's script is still on its way."""
+import json
+import os
+import time
+from pathlib import Path
+
+from helpers import chromium
+from helpers.built_server import ANN, admin_and_customer, publish, running, sign_in, visit
+
+# The page gives up on a press that it has held for 10 seconds.
+LONG_WAIT = 11
+
+
+def control(label):
+    """Returns a script for the button or the box that has this label."""
+    found = f"[...document.querySelectorAll('button, label')].find(it => it.textContent.trim() == {json.dumps(label)})"
+    return f"(it => it?.control ?? it)({found})"
+
+
+def looks_available(label):
+    return f"(it => !!it && !it.disabled && getComputedStyle(it).opacity > 0.6)({control(label)})"
+
+
+def press(tab, label):
+    middle = "it.scrollIntoView({block: 'center'}); const box = it.getBoundingClientRect()"
+    x, y = tab.evaluate(f"(it => {{ {middle}; return [box.x + box.width / 2, box.y + box.height / 2] }})({control(label)})")
+    for kind in ("mousePressed", "mouseReleased"):
+        tab.send("Input.dispatchMouseEvent", type=kind, x=x, y=y, button="left", clickCount=1)
+
+
+def open_without_script(tab, review, label):
+    """Holds back the script until `Fetch.disable`, so all that shows is what the server drew."""
+    visit(tab, "/reviews")
+    tab.wait_for("document.readyState == 'complete' && document.cookie.includes('stet-reader')")
+    tab.send("Network.clearBrowserCache")
+    tab.send("Fetch.enable", patterns=[{"urlPattern": "*.js"}])
+    visit(tab, f"/reviews/{review}")
+    tab.wait_for(f"document.readyState == 'interactive' && {control(label)}?.checkVisibility({{visibilityProperty: true}})")
+
+
+def press_when_available(tab, review, label, seconds=0, meanwhile=lambda: None):
+    """Presses just once, as soon as the control looks available. The script is this late."""
+    open_without_script(tab, review, label)
+    if is_early := tab.evaluate(looks_available(label)):
+        press(tab, label)
+    meanwhile()
+    time.sleep(seconds)
+    tab.send("Fetch.disable")
+    if not is_early:
+        tab.wait_for(looks_available(label))
+        press(tab, label)
+
+
+def shows(text):
+    return f"document.body.innerText.includes({json.dumps(text)})"
+
+
+def check_withdrawal(tab, admin, ann):
+    for seconds in (3, LONG_WAIT):
+        review = publish(ann, admin, "Good wood", [True, True], "Ann")["review_id"]
+        press_when_available(tab, review, "Withdraw my approval", seconds)
+        tab.wait_for(shows("You withdrew the approval"))
+        assert ann("wall/page", wanted=1)["total"] == 0
+
+
+if chromium.PATH:
+    with running() as log, chromium.open_tab() as tab:
+        admin, ann = admin_and_customer(log)
+        tab.send("Emulation.setTimezoneOverride", timezoneId="America/New_York")
+        tab.send("Emulation.setLocaleOverride", locale="en-US")
+        sign_in(tab, ANN)
+        check_withdrawal(tab, admin, ann)
+else:
+    Path(os.environ["SKIP_FILE"]).write_text("There's no Chromium.")
