@@ -11,6 +11,8 @@ from helpers.built_server import ANN, admin_and_customer, publish, running, sign
 # The page gives up on a press that it has held for 10 seconds.
 LONG_WAIT = 11
 
+LOOKS_AVAILABLE = "it => !!it && (!it.disabled || getComputedStyle(it).opacity > 0.6)"
+
 
 def control(label):
     """Returns a script for the button or the box that has this label."""
@@ -19,7 +21,7 @@ def control(label):
 
 
 def looks_available(label):
-    return f"(it => !!it && !it.disabled && getComputedStyle(it).opacity > 0.6)({control(label)})"
+    return f"({LOOKS_AVAILABLE})({control(label)})"
 
 
 def press(tab, label):
@@ -64,12 +66,61 @@ def check_withdrawal(tab, admin, ann):
         assert ann("wall/page", wanted=1)["total"] == 0
 
 
+def new_review(admin, ann, stage):
+    review = ann("reviews/write", wording={"text": "Far from good", "signature": "Ann"})
+    if stage != "uncut":
+        admin("excerpts/send", seen=ann("reviews/one", id=review), ticks=[True] * 3, warned_of=[])
+    if stage in ("public", "withdrawn"):
+        ann("answers/approve", seen=ann("reviews/one", id=review))
+    if stage == "withdrawn":
+        ann("answers/withdraw", id=review)
+    if stage == "refused":
+        ann("answers/refuse", seen=ann("reviews/one", id=review), note="")
+    return review
+
+
+def check_nothing_looks_ready(tab, admin, ann):
+    """Any early press may be dropped, so this goes for whatever controls the screen has."""
+    for stage in ("uncut", "waiting", "public", "refused", "withdrawn"):
+        open_without_script(tab, new_review(admin, ann, stage), "Don't ask again")
+        controls = "[...document.querySelectorAll('main :is(button, input, select, textarea)')]"
+        ready = tab.evaluate(f"{controls}.filter({LOOKS_AVAILABLE}).map(it => it.textContent || it.type)")
+        assert ready == [], f"With no script, these look ready on a review that's {stage}: {ready}"
+        tab.send("Fetch.disable")
+        tab.wait_for(f"{controls}.every({LOOKS_AVAILABLE})")
+
+
+def check_other_presses(tab, admin, ann):
+    for label, outcome in [
+        ("Approve this excerpt", "You approved the excerpt"),
+        ("Refuse", "What would make it fair?"),
+        ("Don't ask again", "You turned on"),
+        ("Delete", "Delete this review?"),
+    ]:
+        press_when_available(tab, new_review(admin, ann, "waiting"), label)
+        tab.wait_for(shows(outcome))
+
+
+def check_recut_while_loading(tab, admin, ann):
+    review = new_review(admin, ann, "waiting")
+
+    def recut():
+        admin("excerpts/send", seen=ann("reviews/one", id=review), ticks=[False, False, True], warned_of=[])
+
+    press_when_available(tab, review, "Approve this excerpt", meanwhile=recut)
+
+    # The page has three ways to stop the press, by how soon it hears of the recut.
+    tab.wait_for("/Publish this new excerpt|has changed since you saw it|just moved/.test(document.body.innerText)")
+    assert ann("reviews/one", id=review)["stage"] == "waiting"
+
+
 if chromium.PATH:
     with running() as log, chromium.open_tab() as tab:
         admin, ann = admin_and_customer(log)
         tab.send("Emulation.setTimezoneOverride", timezoneId="America/New_York")
         tab.send("Emulation.setLocaleOverride", locale="en-US")
         sign_in(tab, ANN)
-        check_withdrawal(tab, admin, ann)
+        for check in (check_nothing_looks_ready, check_withdrawal, check_other_presses, check_recut_while_loading):
+            check(tab, admin, ann)
 else:
     Path(os.environ["SKIP_FILE"]).write_text("There's no Chromium.")
