@@ -17,7 +17,7 @@ One server is for one firm.
 1. An excerpt has only my words, and at least one of them. They read in the order that I wrote them, wherever it's drawn.
 2. Wherever my words were cut there's an ellipsis, at the start and the end too. The app adds none anywhere else.
 3. Nothing of mine becomes public unless I approve it, and then it's exactly the excerpt, signature and month that I was shown.
-4. Only I can approve, refuse or withdraw an excerpt of my review, and I can always withdraw.
+4. Only I can approve, refuse or withdraw an excerpt of my review, and I can always withdraw. A press on Withdraw is never silently lost.
 5. Recutting an excerpt takes it down until I approve the new one.
 6. Editing my review takes its excerpt down, and discards it.
 7. Only I can write, edit or delete my review.
@@ -49,6 +49,7 @@ One server is for one firm.
 - A marketer's ticks aren't saved until they're sent, so the page asks before it's left with unsent ones. They start over if the customer edits the review's text.
 - A customer may approve an excerpt that they refused or withdrew, until the firm recuts or retracts it.
 - One press of Approve only publishes an excerpt that has been waiting since its screen was first drawn, whether the customer came by a link, a reload, Back or Forward. For any other they're asked to confirm, even if the screen had no excerpt at first.
+- Until a review's screen has loaded, its Withdraw, Approve, Refuse, Delete and "Don't ask again" are dimmed, and take no press.
 - Each review has a "Don't ask again", which starts off. Only its author turns it on or off, at any stage. Editing, retracting and disabling leave it as it is.
 - "Don't ask again" leaves the present excerpt and its answer alone. The author can still answer, and staff can still retract.
 - Turning on "Don't ask again" drops any mail about that review that's held up. Turning it off sends none.

@@ -157,7 +157,7 @@ fn class_of(c: Char) -> Class {
   match Int(c) {
     0x41..=0x5a | 0x61..=0x7a => :left
     0x964 | 0x965 | 0x249c..=0x24e9 | 0x1f1e6..=0x1f1ff => :left  // dandas, circled letters, flags
-    0x200e | 0x202a | 0x202d => :left                                       // invisible marks
+    0x200e | 0x202a | 0x202d => :left                             // invisible marks
     0x200f | 0x202b | 0x202e => :right
     0x61c => :arabic
     0x20 | 0x2066..=0x2068 => :neutral

@@ -63,7 +63,7 @@ def check_withdrawal(tab, admin, ann):
         review = publish(ann, admin, "Good wood", [True, True], "Ann")["review_id"]
         press_when_available(tab, review, "Withdraw my approval", seconds)
         tab.wait_for(shows("You withdrew the approval"))
-        assert ann("wall/page", wanted=1)["total"] == 0
+        assert ann("reviews/one", id=review)["stage"] == "withdrawn"
 
 
 def new_review(admin, ann, stage):
@@ -109,8 +109,8 @@ def check_recut_while_loading(tab, admin, ann):
 
     press_when_available(tab, review, "Approve this excerpt", meanwhile=recut)
 
-    # The page has three ways to stop the press, by how soon it hears of the recut.
-    tab.wait_for("/Publish this new excerpt|has changed since you saw it|just moved/.test(document.body.innerText)")
+    # The page asks if it has heard of the recut by then, and otherwise the server refuses.
+    tab.wait_for("/Publish this new excerpt|has changed since you saw it/.test(document.body.innerText)")
     assert ann("reviews/one", id=review)["stage"] == "waiting"
 
 

@@ -31,7 +31,7 @@ task forget_first_draw {
   if @first_draw?.path != @shown_path { @first_draw = none }
 }
 
-pub view AnswerBar(review: ShownReview) {
+pub view AnswerBar(review: ShownReview, disabled: Bool) {
   live decision = calls.deciding_on(review)
   live this_draw = Draw { path: @shown_path, revision: review.revision }
   var is_refusing = false
@@ -59,14 +59,20 @@ pub view AnswerBar(review: ShownReview) {
       if review.stage is not :uncut { " " <span class="muted">{own_site}</span> }
     </p>
     if review.stage is :waiting {
-      <button on.click={@is_refusing = true}><Icon name={icons.x}/>"Refuse"</button>
+      <button disabled={disabled} on.click={@is_refusing = true}>
+        <Icon name={icons.x}/>"Refuse"
+      </button>
     }
     if review.stage is :public {
-      <button on.click={await Server.answers.withdraw(review.id)}>
+      <button disabled={disabled} on.click={await Server.answers.withdraw(review.id)}>
         <Icon name={icons.eye_off}/>"Withdraw my approval"
       </button>
     } else if review.stage is not :uncut {
-      <button class.primary={review.stage is :waiting} on.click={await approve()}>
+      <button
+        class.primary={review.stage is :waiting}
+        disabled={disabled}
+        on.click={await approve()}
+      >
         <Icon name={icons.check}/>"Approve this excerpt"
       </button>
     }
@@ -94,7 +100,7 @@ pub view AnswerBar(review: ShownReview) {
   }
 }
 
-pub view DontAskAgain(review: ShownReview) {
+pub view DontAskAgain(review: ShownReview, disabled: Bool) {
   live is_on =
     Server.answers.set_dont_ask_again.pending_for(review.id)?.is_on else review.dont_ask_again
 
@@ -104,6 +110,7 @@ pub view DontAskAgain(review: ShownReview) {
         type="checkbox"
         aria-describedby="dont-ask-hint"
         checked={@is_on}
+        disabled={disabled}
         on.change={Server.answers.set_dont_ask_again(review.id, checked)}
       />
       "Don't ask again"

@@ -30,6 +30,7 @@ view Stretch(pieces: List<Piece>) {
 // This goes under the signature wherever a quote is shown as visitors read it.
 pub view WrittenIn(quote: Quote) {
   month = quote.written_in else return
+
   <small class="written muted">"Written in {time.month_names[month.month - 1]} {month.year}"</small>
 }
 

@@ -15,6 +15,14 @@ view ReviewScreen(id: Text) at "/reviews/{id}" in Shell {
   live review = await Server.reviews.one(id)
   live showcase_names = await Server.reviews.showcase_names(id)
 
+  // The server's drawing of this screen shows before the script has come, and a press on that may
+  // be dropped. So the controls are disabled until a task has run, which none does on the server.
+  var is_loading = true
+  task finish_loading {
+    await next_draw()
+    @is_loading = false
+  }
+
   <title>"Your review"</title>
   <main class="flow">
     <header>
@@ -23,7 +31,7 @@ view ReviewScreen(id: Text) at "/reviews/{id}" in Shell {
         <StageBadge stage={@review.stage} reader={:customer}/>
       </div>
       <a class="button ghost end" href="/reviews/{id}/edit"><Icon name={icons.pencil}/>"Edit"</a>
-      <DeleteButton review={@review}/>
+      <DeleteButton review={@review} disabled={@is_loading}/>
     </header>
     if @review.stage is :uncut {
       <figure class="card version">
@@ -33,8 +41,8 @@ view ReviewScreen(id: Text) at "/reviews/{id}" in Shell {
     } else {
       <Comparison review={@review}/>
     }
-    <AnswerBar key={@review.id} review={@review}/>
-    <DontAskAgain review={@review}/>
+    <AnswerBar key={@review.id} review={@review} disabled={@is_loading}/>
+    <DontAskAgain review={@review} disabled={@is_loading}/>
 
     // This is below the controls, since the page drops a click on one that has just moved.
     <InShowcases names={@showcase_names}/>
@@ -55,11 +63,12 @@ view InShowcases(names: List<Text>) {
   </section>
 }
 
-view DeleteButton(review: ShownReview) {
+view DeleteButton(review: ShownReview, disabled: Bool) {
   live decision = calls.deciding_on(review)
 
   <button
     class="ghost"
+    disabled={disabled}
     on.click={
       detail = "The firm will no longer be able to read it, and any excerpt comes down."
       if await dialog.confirm(
