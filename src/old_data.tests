@@ -3,9 +3,12 @@ import test_tabs { css, open_tab }
 import server/scenarios { anonymous, checkpoint, day, kill, start, wait }
 import ./account { listed_as, signed_in, try_to_join }
 import ./embed { showcased }
+import ./invitations { bring_down, link_works, listed_role }
+import ./people { id_of, invited }
 import ./main { play_with, wait_until }
 import ./picks { add_pick }
 import ./reviews
+import ./roles { Role }
 import ./showcases { created }
 import ./wall { public_quotes }
 import ./written_in { lines }
@@ -79,7 +82,7 @@ test "quotes that were approved earlier don't say when they were written"
 const later_spare: [u8] = embed "../test/old_data/0004/state.0"
 const later_state: [u8] = embed "../test/old_data/0004/state.1"
 
-pub fn play_on_later_data(scene: fn()) {
+fn play_on_later_data(scene: fn()) {
   play_with([("data/state.0", later_spare), ("data/state.1", later_state)], () => {
     wait(day * 2, jumps: 2)  // for the saved idempotency keys to expire
     scene()
@@ -146,5 +149,33 @@ test "visitors are sent nothing of an earlier approval that its author wasn't sh
     expect anonymous().post_call(Server.wall.page(1)).json_at("testimonials.0.quote")
       == `{"pieces":[{"word":"Tidy"},{"word":"fitters,"},"ellipsis"],"direction":"ltr","turns":[],`
         + `"signature":"Ann"}`
+  })
+}
+
+test "an earlier invitation to the staff ends when any admin is disabled or demoted"
+    with scenarios {
+  play_on_later_data(() => {
+    (jo, role) = (signed_in("admin"), each(Role.admin, :marketer))
+    jo.send(Server.people.set_role(id_of(jo, "di"), each(:marketer, :admin)))
+    bring_down(jo, invited("al", role).1, each(:disabled, :demoted(:customer)))
+    stands = role is :marketer
+    for name in ["spare", "di"] { expect (listed_role(jo, name) is not none) == stands }
+    expect link_works("3af0a1210f94e3d4488e8e1c83d1928n") == stands  // spare's
+    expect link_works("d9fe38c8b19ae1fcd9ddacb5e199c33n")            // cy's
+  })
+}
+
+// This has the same three invitations, with other links. Then di and Hu were disabled.
+const state_without_hu: [u8] = embed "../test/old_data/0004_disabled/state.1"
+
+test "it also ends if an admin had been disabled before this release" with scenarios {
+  play_with([("data/state.0", later_spare), ("data/state.1", state_without_hu)], () => {
+    expect not link_works("0471bd6e12419dd7e57dbf657ca59b9n")  // spare's
+    wait(day * 2, jumps: 2)
+    jo = signed_in("admin")
+    expect listed_role(jo, "spare") is none and try_to_join("di").status() != 200
+    for name in ["hu", "di"] { jo.send(Server.people.set_disabled(id_of(jo, name), false)) }
+    expect listed_role(jo, "di") is none
+    expect link_works("69dcedef9b07f79fbbeabb08e7165f8n")  // cy's
   })
 }
