@@ -3,6 +3,8 @@
 ## Open questions
 Each says what the app does until the owner decides otherwise.
 - **Should a quote that all runs one way keep the places that its words had in a review of the other direction?** It's read in its own direction instead. English words from a Hebrew review run from the left, first word first, since a visitor who sees no Hebrew would otherwise read them backward. Its numbers follow that direction too.
+- **May an invitee be made staff once the admin who invited them as a customer has been disabled or demoted?** It's refused, with a message to send a new invitation, since that admin may hold the link. The customer's invitation stays as it was.
+- **Should an earlier release's invitation to the staff end if an admin was already disabled or demoted by then?** It ends as the server starts if any admin's account is disabled, since nothing says who sent it. An earlier demotion left no trace, so check People once after upgrading.
 
 ## Rules that always hold
 One server is for one firm.
@@ -36,6 +38,7 @@ One server is for one firm.
 20. A change to a showcase from an out-of-date screen never loses a colleague's change, or brings back a quote that left.
 21. A month that's shown is the one in which that review was first saved. It's only public under an approval that was given with it on the screen.
 22. Visitors are never sent the day or the time at which a review was written.
+23. No invitation makes anyone staff once an admin behind it has been disabled or demoted.
 
 ## Other rules that people will notice
 - Anyone who confirms an email address may join and review, so one person can have two accounts.
@@ -56,7 +59,9 @@ One server is for one firm.
 - Staff see "Don't ask again" on the desk, and above the words to tick. The history has each change to it, and visitors learn nothing of it.
 - Disabling an account retracts its excerpts, since its owner could no longer withdraw them.
 - An invitation lasts for a week from when it was last sent, and its address can't join meanwhile. After that it joins like any other, as a customer under the name that's given then, and the old link stays dead. People lists the invitation until then.
-- A disabled invitee stays out even after the invitation expires, until they're enabled or the invitation is deleted.
+- An unaccepted invitation to the staff ends when the admin who last sent it, or who has since given it its role, is disabled or demoted. Sending it again makes it the new sender's alone. One from a release that didn't record them ends when any admin is.
+- Its link is then dead for good, People drops it, and its address can join or be invited. Customers' invitations and accepted accounts aren't affected.
+- A disabled invitee stays out even after the invitation expires or ends, until they're enabled or the invitation is deleted. People lists one whose invitation has ended as a disabled customer, and enabling them just frees the address.
 - An invitation from a release that didn't save its time frees its address a week after it was first sent, even if it was sent again.
 - A customer who joins the staff keeps control of the reviews that they wrote before.
 - A customer is mailed for each excerpt that they're sent, unless it's no longer waiting when the mail goes. If their account is disabled, it goes once that's enabled. The mail has none of their words.

@@ -4,7 +4,7 @@ A testimonial page for a small firm. Customers write private reviews. A marketer
 
     ADMIN_EMAIL=you@example.com ADMIN_PASSWORD=… stet run --watch
 
-That needs Node 22.15 or later, and prints the mail that it would send. Open http://127.0.0.1:8081 and sign in. Name the firm from the account menu, and invite marketers at People. Customers join by themselves. Any admin can demote or disable another.
+That needs Node 22.15 or later, and prints the mail that it would send. Open http://127.0.0.1:8081 and sign in. Name the firm from the account menu, and invite marketers at People. Customers join by themselves. Any admin can demote or disable another, which ends their unaccepted invitations to the staff.
 
 ## Showing quotes on your own site
 1. At Showcases, create one and open it. Add up to 12 public quotes, and put them in order by dragging, tapping or the keys.
@@ -54,7 +54,7 @@ You only paste it once. It has none of the quotes, and a page that's open catche
 
 These gaps apply to every row:
 - **What's on the screen is only tested.** The proofs cover what the server saves and sends, and the marketer's yes in rule 11. They don't cover how the page draws and words things, that it sends back what it showed, or how soon an open page drops a quote that has come down.
-- **Who counts as staff or an admin isn't proved.** The proofs go by the role that an account has. Giving out roles, inviting and who may disable whom are only tested.
+- **Who counts as staff or an admin isn't proved.** The proofs go by the role that an account has. Giving out roles, inviting, who may disable whom and the ending of invitations in rule 23 are only tested.
 - **"Can" means that the app's own rules don't refuse.** The person still has to sign in, and a disk can fail. Past 2,000 saves in a day, every change but a withdrawal is refused.
 - **They trust Stet and the machine:** the sign-in, the page's runtime, the calendar, the server's clock, and a store that never reuses an id. They say nothing of a call that crashes, or of whether data from an earlier release kept the rules.
 
@@ -64,15 +64,16 @@ If you add a route or a job, `State.rules` covers it too, and package.stet lets 
 - Only `State.rules`, the table's indexes and four functions in src/access.stet can look inside a saved review.
 - Only `excerpts.send` calls `Review.cut`, and only `people.set_disabled` calls `members.disable`.
 - Nothing calls `members.set_name`, and only the withdrawal of an invitation calls `members.remove_account`.
-- `account.join` never calls `members.set_role`, and only `invitations.withdraw_if_expired` uses the app's own permission to change an account.
+- Only `people.set_role` and the sending or ending of an invitation call `members.set_role`, and `account.join` never does.
+- Only `invitations.withdraw_if_expired` and `invitations.end_left_standing` use the app's own permission to change an account.
 
 ### Checked as it runs
-- At each change, that only staff set someone else's name or date an invitation. The proved rules in `State.rules` are checked again then too.
+- At each change, that only staff set someone else's name, date an invitation or say who is behind one. The proved rules in `State.rules` are checked again then too.
 - As someone joins, that their account isn't one of the staff's, which is rule 15.
 - As a request is read, the lengths of its texts.
 
 ### Only tested
-`stet test --scripts` tests the rest, which includes the limits of 200 caution words and 2,000 saves a day, the history, the desk, the search of public quotes, showcases' addresses, accounts, invitations, the mail, races, lost replies, crashes, and all else on the page. src/model.tests compares the server with a plain model over generated steps. src/access.tests plays scenes with a secret and without it, and compares what outsiders are sent. src/old_data.tests starts on data that an earlier release saved. Rule 18 is only tested: src/embed.tests reads the headers, and test/framing.py pastes the snippet into another site in Chromium. test/word_order.py measures where that draws the words of mixed quotes, and test/early_press.py presses a review's controls while the page loads.
+`stet test --scripts` tests the rest, which includes the limits of 200 caution words and 2,000 saves a day, the history, the desk, the search of public quotes, showcases' addresses, accounts, invitations, the mail, races, lost replies, crashes, and all else on the page. src/model.tests and src/invitations.tests compare the server with plain models over generated steps. src/access.tests plays scenes with a secret and without it, and compares what outsiders are sent. src/old_data.tests starts on data that earlier releases saved. Rule 18 is only tested: src/embed.tests reads the headers, and test/framing.py pastes the snippet into another site in Chromium. test/word_order.py measures where that draws the words of mixed quotes, and test/early_press.py presses a review's controls while the page loads.
 
 Whoever runs the server can read its files and its mail.
 

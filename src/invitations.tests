@@ -90,6 +90,7 @@ data Invitation {
   sender: Admin?,
   role_giver: Admin? = none,
   is_disabled: Bool = false,
+  has_link: Bool = true,  // Disabling Bo ends it, until he's invited again.
   has_ended: Bool = false,
 }
 
@@ -127,7 +128,7 @@ fn Model.after(self, step: Step) -> Model? {
       next.bo = if bo.has_ended and not is_disabled {
         none
       } else {
-        Invitation { ..bo, is_disabled }
+        Invitation { ..bo, is_disabled, has_link: bo.has_link and not is_disabled }
       }
     }
     :restart => {}
@@ -187,9 +188,9 @@ test "an invitation makes someone staff just while the admins behind it have all
       expect listed_role(jo, "bo") == model.bo?.role
     }
 
-    // Bo tries every way in. Disabling him ended his link, so he may need a new one.
+    // Bo tries every way in.
     is_in = codes.any(code => link_works(code)) or new_link("bo").map(it => link_works(it)) == true
-    expect is_in == (model.bo?.is_disabled == false)
+    expect is_in == (model.bo?.has_link == true)
     if not is_in {
       expect (try_to_join("bo").status() == 200) == (model.bo is none)
     }

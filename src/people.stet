@@ -4,6 +4,7 @@
 //
 // Nothing here sets a password or an address, since whoever can do that can sign in as anyone, and
 // read what's private to them. People choose their own passwords, by a link that's mailed to them.
+import calls
 import fields
 import server/backend { After, Staff, Tx }
 import server/members
@@ -13,6 +14,7 @@ import ./account { UserName }
 import ./account_mail
 import ./excerpt_mail
 import ./excerpts
+import ./invitations
 import ./roles
 import ./roles { Role }
 import ./state { database, State }
@@ -70,7 +72,7 @@ Invitation is backend.Change {
     member = password_reset.invite(edit tx, @email, members.as_staff(staff), database)
     members.set_role(edit tx, member.id, @role.rank(), members.as_staff(staff), database)
     db.names.put(member.id, @name)
-    db.invited_at.put(member.id, tx.now)
+    invitations.note_sent(edit db, staff, member.id, tx.now)
   }
 }
 
@@ -79,15 +81,19 @@ export mutation withdraw(staff: Staff, edit _db: State, edit tx: Tx, id: Text) {
   members.withdraw_invitation(edit tx, id, members.as_staff(staff), database)
 }
 
-// This runs once an invitation has been withdrawn, by the staff or by its owner's joining.
+// This runs once an invitation has been withdrawn, by the staff, by its owner's joining or by its
+// end.
 pub fn forget(edit db: State, id: Str) {
   db.names.remove(id)
   db.invited_at.remove(id)
+  db.backings.remove(id)
 }
 
-export mutation set_role(staff: Staff, edit _db: State, edit tx: Tx, id: Text, role: Role) {
+export mutation set_role(staff: Staff, edit db: State, edit tx: Tx, id: Text, role: Role) {
   roles.check_at_least(staff.role, :admin)
+  was = tx.members.get(id) else fail calls.not_found()
   members.set_role(edit tx, id, role.rank(), members.as_staff(staff), database)
+  invitations.follow_change(edit db, edit tx, staff, was)
 }
 
 // For someone who has left. They're signed out and can't sign in, and their reviews stay. Their
@@ -105,12 +111,14 @@ export mutation set_disabled(
     }
   }
 
+  was = tx.members.get(id) else fail calls.not_found()
   if is_disabled {
     members.disable(edit tx, id, members.as_staff(staff), database)
     excerpts.retract_all_by(edit db, staff, id, tx.now)
   } else {
-    was_disabled = tx.members.get(id)?.disabled == true
     members.enable(edit tx, id, members.as_staff(staff), database)
-    if was_disabled { excerpt_mail.ask_for_missed_answers(db, edit tx, id) }
+    if was.disabled { excerpt_mail.ask_for_missed_answers(db, edit tx, id) }
   }
+
+  invitations.follow_change(edit db, edit tx, staff, was)
 }

@@ -35,6 +35,11 @@ const usual_cautions: List<Text> = [
   "without", "won't", "wouldn't", "yet",
 ]
 
+// The admins behind an invitation. The sender is none if that was a marketer, and the role's giver
+// is none unless the role has been changed since. One that has ended stays while its invitee is
+// disabled, to keep them out.
+pub type Backing = by(sender: Text?, role_giver: Text?) | ended
+
 pub data ReviewIndexes {
   author: store.Index<Text>,
   approved: store.Index<Moment>,
@@ -58,6 +63,9 @@ pub type State {
 
   // By user id. When each was last invited, which server/members doesn't tell.
   pub invited_at: store.Table<Text, Moment> = store.Table(),
+
+  // By the invitee's user id. An invitation from an earlier release has no row.
+  pub backings: store.Table<Text, Backing> = store.Table(),
 
   // By id. A row's owner is its author, and access.stet says who may look inside it.
   pub reviews: store.Table<Text, Private<Review>, store.InMemory, ReviewIndexes> = store.Table(),
@@ -111,7 +119,7 @@ pub State is saved_state.Stored {
   // nothing is saved.
   fn rules(before: State, after: State, edit tx: saved_state.Tx) {
     // A new table won't compile until it's listed here. Give it a rule, or write `name: _`.
-    State { firm, cautions, names, invited_at, reviews, showcases } = after
+    State { firm, cautions, names, invited_at, backings, reviews, showcases } = after
     is_staff = tx.role >= Role.marketer.rank()
     is_admin = tx.role >= Role.admin.rank()
 
@@ -133,6 +141,12 @@ pub State is saved_state.Stored {
     })
 
     tx.guard_rule("only staff can date an invitation", only_forgets or is_staff)
+
+    only_ends = backings.all_changes(before.backings, (member_id, _, now) => {
+      now is some(:ended) or (member_id == tx.user_id and now is none)
+    })
+
+    tx.guard_rule("only staff say who is behind an invitation", only_ends or is_staff)
 
     by_author = all_reviews(before, after, (author, was, now) => {
       author == tx.user_id or was?.wording == now?.wording

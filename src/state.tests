@@ -62,6 +62,12 @@ test "only staff can date an invitation" {
     == (role is not :customer)
 }
 
+test "only staff say who is behind an invitation" {
+  (role, backing) = (each(Role.all), Backing.by("hu", none))
+  expect (broken_rule(State {}, "bo", role, db => db.backings.put("bo", backing)) == "")
+    == (role is not :customer)
+}
+
 test "only its author writes, edits or deletes a review" {
   (was, now): (Review?, Review?) = each(
     (none, uncut()),
