@@ -81,10 +81,10 @@ pub fn runs_against(pieces: [Piece], direction: Direction) -> Bool {
 
 // The same as `inner_chars`, for all of the review's words with one space between each two.
 fn inner_chars_of_review(text: Str, direction: Direction) -> List<Bool> {
+  lines = lines_of(text).filter(line => not line.is_empty())
   var passages = List<List<Text>>()
-  for line in lines_of(text) {
-    if line.is_empty() { continue }
-    if passages.last() is some(above) and reads_on(above, line, direction) {
+  for i, line in lines {
+    if i > 0 and reads_on(lines[i - 1], line, direction) {
       passages[passages.size - 1].extend(line)
     } else {
       passages.push(line)

@@ -42,6 +42,22 @@ def fill_showcases(admin, ann, picks, quotes):
     assert new_caller()("embed/quotes", id="f" * 500_000) == []
 
 
+def rewrite_in_both_directions(admin, ann, on_offer):
+    """Gives the reviews the most turns, the most lines to join, and the deepest brackets."""
+    for text, turn_count in [
+        ("א a " * 500, 1000),
+        ("א\n" * 501 + "a\n" * 499, 2),
+        ("(" * 62 + "א " + "(a) " * 468 + ")" * 62, 2),
+    ]:
+        for review in ann("reviews/mine"):
+            ann("reviews/delete", seen=review)
+        for _ in range(20):
+            publish(ann, admin, text, [True] * len(text.split()), "Ann")
+        shown = new_caller()("wall/page", wanted=1)["testimonials"]
+        assert [len(it["quote"]["turns"]) for it in shown] == [turn_count] * 20
+        assert on_offer({"search": "a"}) == 20
+
+
 def publish_largest(log):
     admin, ann = admin_and_customer(log)
     for number in range(len(admin("cautions/list")), 200):
@@ -66,6 +82,7 @@ def publish_largest(log):
     ask_for_largest(on_desk, words)
     ask_for_largest(on_offer, words[1::2])
     fill_showcases(admin, ann, picks[:12], shown[::-1][:12])
+    rewrite_in_both_directions(admin, ann, on_offer)
 
 
 with running() as log:
