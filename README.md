@@ -79,7 +79,7 @@ Whoever runs the server can read its files and its mail.
 
 ## Reading the code
 - share/ has what the server and the page both use. cutting.stet makes an excerpt, direction.stet and bidi.stet keep it in order on the screen, and warnings.stet finds caution words.
-- src/ is the server. review.stet has the steps that a review takes, state.stet the rules for every change, and access.stet who may see what. showcase.stet says how a quote leaves a showcase. privacy.stet is a proof, and never runs.
+- src/ is the server. review.stet has the steps that a review takes, state.stet the rules for every change, and access.stet who may see what. showcase.stet says how a quote leaves a showcase, and invitations.stet when an invitation ends. privacy.stet is a proof, and never runs.
 - site/src/ is the page, which starts in app.stet.
 
 The page uses Stet's look, data tables, tabs, menus, dialogs, toasts, tooltips, undo, sortable lists and code view. It leaves out three parts that might seem to fit:

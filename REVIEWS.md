@@ -3,6 +3,8 @@
 ## 8 January 2027, of bd056f5
 I read all of the code, and tried the built server with Chromium, and scenes that aren't committed.
 
+**Fixed since:** bugs 1 and 2, apart from the pasted phone number, which README.md gives as a limit.
+
 ### Bugs, worst first
 1. **A cut can swap the words on either side of it, in a quote that mixes directions.**
    - Input: write `אני מעדיפה את Acme על פני Zenith בכל יום` ("I prefer Acme over Zenith any day"). Cut words 5 and 6 ("over"), and approve. Open the public page 1,200 pixels wide.
@@ -50,6 +52,8 @@ Each is a gap that README.md or NOTES.md names, or that follows from one of thei
 
 ## 8 January 2027, a second review, of a68e5b9
 The code is the same as above, so those five bugs are still open. I read it, and looked where that review didn't, with the built server, Chromium, and scenes that aren't committed. Nothing that I tried published a quote without its approval, or showed a review to an outsider.
+
+**Fixed since:** bugs 1 and 3, and an admin's invitations that outlived their account.
 
 ### Bugs, worst first
 1. **"What you wrote" drops the review's line breaks, so the comparison can hide an unfair cut.**

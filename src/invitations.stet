@@ -84,7 +84,6 @@ fn end_unbacked(edit db: State, edit tx: Tx, permission: Permission) {
     if not invitee.invited or not access.is_staff(invitee.role) { continue }
     if is_backed(db, tx, invitee.id) { continue }
 
-    // One admin can only remove another who has first been demoted.
     members.set_role(edit tx, invitee.id, Role.customer.rank(), permission, database)
     if invitee.disabled {
       db.backings.put(invitee.id, :ended)

@@ -40,14 +40,21 @@ claim never uses review.Review.cut except [excerpts.send]
 claim never uses members.disable except [people.set_disabled]
 claim never uses members.remove_account except [members.withdraw_invitation]
 
-// Any other caller could demote an admin, or promote an invitee, and leave the invitations as they are.
-claim never uses members.set_role except [people.set_role, people.Invitation.save, invitations.end_unbacked]
+// Any other caller could demote an admin, and leave their invitations standing.
+claim never uses members.set_role except [
+  people.set_role,
+  people.Invitation.save,
+  invitations.end_unbacked,
+]
 
 // Whoever could change a customer's address could sign in as them, and approve their excerpts.
 claim never uses members.set_name
 
 // Every other change to an account is made with its caller's own permission.
-claim never uses members.allowed_by_app except [invitations.withdraw_if_expired, invitations.end_left_standing]
+claim never uses members.allowed_by_app except [
+  invitations.withdraw_if_expired,
+  invitations.end_left_standing,
+]
 
 fn main() {
   system.private_file_modes()  // so that this machine's other users can't read what it saves
