@@ -74,7 +74,7 @@ One server is for one firm.
 - The month goes by UTC, and is in English for every reader. Editing, recutting and approving again don't move it, but a review that's deleted and written again is a new one.
 - The month isn't one of the excerpt's words, so it's never ticked, counted, warned of or searched.
 - An excerpt that mixes left-to-right and right-to-left words is laid out like most of the words in the paragraphs that it comes from, cut or not.
-- On each line of such an excerpt, kept words stand to the left and right of each other as they did in the review. Arabic numerals count as right-to-left.
+- On each line of such an excerpt, kept words stand to the left and right of each other as they did in the review. Arabic-Indic digits, such as ٥, count as right-to-left.
 - In such an excerpt, a line break of the review keeps the words on its two sides in separate runs, unless both lines are all in the opposite direction.
 - The caution list holds up to 200 single words. Warnings go by the list as it is now, and changing it takes no excerpt down.
 - A caution word warns, and doesn't block. Its other forms each have to be listed.

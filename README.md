@@ -23,7 +23,7 @@ You only paste it once. It has none of the quotes, and a page that's open catche
 - A caution word warns the marketer and the customer, and doesn't block the excerpt. Its other forms each have to be listed. That goes for prefixes and vowel marks in Hebrew and Arabic, and for circled, underlined or small-capital letters.
 - A quote's month goes by UTC, and its approval date by the reader's clock. So west of UTC, one that's written and approved as a month begins can seem to have been approved before it was written.
 - In a quote that mixes left-to-right and right-to-left words, visitors are sent where the direction turns. That can tell which way some cut words ran, but not what they were or how many.
-- Invisible direction marks in pasted text can defeat that. Cutting "03" from a pasted phone number can turn "555 1234" into "1234 555". A few rare symbols, such as musical ones, can be misplaced too. The customer's preview shows what visitors would get.
+- Invisible direction marks in pasted text can still let a cut swap the words beside it. Cutting "03" from a pasted phone number can turn "555 1234" into "1234 555". A few rare symbols, such as musical ones, can be misplaced too. The customer's preview shows what visitors would get.
 - Words split only at spaces, so a run of Chinese or Japanese is kept or cut whole.
 - An account has 2,000 saves a day, and can still withdraw after those. That keeps one account from filling the server's memory, though many together still could.
 

@@ -84,6 +84,7 @@ fn end_unbacked(edit db: State, edit tx: Tx, permission: Permission) {
     if not invitee.invited or not access.is_staff(invitee.role) { continue }
     if is_backed(db, tx, invitee.id) { continue }
 
+    // Removing a disabled invitee would let them join, so they stay, though without the role.
     members.set_role(edit tx, invitee.id, Role.customer.rank(), permission, database)
     if invitee.disabled {
       db.backings.put(invitee.id, :ended)

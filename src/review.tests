@@ -88,7 +88,7 @@ test "a quote that doesn't mix directions hides which words were cut, and how ma
     panic("both have an excerpt")
   }
 
-  // Arabic numerals follow each other from the right, even in a quote that runs from the left.
+  // Arabic-Indic digits follow each other from the right, even in a quote that runs from the left.
   is_mixed = one.direction is :ltr and stretches.any(it => it.kept is :numeral)
   expect one == if is_mixed { Quote { ..other, turns: one.turns } } else { other }
 }
