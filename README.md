@@ -1,6 +1,6 @@
 # Quote Me Fairly
 
-A testimonial page for a small firm. Customers write private reviews. A marketer shortens one by ticking the words to keep, and is warned if the cut includes a word from the firm's caution list, such as "never". The customer is mailed a link, compares both versions, and approves or refuses. Visitors read an excerpt only while that approval stands, with the month in which the review was first saved, if that was on the screen when it was approved. "Don't ask again" stops the firm from sending another. Staff can also put chosen quotes on the firm's own site, in showcases. NOTES.md has the rules, and REVIEWS.md the known bugs.
+A testimonial page for a small firm. Customers write private reviews. A marketer shortens one by ticking the words to keep, and is warned if the cut includes a word from the firm's caution list, such as "never". The customer is mailed a link, compares both versions, and approves or refuses. Visitors read an excerpt only while that approval stands, with the month in which the review was first saved, if that was on the screen when it was approved. "Don't ask again" stops the firm from sending another. Staff can also put chosen quotes on the firm's own site, in showcases. NOTES.md has the rules.
 
     ADMIN_EMAIL=you@example.com ADMIN_PASSWORD=… stet run --watch
 
@@ -19,46 +19,78 @@ You only paste it once. It has none of the quotes, and a page that's open catche
 - Any site may frame an address under /embed/, and no other. Don't let a proxy add `X-Frame-Options` to those.
 
 ## Limits
+**Who is who**
 - Anyone who confirms an email address may review, and nothing checks a purchase. So one person can have two accounts, and a marketer could approve their own quote under a second address.
+- A disabled customer can't delete a review. A deleted review's words stay on the disk for a while.
+- An account has 2,000 saves in any 24 hours, and after those it can only withdraw an approval. That keeps one account from filling the server's memory, though many together still could.
+- Whoever runs the server can read its files and its mail.
+
+**Cutting and asking**
 - A caution word warns the marketer and the customer, and doesn't block the excerpt. Its other forms each have to be listed. That goes for prefixes and vowel marks in Hebrew and Arabic, and for circled, underlined or small-capital letters.
-- A quote's month goes by UTC, and its approval date by the reader's clock. So west of UTC, one that's written and approved as a month begins can seem to have been approved before it was written.
-- In a quote that mixes left-to-right and right-to-left words, visitors are sent where the direction turns. That can tell which way some cut words ran, but not what they were or how many.
-- Invisible direction marks in pasted text can still let a cut swap the words beside it. Cutting "03" from a pasted phone number can turn "555 1234" into "1234 555". A few rare symbols, such as musical ones, can be misplaced too. The customer's preview shows what visitors would get.
+- Some caution words are missed, such as Greek in capitals. Some can't be added to the list, such as Persian with a non-joiner.
 - Words split only at spaces, so a run of Chinese or Japanese is kept or cut whole.
-- An account has 2,000 saves a day, and can still withdraw after those. That keeps one account from filling the server's memory, though many together still could.
+- If a marketer sends a cut, and then puts the ticks back as they first were, leaving the screen drops those ticks without asking.
+- Staff can send a refused excerpt again by retracting it first, until the customer ticks "Don't ask again".
+- After a mail outage of over three days, a customer isn't mailed about an excerpt that's waiting.
+
+**What visitors see**
+- Losing data, or restoring a backup, can bring back a quote that was withdrawn. A public page that's already open keeps its quotes while the server is down.
+- A review that's rewritten keeps its first month.
+- A quote's month goes by UTC, and its approval date by the reader's clock. So west of UTC, one that's written and approved as a month begins can seem to have been approved before it was written.
+- A long web address in the firm's introduction, or in a refusal's note, overflows a phone's screen.
+- A showcase in a sandboxed frame needs `allow-same-origin`.
+
+**Languages that run from right to left**
+- Signatures, the words to tick and the arrow keys among them can go the wrong way.
+- In a quote that mixes left-to-right and right-to-left words, visitors are sent where the direction turns. That can tell which way some cut words ran, but not what they were or how many.
+- Invisible direction marks in pasted text can let a cut swap the words beside it. Cutting "03" from a pasted phone number can turn "555 1234" into "1234 555". A few rare symbols, such as musical ones, can be misplaced too. The customer's preview shows what visitors would get.
 
 ## What's proved and what's tested
+The app is written in Stet, whose compiler can prove that a rule holds for every input. A test only tries some inputs. `stet prove` runs the proofs, and `stet test --scripts` runs the tests.
+
 ### Proved
-`stet prove` shows these. The numbers are those of the rules in NOTES.md.
+Each point says what's proved, and then what's left out.
 
-| Rule | What's proved | What isn't |
-|-|-|-|
-| 1, 2 | An excerpt has just the ticked words, in their original order, and at least one. Words are split at spaces and nowhere else. Each cut has one ellipsis, at the start and the end too, and none is added anywhere else. | The order on the screen is only tested, against Chromium's layout of the whole review. Limits, above, has the exceptions. |
-| 1 | No new excerpt, review or signature is blank. | Which characters count as blank is only tested. |
-| 3 | Only its author can make a quote public. What's published is exactly the quote that their page sent with the approval. | Asking first about an excerpt that has just changed is only tested. |
-| 3, 8 | The public page has every quote whose approval stands, and no other, with the latest approval first. | That none is listed twice is only tested. |
-| 4 | Only its author can answer an excerpt. They can approve or refuse from a screen that's up to date. The step that withdraws an approval works from any screen, and leaves nothing of that review public. | That Withdraw always reaches that step, even past the limit on saves, is only tested. |
-| 4 | Disabling an account retracts all of its excerpts. | That its owner can't approve another afterward is only tested. |
-| 5, 6 | A new cut always waits for a new answer. Editing a review or its signature discards its excerpt. | |
-| 7 | Only its author can write, edit or delete a review, and what they send is what's saved. A customer can write up to 20, and delete one from a screen that's up to date. No other customer can change any part of it. | That a valid edit is accepted is only tested. |
-| 8 | A customer's list has just their own reviews. If they try to open, edit, delete or answer another's, they're refused as if it didn't exist. A quote gives away none of the cut words, though they can set the layout of one that mixes directions. | That other calls give nothing away is only tested. So are which way a word runs, and that a quote hides how many words were cut. Nothing checks what timing gives away. |
-| 9, 10 | Only staff can cut a review, and never their own. They can't add reviews. From a screen that's up to date they can retract an excerpt, or send a valid cut unless rule 14 stops it. Neither touches another review. | This goes by accounts, and one person can have two. Staff can still rewrite the reviews that they wrote as customers. |
-| 11 | A cut is only sent once the marketer has said yes to a warning about each caution word that was found among the cut words. The customer is told of those words too. | Finding them is only tested, and it misses some, such as Greek in capitals (REVIEWS.md). The server takes the page's word that the marketer said yes. |
-| 12, 13 | Only staff can add caution words. Only an admin can remove one, or change the firm's profile. | That they can is only tested. |
-| 14 | No new cut is saved while "Don't ask again" is on. Only the review's author can turn it on or off, which works from any screen and leaves the excerpt and its answer alone. Editing and answering don't change it. | That it stops the mail is only tested. A mail that has already gone can't be called back. |
-| 16, 19 | A showcase has just the picked quotes whose approvals still stand, in the order that staff gave them. An unknown showcase has none. Only a public quote can be picked, and no change to a review alters a picked quote or brings back one that left. | That visitors are never sent the showcase's name is only tested. |
-| 17 | Only staff change a showcase, and that changes no review and stops no withdrawal. An author is told the names of just the showcases that have their quote. | That picking sends no mail is only tested. |
-| 20 | Picking, moving, removing, dismissing and deleting only work from a screen that has the showcase as it is now, and touch no other showcase. A public quote can then be picked if it's new there and there are fewer than 12, and it goes last. Moving, removing and renaming add no quote. A showcase is marked just while one of its saved picks is down. There are at most 20 showcases. | The rules for names, renaming from an out-of-date screen, and that a move repeats no quote are only tested. |
-| 21 | A quote on the public page or in a showcase has a month just if its approval is recorded as covering one. That's the year and month in which its review was first saved, and nothing moves it. An excerpt that isn't public is offered with its month. | That earlier releases' approvals load without that record is only tested. So is the month in the marketer's preview. |
-| 22 | A quote is the same whichever day and time of that month its review was written. | That nothing else gives visitors the day is only tested. They do get the exact time of the approval, which may be that same day. |
+**Reviews**
+- Only its author can write, edit or delete a review, and what they send is what's saved. No other customer can change any part of it. A customer can write up to 20, and can delete one from a screen that's up to date. That a valid edit is accepted is only tested.
+- Staff can't add reviews. They can still rewrite those that they wrote as customers.
+- No new review, signature or excerpt is blank. Which characters count as blank is only tested.
+- A customer's list has just their own reviews. If they try to open, edit, delete or answer another's, they're refused as if it didn't exist. That other calls give nothing away is only tested, and nothing checks what timing gives away.
 
-These gaps apply to every row:
-- **What's on the screen is only tested.** The proofs cover what the server saves and sends, and the marketer's yes in rule 11. They don't cover how the page draws and words things, that it sends back what it showed, or how soon an open page drops a quote that has come down.
-- **Who counts as staff or an admin isn't proved.** The proofs go by the role that an account has. Giving out roles, inviting, who may disable whom and the ending of invitations in rule 23 are only tested.
+**Excerpts**
+- An excerpt has just the ticked words, in their original order, and at least one of them. Words are split at spaces and nowhere else. The order on the screen is only tested, and Limits has the exceptions.
+- Each cut has one ellipsis, at the start and the end too, and none is added anywhere else.
+- Only staff can cut a review, and never one that their own account wrote. From a screen that's up to date they can retract an excerpt, or send a valid cut unless its author has ticked "Don't ask again". Neither touches another review.
+- A cut is only sent once the marketer has said yes to a warning about each caution word that was found among the cut words. The customer is told of those words too. Finding them is only tested, and misses some. The server takes the page's word that the marketer said yes.
+- A new cut always waits for a new answer. Editing a review or its signature discards its excerpt.
+- No new cut is saved while "Don't ask again" is on. Only the review's author can turn it on or off, which works from any screen and leaves the excerpt and its answer alone. Editing and answering don't change it. That it stops the mail is only tested, and a mail that has already gone can't be called back.
+
+**Approvals**
+- Only its author can make a quote public, and what's published is exactly the quote that their page sent with the approval. That the page asks first about an excerpt that has just changed is only tested.
+- Only its author can answer an excerpt, and they can approve or refuse from a screen that's up to date. The step that withdraws an approval works from any screen, and leaves nothing of that review public. That the Withdraw button always reaches that step, even past the limit on saves, is only tested.
+- Disabling an account retracts all of its excerpts. That its owner can't approve another afterward is only tested.
+
+**What visitors get**
+- The public page has every quote whose approval stands, and no other, with the latest approval first. That none is listed twice is only tested.
+- A quote gives away none of the cut words, though they can set the layout of one that mixes directions. Which way a word runs is only tested, and so is that a quote hides how many words were cut.
+- A quote on the public page or in a showcase has a month just if its approval is recorded as covering one. That's the year and month in which its review was first saved, and nothing moves it. An excerpt that isn't public is offered with its month. That earlier releases' approvals load without that record is only tested, and so is the month in the marketer's preview.
+- A quote is the same whichever day and time of that month its review was written. That nothing else gives visitors the day is only tested. They do get the exact time of the approval, which may be that same day.
+
+**Showcases**
+- A showcase has just the picked quotes whose approvals still stand, in the order that staff gave them, and an unknown showcase has none. Only a public quote can be picked, and no change to a review alters a picked quote or brings back one that left. That visitors are never sent the showcase's name is only tested.
+- Only staff change a showcase, and that changes no review and stops no withdrawal. An author is told the names of just the showcases that have their quote. That picking sends no mail is only tested.
+- Picking, moving or removing a quote, dismissing a mark and deleting a showcase only work from a screen that has the showcase as it is now, and touch no other showcase. From such a screen, a public quote can be picked if it's new there and there are fewer than 12, and it goes last. Moving, removing and renaming add no quote. That a move repeats no quote is only tested.
+- A showcase is marked as having lost a quote just while one of its saved picks is down. There are at most 20 showcases. The rules for their names, and for renaming from an out-of-date screen, are only tested.
+
+**The firm**
+- Nobody but staff can add a caution word. Nobody but an admin can remove one, or change the firm's name or introduction. That they can is only tested.
+
+### What no proof covers
+- **What's on the screen is only tested.** The proofs cover what the server saves and sends, and the marketer's yes to a warning. They don't cover how the page draws and words things, that it sends back what it showed, or how soon an open page drops a quote that has come down.
+- **Who counts as staff or an admin is only tested.** The proofs go by the role that an account has. They don't cover giving out roles, inviting, who may disable whom, or the ending of an invitation when its admin is disabled or demoted.
 - **"Can" means that the app's own rules don't refuse.** The person still has to sign in, and a disk can fail. Past 2,000 saves in a day, every change but a withdrawal is refused.
-- **They trust Stet and the machine:** the sign-in, the page's runtime, the calendar, the server's clock, and a store that never reuses an id. They say nothing of a call that crashes, or of whether data from an earlier release kept the rules.
-
-If you add a route or a job, `State.rules` covers it too, and package.stet lets none skip that. It has who may change a review, a showcase, the caution list or the firm's profile. It also has rules 5 and 6, no cut after "Don't ask again", no new blanks, a review's date, and which quotes may be picked and stay picked. The rest, including rule 11 and what each person is sent, is proved only of today's routes.
+- **The proofs trust Stet and the machine:** the sign-in, the page's runtime, the calendar, the server's clock, and a store that never reuses an id. They say nothing of a call that crashes, or of whether data from an earlier release kept the rules.
+- **Some are only about today's routes.** Those in `State.rules`, in src/state.stet, also cover any route or job that's added later. They say who may change a review, a showcase, the caution list or the firm's profile, and which quotes may be picked and stay picked. They also say that a recut waits for an answer, an edit discards the excerpt, no cut follows "Don't ask again", nothing new is blank, and a review keeps its date. The rest, including the caution warning and what each person is sent, are proved only of the routes that exist now.
 
 ### Checked by the compiler
 - Only `State.rules`, the table's indexes and four functions in src/access.stet can look inside a saved review.
@@ -68,14 +100,16 @@ If you add a route or a job, `State.rules` covers it too, and package.stet lets 
 - Only `invitations.withdraw_if_expired` and `invitations.end_left_standing` use the app's own permission to change an account.
 
 ### Checked as it runs
-- At each change, that only staff set someone else's name, date an invitation or say who is behind one. The proved rules in `State.rules` are checked again then too.
-- As someone joins, that their account isn't one of the staff's, which is rule 15.
-- As a request is read, the lengths of its texts.
+- At each change, the server checks that only staff set someone else's name, date an invitation or say who is behind one. It checks the proved rules in `State.rules` again too.
+- As someone joins, it checks that their account isn't one of the staff's.
+- As it reads a request, it checks the lengths of the texts.
 
 ### Only tested
-`stet test --scripts` tests the rest, which includes the limits of 200 caution words and 2,000 saves a day, the history, the desk, the search of public quotes, showcases' addresses, accounts, invitations, the mail, races, lost replies, crashes, and all else on the page. src/model.tests and src/invitations.tests compare the server with plain models over generated steps. src/access.tests plays scenes with a secret and without it, and compares what outsiders are sent. src/old_data.tests starts on data that earlier releases saved. Rule 18 is only tested: src/embed.tests reads the headers, and test/framing.py pastes the snippet into another site in Chromium. test/word_order.py measures where that draws the words of mixed quotes, and test/early_press.py presses a review's controls while the page loads.
-
-Whoever runs the server can read its files and its mail.
+Everything else is only tested. That includes the limits of 200 caution words and 2,000 saves a day, a review's history, the searches, showcases' addresses, accounts, invitations, the mail, races, lost replies and crashes. It also includes that another site can frame a showcase and no other screen.
+- src/model.tests and src/invitations.tests compare the server with plain models, over generated steps.
+- src/access.tests plays scenes with a secret and without it, and compares what outsiders are sent.
+- src/old_data.tests starts the server on data that earlier releases saved.
+- The scripts in test/ run the built server. In Chromium they paste a showcase into another site, compare the order of mixed quotes' words with the browser's layout of the whole review, and press a review's controls while its page loads.
 
 ## Reading the code
 - share/ has what the server and the page both use. cutting.stet makes an excerpt, direction.stet and bidi.stet keep it in order on the screen, and warnings.stet finds caution words.
