@@ -1,8 +1,6 @@
 // Joining, signing in, and a user's own account.
-import calls
 import server/backend { Password, Session, User }
 import server/members
-import ../share/joining { anyone_may_join }
 import ../share/words { is_visible }
 import ./access
 import ./account_mail
@@ -46,7 +44,6 @@ export mutation join(
 
   claim never uses members.set_role
 
-  if not anyone_may_join { fail calls.forbidden("You need an invitation to join.") }
   account_mail.check_can_send()
   if code is some(mailed) { invitations.withdraw_if_expired(email, mailed) }
   backend.sign_up_with_code(edit session, email, password, code, database, (draft, user) => {
