@@ -1,11 +1,5 @@
+import ./helpers { as_text, ticks }
 import ./words { words_of }
-
-// Reads a pattern such as "+--+", in which a plus keeps a word and a minus cuts it.
-pub fn ticks(pattern: Str) -> List<Bool> { pattern.bytes.map(sign => sign == '+') }
-
-pub fn as_text(pieces: [Piece]) -> Text {
-  pieces.map(piece => if piece is :word(text) { Text(text) } else { Text("[…]") }).join(" ")
-}
 
 fn cut(text: Str, pattern: Str) -> Text { as_text(shorten(words_of(text), ticks(pattern))) }
 

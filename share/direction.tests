@@ -1,4 +1,4 @@
-import ./cutting { as_text, ticks }
+import ./helpers { as_text, ticks }
 
 test "words that all go one way are laid out that way, whatever was cut" {
   expect direction_of("They are truly טובים מאוד", ticks("---++")) is :rtl

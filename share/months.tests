@@ -1,4 +1,4 @@
-pub fn moment(text: Str) -> Moment { time.parse(text) else panic("not a timestamp") }
+import ./helpers { moment }
 
 fn month_at(text: Str) -> Text { "{month_of(moment(text))}" }
 

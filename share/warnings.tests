@@ -1,4 +1,4 @@
-import ./cutting { ticks }
+import ./helpers { ticks }
 import ./words { words_of }
 
 const cautions: List<Text> = [

@@ -2,19 +2,19 @@ import calls { Seen }
 import server/access_test { Customer }
 import server/scenarios { Reply, TestClient, anonymous, checkpoint }
 import server/two_worlds
-import ./account { joined, mailed_code, signed_in }
-import ./answers { accept }
+import ./answers
 import ./embed
-import ./excerpts { cut }
-import ./main { play, wait_until }
-import ./people { invited, marketer }
-import ./picks { add_pick, showcase_of }
+import ./helpers/reviewing { accept, cut, own, published, written }
+import ./helpers/scenes { wait_until }
+import ./helpers/showcasing { add_pick, created, give_name, on_screen, showcase_of }
+import ./helpers/users { invited, joined, mailed_code, marketer, signed_in }
+import ./main { play }
+import ./people
+import ./picks
 import ./reset
 import ./review { Stage, Wording }
-import ./reviews { own, written }
-import ./showcases { created, give_name, on_screen }
+import ./reviews
 import ./shown { ShownReview }
-import ./wall { published }
 
 // This fails if a user can see or change what's another's, or use what's only for staff. It finds
 // each export by itself. What the app is meant to share is listed here.

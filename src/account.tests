@@ -1,58 +1,15 @@
-// Scenes get their users from `joined`, `signed_in` and `join_by_form`, and from people.tests.
 import tasks
-import test_tabs { BrowserTab, open_tab }
-import server/scenarios {
-  Checkpoint, Reply, TestClient, anonymous, as_user, becomes_true, checkpoint, kill, last_as_reply,
-  day, start, wait,
+import test_tabs { open_tab }
+import server/scenarios { anonymous, becomes_true, checkpoint, day, wait }
+import ./helpers/scenes { restart }
+import ./helpers/users {
+  id_of, join_by_form, joined, listed_as, mailed_code, post_join, sign_in_by_form, signed_in,
+  try_to_join,
 }
 import ./main { play }
-import ./people { id_of }
+import ./people
 import ./reset
 import ./roles { Role }
-
-// `Server.FILE.NAME(…)` makes the call that the page would. A client's `send` sends it and returns
-// the result, or fails as it would on the page. `post_call` returns the whole reply.
-pub fn joined(name: Str) -> TestClient {
-  since = checkpoint()
-  _ = post_join(name, none)
-  as_user(name).with_login(post_join(name, mailed_code(name, since)))
-}
-
-fn post_join(name: Str, code: Text?) -> Reply {
-  anonymous().post_call(Server.account.join(name, "{name}@example.com", "a-password", code))
-}
-
-// Returns the code in the newest mail to them, which starts with that or with a link that ends in
-// it.
-pub fn mailed_code(name: Str, since: Checkpoint) -> Text {
-  to_them: Text = "MAIL {name.lower_ascii()}@example.com"
-  expect becomes_true(20s, () => not since.outgoing_calls(to_them).is_empty())
-  line = copy last_as_reply(since.outgoing_calls(to_them)).body.lines()[0]
-  Text(line.cut('#').1 else line)
-}
-
-// The settings in `play` add an admin, who is `signed_in("admin")`.
-pub fn signed_in(name: Str) -> TestClient {
-  signing_in = Server.account.sign_in("{name}@example.com", "a-password")
-  as_user(name).with_login(anonymous().post_call(signing_in))
-}
-
-pub fn join_by_form(tab: BrowserTab, name: Str) {
-  tab.click("Create an account")
-  tab.type("Email", "{name}@example.com")
-  tab.type("Name", name)
-  tab.type("Password", "a-password")
-  since = checkpoint()
-  tab.click("Join")
-  tab.type("Code", mailed_code(name, since))
-  tab.click("Join")
-}
-
-pub fn sign_in_by_form(tab: BrowserTab, name: Str, password: Str) {
-  tab.type("Email", "{name}@example.com")
-  tab.type("Password", password)
-  tab.click("Sign in")
-}
 
 test "signing in takes the right password, which its owner can change" with scenarios, test_tabs {
   play(() => {
@@ -84,20 +41,6 @@ fn invite_bo(role: Role) -> Text {
   since = checkpoint()
   signed_in("admin").send(Server.people.invite("Robert", "bo@example.com", role))
   mailed_code("bo", since)
-}
-
-pub fn try_to_join(name: Str) -> Reply {
-  since = checkpoint()
-  _ = post_join(name, none)
-  post_join(name, mailed_code(name, since))
-}
-
-// The names and roles that People has for Bo's address.
-pub fn listed_as() -> List<(Text, Role)> {
-  everyone = signed_in("admin").send(Server.people.list())
-  everyone
-    .filter(it => it.email.lower_ascii() == "bo@example.com")
-    .map(it => (copy it.name, it.role))
 }
 
 test "someone whose invitation has expired joins as a customer" with scenarios, test_tabs {
@@ -143,10 +86,7 @@ test "an address can join, as a customer, just if it has no valid invitation and
           admin = signed_in("admin")
           admin.send(Server.people.set_disabled(id_of(admin, "bo"), is_disabled))
         }
-        :restart => {
-          kill()
-          start([])
-        }
+        :restart => { restart() }
         :invite(_) | :idle => {}
       }
 

@@ -1,16 +1,13 @@
 import test_tabs { BrowserTab, css }
-import server/scenarios { TestClient, anonymous, becomes_true, checkpoint, kill, start, wait }
-import ./account { joined, signed_in }
-import ./excerpts { cut, on_desk }
+import server/scenarios { anonymous, becomes_true, checkpoint, wait }
+import ./excerpts
+import ./helpers/reviewing { accept, cut, on_desk, own, public_quotes, published, rewrite, written }
+import ./helpers/scenes { restart }
+import ./helpers/users { id_of, joined, marketer, signed_in }
 import ./main { play }
-import ./people { id_of, marketer }
+import ./people
 import ./review { Stage }
-import ./reviews { own, rewrite, written }
-import ./wall { public_quotes, published }
-
-pub fn accept(author: TestClient, id: Str) {
-  author.send(Server.answers.approve(Seen.of(own(author, id))))
-}
+import ./wall
 
 test "a customer compares both versions, approves, withdraws and approves again"
     with scenarios, test_tabs {
@@ -362,8 +359,7 @@ test "Don't ask again stops every excerpt of that review, until its author lifts
       mo.send(Server.people.set_disabled(id_of(mo, "ann"), is_disabled))
     }
 
-    kill()
-    start([])
+    restart()
     lifting = Server.answers.set_dont_ask_again(id, false)
     for other in [mo, signed_in("admin"), bo] {
       reply = other.post_call(lifting)

@@ -1,11 +1,8 @@
 import test_tabs { css }
 import server/scenarios { wait }
-import ./account { joined, signed_in }
-import ./excerpts { cut }
+import ./helpers/reviewing { cut, own, public_quotes, published, rewrite, written }
+import ./helpers/users { joined, marketer, signed_in }
 import ./main { play }
-import ./people { marketer }
-import ./reviews { own, rewrite, written }
-import ./wall { public_quotes, published }
 
 test "a marketer adds a word, and is told of a repeat or a phrase" with scenarios, test_tabs {
   play(() => {

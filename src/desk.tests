@@ -1,12 +1,9 @@
 import test_tabs { css, open_tab }
 import server/scenarios { anonymous, wait }
-import ./account { joined, sign_in_by_form }
-import ./excerpts { cut }
-import ./main { play }
-import ./people { marketer }
-import ./reviews { rewrite, written }
-import ./wall { published }
 import ./answers
+import ./helpers/reviewing { cut, published, rewrite, written }
+import ./helpers/users { joined, marketer, sign_in_by_form }
+import ./main { play }
 
 test "staff land on the desk, which has the latest change first, and can sort and search it"
     with scenarios, test_tabs {

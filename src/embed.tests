@@ -1,22 +1,20 @@
 import calls { Seen }
 import test_tabs { css, open_tab }
 import server/scenarios { TestClient, anonymous, becomes_true, kill, start, wait }
-import ../share/cutting { as_text }
-import ./account { joined, signed_in }
-import ./answers { accept }
-import ./excerpts { cut, on_desk }
-import ./main { play }
-import ./people { id_of, marketer }
-import ./picks { add_pick, is_marked, rearrange, showcase_of }
-import ./reviews { own, rewrite, written }
-import ./routes { use_up_saves }
-import ./showcases { created, give_name, on_screen }
-import ./wall { public_quotes, published }
-
-// What a visitor can read in a showcase.
-pub fn showcased(id: Str) -> List<Text> {
-  anonymous().send(Server.embed.quotes(id)).map(it => as_text(it.quote.pieces))
+import ./answers
+import ./excerpts
+import ./helpers/reviewing {
+  accept, cut, on_desk, own, public_quotes, published, rewrite, use_up_saves, written,
 }
+import ./helpers/scenes { restart }
+import ./helpers/showcasing {
+  add_pick, created, give_name, is_marked, on_screen, rearrange, showcase_of, showcased,
+}
+import ./helpers/users { id_of, joined, marketer, signed_in }
+import ./main { play }
+import ./people
+import ./reviews
+import ./showcases
 
 // A tab's screen, after the line for its address.
 fn drawn(tab: test_tabs.BrowserTab) -> Text { tab.screen().lines()[1..].join("\n") }
@@ -32,8 +30,7 @@ test "a visitor reads a showcase in its own order, even after a new name and a r
     add_pick(mo, id, published(joined("cy"), mo, "Lovely kitchen", "++", "Cy"))
     rearrange(mo, id, [2, 0, 1])
     give_name(mo, id, "Front page")
-    kill()
-    start([])
+    restart()
 
     tab = open_tab("/embed/{id}")
     expect tab.texts(css("blockquote")) == ["Lovely kitchen", "Tidy fitters, …", "… great value"]

@@ -1,12 +1,11 @@
 import test_tabs { open_tab }
 import server/scenarios { checkpoint, kill, last_as_reply, start, wait }
-import ./account { joined, sign_in_by_form, signed_in }
 import ./answers
-import ./excerpts { cut, on_desk }
+import ./excerpts
+import ./helpers/reviewing { cut, on_desk, published, written }
+import ./helpers/users { id_of, joined, marketer, sign_in_by_form, signed_in }
 import ./main { play }
-import ./people { id_of, marketer }
-import ./reviews { written }
-import ./wall { published }
+import ./people
 
 test "a customer is mailed a link to the excerpt, and none of their words"
     with scenarios, test_tabs {

@@ -1,19 +1,10 @@
 import test_tabs { css }
-import server/scenarios { TestClient, becomes_true }
-import ../share/cutting { as_text, ticks }
-import ./account { joined, signed_in }
+import server/scenarios { becomes_true }
+import ../share/helpers { as_text, ticks }
+import ./helpers/reviewing { cut, on_desk, own, rewrite, written }
+import ./helpers/users { id_of, joined, marketer, signed_in }
 import ./main { play }
-import ./people { id_of, marketer }
-import ./reviews { own, rewrite, written }
-
-pub fn on_desk(staff: TestClient, id: Str) -> Seen<ShownReview> {
-  Seen.of(staff.send(Server.excerpts.open(id)).review)
-}
-
-// Sends an excerpt that keeps the words for which the pattern has a plus.
-pub fn cut(staff: TestClient, id: Str, pattern: Str, warned_of: List<Text> = []) {
-  staff.send(Server.excerpts.send(on_desk(staff, id), ticks(pattern), warned_of))
-}
+import ./people
 
 test "a customer is sent the excerpt that was ticked, until it's retracted" with scenarios {
   play(() => {

@@ -1,8 +1,7 @@
 import test_tabs { css, open_tab }
 import server/scenarios
-import ./account { joined, signed_in }
+import ./helpers/users { joined, marketer, signed_in }
 import ./main { play }
-import ./people { marketer }
 
 test "an admin describes the firm, and visitors read it" with scenarios, test_tabs {
   play(() => {

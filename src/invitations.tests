@@ -1,9 +1,13 @@
 // What becomes of an invitation when an admin is disabled or demoted. Jo is `signed_in("admin")`.
 import tasks
-import server/scenarios { TestClient, anonymous, checkpoint, kill, start, wait }
-import ./account { mailed_code, signed_in, try_to_join }
+import server/scenarios { TestClient, anonymous, checkpoint, wait }
+import ./account
+import ./helpers/scenes { restart }
+import ./helpers/users {
+  bring_down, id_of, invited, link_works, listed_role, mailed_code, signed_in, try_to_join,
+}
 import ./main { play }
-import ./people { id_of, invited }
+import ./people
 import ./reset
 import ./roles { Role }
 
@@ -14,15 +18,6 @@ fn invite(staff: TestClient, name: Str, role: Role) -> Text {
   mailed_code(name, since)
 }
 
-pub fn link_works(code: Str) -> Bool {
-  anonymous().send(Server.reset.set_password(code, "a-password")) catch e {
-    expect e.code == "bad-link"
-    return false
-  }
-
-  true
-}
-
 // Asks at "Forgot your password?", and returns the code if one is mailed.
 fn new_link(name: Str) -> Text? {
   wait(11m)
@@ -30,20 +25,6 @@ fn new_link(name: Str) -> Text? {
   anonymous().send(Server.reset.send_link("{name}@example.com"))
   wait(1m)
   if since.outgoing_calls("MAIL").is_empty() { none } else { mailed_code(name, since) }
-}
-
-// Returns none if People doesn't list them.
-pub fn listed_role(staff: TestClient, name: Str) -> Role? {
-  staff.send(Server.people.list()).first_where(it => it.email == "{name}@example.com")?.role
-}
-
-pub type Fall = disabled | demoted(Role)
-
-pub fn bring_down(jo: TestClient, id: Str, fall: Fall) {
-  match fall {
-    :disabled => jo.send(Server.people.set_disabled(id, true))
-    :demoted(role) => jo.send(Server.people.set_role(id, role))
-  }
 }
 
 fn restore(jo: TestClient, id: Str) {
@@ -172,8 +153,7 @@ test "an invitation makes someone staff just while the admins behind it have all
           200
         }
         :restart => {
-          kill()
-          start([])
+          restart()
           200
         }
       }

@@ -1,11 +1,9 @@
 // A review's line breaks, in the comparison and among the words to tick.
 import test_tabs { BrowserTab, css }
 import server/scenarios
-import ./account { joined }
-import ./excerpts { cut }
+import ./helpers/reviewing { cut, written }
+import ./helpers/users { joined, marketer }
 import ./main { play }
-import ./people { marketer }
-import ./reviews { written }
 
 // Returns the words to tick, with a text for each row.
 fn rows(tab: BrowserTab) -> List<Text> {

@@ -1,9 +1,8 @@
 // Scenes run the real main on a simulated network, disk and clock.
 import server/scenarios
-import ../share/months { moment }
-import ./account { joined }  // so that stet eval has it
+import ./helpers/users { joined }  // so that stet eval has it
 
-// Starts the server and runs a scene. Put any settings that the server needs here, as in "LIMIT=5".
+// Starts the server and runs a scene. This can't be in helpers/, since only this file sees main.
 pub fn play(scene: fn()) { play_with([], scene) }
 
 pub fn play_with(files: [(Str, [u8])], scene: fn()) {
@@ -17,6 +16,3 @@ pub fn play_with(files: [(Str, [u8])], scene: fn()) {
 
   scenarios.run(main, settings: settings, files: files, scene)
 }
-
-// A session lasts for 30 days, so people sign in again after a longer wait.
-pub fn wait_until(timestamp: Str) { scenarios.wait(moment(timestamp) - Clock.now(), jumps: 2) }

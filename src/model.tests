@@ -1,21 +1,23 @@
 // Takes the server and a plain model through the same generated steps, and compares what people are
 // shown after each. The model is written from NOTES.md, and calls none of the app's code.
 import calls { Edit, Seen }
-import server/scenarios { TestClient, anonymous, kill, start, wait }
-import ../share/cutting { as_text, ticks }
-import ./account { joined }
+import server/scenarios { TestClient, anonymous, wait }
+import ../share/helpers { as_text, ticks }
 import ./answers
 import ./embed
 import ./excerpts
-import ./main { play, wait_until }
-import ./people { marketer }
-import ./picks { add_pick, is_marked, pick_of }
+import ./helpers/reviewing { own, published }
+import ./helpers/scenes { restart, wait_until }
+import ./helpers/showcasing { add_pick, created, is_marked, on_screen, pick_of }
+import ./helpers/users { joined, marketer }
+import ./main { play }
+import ./picks
 import ./review { Quote, Stage, Wording }
-import ./reviews { own, written }
+import ./reviews
 import ./showcase { Pick }
-import ./showcases { ShownShowcase, created, on_screen }
+import ./showcases { ShownShowcase }
 import ./shown { ShownReview }
-import ./wall { published }
+import ./wall
 
 // Each has three words, so that an old excerpt's ticks would still fit.
 table Version | text: Str            | signature: Str {
@@ -117,8 +119,7 @@ fn is_accepted(action: Action, author: TestClient, staff: TestClient, shown: Sho
       )
     }
     :restart => {
-      kill()
-      start([])
+      restart()
       return true
     }
   }

@@ -1,15 +1,11 @@
 import test_tabs { css }
 import server/scenarios { wait }
-import ../share/cutting { as_text }
-import ./account { joined }
-import ./answers { accept }
-import ./excerpts { cut }
+import ../share/helpers { as_text }
+import ./answers
+import ./helpers/reviewing { accept, cut, published, written }
+import ./helpers/showcasing { created, picked }
+import ./helpers/users { joined, marketer }
 import ./main { play }
-import ./people { marketer }
-import ./picks { picked }
-import ./reviews { written }
-import ./showcases { created }
-import ./wall { published }
 
 test "a search finds public quotes by their kept words or their signature" with scenarios {
   play(() => {

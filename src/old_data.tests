@@ -1,17 +1,18 @@
 // Starts the server on data that an earlier release saved.
 import test_tabs { css, open_tab }
-import server/scenarios { anonymous, checkpoint, day, kill, start, wait }
-import ./account { listed_as, signed_in, try_to_join }
-import ./embed { showcased }
-import ./invitations { bring_down, link_works, listed_role }
-import ./people { id_of, invited }
-import ./main { play_with, wait_until }
-import ./picks { add_pick }
+import server/scenarios { anonymous, checkpoint, day, wait }
+import ./helpers/reviewing { lines, public_quotes }
+import ./helpers/scenes { restart, wait_until }
+import ./helpers/showcasing { add_pick, created, showcased }
+import ./helpers/users {
+  bring_down, id_of, invited, link_works, listed_as, listed_role, signed_in, try_to_join,
+}
+import ./main { play_with }
+import ./people
 import ./reviews
 import ./roles { Role }
-import ./showcases { created }
-import ./wall { public_quotes }
-import ./written_in { lines }
+import ./showcases
+import ./wall
 
 // A scene saved these files with the types of saved/0002, in its first minute. Ann has three public
 // quotes, in which the signature, the review and the excerpt are each just U+200B. The admin has
@@ -99,10 +100,7 @@ test "a quote that was approved earlier has no month until it's approved again"
     showcase = copy admin.send(Server.showcases.list())[0].id
     comparison = ann.open_tab("/reviews/{id}")
     if each(false, true) { comparison.click("Don't ask again") }
-    if each(false, true) {
-      kill()
-      start([])
-    }
+    if each(false, true) { restart() }
 
     quote: List<Text> = ["Tidy fitters, …", "Ann"]
     approved = quote + ["Approved by its author on Mar 1, 2027"]

@@ -2,49 +2,19 @@ import calls { Edit }
 import tasks
 import test_tabs { css }
 import extra/data_table { Query }
-import server/scenarios { TestClient, anonymous, becomes_true, checkpoint, wait }
-import ../share/cutting { as_text }
-import ./account { joined, signed_in }
-import ./answers { accept }
-import ./excerpts { cut, on_desk }
+import server/scenarios { anonymous, becomes_true, checkpoint, wait }
+import ./answers
+import ./helpers/reviewing { accept, cut, own, public_quotes, published, rewrite }
+import ./helpers/showcasing {
+  add_pick, created, give_name, is_marked, on_screen, pick_of, picked, picks_at, rearrange,
+  showcase_of,
+}
+import ./helpers/users { joined, marketer, signed_in }
 import ./main { play }
 import ./offers
-import ./people { marketer }
-import ./reviews { own, rewrite }
-import ./showcases { Naming, created, give_name, on_screen }
-import ./wall { public_quotes, published }
-
-// A pick of the review's excerpt as it is now, whether or not that's public.
-pub fn pick_of(staff: TestClient, review_id: Str) -> Pick {
-  Pick { review_id, revision: on_desk(staff, review_id).value.revision }
-}
-
-pub fn add_pick(staff: TestClient, id: Str, review_id: Str) {
-  staff.send(Server.picks.add(on_screen(staff, id), pick_of(staff, review_id)))
-}
-
-// Publishes each word as a review, and picks them for a new showcase. Returns its id, and theirs.
-pub fn showcase_of(author: TestClient, staff: TestClient, words: [Str]) -> (Text, List<Text>) {
-  (id, review_ids) = (created(staff, "Home"), words.map(it => published(author, staff, it, "+")))
-  for review_id in review_ids { add_pick(staff, id, review_id) }
-  (id, review_ids)
-}
-
-// The picks at these positions, in this order.
-pub fn picks_at(seen: Seen<ShownShowcase>, positions: [Int]) -> List<Pick> {
-  positions.map(at => copy seen.value.picks[at])
-}
-
-pub fn rearrange(staff: TestClient, id: Str, positions: [Int]) {
-  seen = on_screen(staff, id)
-  staff.send(Server.picks.arrange(seen, picks_at(seen, positions)))
-}
-
-pub fn picked(staff: TestClient, id: Str) -> List<Text> {
-  staff.send(Server.picks.open(id)).quotes.map(it => as_text(it.testimonial.quote.pieces))
-}
-
-pub fn is_marked(staff: TestClient, id: Str) -> Bool { on_screen(staff, id).value.has_lost_quote }
+import ./reviews
+import ./showcases { Naming }
+import ./wall
 
 test "picking, moving and removing mail nobody, and change no review or public page"
     with scenarios {

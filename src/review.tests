@@ -1,4 +1,4 @@
-import ../share/cutting { as_text, ticks }
+import ../share/helpers { as_text, ticks }
 
 const now = Moment.epoch()
 

@@ -1,24 +1,14 @@
 import json
 import test_tabs { css, open_tab }
 import server/scenarios { TestClient, anonymous }
-import ../share/words { blank_runs, words_of }
-import ./account { join_by_form, joined, signed_in }
-import ./excerpts { cut }
+import ../share/helpers { blank_runs }
+import ../share/words { words_of }
+import ./excerpts
 import ./firm
+import ./helpers/reviewing { cut, own, written }
+import ./helpers/users { join_by_form, joined, marketer, signed_in }
 import ./main { play }
-import ./people { marketer }
-
-// Writes a review, and returns its id.
-pub fn written(author: TestClient, text: Str, signature: Str = "Ann B.") -> Text {
-  author.send(Server.reviews.write(Wording { text, signature }))
-}
-
-pub fn own(author: TestClient, id: Str) -> ShownReview { author.send(Server.reviews.one(id)) }
-
-pub fn rewrite(author: TestClient, id: Str, text: Str, signature: Str = "Ann B.") {
-  change = Edit.of(own(author, id).wording, Wording { text, signature })
-  _ = author.send(Server.reviews.reword(id, change))
-}
+import ./people
 
 test "a visitor who wants to write joins, and lands on the form" with scenarios, test_tabs {
   play(() => {

@@ -1,17 +1,16 @@
 // What happens between people, and when the network or the server lets them down.
-import calls { Edit, ExportCall, Seen }
+import calls { Edit, Seen }
 import tasks
 import test_tabs { css }
-import server/scenarios { TestClient, count_writes_containing, kill, start, stored_rows, wait }
-import ../share/cutting { ticks }
-import ./account { joined, signed_in }
-import ./answers { accept }
-import ./excerpts { cut, on_desk }
+import server/scenarios { count_writes_containing, stored_rows, wait }
+import ../share/helpers { ticks }
+import ./helpers/reviewing {
+  accept, cut, idle_save, on_desk, own, public_quotes, published, rewrite, use_up_saves, written,
+}
+import ./helpers/scenes { restart }
+import ./helpers/users { id_of, joined, marketer, signed_in }
 import ./main { play }
-import ./people { id_of, marketer }
 import ./review { Wording }
-import ./reviews { own, rewrite, written }
-import ./wall { public_quotes, published }
 
 test "an approval that a recut overtakes doesn't publish the new excerpt"
     with scenarios, test_tabs {
@@ -143,8 +142,7 @@ test "an approval and a withdrawal both outlast a restart" with scenarios {
     (ann, mo) = (joined("ann"), marketer("mo"))
     _ = published(ann, mo, "Kept up.", "+-")
     ann.send(Server.answers.withdraw(published(ann, mo, "Taken down.", "++")))
-    kill()
-    start([])
+    restart()
     expect public_quotes() == ["Kept […]"]
   })
 }
@@ -161,21 +159,6 @@ test "a withdrawal that was confirmed holds, even if the server crashes or its d
 }
 
 // ## The limit on saves
-
-// A call that saves a review with no change.
-fn idle_save(author: TestClient, id: Str) -> ExportCall<Wording> {
-  wording = copy own(author, id).wording
-  Server.reviews.reword(id, Edit.of(wording, wording))
-}
-
-pub fn use_up_saves(author: TestClient, id: Str) {
-  idle = idle_save(author, id)
-  for _ in 0..2_000 {
-    if author.post_call(idle).status() != 200 { break }
-  }
-
-  expect author.post_call(idle).status() == 429
-}
 
 // The server remembers each save for a day, even one that changes nothing.
 test "one account can save 2,000 times in a day, and no more" with scenarios {
@@ -205,8 +188,7 @@ test "a customer who has used up their saves can withdraw, but not approve again
     }
 
     expect public_quotes().is_empty()
-    kill()
-    start([])
+    restart()
     expect public_quotes().is_empty()
     expect ann.post_call(Server.answers.approve(Seen.of(own(ann, ids[0])))).status() == 429
   })
@@ -232,10 +214,7 @@ test "Withdraw takes a quote down whatever is in its way, with saves left or wit
           tab.click("Delete")
           tab.click("Delete it")
         }
-        :restart => {
-          kill()
-          start([])
-        }
+        :restart => { restart() }
         :full_disk => scenarios.main_host().edit_disk(disk => { disk.free_bytes = 0 })
         :nothing_else | :refused_save => {}
       }

@@ -1,22 +1,8 @@
 import test_tabs { css }
 import server/scenarios { TestClient, wait }
-import ./account { signed_in }
+import ./helpers/showcasing { created, give_name, on_screen }
+import ./helpers/users { marketer, signed_in }
 import ./main { play }
-import ./people { marketer }
-
-// Creates a showcase, and returns its id.
-pub fn created(staff: TestClient, name: Str) -> Text { staff.send(Server.showcases.create(name)) }
-
-// What the staff's screen has of a showcase now.
-pub fn on_screen(staff: TestClient, id: Str) -> Seen<ShownShowcase> {
-  listed = staff.send(Server.showcases.list())
-  Seen.of(listed.first_where(it => it.id == id) else panic("not listed"))
-}
-
-pub fn give_name(staff: TestClient, id: Str, name: Str) {
-  change = Edit.of(Naming { name: on_screen(staff, id).value.name }, Naming { name })
-  _ = staff.send(Server.showcases.rename(id, change))
-}
 
 fn names(staff: TestClient) -> List<Text> {
   staff.send(Server.showcases.list()).map(it => Text(it.name))

@@ -1,32 +1,13 @@
 import calls { Seen }
 import test_tabs { css, open_tab }
-import server/scenarios { TestClient, anonymous, becomes_true, wait }
-import ../share/cutting { as_text }
-import ./account { joined }
-import ./answers { accept }
-import ./excerpts { cut, on_desk }
+import server/scenarios { anonymous, becomes_true, wait }
+import ../share/helpers { as_text }
+import ./answers
+import ./excerpts
+import ./helpers/reviewing { accept, cut, on_desk, own, public_quotes, published, rewrite, written }
+import ./helpers/users { joined, marketer }
 import ./main { play }
-import ./people { marketer }
-import ./reviews { own, rewrite, written }
-
-// What a visitor can read.
-pub fn public_quotes() -> List<Text> {
-  anonymous().send(Server.wall.page(1)).testimonials.map(it => as_text(it.quote.pieces))
-}
-
-// Writes a review, cuts it and approves that. Returns its id.
-pub fn published(
-  author: TestClient,
-  staff: TestClient,
-  text: Str,
-  pattern: Str,
-  signature: Str = "Ann B.",
-) -> Text {
-  id = written(author, text, signature)
-  cut(staff, id, pattern)
-  accept(author, id)
-  id
-}
+import ./reviews
 
 test "visitors read just the approved excerpts, with the latest approval first"
     with scenarios, test_tabs {

@@ -2,23 +2,16 @@
 import calls { Seen }
 import test_tabs { BrowserTab, css, open_blank_tab, open_tab }
 import extra/data_table { Query }
-import server/scenarios { kill, start }
-import ./account { joined, signed_in }
-import ./answers { accept }
-import ./excerpts { cut }
-import ./main { play, wait_until }
-import ./offers
-import ./people { marketer }
-import ./picks { add_pick }
-import ./reviews { own, rewrite, written }
-import ./showcases { created }
-import ./wall { published }
+import server/scenarios
+import ./answers
 import ./cautions
-
-// The lines of the quotes that are inside this, from top to bottom.
-pub fn lines(tab: BrowserTab, within: Str) -> List<Text> {
-  tab.texts(css("{within} :is(blockquote, figcaption, small)"))
-}
+import ./helpers/reviewing { accept, cut, lines, own, published, rewrite, written }
+import ./helpers/scenes { restart, wait_until }
+import ./helpers/showcasing { add_pick, created }
+import ./helpers/users { joined, marketer, signed_in }
+import ./main { play }
+import ./offers
+import ./reviews
 
 fn months(tab: BrowserTab) -> List<Text> { tab.texts(css(".written")) }
 
@@ -43,10 +36,7 @@ test "both previews, the public page and a showcase give the month, even after a
     comparison.click("Approve this excerpt")
     showcase = created(mo, "Home")
     add_pick(mo, showcase, id)
-    if each(false, true) {
-      kill()
-      start([])
-    }
+    if each(false, true) { restart() }
 
     approved = offered + ["Approved by its author on May 3, 2027"]
     expect lines(open_tab("/"), ".wall") == approved
