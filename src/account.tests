@@ -3,8 +3,8 @@ import test_tabs { open_tab }
 import server/scenarios { anonymous, becomes_true, checkpoint, day, wait }
 import ./helpers/scenes { restart }
 import ./helpers/users {
-  id_of, join_by_form, joined, listed_as, mailed_code, post_join, sign_in_by_form, signed_in,
-  try_to_join,
+  id_of, invite, join_by_form, joined, link_works, listed, mailed_code, post_join, sign_in_by_form,
+  signed_in, try_to_join,
 }
 import ./main { play }
 import ./people
@@ -36,24 +36,17 @@ test "nobody joins without the code that was mailed to their address" with scena
 
 // ## Joining after an invitation
 
-// Invites Bo under another name, and returns the code in his link.
-fn invite_bo(role: Role) -> Text {
-  since = checkpoint()
-  signed_in("admin").send(Server.people.invite("Robert", "bo@example.com", role))
-  mailed_code("bo", since)
-}
-
 test "someone whose invitation has expired joins as a customer" with scenarios, test_tabs {
   play(() => {
-    link_code = invite_bo(:marketer)
+    admin = signed_in("admin")
+    link_code = invite(admin, "bo", :marketer, called: "Robert")
     wait(day * 6, jumps: 10)
     expect try_to_join("bo").text_at("code") == "invited"
     wait(day * 2, jumps: 10)
     tab = open_tab("/sign-in")
     join_by_form(tab, "bo")
-    expect tab.address() == "/reviews" and listed_as() == [("bo", :customer)]
-    expect anonymous().send(Server.reset.set_password(link_code, "another-password")) fails e
-      and e.code == "bad-link"
+    expect tab.address() == "/reviews" and not link_works(link_code)
+    expect listed(admin, "bo") is some(bo) and bo.name == "bo" and bo.role is :customer
     expect becomes_true(1m, () => scenarios.stored_rows("invited_at").is_empty())
     expect scenarios.stored_rows("names").size == 2
   })
@@ -70,11 +63,12 @@ test "an address can join, as a customer, just if it has no valid invitation and
 ) with scenarios {
   set_time_limit(5m)
   play(() => {
+    admin = signed_in("admin")
     var link_codes = List<Text>(), age = 0s, is_disabled = false
     for happening in [Happening.invite(role)] + happenings {
       match happening {
         :invite(offered) if not is_disabled => {
-          link_codes.push(invite_bo(offered))
+          link_codes.push(invite(admin, "bo", offered, called: "Robert"))
           age = 0s
         }
         :ask_for_link => anonymous().send(Server.reset.send_link("bo@example.com"))
@@ -83,7 +77,6 @@ test "an address can join, as a customer, just if it has no valid invitation and
         }
         :disable | :enable => {
           is_disabled = happening is :disable
-          admin = signed_in("admin")
           admin.send(Server.people.set_disabled(id_of(admin, "bo"), is_disabled))
         }
         :restart => { restart() }
@@ -94,20 +87,16 @@ test "an address can join, as a customer, just if it has no valid invitation and
       age += 60h
     }
 
-    (name, invitee) = (if is_capitalized { "Bo" } else { "bo" }, listed_as())
+    (name, invitee) = (if is_capitalized { "Bo" } else { "bo" }, listed(admin, "bo"))
     may_join = age > day * 7 and not is_disabled
-    expect invitee.size == 1 and (try_to_join(name).status() == 200) == may_join
+    expect invitee is not none and (try_to_join(name).status() == 200) == may_join
     if not may_join {
-      expect listed_as() == invitee
+      expect listed(admin, "bo") == invitee
       return
     }
 
-    for code in link_codes {
-      expect anonymous().send(Server.reset.set_password(code, "another-password")) fails e
-        and e.code == "bad-link"
-    }
-
-    expect listed_as() == [(Text(name), :customer)]
+    for code in link_codes { expect not link_works(code) }
+    expect listed(admin, "bo") is some(bo) and bo.name == name and bo.role is :customer
     expect signed_in("bo").send(Server.account.me())?.is_staff == false
   })
 }
@@ -115,13 +104,13 @@ test "an address can join, as a customer, just if it has no valid invitation and
 test "either the link works or joining does, on each side of the invitation's last minute"
     with scenarios {
   play(() => {
-    _ = invite_bo(:admin)
+    admin = signed_in("admin")
+    _ = invite(admin, "bo", :admin, called: "Robert")
     wait(day * 3, jumps: 2)
-    (link_code, is_expired) = (invite_bo(:admin), each(true, false))
+    (link_code, is_expired) = (invite(admin, "bo", :admin, called: "Robert"), each(true, false))
     wait(day * 7 + if is_expired { 1m } else { -1m }, jumps: 2)
     expect (try_to_join("bo").status() == 200) == is_expired
-    accepting = Server.reset.set_password(link_code, "a-password")
-    expect (anonymous().post_call(accepting).status() == 200) != is_expired
+    expect link_works(link_code) != is_expired
     expect signed_in("bo").send(Server.account.me())?.is_staff == not is_expired
 
     // Its account isn't an invitation any more, so it never expires.
@@ -132,9 +121,10 @@ test "either the link works or joining does, on each side of the invitation's la
 
 test "of joining twice and a new invitation at the same moment, just one is saved" with scenarios {
   play(() => {
-    _ = invite_bo(:admin)
+    admin = signed_in("admin")
+    _ = invite(admin, "bo", :admin, called: "Robert")
     scenarios.move_clock(day * 8)
-    (admin, since) = (signed_in("admin"), checkpoint())
+    since = checkpoint()
     _ = post_join("bo", none)
     joining = Server.account.join("bo", "bo@example.com", "a-password", mailed_code("bo", since))
     racing = [
@@ -145,7 +135,8 @@ test "of joining twice and a new invitation at the same moment, just one is save
     simulate(only: [], () => {
       saved = tasks.map_index(racing.size, i => racing[i].send().status() == 200)
       expect saved.count(is_saved => is_saved) == 1
-      expect listed_as() == [if saved[2] { ("Robert", :admin) } else { ("bo", :customer) }]
+      (name, role): (Str, Role) = if saved[2] { ("Robert", :admin) } else { ("bo", :customer) }
+      expect listed(admin, "bo") is some(bo) and bo.name == name and bo.role == role
     })
   })
 }

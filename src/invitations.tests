@@ -4,19 +4,12 @@ import server/scenarios { TestClient, anonymous, checkpoint, wait }
 import ./account
 import ./helpers/scenes { restart }
 import ./helpers/users {
-  bring_down, id_of, invited, link_works, listed_role, mailed_code, signed_in, try_to_join,
+  bring_down, id_of, invite, invited, link_works, listed, mailed_code, signed_in, try_to_join,
 }
 import ./main { play }
 import ./people
 import ./reset
 import ./roles { Role }
-
-// Returns the code in their link.
-fn invite(staff: TestClient, name: Str, role: Role) -> Text {
-  since = checkpoint()
-  staff.send(Server.people.invite(name, "{name}@example.com", role))
-  mailed_code(name, since)
-}
 
 // Asks at "Forgot your password?", and returns the code if one is mailed.
 fn new_link(name: Str) -> Text? {
@@ -42,11 +35,11 @@ test "an admin's invitations to the staff end with their own role, for good" wit
     if each(false, true) { restore(jo, hu_id) }
 
     for (name, code) in [("spare", spare), ("di", di)] {
-      expect not link_works(code) and listed_role(jo, name) is none and new_link(name) is none
+      expect not link_works(code) and listed(jo, name) is none and new_link(name) is none
     }
 
-    expect link_works(cy) and link_works(mo) and listed_role(jo, "mo") == :marketer
-    expect try_to_join("spare").status() == 200 and listed_role(jo, "spare") == :customer
+    expect link_works(cy) and link_works(mo) and listed(jo, "mo")?.role == :marketer
+    expect try_to_join("spare").status() == 200 and listed(jo, "spare")?.role == :customer
     expect link_works(invite(jo, "di", :marketer)) and not link_works(di)
   })
 }
@@ -165,7 +158,7 @@ test "an invitation makes someone staff just while the admins behind it have all
       }
 
       model = next else model
-      expect listed_role(jo, "bo") == model.bo?.role
+      expect listed(jo, "bo")?.role == model.bo?.role
     }
 
     // Bo tries every way in.
@@ -175,7 +168,7 @@ test "an invitation makes someone staff just while the admins behind it have all
       expect (try_to_join("bo").status() == 200) == (model.bo is none)
     }
 
-    expect listed_role(jo, "bo") == (model.bo?.role else :customer)
+    expect listed(jo, "bo")?.role == (model.bo?.role else :customer)
   })
 }
 
@@ -191,8 +184,8 @@ test "a disabled invitee stays out once the invitation has ended, and enabling f
     expect jo.send(Server.people.set_role(id_of(jo, "bo"), :admin)) fails e and e.kind is :invalid
 
     jo.send(Server.people.set_disabled(id_of(jo, "bo"), false))
-    expect listed_role(jo, "bo") is none and not link_works(code) and new_link("bo") is none
-    expect try_to_join("bo").status() == 200 and listed_role(jo, "bo") == :customer
+    expect listed(jo, "bo") is none and not link_works(code) and new_link("bo") is none
+    expect try_to_join("bo").status() == 200 and listed(jo, "bo")?.role == :customer
   })
 }
 
@@ -207,11 +200,11 @@ test "an invitation goes by who last sent it, and by who gave it its role" with 
     expect link_works(invite(hu, "accepted", :admin))
 
     bring_down(jo, hu_id, each(:disabled, :demoted(:customer)))
-    expect listed_role(jo, "raised") is none and listed_role(jo, "lowered") is none
+    expect listed(jo, "raised") is none and listed(jo, "lowered") is none
     expect link_works(resent) and signed_in("accepted").send(Server.account.me())?.is_admin == true
     expect jo.send(Server.people.set_role(id_of(jo, "cy"), :marketer)) fails e
       and e.message.contains("send a new invitation")
-    expect link_works(cy) and listed_role(jo, "cy") == :customer
+    expect link_works(cy) and listed(jo, "cy")?.role == :customer
   })
 }
 
@@ -232,7 +225,7 @@ test "no invitation slips past an admin's fall by being sent or accepted at that
     ]
     simulate(only: [], () => {
       saved = tasks.map_index(racing.size, i => racing[i].send().status() == 200)
-      expect saved[0] and listed_role(jo, "bo") == if saved[1] { some(Role.admin) } else { none }
+      expect saved[0] and listed(jo, "bo")?.role == if saved[1] { some(Role.admin) } else { none }
       expect jo.send(Server.people.list()).all(it => not it.is_invited or it.role is :customer)
     })
   })

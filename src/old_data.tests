@@ -4,9 +4,7 @@ import server/scenarios { anonymous, checkpoint, day, wait }
 import ./helpers/reviewing { lines, public_quotes }
 import ./helpers/scenes { restart, wait_until }
 import ./helpers/showcasing { add_pick, created, showcased }
-import ./helpers/users {
-  bring_down, id_of, invited, link_works, listed_as, listed_role, signed_in, try_to_join,
-}
+import ./helpers/users { bring_down, id_of, invited, link_works, listed, signed_in, try_to_join }
 import ./main { play_with }
 import ./people
 import ./reviews
@@ -50,7 +48,8 @@ test "an invitation that was sent earlier frees its address after its own week" 
     wait(day * 7 - 2m, jumps: 2)
     expect try_to_join("bo").text_at("code") == "invited"
     wait(4m)
-    expect try_to_join("bo").status() == 200 and listed_as() == [("bo", :customer)]
+    expect try_to_join("bo").status() == 200
+    expect listed(signed_in("admin"), "bo") is some(bo) and bo.name == "bo" and bo.role is :customer
   })
 }
 
@@ -157,7 +156,7 @@ test "an earlier invitation to the staff ends when any admin is disabled or demo
     jo.send(Server.people.set_role(id_of(jo, "di"), each(:marketer, :admin)))
     bring_down(jo, invited("al", role).1, each(:disabled, :demoted(:customer)))
     stands = role is :marketer
-    for name in ["spare", "di"] { expect (listed_role(jo, name) is not none) == stands }
+    for name in ["spare", "di"] { expect (listed(jo, name) is not none) == stands }
     expect link_works("3af0a1210f94e3d4488e8e1c83d1928n") == stands  // spare's
     expect link_works("d9fe38c8b19ae1fcd9ddacb5e199c33n")            // cy's
   })
@@ -171,9 +170,9 @@ test "it also ends if an admin had been disabled before this release" with scena
     expect not link_works("0471bd6e12419dd7e57dbf657ca59b9n")  // spare's
     wait(day * 2, jumps: 2)
     jo = signed_in("admin")
-    expect listed_role(jo, "spare") is none and try_to_join("di").status() != 200
+    expect listed(jo, "spare") is none and try_to_join("di").status() != 200
     for name in ["hu", "di"] { jo.send(Server.people.set_disabled(id_of(jo, name), false)) }
-    expect listed_role(jo, "di") is none
+    expect listed(jo, "di") is none
     expect link_works("69dcedef9b07f79fbbeabb08e7165f8n")  // cy's
   })
 }

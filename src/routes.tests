@@ -4,9 +4,7 @@ import tasks
 import test_tabs { css }
 import server/scenarios { count_writes_containing, stored_rows, wait }
 import ../share/helpers { ticks }
-import ./helpers/reviewing {
-  accept, cut, idle_save, on_desk, own, public_quotes, published, rewrite, use_up_saves, written,
-}
+import ./helpers/reviewing { accept, cut, idle_save, on_desk, own, public_quotes, published, rewrite, use_up_saves, written }
 import ./helpers/scenes { restart }
 import ./helpers/users { id_of, joined, marketer, signed_in }
 import ./main { play }

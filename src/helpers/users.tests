@@ -3,11 +3,9 @@
 // `Server.FILE.NAME(…)` makes the call that the page would. A client's `send` sends it and returns
 // the result, or fails as it would on the page. `post_call` returns the whole reply.
 import test_tabs { BrowserTab }
-import server/scenarios {
-  Checkpoint, Reply, TestClient, anonymous, as_user, becomes_true, checkpoint, last_as_reply,
-}
+import server/scenarios { Checkpoint, Reply, TestClient, anonymous, as_user, becomes_true, checkpoint, last_as_reply }
 import ../account
-import ../people
+import ../people { Person }
 import ../reset
 import ../roles { Role }
 
@@ -19,6 +17,7 @@ pub fn joined(name: Str) -> TestClient {
   as_user(name).with_login(post_join(name, mailed_code(name, since)))
 }
 
+// Takes both steps of joining, and returns the reply to the second.
 pub fn try_to_join(name: Str) -> Reply {
   since = checkpoint()
   _ = post_join(name, none)
@@ -63,16 +62,14 @@ pub fn sign_in_by_form(tab: BrowserTab, name: Str, password: Str) {
 
 // ## Invitations
 
-// Returns someone whom the admin has invited, and their account's id.
-pub fn invited(name: Str, role: Role = :customer) -> (TestClient, Text) {
-  (admin, since) = (signed_in("admin"), checkpoint())
-  admin.send(Server.people.invite(name, "{name}@example.com", role))
-  anonymous().send(Server.reset.set_password(mailed_code(name, since), "a-password"))
-  (signed_in(name), id_of(admin, name))
+// Sends an invitation, and returns the code in its link. People lists them by what they're `called`.
+pub fn invite(staff: TestClient, name: Str, role: Role, called: Str? = none) -> Text {
+  since = checkpoint()
+  staff.send(Server.people.invite(called else name, "{name}@example.com", role))
+  mailed_code(name, since)
 }
 
-pub fn marketer(name: Str) -> TestClient { invited(name, :marketer).0 }
-
+// Opens an invitation's link, and chooses the usual password. Returns false if the link is dead.
 pub fn link_works(code: Str) -> Bool {
   anonymous().send(Server.reset.set_password(code, "a-password")) catch e {
     expect e.code == "bad-link"
@@ -82,31 +79,35 @@ pub fn link_works(code: Str) -> Bool {
   true
 }
 
+// Returns someone who has accepted the first admin's invitation, and their account's id.
+pub fn invited(name: Str, role: Role = :customer) -> (TestClient, Text) {
+  admin = signed_in("admin")
+  expect link_works(invite(admin, name, role))
+  (signed_in(name), id_of(admin, name))
+}
+
+pub fn marketer(name: Str) -> TestClient { invited(name, :marketer).0 }
+
 // ## The list at People
 
-pub fn id_of(staff: TestClient, name: Str) -> Text {
+// Returns the row for their address, which may only have one, whatever its capitals.
+pub fn listed(staff: TestClient, name: Str) -> Person? {
   everyone = staff.send(Server.people.list())
-  copy (everyone.first_where(it => it.email == "{name}@example.com") else panic("not listed")).id
+  rows = everyone.filter(it => it.email.lower_ascii() == "{name}@example.com")
+  expect rows.size <= 1
+  rows.first()
 }
 
-// The names and roles that People has for Bo's address.
-pub fn listed_as() -> List<(Text, Role)> {
-  everyone = signed_in("admin").send(Server.people.list())
-  everyone
-    .filter(it => it.email.lower_ascii() == "bo@example.com")
-    .map(it => (copy it.name, it.role))
+pub fn id_of(staff: TestClient, name: Str) -> Text {
+  listed(staff, name)?.id else panic("not listed")
 }
 
-// Returns none if People doesn't list them.
-pub fn listed_role(staff: TestClient, name: Str) -> Role? {
-  staff.send(Server.people.list()).first_where(it => it.email == "{name}@example.com")?.role
-}
-
+// How an admin stops being one.
 pub type Fall = disabled | demoted(Role)
 
-pub fn bring_down(jo: TestClient, id: Str, fall: Fall) {
+pub fn bring_down(admin: TestClient, id: Str, fall: Fall) {
   match fall {
-    :disabled => jo.send(Server.people.set_disabled(id, true))
-    :demoted(role) => jo.send(Server.people.set_role(id, role))
+    :disabled => admin.send(Server.people.set_disabled(id, true))
+    :demoted(role) => admin.send(Server.people.set_role(id, role))
   }
 }
