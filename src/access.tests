@@ -4,7 +4,7 @@ import server/scenarios { Reply, TestClient, anonymous, checkpoint }
 import server/two_worlds
 import ./answers
 import ./embed
-import ./helpers/reviewing { accept, cut, own, published, written }
+import ./helpers/reviewing { accept, cut, decline, own, published, review_at, written }
 import ./helpers/scenes { wait_until }
 import ./helpers/showcasing { add_pick, created, give_name, on_screen, showcase_of }
 import ./helpers/users { invited, joined, mailed_code, marketer, signed_in }
@@ -68,18 +68,7 @@ test "outsiders can't tell of an excerpt that's waiting, refused or withdrawn" w
     (ann, bo, mo) = (joined("ann"), joined("bo"), marketer("mo"))
     (bos_review, outsiders) = (own(bo, published(bo, mo, "Fine.", "+")), [bo, anonymous()])
     secret = worlds.secretly(owner: ann, outsiders: outsiders, () => {
-      id = written(ann, "Dreadful work.")
-      cut(mo, id, "-+")
-      if stage is :refused {
-        ann.send(Server.answers.refuse(Seen.of(own(ann, id)), "Unfair."))
-      }
-
-      if stage is :withdrawn {
-        accept(ann, id)
-        ann.send(Server.answers.withdraw(id))
-      }
-
-      ann.post_call(Server.reviews.one(id))
+      ann.post_call(Server.reviews.one(review_at(stage, ann, mo, "Dreadful work.", "-+")))
     })
 
     // The test can't make up an answer, so this one has the secret's id.
@@ -184,7 +173,7 @@ fn set_up_users(name: Str) -> Customer {
 
   // The test can't make up an answer that works, since that has to match an excerpt.
   id = published(user, clerk, "Slow but never sloppy", "-+++")
-  user.send(Server.answers.refuse(Seen.of(own(user, id)), "Too short."))
+  decline(user, id, "Too short.")
   cut(clerk, id, "+--+", ["but", "never"])
 
   Customer {

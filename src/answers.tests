@@ -1,7 +1,9 @@
 import test_tabs { BrowserTab, css }
 import server/scenarios { anonymous, becomes_true, checkpoint, wait }
 import ./excerpts
-import ./helpers/reviewing { accept, cut, on_desk, own, public_quotes, published, rewrite, written }
+import ./helpers/reviewing {
+  accept, cut, decline, on_desk, own, public_quotes, published, review_at, rewrite, written,
+}
 import ./helpers/scenes { restart }
 import ./helpers/users { id_of, joined, marketer, signed_in }
 import ./main { play }
@@ -40,8 +42,7 @@ test "a customer compares both versions, approves, withdraws and approves again"
 test "a customer refuses with a note, which the marketer reads" with scenarios, test_tabs {
   play(() => {
     (ann, mo) = (joined("ann"), marketer("mo"))
-    id = written(ann, "Good wood, bad glue.")
-    cut(mo, id, "++--")
+    id = review_at(:waiting, ann, mo, "Good wood, bad glue.", "++--")
     tab = ann.open_tab("/reviews/{id}")
     tab.click("Refuse")
     tab.type("What would make it fair? (optional)", "Mention the glue.")
@@ -54,8 +55,7 @@ test "a customer refuses with a note, which the marketer reads" with scenarios, 
 test "the marketer's screen follows each answer" with scenarios, test_tabs {
   play(() => {
     (ann, mo) = (joined("ann"), marketer("mo"))
-    id = written(ann, "Good wood.")
-    cut(mo, id, "++")
+    id = review_at(:waiting, ann, mo, "Good wood.", "++")
     (tab, heading) = (mo.open_tab("/desk/{id}"), css(".sent h2"))
     expect tab.has_text(heading, "Waiting for the customer's answer")
     accept(ann, id)
@@ -68,8 +68,7 @@ test "the marketer's screen follows each answer" with scenarios, test_tabs {
 test "Approve asks first if the excerpt has just changed on the screen" with scenarios, test_tabs {
   play(() => {
     (ann, mo) = (joined("ann"), marketer("mo"))
-    id = written(ann, "Good wood, bad glue.")
-    cut(mo, id, "++++")
+    id = review_at(:waiting, ann, mo, "Good wood, bad glue.", "++++")
     tab = ann.open_tab("/reviews/{id}")
     cut(mo, id, "+--+")
     expect becomes_true(15s, () => tab.texts(css(".excerpt")) == ["Good … glue."])
@@ -84,8 +83,7 @@ test "a yes to publishing after all doesn't go to a cut that came while it was b
     with scenarios, test_tabs {
   play(() => {
     (ann, mo) = (joined("ann"), marketer("mo"))
-    id = published(ann, mo, "Far from good.", "+++")
-    ann.send(Server.answers.withdraw(id))
+    id = review_at(:withdrawn, ann, mo, "Far from good.", "+++")
     tab = ann.open_tab("/reviews/{id}")
     tab.click("Approve this excerpt")
     cut(mo, id, "--+")
@@ -115,8 +113,7 @@ test "a press that was meant for Withdraw doesn't approve a cut that has just co
 test "nor does it if the old cut was approved on the same screen" with scenarios, test_tabs {
   play(() => {
     (ann, mo) = (joined("ann"), marketer("mo"))
-    id = written(ann, "Far from good.")
-    cut(mo, id, "+++")
+    id = review_at(:waiting, ann, mo, "Far from good.", "+++")
     tab = ann.open_tab("/reviews/{id}")
     tab.click("Approve this excerpt")
     cut(mo, id, "--+")
@@ -130,8 +127,7 @@ test "nor does a second press, if the cut came with the answer to the first"
     with scenarios, test_tabs {
   play(() => {
     (ann, mo) = (joined("ann"), marketer("mo"))
-    id = written(ann, "Far from good.")
-    cut(mo, id, "+++")
+    id = review_at(:waiting, ann, mo, "Far from good.", "+++")
     tab = ann.open_tab("/reviews/{id}")
     tab.click("Approve this excerpt")
     tab.set_network(:late_request(2s))
@@ -157,9 +153,7 @@ test "Approve asks first if a recut replaced the excerpt that Back showed"
     with scenarios, test_tabs {
   play(() => {
     (ann, mo, text) = (joined("ann"), marketer("mo"), "Really good work, shame about the price")
-    id = written(ann, text)
-    cut(mo, id, "+++++++")
-    if each(true, false) { accept(ann, id) }
+    id = review_at(each(:public, :waiting), ann, mo, text, "+++++++")
     tab = ann.open_tab("/reviews/{id}")
     tab.click("My reviews")
     cut(mo, id, "+++----")
@@ -205,12 +199,7 @@ test "however she gets there, one press publishes just what was waiting at the s
   set_time_limit(5m)
   play(() => {
     (ann, mo) = (joined("ann"), marketer("mo"))
-    id = written(ann, "Far from good.")
-    if left_at is not :uncut { cut(mo, id, "+++") }
-    if left_at is :public | :withdrawn { accept(ann, id) }
-    if left_at is :withdrawn { ann.send(Server.answers.withdraw(id)) }
-    if left_at is :refused { ann.send(Server.answers.refuse(Seen.of(own(ann, id)), "")) }
-
+    id = review_at(left_at, ann, mo, "Far from good.", "+++")
     tab = ann.open_tab("/reviews")
     tab.click(css("li a"))
     if arrival is :forward { tab.back() } else if arrival is not :reload { tab.click("My reviews") }
@@ -276,8 +265,7 @@ test "one press only publishes the excerpt that was waiting when the screen open
   set_time_limit(5m)
   play(() => {
     (ann, mo) = (joined("ann"), marketer("mo"))
-    id = written(ann, "Far from good.")
-    if opens_waiting { cut(mo, id, "+++") }
+    id = review_at(if opens_waiting { :waiting } else { :uncut }, ann, mo, "Far from good.", "+++")
     (tab, button) = (ann.open_tab("/reviews/{id}"), css(".answer button:last-child"))
 
     var recuts = 0
@@ -314,8 +302,7 @@ test "one press only publishes the excerpt that was waiting when the screen open
 test "nobody but its author can answer an excerpt" with scenarios {
   play(() => {
     (ann, admin) = (joined("ann"), signed_in("admin"))
-    id = written(ann, "Good wood.")
-    cut(admin, id, "++")
+    id = review_at(:waiting, ann, admin, "Good wood.", "++")
     seen = Seen.of(own(ann, id))
     for other in [joined("bo"), admin] {
       for call in [
@@ -347,7 +334,7 @@ test "Don't ask again stops every excerpt of that review, until its author lifts
     cut(mo, id, "-+--", ["not"])
     wait(1m)
     since = checkpoint()
-    ann.send(Server.answers.refuse(Seen.of(own(ann, id)), ""))
+    decline(ann, id)
     ann.send(Server.answers.set_dont_ask_again(id, true))
     mo.send(Server.excerpts.retract(on_desk(mo, id)))
     for pattern in ["-+--", "-+++"] {
@@ -416,9 +403,15 @@ test "its box is on the author's screen at every stage, and the history has each
     with scenarios, test_tabs {
   play(() => {
     (ann, stage) = (joined("ann"), each(Stage.all))
-    id = written(ann, "Good wood.")
-    if stage is not :uncut { cut(marketer("mo"), id, "++") }
-    if stage is :public | :withdrawn { accept(ann, id) }
+
+    // She withdraws or refuses on the screen that she then ticks.
+    opens_at: Stage = match stage {
+      :withdrawn => :public
+      :refused => :waiting
+      else => stage
+    }
+
+    id = review_at(opens_at, ann, marketer("mo"), "Good wood.", "++")
     tab = ann.open_tab("/reviews/{id}")
     if stage is :withdrawn { tab.click("Withdraw my approval") }
     if stage is :refused {
@@ -441,8 +434,7 @@ test "its box is on the author's screen at every stage, and the history has each
 test "ticking it doesn't get in the way of an answer on the same screen" with scenarios, test_tabs {
   play(() => {
     (ann, approves) = (joined("ann"), each(true, false))
-    id = written(ann, "Good wood.")
-    cut(marketer("mo"), id, "++")
+    id = review_at(:waiting, ann, marketer("mo"), "Good wood.", "++")
     tab = ann.open_tab("/reviews/{id}")
     tab.click("Don't ask again")
     if approves {

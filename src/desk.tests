@@ -1,7 +1,6 @@
 import test_tabs { css, open_tab }
 import server/scenarios { anonymous, wait }
-import ./answers
-import ./helpers/reviewing { cut, published, rewrite, written }
+import ./helpers/reviewing { review_at, rewrite, written }
 import ./helpers/users { joined, marketer, sign_in_by_form }
 import ./main { play }
 
@@ -31,10 +30,14 @@ test "staff land on the desk, which has the latest change first, and can sort an
 test "each tab counts and lists the reviews at its stage" with scenarios, test_tabs {
   play(() => {
     (ann, mo) = (joined("ann"), marketer("mo"))
-    for text in ["a", "b", "c", "d"] { _ = written(ann, text) }
-    for text in ["e", "f", "g"] { cut(mo, written(ann, text), "+") }
-    for text in ["h", "i"] { _ = published(ann, mo, text, "+") }
-    ann.send(Server.answers.withdraw(published(ann, mo, "j", "+")))
+    for (stage, texts) in [
+      (Stage.uncut, "a b c d"),
+      (:waiting, "e f g"),
+      (:public, "h i"),
+      (:withdrawn, "j"),
+    ] {
+      for text in texts.words() { _ = review_at(stage, ann, mo, text, "+") }
+    }
 
     tab = mo.open_tab("/desk")
     expect tab.texts(css("[role=tab]")) == [

@@ -3,9 +3,13 @@ import test_tabs { css, open_tab }
 import server/scenarios { TestClient, anonymous, becomes_true, kill, start, wait }
 import ./answers
 import ./excerpts
-import ./helpers/reviewing { accept, cut, on_desk, own, public_quotes, published, rewrite, use_up_saves, written }
+import ./helpers/reviewing {
+  accept, cut, decline, on_desk, own, public_quotes, published, review_at, rewrite, use_up_saves,
+}
 import ./helpers/scenes { restart }
-import ./helpers/showcasing { add_pick, created, give_name, is_marked, on_screen, rearrange, showcase_of, showcased }
+import ./helpers/showcasing {
+  add_pick, created, give_name, is_marked, on_screen, rearrange, showcase_of, showcased,
+}
 import ./helpers/users { id_of, joined, marketer, signed_in }
 import ./main { play }
 import ./people
@@ -58,7 +62,7 @@ test "whatever takes a quote down takes it out, and leaves a visitor no trace of
       mo.send(Server.people.set_disabled(id_of(mo, "ed"), is_disabled))
     }
 
-    authors[6].send(Server.answers.refuse(Seen.of(own(authors[6], ids[6])), ""))
+    decline(authors[6], ids[6])
     authors[7].send(Server.answers.withdraw(ids[7]))
     for at in [6, 7] { accept(authors[at], ids[at]) }
 
@@ -178,8 +182,7 @@ test "a customer is told of the firm's own site before each way of approving"
     with scenarios, test_tabs {
   play(() => {
     ann = joined("ann")
-    id = written(ann, "Good.")
-    cut(marketer("mo"), id, "+")
+    id = review_at(:waiting, ann, marketer("mo"), "Good.", "+")
     tab = ann.open_tab("/reviews/{id}")
     for press in ["Approve this excerpt", "Withdraw my approval", "Approve this excerpt"] {
       expect tab.has_text(css(".answer"), own_site)

@@ -2,7 +2,7 @@ import test_tabs { open_tab }
 import server/scenarios { checkpoint, kill, last_as_reply, start, wait }
 import ./answers
 import ./excerpts
-import ./helpers/reviewing { cut, on_desk, published, written }
+import ./helpers/reviewing { cut, on_desk, published, review_at, written }
 import ./helpers/users { id_of, joined, marketer, sign_in_by_form, signed_in }
 import ./main { play }
 import ./people
@@ -39,7 +39,7 @@ test "when the relay is back, mail goes out only for the excerpts that still wai
   play(() => {
     (ann, bo, mo) = (joined("ann"), joined("bo"), marketer("mo"))
     scenarios.set_peer("smtp", :down)
-    cut(mo, written(ann, "Splendid."), "+")
+    _ = review_at(:waiting, ann, mo, "Splendid.", "+")
     _ = published(bo, mo, "Fine.", "+")
     wait(1m)
     since = checkpoint()

@@ -1,7 +1,7 @@
 import test_tabs { css }
 import server/scenarios { becomes_true }
 import ../share/helpers { as_text, ticks }
-import ./helpers/reviewing { cut, on_desk, own, rewrite, written }
+import ./helpers/reviewing { cut, on_desk, own, review_at, rewrite, written }
 import ./helpers/users { id_of, joined, marketer, signed_in }
 import ./main { play }
 import ./people
@@ -9,8 +9,7 @@ import ./people
 test "a customer is sent the excerpt that was ticked, until it's retracted" with scenarios {
   play(() => {
     (ann, mo) = (joined("ann"), marketer("mo"))
-    id = written(ann, "Slow, careful and very tidy.")
-    cut(mo, id, "-++-+")
+    id = review_at(:waiting, ann, mo, "Slow, careful and very tidy.", "-++-+")
     expect own(ann, id).quote is some(quote)
       and as_text(quote.pieces) == "[…] careful and […] tidy."
     expect own(ann, id).stage is :waiting

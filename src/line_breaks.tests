@@ -1,7 +1,7 @@
 // A review's line breaks, in the comparison and among the words to tick.
 import test_tabs { BrowserTab, css }
 import server/scenarios
-import ./helpers/reviewing { cut, written }
+import ./helpers/reviewing { review_at }
 import ./helpers/users { joined, marketer }
 import ./main { play }
 
@@ -33,8 +33,7 @@ test "a cut that joins two lines doesn't look faithful" with scenarios, test_tab
   play(() => {
     (ann, mo) = (joined("ann"), marketer("mo"))
     text: Text = "Finished on time? No{each("\n", "\n\n")}problems with every door"
-    id = written(ann, text)
-    cut(mo, id, "---++---")
+    id = review_at(:waiting, ann, mo, text, "---++---")
     tab = ann.open_tab("/reviews/{id}")
     expect drawn_lines(tab).join("\n") == text
     expect tab.texts(css("mark")) == ["No", "problems"]
@@ -77,8 +76,7 @@ test "each word is on the line that its author put it on, whatever is cut"
   expected = lines.map(line => line.join(" "))
   play(() => {
     (ann, mo) = (joined("ann"), marketer("mo"))
-    id = written(ann, text)
-    cut(mo, id, pattern)
+    id = review_at(:waiting, ann, mo, text, pattern)
     expect drawn_lines(ann.open_tab("/reviews/{id}")) == expected
     expect rows(mo.open_tab("/desk/{id}")) == expected.filter(line => line != "")
   })

@@ -1,8 +1,7 @@
 import test_tabs { css }
 import server/scenarios { wait }
 import ../share/helpers { as_text }
-import ./answers
-import ./helpers/reviewing { accept, cut, published, written }
+import ./helpers/reviewing { accept, cut, published, review_at }
 import ./helpers/showcasing { created, picked }
 import ./helpers/users { joined, marketer }
 import ./main { play }
@@ -12,8 +11,8 @@ test "a search finds public quotes by their kept words or their signature" with 
     (ann, mo) = (joined("ann"), marketer("mo"))
     _ = published(ann, mo, "Slow, lovely kitchen", "-++", "Zoë")
     _ = published(ann, mo, "Tidy kitchen fitters", "+++", "Bo")
-    ann.send(Server.answers.withdraw(published(ann, mo, "Withdrawn kitchen", "++")))
-    cut(mo, written(ann, "Waiting kitchen"), "++")
+    _ = review_at(:withdrawn, ann, mo, "Withdrawn kitchen", "++")
+    _ = review_at(:waiting, ann, mo, "Waiting kitchen", "++")
 
     (lovely, tidy) = ("[…] lovely kitchen", "Tidy kitchen fitters")
     expected: List<(Str, List<Text>)> = [

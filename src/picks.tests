@@ -4,8 +4,11 @@ import test_tabs { css }
 import extra/data_table { Query }
 import server/scenarios { anonymous, becomes_true, checkpoint, wait }
 import ./answers
-import ./helpers/reviewing { accept, cut, own, public_quotes, published, rewrite }
-import ./helpers/showcasing { add_pick, created, give_name, is_marked, on_screen, pick_of, picked, picks_at, rearrange, showcase_of }
+import ./helpers/reviewing { accept, cut, decline, public_quotes, published, rewrite }
+import ./helpers/showcasing {
+  add_pick, created, give_name, is_marked, on_screen, pick_of, picked, picks_at, rearrange,
+  showcase_of,
+}
 import ./helpers/users { joined, marketer, signed_in }
 import ./main { play }
 import ./offers
@@ -62,7 +65,7 @@ test "a pick is refused unless the approval that the marketer saw still stands" 
 
       unwanted.push(current)
       match step {
-        "refuse" => bo.send(Server.answers.refuse(Seen.of(own(bo, review_id)), ""))
+        "refuse" => decline(bo, review_id)
         "withdraw" => bo.send(Server.answers.withdraw(review_id))
         else => accept(bo, review_id)
       }

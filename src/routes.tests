@@ -4,7 +4,10 @@ import tasks
 import test_tabs { css }
 import server/scenarios { count_writes_containing, stored_rows, wait }
 import ../share/helpers { ticks }
-import ./helpers/reviewing { accept, cut, idle_save, on_desk, own, public_quotes, published, rewrite, use_up_saves, written }
+import ./helpers/reviewing {
+  accept, cut, idle_save, on_desk, own, public_quotes, published, review_at, rewrite, use_up_saves,
+  written,
+}
 import ./helpers/scenes { restart }
 import ./helpers/users { id_of, joined, marketer, signed_in }
 import ./main { play }
@@ -14,8 +17,7 @@ test "an approval that a recut overtakes doesn't publish the new excerpt"
     with scenarios, test_tabs {
   play(() => {
     (ann, mo) = (joined("ann"), marketer("mo"))
-    id = written(ann, "Far from good.")
-    cut(mo, id, "+++")
+    id = review_at(:waiting, ann, mo, "Far from good.", "+++")
     tab = ann.open_tab("/reviews/{id}")
     tab.set_network(:late_request(2s))
     tab.click("Approve this excerpt")
@@ -29,8 +31,7 @@ test "an old approval can't be replayed, even when the same excerpt is waiting a
     with scenarios {
   play(() => {
     (ann, mo) = (joined("ann"), marketer("mo"))
-    id = written(ann, "Good.")
-    cut(mo, id, "+")
+    id = review_at(:waiting, ann, mo, "Good.", "+")
     approval = Server.answers.approve(Seen.of(own(ann, id)))
     ann.send(approval)
     ann.send(Server.answers.withdraw(id))
@@ -139,7 +140,7 @@ test "an approval and a withdrawal both outlast a restart" with scenarios {
   play(() => {
     (ann, mo) = (joined("ann"), marketer("mo"))
     _ = published(ann, mo, "Kept up.", "+-")
-    ann.send(Server.answers.withdraw(published(ann, mo, "Taken down.", "++")))
+    _ = review_at(:withdrawn, ann, mo, "Taken down.", "++")
     restart()
     expect public_quotes() == ["Kept […]"]
   })

@@ -4,7 +4,9 @@ import server/scenarios { anonymous, becomes_true, wait }
 import ../share/helpers { as_text }
 import ./answers
 import ./excerpts
-import ./helpers/reviewing { accept, cut, on_desk, own, public_quotes, published, rewrite, written }
+import ./helpers/reviewing {
+  accept, cut, decline, on_desk, own, public_quotes, published, review_at, rewrite, written,
+}
 import ./helpers/users { joined, marketer }
 import ./main { play }
 import ./reviews
@@ -17,7 +19,7 @@ test "visitors read just the approved excerpts, with the latest approval first"
     cut(mo, oldest, "--++")
     _ = published(ann, mo, "Fine oak stairs, mostly.", "+-+-")
     _ = written(ann, "Uncut.")
-    cut(mo, written(ann, "Unanswered."), "+")
+    _ = review_at(:waiting, ann, mo, "Unanswered.", "+")
     wait(24h)
     accept(bo, oldest)
 
@@ -42,7 +44,7 @@ test "an excerpt comes down when its approval ends, even from a page that's open
 
     match each(Takedown.all) {
       :withdraw => ann.send(Server.answers.withdraw(id))
-      :refuse => ann.send(Server.answers.refuse(Seen.of(own(ann, id)), ""))
+      :refuse => decline(ann, id)
       :edit_text => rewrite(ann, id, "Glacial, lovely work.")
       :edit_signature => rewrite(ann, id, "Slow, lovely work.", "A.")
       :delete => ann.send(Server.reviews.delete(Seen.of(own(ann, id))))

@@ -5,7 +5,7 @@ import server/scenarios { TestClient, anonymous }
 import ../../share/helpers { as_text, ticks }
 import ../answers
 import ../excerpts
-import ../review { Wording }
+import ../review { Stage, Wording }
 import ../reviews
 import ../shown { ShownReview }
 import ../wall
@@ -26,6 +26,10 @@ pub fn rewrite(author: TestClient, id: Str, text: Str, signature: Str = "Ann B."
 
 pub fn accept(author: TestClient, id: Str) {
   author.send(Server.answers.approve(Seen.of(own(author, id))))
+}
+
+pub fn decline(author: TestClient, id: Str, note: Str = "") {
+  author.send(Server.answers.refuse(Seen.of(own(author, id)), note))
 }
 
 // A call that saves a review with no change.
@@ -56,8 +60,9 @@ pub fn cut(staff: TestClient, id: Str, pattern: Str, warned_of: List<Text> = [])
 
 // ## Several steps at once
 
-// Writes a review, cuts it and approves that. Returns its id.
-pub fn published(
+// Writes a review, takes it to this stage by the shortest way, and returns its id.
+pub fn review_at(
+  stage: Stage,
   author: TestClient,
   staff: TestClient,
   text: Str,
@@ -65,9 +70,21 @@ pub fn published(
   signature: Str = "Ann B.",
 ) -> Text {
   id = written(author, text, signature)
-  cut(staff, id, pattern)
-  accept(author, id)
+  if stage is not :uncut { cut(staff, id, pattern) }
+  if stage is :refused { decline(author, id, "Unfair.") }
+  if stage is :public | :withdrawn { accept(author, id) }
+  if stage is :withdrawn { author.send(Server.answers.withdraw(id)) }
   id
+}
+
+pub fn published(
+  author: TestClient,
+  staff: TestClient,
+  text: Str,
+  pattern: Str,
+  signature: Str = "Ann B.",
+) -> Text {
+  review_at(:public, author, staff, text, pattern, signature)
 }
 
 // ## Visitors
