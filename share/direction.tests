@@ -17,7 +17,7 @@ test "no kind of line break moves a tick to another word" (parts: List<Text>) {
   expect source_direction(text, List.filled_by(count, at => at == count - 1)) is :rtl
 }
 
-test "nor does a byte order mark on a line of its own" {
+test "a byte order mark on a line of its own moves no tick to another word" {
   expect source_direction("\u{feff}\nטוב", ticks("-+")) is :rtl
 }
 

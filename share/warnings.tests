@@ -16,7 +16,7 @@ test "only a caution word that's cut brings a warning, and just once" {
   expect warned("never late, except", "-+-") == ["except", "never"]
 }
 
-test "case, punctuation and apostrophes don't hide one" {
+test "case, punctuation and apostrophes don't hide a caution word" {
   expect warned(each("NEVER!", "(never)", "'never'", "“Never,”", "good—never", "ok...never"), "-")
     == ["never"]
   expect warned(each("Didn't", "didn’t", "didn´t", "didn＇t", "didnt"), "-") == ["didn't"]
@@ -24,7 +24,7 @@ test "case, punctuation and apostrophes don't hide one" {
   expect warned("HE\u{301}LAS", "-") == ["hélas"]
 }
 
-test "nor does an emoji beside it, a character that can't be seen, or a fancy font" {
+test "a caution word isn't hidden by an emoji, a character that can't be seen, or a fancy font" {
   expect warned(
     each(
       "⚠️never",
@@ -40,7 +40,7 @@ test "nor does an emoji beside it, a character that can't be seen, or a fancy fo
   ) == ["never"]
 }
 
-test "nor does a word that it's joined to, an emoji that's made of a letter or digit, or Turkish" {
+test "a caution word isn't hidden by a joined word, a letter or digit emoji, or Turkish capitals" {
   (word, caution) = each(
     ("wouldn't've", "wouldn't"),
     ("d'aucun", "aucun"),
@@ -57,7 +57,7 @@ test "nor does a word that it's joined to, an emoji that's made of a letter or d
   expect cautions_cut([word], [false], [caution]) == [caution]
 }
 
-test "a longer word that only contains one isn't one" {
+test "a longer word that only contains a caution word brings no warning" {
   expect warned("exceptional snow nevermore — ''", "-----").is_empty()
 }
 

@@ -33,7 +33,7 @@ test "the words are those that the library finds between spaces" (parts: List<Te
   expect words_of(text) == expected.map(part => Text(part))
 }
 
-test "every character is visible but those" {
+test "every character is visible but spaces, control characters and invisible ones" {
   for code in u32(0)..=0x10ffff {
     c = Char.of(code) else continue
     expect is_visible("{c}") != blank_runs.any(((first, last)) => first <= code <= last)

@@ -34,7 +34,7 @@ test "only an admin removes a word, and customers can't use the list" with scena
   })
 }
 
-test "the list holds 200 words" with scenarios {
+test "the caution list holds 200 words" with scenarios {
   play(() => {
     mo = marketer("mo")
     for number in mo.send(Server.cautions.list()).size..200 {

@@ -45,7 +45,7 @@ test "a visitor reads a showcase in its own order, even after a new name and a r
   })
 }
 
-test "whatever takes a quote down takes it out, and leaves a visitor no trace of it"
+test "whatever takes a quote down takes it out of a showcase, and leaves a visitor no trace of it"
     with scenarios {
   play(() => {
     (mo, names) = (marketer("mo"), ["ann", "bo", "cy", "di", "ed", "fay", "gus", "hal"])

@@ -17,7 +17,7 @@ test "an admin describes the firm, and visitors read it" with scenarios, test_ta
   })
 }
 
-test "nobody else can describe the firm" with scenarios {
+test "nobody but an admin can describe the firm" with scenarios {
   play(() => {
     other = if each(true, false) { marketer("mo") } else { joined("ann") }
     change = Edit.of(other.send(Server.firm.profile()), Profile { name: "Mine", introduction: "" })

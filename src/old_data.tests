@@ -165,7 +165,8 @@ test "an earlier invitation to the staff ends when any admin is disabled or demo
 // This has the same three invitations, with other links. Then di and Hu were disabled.
 const state_without_hu: [u8] = embed "../test/old_data/0004_disabled/state.1"
 
-test "it also ends if an admin had been disabled before this release" with scenarios {
+test "an earlier invitation to the staff ends at the start if an admin was already disabled"
+    with scenarios {
   play_with([("data/state.0", later_spare), ("data/state.1", state_without_hu)], () => {
     expect not link_works("0471bd6e12419dd7e57dbf657ca59b9n")  // spare's
     wait(day * 2, jumps: 2)

@@ -40,7 +40,7 @@ test "picking, moving and removing mail nobody, and change no review or public p
   })
 }
 
-test "a quote stays for as long as its approval does" with scenarios {
+test "a quote stays in a showcase for as long as its approval does" with scenarios {
   play(() => {
     (ann, mo) = (joined("ann"), marketer("mo"))
     (id, ids) = showcase_of(ann, mo, ["A"])
@@ -108,7 +108,7 @@ test "a new order can't add or repeat a quote" with scenarios {
   })
 }
 
-test "the mark stays until staff change the picks or dismiss it" with scenarios {
+test "the mark of a lost quote stays until staff change the picks or dismiss it" with scenarios {
   play(() => {
     (ann, mo) = (joined("ann"), marketer("mo"))
     (id, ids) = showcase_of(ann, mo, ["A", "B", "C"])
