@@ -1,4 +1,5 @@
-// Starts the server on data that an earlier release saved.
+// Starts the server on data that earlier releases saved. Each folder in test/old_data/ is named
+// after the file in saved/ that has its types.
 import test_tabs { css, open_tab }
 import server/scenarios { anonymous, checkpoint, day, wait }
 import ./helpers/reviewing { lines, public_quotes }
@@ -12,19 +13,29 @@ import ./roles { Role }
 import ./showcases
 import ./wall
 
-// A scene saved these files with the types of saved/0002, in its first minute. Ann has three public
-// quotes, in which the signature, the review and the excerpt are each just U+200B. The admin has
-// invited bo@example.com as a marketer called Robert.
-const old_state: [u8] = embed "../test/old_data/state.0"
-const old_spare: [u8] = embed "../test/old_data/state.1"
-
-fn play_on_old_data(scene: fn()) {
-  play_with([("data/state.0", old_state), ("data/state.1", old_spare)], scene)
+fn play_on(saved: [(Str, [u8])], scene: fn()) {
+  paths = saved.map(((name, _)) => Text("data/{name}"))
+  play_with(List.filled_by(saved.size, i => (paths[i][..], saved[i].1)), scene)
 }
+
+// Every scene uses the same idempotency keys, so this waits for the saved ones to expire.
+fn play_two_days_after(saved: [(Str, [u8])], scene: fn()) {
+  play_on(saved, () => {
+    wait(day * 2, jumps: 2)
+    scene()
+  })
+}
+
+// ## From before showcases, and before blank text was refused
+
+// A scene saved this in its first minute. Ann has three public quotes, in which the signature, the
+// review and the excerpt are each just U+200B. The admin has invited bo@example.com as a marketer
+// called Robert.
+const before_showcases = embed "../test/old_data/0002/"
 
 test "blank quotes that were saved earlier load, and can be withdrawn, rewritten or deleted"
     with scenarios, test_tabs {
-  play_on_old_data(() => {
+  play_on(before_showcases, () => {
     (ann, ending) = (signed_in("ann"), each("Withdraw my approval", "Edit", "Delete"))
     expect public_quotes() == ["[…] \u{200b}", "\u{200b}", "Good."]
     for review in ann.send(Server.reviews.mine()) {
@@ -44,7 +55,7 @@ test "blank quotes that were saved earlier load, and can be withdrawn, rewritten
 }
 
 test "an invitation that was sent earlier frees its address after its own week" with scenarios {
-  play_on_old_data(() => {
+  play_on(before_showcases, () => {
     wait(day * 7 - 2m, jumps: 2)
     expect try_to_join("bo").text_at("code") == "invited"
     wait(4m)
@@ -54,9 +65,7 @@ test "an invitation that was sent earlier frees its address after its own week" 
 }
 
 test "earlier data has no showcases, and its public quotes can be picked" with scenarios {
-  play_on_old_data(() => {
-    // Every scene uses the same idempotency keys, so this waits for the saved ones to expire.
-    wait(day * 2, jumps: 2)
+  play_two_days_after(before_showcases, () => {
     admin = signed_in("admin")
     expect admin.send(Server.showcases.list()).is_empty()
     id = created(admin, "Home")
@@ -67,31 +76,23 @@ test "earlier data has no showcases, and its public quotes can be picked" with s
 
 test "quotes that were approved earlier don't say when they were written"
     with scenarios, test_tabs {
-  play_on_old_data(() => {
+  play_on(before_showcases, () => {
     wait_until("2029-05-01T09:00:00Z")
     tab = open_tab("/")
     expect tab.count(css(".excerpt")) == 3 and tab.count(css(".written")) == 0
   })
 }
 
-// ## Data with the types of saved/0004
+// ## From before an approval recorded its month, and an invitation its admins
 
-// A scene saved these in its first minute. Ann's "Tidy fitters, …" is public and in a showcase, and
+// A scene saved this in its first minute. Ann's "Tidy fitters, …" is public and in a showcase, and
 // Bo's "Great value" is waiting. Hu, a second admin, has invited spare@example.com as an admin, di
 // as a marketer and cy as a customer.
-const later_spare: [u8] = embed "../test/old_data/0004/state.0"
-const later_state: [u8] = embed "../test/old_data/0004/state.1"
-
-fn play_on_later_data(scene: fn()) {
-  play_with([("data/state.0", later_spare), ("data/state.1", later_state)], () => {
-    wait(day * 2, jumps: 2)  // for the saved idempotency keys to expire
-    scene()
-  })
-}
+const before_approved_months = embed "../test/old_data/0004/"
 
 test "a quote that was approved earlier has no month until it's approved again"
     with scenarios, test_tabs {
-  play_on_later_data(() => {
+  play_two_days_after(before_approved_months, () => {
     since = checkpoint()
     wait_until("2027-05-03T12:00:00Z")
     (ann, admin) = (signed_in("ann"), signed_in("admin"))
@@ -129,7 +130,7 @@ test "a quote that was approved earlier has no month until it's approved again"
 
 test "an excerpt that was waiting earlier is previewed with its month, and has it once approved"
     with scenarios, test_tabs {
-  play_on_later_data(() => {
+  play_two_days_after(before_approved_months, () => {
     tab = signed_in("bo").open_tab("/reviews")
     tab.click("Compare and answer")
     expect lines(tab, ".offered") == ["Great value", "Bo", "Written in March 2027"]
@@ -142,7 +143,7 @@ test "an excerpt that was waiting earlier is previewed with its month, and has i
 // approved.
 test "visitors are sent nothing of an earlier approval that its author wasn't shown"
     with scenarios {
-  play_on_later_data(() => {
+  play_two_days_after(before_approved_months, () => {
     expect anonymous().post_call(Server.wall.page(1)).json_at("testimonials.0.quote")
       == `{"pieces":[{"word":"Tidy"},{"word":"fitters,"},"ellipsis"],"direction":"ltr","turns":[],`
         + `"signature":"Ann"}`
@@ -151,7 +152,7 @@ test "visitors are sent nothing of an earlier approval that its author wasn't sh
 
 test "an earlier invitation to the staff ends when any admin is disabled or demoted"
     with scenarios {
-  play_on_later_data(() => {
+  play_two_days_after(before_approved_months, () => {
     (jo, role) = (signed_in("admin"), each(Role.admin, :marketer))
     jo.send(Server.people.set_role(id_of(jo, "di"), each(:marketer, :admin)))
     bring_down(jo, invited("al", role).1, each(:disabled, :demoted(:customer)))
@@ -163,11 +164,11 @@ test "an earlier invitation to the staff ends when any admin is disabled or demo
 }
 
 // This has the same three invitations, with other links. Then di and Hu were disabled.
-const state_without_hu: [u8] = embed "../test/old_data/0004_disabled/state.1"
+const with_hu_disabled = embed "../test/old_data/0004_disabled/"
 
 test "an earlier invitation to the staff ends at the start if an admin was already disabled"
     with scenarios {
-  play_with([("data/state.0", later_spare), ("data/state.1", state_without_hu)], () => {
+  play_on(with_hu_disabled, () => {
     expect not link_works("0471bd6e12419dd7e57dbf657ca59b9n")  // spare's
     wait(day * 2, jumps: 2)
     jo = signed_in("admin")
