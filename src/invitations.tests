@@ -1,10 +1,13 @@
-// What becomes of an invitation when an admin is disabled or demoted. Jo is `signed_in("admin")`.
+// What becomes of an invitation when it's deleted, or an admin is disabled or demoted. Jo is
+// `signed_in("admin")`. Expiry is in invitation_expiry.tests.
 import tasks
+import test_tabs
 import server/scenarios { TestClient, anonymous, checkpoint, wait }
 import ./account
 import ./helpers/scenes { restart }
 import ./helpers/users {
-  bring_down, id_of, invite, invited, link_works, listed, mailed_code, signed_in, try_to_join,
+  bring_down, id_of, invite, invited, joined, link_works, listed, mailed_code, marketer, signed_in,
+  try_to_join,
 }
 import ./main { play }
 import ./people
@@ -23,6 +26,24 @@ fn new_link(name: Str) -> Text? {
 fn restore(jo: TestClient, id: Str) {
   jo.send(Server.people.set_disabled(id, false))
   jo.send(Server.people.set_role(id, :admin))
+}
+
+test "a marketer can delete a customer's invitation, but not one to the staff, nor an account"
+    with scenarios, test_tabs {
+  play(() => {
+    (mo, _) = (marketer("mo"), joined("ann"))
+    (cy, di) = (invite(mo, "cy", :customer), invite(signed_in("admin"), "di", :marketer))
+    tab = mo.open_tab("/people")
+    tab.click("Change cy@example.com")
+    tab.click("Delete the invitation")
+    expect not tab.is_visible("cy@example.com") and not link_works(cy)
+    expect try_to_join("cy").status() == 200 and listed(mo, "cy")?.role == :customer
+
+    expect tab.is_visible("di@example.com") and not tab.is_visible("Change di@example.com")
+    expect mo.send(Server.people.withdraw(id_of(mo, "di"))) fails e and e.kind is :forbidden
+    expect mo.send(Server.people.withdraw(id_of(mo, "ann"))) fails e and e.code == "in_use"
+    expect link_works(di) and listed(mo, "ann") is not none
+  })
 }
 
 test "an admin's invitations to the staff end with their own role, for good" with scenarios {

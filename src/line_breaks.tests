@@ -1,7 +1,7 @@
 // A review's line breaks, in the comparison and among the words to tick.
 import test_tabs { BrowserTab, css }
 import server/scenarios
-import ./helpers/reviewing { review_at }
+import ./helpers/reviewing { review_at, written }
 import ./helpers/users { joined, marketer }
 import ./main { play }
 
@@ -79,5 +79,22 @@ test "each word is on the line that its author put it on, whatever is cut"
     id = review_at(:waiting, ann, mo, text, pattern)
     expect drawn_lines(ann.open_tab("/reviews/{id}")) == expected
     expect rows(mo.open_tab("/desk/{id}")) == expected.filter(line => line != "")
+  })
+}
+
+test "a paragraph separator starts a line, and a tab doesn't" with scenarios, test_tabs {
+  set_time_limit(5m)
+  play(() => {
+    ann = joined("ann")
+    id = written(ann, "Good wood\tbad glue\u{2029}Tidy work")
+    desk = marketer("mo").open_tab("/desk/{id}")
+    expect rows(desk) == ["Good wood bad glue", "Tidy work"]
+    for word in ["bad", "glue", "work"] { desk.click(word) }
+    desk.click("Send for approval")
+
+    tab = ann.open_tab("/reviews/{id}")
+    expect drawn_lines(tab) == ["Good wood bad glue", "Tidy work"]
+    expect tab.is_visible("3 of 6 words cut")
+      and tab.texts(css(".excerpt")) == ["Good wood … Tidy …"]
   })
 }

@@ -1,9 +1,10 @@
-import test_tabs
-import server/scenarios { anonymous, checkpoint }
-import ./helpers/reviewing { public_quotes, published }
+import test_tabs { css }
+import server/scenarios { anonymous, checkpoint, wait }
+import ./helpers/reviewing { decline, public_quotes, published, review_at }
 import ./helpers/users { id_of, invited, joined, mailed_code, marketer, signed_in }
 import ./main { play }
 import ./reset
+import ./review { Stage }
 
 test "an admin invites a marketer, demotes them, and disables them" with scenarios, test_tabs {
   play(() => {
@@ -56,6 +57,36 @@ test "disabling a customer takes down their excerpts for good, and nobody else's
     for is_disabled in [true, false] {
       mo.send(Server.people.set_disabled(id_of(mo, "ann"), is_disabled))
       expect public_quotes() == ["Quick."]
+    }
+  })
+}
+
+test "disabling a customer retracts a public or refused excerpt, keeps the note, and mails nothing"
+    with scenarios, test_tabs {
+  play(() => {
+    (bo, mo) = (joined("bo"), marketer("mo"))
+    ids = [Stage.public, :waiting, :uncut].map(stage => review_at(stage, bo, mo, "Good.", "+"))
+    decline(bo, ids[1], "No thanks")
+    wait(1m)
+    since = checkpoint()
+    for is_disabled in [true, false] {
+      mo.send(Server.people.set_disabled(id_of(mo, "bo"), is_disabled))
+    }
+
+    wait(1m)
+    expect since.outgoing_calls("MAIL").is_empty()
+    tab = signed_in("bo").open_tab("/reviews")
+    expect tab.texts(css(".badge")) == ["Private", "Private", "Private"]
+    (retracted, sent, wrote) =
+      ("mo retracted the excerpt", "mo sent an excerpt", "You wrote the review")
+    histories: List<List<Text>> = [
+      [retracted, "You approved the excerpt", sent, wrote],
+      [retracted, "You refused the excerpt: “No thanks”", sent, wrote],
+      [wrote],
+    ]
+    for at, id in ids {
+      tab.visit("/reviews/{id}")
+      expect tab.texts(css(".history p")) == histories[at]
     }
   })
 }

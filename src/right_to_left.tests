@@ -2,7 +2,7 @@
 import test_tabs { css, open_tab }
 import server/scenarios { anonymous }
 import ../share/helpers { as_text }
-import ./helpers/reviewing { published }
+import ./helpers/reviewing { published, written }
 import ./helpers/users { joined, marketer }
 import ./main { play }
 import ./wall
@@ -146,5 +146,22 @@ test "no cut lets a foreign word set the direction of numbers or symbols"
     runs = tab.texts(css(".excerpt bdi"))
     expect runs.count(run => run.starts_with(language.foreign_word)) == 12
     expect tab.count(css(".excerpt > .ellipsis")) == 12
+  })
+}
+
+test "the preview of an unsent cut keeps two names on their own sides of it"
+    with scenarios, test_tabs {
+  set_time_limit(5m)
+  play(() => {
+    // "I prefer Acme over Zenith any day"
+    id = written(joined("ann"), "אני מעדיפה את Acme על פני Zenith בכל יום")
+    desk = marketer("mo").open_tab("/desk/{id}")
+    for word in ["על", "פני"] { desk.click(word) }
+    expect desk.texts(css(".preview bdi")) == ["Acme", "Zenith"]
+    [acme, zenith] = desk.bounding_boxes(css(".preview bdi")) else panic("there are two")
+    ellipsis = desk.bounding_box(css(".preview .ellipsis"))
+    expect acme.y == zenith.y and zenith.x < ellipsis.x < acme.x
+    expect desk.texts(css(".preview .written")) == ["Written in March 2027"]
+    expect desk.bounding_box(css(".preview .written")).y > acme.y
   })
 }
