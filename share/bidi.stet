@@ -37,8 +37,9 @@ pub fn inner_chars(line: Str, direction: Direction) -> List<Bool> {
   })
 }
 
-// It has a character that runs this way wherever it stands, as a letter does.
-pub fn has_direction(text: Str, direction: Direction) -> Bool {
+// It has a character that a browser runs this way wherever it stands: a letter, an Arabic-Indic
+// digit or an invisible direction mark. One word can have both kinds.
+pub fn has_char_running(text: Str, direction: Direction) -> Bool {
   text.chars.any(c => {
     class = class_of(c)
     class is not :digit and side_of(class) == direction

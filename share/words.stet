@@ -30,10 +30,10 @@ pub fn lines_of(text: Str) -> List<List<Text>> {
   unicode.split_where(text.replace("\r\n", "\n"), is_line_break).map(line => words_of(line))
 }
 
-// Returns where each line starts and ends among the text's words.
-pub fn line_ranges(text: Str) -> List<(Int, Int)> {
+// Returns where each line starts and ends among all of their words.
+pub fn line_ranges(lines: [List<Text>]) -> List<(Int, Int)> {
   var ranges = List<(Int, Int)>(), from = 0
-  for line in lines_of(text) {
+  for line in lines {
     ranges.push((from, from + line.size))
     from += line.size
   }

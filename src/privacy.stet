@@ -6,7 +6,8 @@ import time
 import server/backend { Tx, User }
 import server/private_rows { Private }
 import ../share/cutting { hides_cut_words }
-import ../share/direction { goes_by_kept_words, mixes_directions, runs_against }
+import ../share/direction { goes_by_kept_words, mixes_directions }
+import ../share/turns { runs_against }
 import ../share/words { words_of }
 import ./access { Testimonial }
 import ./answers

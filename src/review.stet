@@ -3,8 +3,9 @@ import calls
 import time { YearMonth }
 import ../share/bidi { Direction }
 import ../share/cutting { Piece, keeps_visible_word, shorten }
-import ../share/direction { direction_of, turns_of }
+import ../share/direction { direction_of }
 import ../share/months { month_of }
+import ../share/turns { turns_of }
 import ../share/words { is_visible, words_of }
 import ./changes
 

@@ -3,7 +3,8 @@
 import time
 import server/backend { User }
 import ../share/cutting { shorten }
-import ../share/direction { direction_of, turns_of }
+import ../share/direction { direction_of }
+import ../share/turns { turns_of }
 import ../share/words { words_of }
 import ./access { Testimonial }
 import ./review { Review }

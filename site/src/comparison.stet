@@ -1,7 +1,7 @@
 // A review beside its excerpt, with the words that were cut struck out.
 import ../../share/direction { source_direction }
 import ../../share/warnings { flag_cautions }
-import ../../share/words { line_ranges, words_of }
+import ../../share/words { line_ranges, lines_of, words_of }
 import ../../src/shown { ShownReview }
 import ./caution_warning { CautionWarning }
 import ./quotes { QuoteText, WrittenIn }
@@ -35,7 +35,7 @@ view StruckText(text: Str, ticks: List<Bool>, cautions: List<Text>) {
   live is_caution = flag_cautions(@words, cautions)
 
   <blockquote class="prose original" dir={source_direction(text, ticks).name}>
-    for number, (start, end) in line_ranges(text) key number {
+    for number, (start, end) in line_ranges(lines_of(text)) key number {
       if number > 0 { "\n" }
       for (from, to) in runs(ticks, start, end) key from {
         if from > start { " " }

@@ -5,8 +5,9 @@ import router
 import widgets/dialog
 import widgets/toasts
 import ../../share/cutting { keeps_visible_word, shorten }
-import ../../share/direction { direction_of, turns_of }
+import ../../share/direction { direction_of }
 import ../../share/months { month_of }
+import ../../share/turns { turns_of }
 import ../../share/warnings { cautions_cut }
 import ../../share/words { words_of }
 import ../../src/cautions

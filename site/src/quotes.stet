@@ -2,7 +2,7 @@
 // where it's published.
 import time
 import ../../share/cutting { Piece, plain_text }
-import ../../share/direction { stretches_of }
+import ../../share/stretches { stretches_of }
 import ../../src/review { Quote }
 
 pub view QuoteText(quote: Quote) {

@@ -3,7 +3,7 @@ import icons { Icon }
 import extra/undo
 import widgets/list_keys
 import ../../share/warnings { flag_cautions }
-import ../../share/words { line_ranges, words_of }
+import ../../share/words { line_ranges, lines_of, words_of }
 
 pub view WordPicker(text: Str, caution_list: List<Text>, edit ticks: List<Bool>) {
   live words = words_of(text)
@@ -80,7 +80,7 @@ pub view WordPicker(text: Str, caution_list: List<Text>, edit ticks: List<Bool>)
 fn sentences(text: Str) -> List<(Int, Int)> {
   words = words_of(text)
   var ranges = List<(Int, Int)>(), from = 0
-  for (start, end) in line_ranges(text) {
+  for (start, end) in line_ranges(lines_of(text)) {
     for at in start..end {
       if at + 1 == end or sentence_endings.any(ending => words[at].ends_with(ending)) {
         ranges.push((from, at + 1))
