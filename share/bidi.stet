@@ -1,6 +1,7 @@
 // Works out which way a browser runs each character of a line, by Unicode's bidirectional algorithm
 // (UAX #9). Names such as W4 are those of its rules.
 import unicode
+import ./pasted_marks { OpenMarks }
 
 // These are named as HTML's `dir` names them.
 pub type Direction = ltr | rtl
@@ -46,28 +47,18 @@ pub fn has_char_running(text: Str, direction: Direction) -> Bool {
   })
 }
 
-// Returns the invisible mark that ends what this one begins. Pasted text can be wrapped in those.
-pub fn closer_of(c: Char) -> Char? {
-  match c {
-    '\u{202a}' | '\u{202b}' | '\u{202d}' | '\u{202e}' => '\u{202c}'  // embeddings and overrides
-    '\u{2066}'..='\u{2068}' => '\u{2069}'                            // isolates
-    else => none
-  }
-}
-
 // W1 and W2. All that's wrapped in pasted marks counts as one block, and is left to the browser.
 fn classes_in_context(chars: [Char], direction: Direction) -> List<Class> {
-  var classes = List<Class>(), awaited = List<Char>(), is_after_arabic = false
+  var classes = List<Class>(), marks = OpenMarks(), is_after_arabic = false
   for c in chars {
     class = match class_of(c) {
-      _ if not awaited.is_empty() => classes[classes.size - 1]
+      _ if not marks.is_empty() => classes[classes.size - 1]
       :attached => classes.last() else if direction is :ltr { :left } else { :right }
       :digit if is_after_arabic => :arabic_digit
       own => own
     }
 
-    if awaited.last() == c { _ = awaited.pop() }
-    if closer_of(c) is some(closer) { awaited.push(closer) }
+    marks.read_char(c)
     if class is :left | :right | :arabic { is_after_arabic = class is :arabic }
     classes.push(class)
   }

@@ -27,9 +27,22 @@ pub fn shorten(words: [Text], ticks: [Bool]) -> List<Piece> {
   })
 }
 
-// For a search or a label. It doesn't tell a cut from an ellipsis that the customer typed.
+// The excerpt's characters. They don't tell a cut from an ellipsis that the customer typed.
 pub fn plain_text(pieces: [Piece]) -> Text {
   pieces.map(piece => if piece is :word(text) { text } else { "…" }).join(" ")
+}
+
+// Returns where each piece starts and ends among the characters of `plain_text`, so the two have to
+// agree. A quote's turns are found and drawn by these, and neither side knows the spacing itself.
+pub fn char_ranges(pieces: [Piece]) -> List<(Int, Int)> {
+  var ranges = List<(Int, Int)>(), start = 0
+  for piece in pieces {
+    end = start + if piece is :word(text) { text.char_count() } else { 1 }
+    ranges.push((start, end))
+    start = end + 1
+  }
+
+  ranges
 }
 
 pub fn keeps_visible_word(words: [Text], ticks: [Bool]) -> Bool {

@@ -24,3 +24,11 @@ test "every way to cut up to eight words gives one ellipsis for each cut" {
     }
   }
 }
+
+test "each piece is at its range in the plain text" (pieces: List<Piece>) {
+  (chars, ranges) = (plain_text(pieces).chars.list(), char_ranges(pieces))
+  expect ranges.size == pieces.size and (ranges.last()?.1 else 0) == chars.size
+  for i, (start, end) in ranges {
+    expect chars[start..end] == plain_text([pieces[i]]).chars.list()
+  }
+}

@@ -1,51 +1,37 @@
 // Divides an excerpt for drawing, at the turns that turns.stet has found.
-import ./bidi { closer_of }
-import ./cutting { Piece, plain_text }
+import ./cutting { Piece, char_ranges, plain_text }
+import ./pasted_marks { OpenMarks }
 
-// Divides an excerpt at its turns, so every second stretch goes against its direction. In these, a
-// `word` is any text between ellipses, with its spaces.
-pub fn stretches_of(pieces: [Piece], turns: [Int]) -> List<List<Piece>> {
-  var stretches: List<List<Piece>> = [[]], at = 0
-  for i, piece in pieces {
-    for c in "{if i > 0 { " " } else { "" }}{plain_text([piece])}".chars {
-      if c == ' ' and piece is :ellipsis {
-        add_text(edit stretches[stretches.size - 1], closing_marks(pieces[..i]))
-      }
+// A text may have several words, or part of one, and has the spaces around them.
+pub type Span = text(Text) | ellipsis
 
+// A stretch lasts from one turn to the next, so every second one goes against the excerpt's
+// direction. The first is empty if the excerpt starts with a turn.
+pub fn stretches_of(pieces: [Piece], turns: [Int]) -> List<List<Span>> {
+  chars = plain_text(pieces).chars.list()
+  var stretches: List<List<Span>> = [[]], marks = OpenMarks(), from = 0
+  for i, (start, end) in char_ranges(pieces) {
+    is_cut = pieces[i] is :ellipsis
+
+    // A cut may have taken a pasted mark's closer, and the mark would then reach the words after it.
+    while is_cut and marks.close() is some(closer) {
+      add_char(edit stretches[stretches.size - 1], closer)
+    }
+
+    // This takes the space before the piece, and then the piece.
+    for at in from..end {
       if turns.get(stretches.size - 1) == at { stretches.push([]) }
       edit stretch = stretches[stretches.size - 1]
-      if c == '…' and piece is :ellipsis {
-        stretch.push(:ellipsis)
-      } else {
-        add_text(edit stretch, "{c}")
-      }
-
-      at += 1
+      if is_cut and at == start { stretch.push(:ellipsis) } else { add_char(edit stretch, chars[at]) }
+      marks.read_char(chars[at])
     }
+
+    from = end
   }
 
   stretches
 }
 
-fn add_text(edit stretch: List<Piece>, more: Str) {
-  if edit stretch.last() is some(:word(text)) { text.add(more) } else { stretch.push(:word(more)) }
-}
-
-// Pasted text can be wrapped in invisible marks that force its direction, and a cut may take the
-// closing one. This returns what closes those that have been opened since the last ellipsis.
-fn closing_marks(pieces: [Piece]) -> Text {
-  start = (pieces.find_last_where(piece => piece is :ellipsis) else -1) + 1
-  var awaited = List<Char>()
-  for piece in pieces[start..] {
-    :word(word) = piece else panic("these follow the last ellipsis")
-    for c in word.chars {
-      if awaited.last() == c { _ = awaited.pop() }
-      if closer_of(c) is some(closer) { awaited.push(closer) }
-    }
-  }
-
-  var marks = ""
-  for closer in reverse awaited { marks.push_char(closer) }
-
-  marks
+fn add_char(edit stretch: List<Span>, c: Char) {
+  if edit stretch.last() is some(:text(text)) { text.push_char(c) } else { stretch.push(:text("{c}")) }
 }

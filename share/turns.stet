@@ -1,7 +1,7 @@
 // Finds the runs of an excerpt that go against its direction, such as "Acme" in a Hebrew sentence.
 // A turn is where such a run starts or ends. direction.stet chooses the direction.
 import ./bidi { Direction, has_char_running, inner_chars }
-import ./cutting { Piece, shorten }
+import ./cutting { Piece, char_ranges, shorten }
 import ./words { lines_of, words_of }
 
 // Returns the turns, as positions among the characters of the excerpt's plain text. They're worked
@@ -12,8 +12,9 @@ pub fn turns_of(text: Str, ticks: [Bool], direction: Direction) -> List<Int> {
   claim result.is_empty() or runs_against(shorten(words_of(text), ticks), direction)
 
   words = words_of(text)
-  if not runs_against(shorten(words, ticks), direction) { return [] }
-  changes_in(kept_chars(inner_chars_of_review(text, direction), words, ticks))
+  pieces = shorten(words, ticks)
+  if not runs_against(pieces, direction) { return [] }
+  changes_in(kept_chars(inner_chars_of_review(text, direction), words, ticks, pieces))
 }
 
 // The excerpt has something that a browser could put out of order. That takes just one character,
@@ -23,7 +24,7 @@ pub fn runs_against(pieces: [Piece], direction: Direction) -> Bool {
   pieces.any(piece => piece is :word(word) and has_char_running(word, direction.opposite()))
 }
 
-// The same as `inner_chars`, for all of the review's words with one space between each two.
+// The same as `inner_chars`, for all of the review's words with one space after each.
 fn inner_chars_of_review(text: Str, direction: Direction) -> List<Bool> {
   lines = lines_of(text).filter(line => not line.is_empty())
   var passages = List<List<Text>>()
@@ -48,25 +49,23 @@ fn reads_on(above: [Text], below: [Text], direction: Direction) -> Bool {
     and not below.any(word => has_char_running(word, direction))
 }
 
-// Shortens the review's flags as its words are shortened. An ellipsis is only in a run that has all
-// of its cut, and the words on both sides.
-fn kept_chars(is_inner: [Bool], words: [Text], ticks: [Bool]) -> List<Bool> {
-  var kept = List<Bool>(), start = 0, kept_end: Int? = none
+// Shortens the review's flags as its words are shortened, which leaves one for each character of
+// the excerpt's plain text up to its last word. What's between two kept words, whether a space or
+// an ellipsis, is only in a run that has all that was between them in the review.
+fn kept_chars(is_inner: [Bool], words: [Text], ticks: [Bool], pieces: [Piece]) -> List<Bool> {
+  ranges = char_ranges(pieces)
+  var kept = List<Bool>(), piece_number = 0, start = 0, kept_end: Int? = none
   for at, word in words {
     end = start + word.char_count()
     if ticks[at] {
-      if kept_end is some(from) {
-        gap = if ticks[at - 1] { " " } else { " … " }
-        kept.grow_by(gap.char_count(), not is_inner[from..start].has(false))
-      } else if at > 0 {
-        kept.grow_by("… ".char_count(), false)
-      }
-
+      if pieces[piece_number] is :ellipsis { piece_number += 1 }
+      is_gap_inner = kept_end is some(from) and not is_inner[from..start].has(false)
+      kept.grow_by(ranges[piece_number].0 - kept.size, is_gap_inner)
       kept.extend(is_inner[start..end])
-      kept_end = end
+      (piece_number, kept_end) = (piece_number + 1, end)
     }
 
-    start = end + 1
+    start = end + 1  // `is_inner` has one flag for the space after each word.
   }
 
   kept

@@ -1,14 +1,17 @@
 // These read the turns back as they're drawn, so they test stretches.stet too.
 import ./helpers { as_text, ticks }
-import ./stretches { stretches_of }
+import ./stretches { Span, stretches_of }
+
+fn drawn(spans: [Span]) -> Text {
+  spans.map(span => if span is :text(text) { Text(text) } else { Text("[…]") }).join("")
+}
 
 // Puts each run that goes against the direction between « and ».
 fn with_runs(text: Str, pattern: Str, direction: Direction) -> Text {
   kept = ticks(pattern)
   var marked = ""
   for i, stretch in stretches_of(shorten(words_of(text), kept), turns_of(text, kept, direction)) {
-    part = stretch.map(piece => as_text([piece])).join("")
-    marked += if i % 2 == 0 { part } else { "«{part}»" }
+    marked += if i % 2 == 0 { drawn(stretch) } else { "«{drawn(stretch)}»" }
   }
 
   marked
@@ -74,8 +77,7 @@ test "any text reads the same once it's divided at its turns" (
   kept = List.filled_by(words.size, at => parts[at % parts.size].2)
   pieces = shorten(words, kept)
   stretches = stretches_of(pieces, turns_of(text, kept, direction))
-  drawn = stretches.flat_map(it => it).map(piece => as_text([piece])).join("")
-  expect without_closers(drawn) == without_closers(as_text(pieces))
+  expect without_closers(drawn(stretches.flat_map(it => it))) == without_closers(as_text(pieces))
 }
 
 fn without_closers(text: Str) -> Text { text.replace("\u{202c}", "").replace("\u{2069}", "") }

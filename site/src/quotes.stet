@@ -1,27 +1,27 @@
 // How an excerpt is drawn. Every screen uses this, so it looks the same where it's approved as
 // where it's published.
 import time
-import ../../share/cutting { Piece, plain_text }
-import ../../share/stretches { stretches_of }
+import ../../share/cutting { plain_text }
+import ../../share/stretches { Span, stretches_of }
 import ../../src/review { Quote }
 
 pub view QuoteText(quote: Quote) {
   <blockquote class="prose excerpt" dir={quote.direction.name}>
     for i, stretch in stretches_of(quote.pieces, quote.turns) key i {
       if i % 2 == 0 {
-        <Stretch pieces={stretch}/>
+        <Stretch spans={stretch}/>
       } else {
-        <bdi dir={quote.direction.opposite().name}><Stretch pieces={stretch}/></bdi>
+        <bdi dir={quote.direction.opposite().name}><Stretch spans={stretch}/></bdi>
       }
     }
   </blockquote>
   <figcaption>{quote.signature}</figcaption>
 }
 
-view Stretch(pieces: List<Piece>) {
-  for i, piece in pieces key i {
-    match piece {
-      :word(text) => "{text}"
+view Stretch(spans: List<Span>) {
+  for i, span in spans key i {
+    match span {
+      :text(text) => "{text}"
       :ellipsis => <Ellipsis/>
     }
   }
