@@ -13,7 +13,7 @@ pub fn stretches_of(pieces: [Piece], turns: [Int]) -> List<List<Span>> {
   for i, (start, end) in char_ranges(pieces) {
     is_cut = pieces[i] is :ellipsis
 
-    // A cut may have taken a pasted mark's closer, and the mark would then reach the words after it.
+    // A cut may have taken a pasted mark's closer, which would let the mark reach later words.
     while is_cut and marks.close() is some(closer) {
       add_char(edit stretches[stretches.size - 1], closer)
     }
@@ -22,7 +22,12 @@ pub fn stretches_of(pieces: [Piece], turns: [Int]) -> List<List<Span>> {
     for at in from..end {
       if turns.get(stretches.size - 1) == at { stretches.push([]) }
       edit stretch = stretches[stretches.size - 1]
-      if is_cut and at == start { stretch.push(:ellipsis) } else { add_char(edit stretch, chars[at]) }
+      if is_cut and at == start {
+        stretch.push(:ellipsis)
+      } else {
+        add_char(edit stretch, chars[at])
+      }
+
       marks.read_char(chars[at])
     }
 
@@ -33,5 +38,9 @@ pub fn stretches_of(pieces: [Piece], turns: [Int]) -> List<List<Span>> {
 }
 
 fn add_char(edit stretch: List<Span>, c: Char) {
-  if edit stretch.last() is some(:text(text)) { text.push_char(c) } else { stretch.push(:text("{c}")) }
+  if edit stretch.last() is some(:text(text)) {
+    text.push_char(c)
+  } else {
+    stretch.push(:text("{c}"))
+  }
 }

@@ -3,7 +3,9 @@ import test_tabs { css }
 import server/scenarios { anonymous, becomes_true, checkpoint, wait }
 import ./answers
 import ./excerpts
-import ./helpers/reviewing { accept, cut, decline, on_desk, own, public_quotes, published, review_at, rewrite, written }
+import ./helpers/reviewing {
+  accept, cut, decline, on_desk, own, public_quotes, published, review_at, rewrite, written,
+}
 import ./helpers/scenes { restart }
 import ./helpers/users { id_of, joined, marketer, signed_in }
 import ./main { play }

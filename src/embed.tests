@@ -3,9 +3,13 @@ import test_tabs { css, open_tab }
 import server/scenarios { TestClient, anonymous, becomes_true, kill, start, wait }
 import ./answers
 import ./excerpts
-import ./helpers/reviewing { accept, cut, decline, on_desk, own, public_quotes, published, review_at, rewrite, use_up_saves }
+import ./helpers/reviewing {
+  accept, cut, decline, on_desk, own, public_quotes, published, review_at, rewrite, use_up_saves,
+}
 import ./helpers/scenes { restart }
-import ./helpers/showcasing { add_pick, created, give_name, is_marked, on_screen, rearrange, showcase_of, showcased }
+import ./helpers/showcasing {
+  add_pick, created, give_name, is_marked, on_screen, rearrange, showcase_of, showcased,
+}
 import ./helpers/users { id_of, joined, marketer, signed_in }
 import ./main { play }
 import ./people

@@ -4,7 +4,9 @@ import test_tabs { open_tab }
 import server/scenarios { anonymous, becomes_true, checkpoint, day, wait }
 import ./account
 import ./helpers/scenes { restart }
-import ./helpers/users { id_of, invite, join_by_form, link_works, listed, mailed_code, post_join, signed_in, try_to_join }
+import ./helpers/users {
+  id_of, invite, join_by_form, link_works, listed, mailed_code, post_join, signed_in, try_to_join,
+}
 import ./main { play }
 import ./people
 import ./reset

@@ -5,7 +5,10 @@ import extra/data_table { Query }
 import server/scenarios { anonymous, becomes_true, checkpoint, wait }
 import ./answers
 import ./helpers/reviewing { accept, cut, decline, public_quotes, published, rewrite }
-import ./helpers/showcasing { add_pick, created, give_name, is_marked, on_screen, pick_of, picked, picks_at, rearrange, showcase_of }
+import ./helpers/showcasing {
+  add_pick, created, give_name, is_marked, on_screen, pick_of, picked, picks_at, rearrange,
+  showcase_of,
+}
 import ./helpers/users { joined, marketer, signed_in }
 import ./main { play }
 import ./offers

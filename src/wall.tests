@@ -3,7 +3,9 @@ import test_tabs { css, open_tab }
 import server/scenarios { anonymous, becomes_true, wait }
 import ./answers
 import ./excerpts
-import ./helpers/reviewing { accept, cut, decline, on_desk, own, public_quotes, published, review_at, rewrite, written }
+import ./helpers/reviewing {
+  accept, cut, decline, on_desk, own, public_quotes, published, review_at, rewrite, written,
+}
 import ./helpers/users { joined, marketer }
 import ./main { play }
 import ./reviews

@@ -3,7 +3,9 @@
 // `Server.FILE.NAME(…)` makes the call that the page would. A client's `send` sends it and returns
 // the result, or fails as it would on the page. `post_call` returns the whole reply.
 import test_tabs { BrowserTab }
-import server/scenarios { Checkpoint, Reply, TestClient, anonymous, as_user, becomes_true, checkpoint, last_as_reply }
+import server/scenarios {
+  Checkpoint, Reply, TestClient, anonymous, as_user, becomes_true, checkpoint, last_as_reply,
+}
 import ../account
 import ../people { Person }
 import ../reset
@@ -62,8 +64,7 @@ pub fn sign_in_by_form(tab: BrowserTab, name: Str, password: Str) {
 
 // ## Invitations
 
-// Sends an invitation, and returns the code in its link. People lists them by what they're
-// `called`.
+// Sends an invitation, and returns the code in its link. `called` gives the account another name.
 pub fn invite(staff: TestClient, name: Str, role: Role, called: Str? = none) -> Text {
   since = checkpoint()
   staff.send(Server.people.invite(called else name, "{name}@example.com", role))
