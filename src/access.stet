@@ -4,8 +4,9 @@ import calls
 import server/backend { Staff, Tx, User }
 import server/private_rows { Private }
 import ../share/cutting { shorten }
+import ../share/quote { Quote }
 import ../share/words { words_of }
-import ./review { Quote, Review }
+import ./review { Review }
 import ./roles { Role }
 import ./showcase { Pick }
 import ./state { State }

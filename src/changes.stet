@@ -1,7 +1,8 @@
 // What a change has done to a review, for `State.rules` to judge. The mutations don't use these.
 import ../share/cutting { keeps_visible_word }
+import ../share/quote { Quote }
 import ../share/words { is_visible, words_of }
-import ./review { Quote, Review }
+import ./review { Review }
 import ./showcase { Pick }
 
 pub fn is_new_cut(was: Review?, now: Review?) -> Bool {

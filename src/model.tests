@@ -3,6 +3,7 @@
 import calls { Edit, Seen }
 import server/scenarios { TestClient, anonymous, wait }
 import ../share/helpers { as_text, ticks }
+import ../share/quote { Quote }
 import ./answers
 import ./embed
 import ./excerpts
@@ -12,7 +13,7 @@ import ./helpers/showcasing { add_pick, created, is_marked, on_screen, pick_of }
 import ./helpers/users { joined, marketer }
 import ./main { play }
 import ./picks
-import ./review { Quote, Stage, Wording }
+import ./review { Stage, Wording }
 import ./reviews
 import ./showcase { Pick }
 import ./showcases { ShownShowcase }

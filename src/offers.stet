@@ -4,9 +4,9 @@ import text_search
 import extra/data_table { Query, ServerPage }
 import server/backend { Staff }
 import ../share/cutting { plain_text }
+import ../share/quote { Quote }
 import ./access
 import ./desk
-import ./review { Quote }
 import ./showcase { Pick }
 import ./state { State }
 import ./wall

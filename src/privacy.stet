@@ -7,11 +7,12 @@ import server/backend { Tx, User }
 import server/private_rows { Private }
 import ../share/cutting { hides_cut_words }
 import ../share/direction { goes_by_kept_words, mixes_directions }
+import ../share/quote { Quote }
 import ../share/turns { runs_against }
 import ../share/words { words_of }
 import ./access { Testimonial }
 import ./answers
-import ./review { Note, Quote, Review, Wording }
+import ./review { Note, Review, Wording }
 import ./reviews
 import ./shown { ShownReview }
 import ./state { State }

@@ -1,11 +1,7 @@
 // A review as it's saved, and each step that it can take. access.stet says who may take them.
 import calls
-import time { YearMonth }
-import ../share/bidi { Direction }
-import ../share/cutting { Piece, keeps_visible_word, shorten }
-import ../share/direction { direction_of }
-import ../share/months { month_of }
-import ../share/turns { turns_of }
+import ../share/cutting { keeps_visible_word }
+import ../share/quote { Quote }
 import ../share/words { is_visible, words_of }
 import ./changes
 
@@ -68,15 +64,6 @@ pub data Review {
 
 pub type Stage = uncut | waiting | public | refused | withdrawn
 
-// An excerpt as people read it. Visitors are sent this, so it has no room for the day of writing.
-pub data Quote {
-  pieces: List<Piece>,
-  direction: Direction,
-  turns: List<Int>,
-  signature: Text,
-  written_in: YearMonth?,
-}
-
 fn fits(ticks: [Bool], text: Str) -> Bool { ticks.size == words_of(text).size and ticks.has(true) }
 
 pub fn Review.new(wording: Wording, now: Moment) -> Review {
@@ -88,15 +75,9 @@ pub fn Review.quote(self) -> Quote? {
   claim if @stage() is :waiting | :refused | :withdrawn { result?.written_in is not none }
 
   excerpt = try @excerpt
-  direction = direction_of(@wording.text, excerpt.ticks)
+  offered = Quote(@wording.text, excerpt.ticks, @wording.signature, @written_at)
   has_month = excerpt.answer is not :approved(_) or excerpt.is_month_approved
-  Quote {
-    pieces: shorten(words_of(@wording.text), excerpt.ticks),
-    direction,
-    turns: turns_of(@wording.text, excerpt.ticks, direction),
-    signature: @wording.signature,
-    written_in: if has_month { month_of(@written_at) } else { none },
-  }
+  if has_month { offered } else { Quote { ..offered, written_in: none } }
 }
 
 pub fn Review.stage(self) -> Stage {

@@ -1,7 +1,8 @@
 // A review as its author and the firm's staff see it.
+import ../share/quote { Quote }
 import ../share/warnings
 import ../share/words { words_of }
-import ./review { Event, Excerpt, Quote, Review, Stage, Wording }
+import ./review { Event, Excerpt, Review, Stage, Wording }
 import ./state { State }
 
 // A screen may be out of date. So a mutation that decides something takes this back in place of an

@@ -4,15 +4,13 @@ import icons { Icon }
 import router
 import widgets/dialog
 import widgets/toasts
-import ../../share/cutting { keeps_visible_word, shorten }
-import ../../share/direction { direction_of }
-import ../../share/months { month_of }
-import ../../share/turns { turns_of }
+import ../../share/cutting { keeps_visible_word }
+import ../../share/quote { Quote }
 import ../../share/warnings { cautions_cut }
 import ../../share/words { words_of }
 import ../../src/cautions
 import ../../src/excerpts
-import ../../src/review { Answer, Quote }
+import ../../src/review { Answer }
 import ../../src/shown { ShownReview }
 import ./caution_warning { CautionWarning, warning_text }
 import ./quotes { QuoteText, WrittenIn }
@@ -91,13 +89,10 @@ view Cutter(review: ShownReview, caution_list: List<Text>, on.send: Cut) {
   live warned_of = cautions_cut(@words, @ticks, caution_list)
   live has_words = keeps_visible_word(@words, @ticks)
   live is_sent = review.excerpt?.ticks == @ticks
-  live direction = direction_of(review.wording.text, @ticks)
-  live preview = Quote {
-    pieces: shorten(@words, @ticks),
-    direction: @direction,
-    turns: turns_of(review.wording.text, @ticks, @direction),
-    signature: review.wording.signature,
-    written_in: if @is_sent { review.quote?.written_in } else { month_of(review.written_at) },
+  live preview = if @is_sent and review.quote is some(sent) {
+    sent
+  } else {
+    Quote(review.wording.text, @ticks, review.wording.signature, review.written_at)
   }
 
   task guard_unsent_ticks {

@@ -2,8 +2,8 @@
 // where it's published.
 import time
 import ../../share/cutting { plain_text }
+import ../../share/quote { Quote }
 import ../../share/stretches { Span, stretches_of }
-import ../../src/review { Quote }
 
 pub view QuoteText(quote: Quote) {
   <blockquote class="prose excerpt" dir={quote.direction.name}>
