@@ -2,6 +2,7 @@
 // test the user themselves.
 import calls
 import server/backend { Staff, Tx, User }
+import server/members { Member }
 import server/private_rows { Private }
 import ../share/cutting { shorten }
 import ../share/quote { Quote }
@@ -107,6 +108,24 @@ pub fn review_to_cut(db: State, staff: Staff, tx: Tx, id: Str) -> Review {
   }
 
   found.review
+}
+
+// Staff can change the accounts of a lower rank, and admins each other's too. Nobody can change
+// their own, so an admin is always left. This is for the page, and server/members enforces it.
+pub fn may_change(staff: Staff, member: Member) -> Bool {
+  member.role < staff.role
+    or (member.role == staff.role and is_admin(staff.role) and member.id != staff.id)
+}
+
+// ## Admins
+
+// An admin who can sign in, as one who is disabled or only invited can't.
+pub fn is_acting_admin(member: Member) -> Bool {
+  is_admin(member.role) and not member.disabled and not member.invited
+}
+
+pub fn check_may_give_roles(rank: Int) {
+  if not is_admin(rank) { fail calls.forbidden("You aren't allowed to do that.") }
 }
 
 pub fn check_may_describe_firm(rank: Int) {

@@ -45,7 +45,7 @@ pub fn note_sent(edit db: State, staff: Staff, invitee_id: Str, now: Moment) {
 // Call this after disabling or enabling a member, or setting their role. `was` is how they were.
 pub fn follow_change(edit db: State, edit tx: Tx, staff: Staff, was: Member) {
   now = tx.members.get(was.id) else panic("the caller has just changed this member")
-  if is_acting_admin(was) and not is_acting_admin(now) {
+  if access.is_acting_admin(was) and not access.is_acting_admin(now) {
     end_unbacked(edit db, edit tx, members.as_staff(staff))
   }
 
@@ -103,11 +103,7 @@ fn is_backed(db: State, tx: Tx, invitee_id: Str) -> Bool {
 
 fn still_stands(tx: Tx, admin_id: Text?) -> Bool {
   id = admin_id else return true
-  tx.members.get(id) is some(admin) and is_acting_admin(admin)
-}
-
-fn is_acting_admin(member: Member) -> Bool {
-  access.is_admin(member.role) and not member.disabled and not member.invited
+  tx.members.get(id) is some(admin) and access.is_acting_admin(admin)
 }
 
 fn has_disabled_admin(tx: Tx) -> Bool {

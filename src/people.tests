@@ -40,6 +40,21 @@ test "a marketer can't give a role, or change their equals or an admin" with sce
   })
 }
 
+test "People offers a menu for just the accounts that the caller can disable" with scenarios {
+  play(() => {
+    _ = (joined("ann"), marketer("mo"), marketer("max"), invited("hu", :admin))
+    (name, expected) = each(("mo", "ann"), ("admin", "ann hu max mo"))
+    staff = signed_in(name)
+    everyone = staff.send(Server.people.list())
+    expect everyone.filter(it => it.may_change).map(it => copy it.name).sorted().join(" ")
+      == expected
+    for person in everyone {
+      reply = staff.post_call(Server.people.set_disabled(person.id, true))
+      expect (reply.status() == 200) == person.may_change
+    }
+  })
+}
+
 test "an admin can disable another, even the first, but not themselves" with scenarios {
   play(() => {
     ((ann, ann_id), first) = (invited("ann", :admin), signed_in("admin"))

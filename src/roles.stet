@@ -1,6 +1,6 @@
 // Each account has one role, which is saved as its rank (`user.role`). An export that takes `Staff`
-// in place of `User` lets in marketers and admins, who together are the firm's staff.
-import calls
+// in place of `User` lets in marketers and admins, who together are the firm's staff. access.stet
+// says what each may do.
 
 pub type Role = customer | marketer | admin
 
@@ -13,8 +13,4 @@ pub table Role.rank(self) -> Int {
 
 pub fn with_rank(rank: Int) -> Role {
   Role.all.filter(role => role.rank() <= rank).max_by(role => role.rank()) else :customer
-}
-
-pub fn check_at_least(rank: Int, least: Role) {
-  if rank < least.rank() { fail calls.forbidden("You aren't allowed to do that.") }
 }
