@@ -6,6 +6,7 @@ import server/backend { Staff }
 import ./access
 import ./account
 import ./review { Stage }
+import ./searching { keep_matching }
 import ./state { State }
 
 pub data DeskRow {
@@ -35,26 +36,16 @@ export query list(staff: Staff, db: State, stage: Stage?, query: Query) -> Desk 
 
   counts = Stage.all.map(counted => Int(rows.count(row => row.stage == counted)))
 
-  wanted = search_words(query)
-  rows.retain(row => (stage is none or row.stage == stage) and mentions_all(row, wanted))
+  rows.retain(row => stage is none or row.stage == stage)
+  keep_matching(edit rows, query, row => "{row.customer} {row.text}")
   sort(edit rows, query)
   Desk { page: query.page_of(rows), counts }
 }
 
-// These two stand in for Query's own methods, which take seconds if there are many words or fields.
-pub fn search_words(query: Query) -> Set<Text> {
-  Set.of(text_search.fold(query.search).words().list().map(word => Text(word)))
-}
-
+// Query's own `order` takes seconds if there are many fields, so it's only given the first.
 fn first_order(query: Query) -> data_table.Sort {
   first = query.sort.split(',').list().first_where(field => field != "" and field != "-")
   Query { sort: first else "" }.order("-changed_at")
-}
-
-fn mentions_all(row: DeskRow, wanted: Set<Text>) -> Bool {
-  if wanted.is_empty() { return true }
-  searched = text_search.fold("{row.customer} {row.text}")
-  wanted.all(word => searched.contains(word))
 }
 
 fn sort(edit rows: List<DeskRow>, query: Query) {

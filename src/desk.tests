@@ -73,8 +73,7 @@ test "customers and visitors can't see the desk" with scenarios, test_tabs {
   })
 }
 
-test "a search and a sort are read as the table reads them" (search: Text) {
-  query = Query { search, sort: each("", "customer", "-stage,customer", ",-,stage", "x,stage") }
-  expect search_words(query) == Set.of(query.search_words())
+test "a sort is read as the table reads it" {
+  query = Query { sort: each("", "customer", "-stage,customer", ",-,stage", "x,stage") }
   expect first_order(query) == query.order("-changed_at")
 }

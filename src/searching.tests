@@ -1,4 +1,3 @@
-import extra/data_table { Query }
 import server/scenarios
 import ./desk
 import ./helpers/reviewing { published }
@@ -25,4 +24,8 @@ test "the desk searches the name and the whole review, and picking searches what
       expect mo.send(Server.offers.search(query)).total == to_pick
     }
   })
+}
+
+test "a search's words are read as the table reads them" (search: Text) {
+  expect search_words(Query { search }) == Set.of(Query { search }.search_words())
 }
