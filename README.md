@@ -97,7 +97,7 @@ Each point says what's proved, and then what's left out.
 - Only `excerpts.send` calls `Review.cut`, and only `people.set_disabled` calls `members.disable`.
 - Nothing calls `members.set_name`, and only the withdrawal of an invitation calls `members.remove_account`.
 - Only `people.set_role` and the sending or ending of an invitation call `members.set_role`, and `account.join` never does.
-- Only `invitations.withdraw_if_expired` and `invitations.end_left_standing` use the app's own permission to change an account.
+- Only `invitations.withdraw_if_expired` and `invitations.end_earlier_staff_invitations` use the app's own permission to change an account.
 
 ### Checked as it runs
 - At each change, the server checks that only staff set someone else's name, date an invitation or say who is behind one. It checks the proved rules in `State.rules` again too.

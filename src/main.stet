@@ -43,7 +43,7 @@ claim never uses members.remove_account except [members.withdraw_invitation]
 // Any other caller could demote an admin, and leave their invitations standing.
 claim never uses members.set_role except [
   people.set_role,
-  people.Invitation.save,
+  invitations.send,
   invitations.end_unbacked,
 ]
 
@@ -53,7 +53,7 @@ claim never uses members.set_name
 // Every other change to an account is made with its caller's own permission.
 claim never uses members.allowed_by_app except [
   invitations.withdraw_if_expired,
-  invitations.end_left_standing,
+  invitations.end_earlier_staff_invitations,
 ]
 
 fn main() {
@@ -66,7 +66,7 @@ fn main() {
     // After a deploy, a returning visitor then downloads only what has changed in the scripts.
     earlier_pages.remember(edit page, database.upload_folder().path)
     people.add_first_admin()
-    invitations.end_left_standing()
+    invitations.end_earlier_staff_invitations()
 
     // Up to four cores serve requests. They share what's provided above, and each has its own
     // copy of anything that's created inside this call (stet doc SERVICE.cores).

@@ -1,4 +1,5 @@
-// What staff and admins do to other people's accounts. `access.may_change` says whose.
+// What staff and admins do to other people's accounts. `access.may_change` says whose, and
+// invitations.stet what becomes of an invitation.
 //
 // Nothing here sets a password or an address, since whoever can do that can sign in as anyone, and
 // read what's private to them. People choose their own passwords, by a link that's mailed to them.
@@ -6,7 +7,6 @@ import calls
 import fields
 import server/backend { After, Staff, Tx }
 import server/members
-import server/password_reset
 import ./access
 import ./account
 import ./account { UserName }
@@ -54,7 +54,6 @@ export query list(staff: Staff) -> List<Person> {
   })
 }
 
-// Adds a member, and mails them a link. Until they've used it, inviting them again sends a new one.
 // Checking the mail settings needs a port, which a transaction can't use. So this returns `After`,
 // and Invitation's `save` is the transaction.
 export mutation invite(_: Staff, name: UserName, email: Text, role: Role) -> After<Invitation, ()> {
@@ -66,32 +65,23 @@ data Invitation { name: UserName, email: Text, role: Role }
 
 Invitation is backend.Change {
   fn save(self, staff: Staff, edit db: State, edit tx: Tx) {
-    if @role is not :customer { access.check_may_give_roles(staff.role) }
-    member = password_reset.invite(edit tx, @email, members.as_staff(staff), database)
-    members.set_role(edit tx, member.id, @role.rank(), members.as_staff(staff), database)
-    db.names.put(member.id, @name)
-    invitations.note_sent(edit db, staff, member.id, tx.now)
+    invitations.send(edit db, edit tx, staff, @name, @email, @role)
   }
 }
 
-// Removes someone who hasn't accepted, which ends their link and frees their address.
 export mutation withdraw(staff: Staff, edit _db: State, edit tx: Tx, id: Text) {
-  members.withdraw_invitation(edit tx, id, members.as_staff(staff), database)
-}
-
-// This runs once an invitation has been withdrawn, by the staff, by its owner's joining or by its
-// end.
-pub fn forget(edit db: State, id: Str) {
-  db.names.remove(id)
-  db.invited_at.remove(id)
-  db.backings.remove(id)
+  invitations.delete(edit tx, staff, id)
 }
 
 export mutation set_role(staff: Staff, edit db: State, edit tx: Tx, id: Text, role: Role) {
   access.check_may_give_roles(staff.role)
   was = tx.members.get(id) else fail calls.not_found()
   members.set_role(edit tx, id, role.rank(), members.as_staff(staff), database)
-  invitations.follow_change(edit db, edit tx, staff, was)
+  invitations.end_unbacked_if_admin_fell(edit db, edit tx, staff, was)
+  if invitations.is_new_staff_role(was, role) {
+    invitations.check_sender_stands(db, tx, id)
+    invitations.record_role_giver(edit db, staff, id)
+  }
 }
 
 // For someone who has left. They're signed out and can't sign in, and their reviews stay. Their
@@ -113,10 +103,10 @@ export mutation set_disabled(
   if is_disabled {
     members.disable(edit tx, id, members.as_staff(staff), database)
     excerpts.retract_all_by(edit db, staff, id, tx.now)
+    invitations.end_unbacked_if_admin_fell(edit db, edit tx, staff, was)
   } else {
     members.enable(edit tx, id, members.as_staff(staff), database)
     if was.disabled { excerpt_mail.ask_for_missed_answers(db, edit tx, id) }
+    invitations.delete_if_ended(db, edit tx, staff, was)
   }
-
-  invitations.follow_change(edit db, edit tx, staff, was)
 }

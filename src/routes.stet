@@ -11,6 +11,7 @@ import ./embed
 import ./excerpt_mail
 import ./excerpts
 import ./firm
+import ./invitations
 import ./offers
 import ./people
 import ./picks
@@ -44,7 +45,7 @@ pub fn add(edit router: backend.Router) {
   showcases.add_routes(edit router)
   wall.add_routes(edit router)
   backend.add_sign_out(edit router, database)
-  members.on_removed(edit router, database, (db, _, id) => people.forget(edit db, id))
+  members.on_removed(edit router, database, (db, _, id) => invitations.forget(edit db, id))
   router.background(() => account_mail.send_codes(database))
   router.background(() => account_mail.send_links(database))
   router.background(() => excerpt_mail.send_requests())
