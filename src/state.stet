@@ -2,7 +2,7 @@
 // synced to a log on disk before the reply is sent.
 import server/members
 import server/private_rows { Private }
-import server/saved_state
+import server/saved_state { Tx }
 import server/store
 import ../share/warnings { cautions_cut }
 import ../share/words { words_of }
@@ -117,146 +117,188 @@ pub State is saved_state.Stored {
 
   // This runs after every change, whichever mutation, job or sign-up made it. If a rule is broken,
   // nothing is saved.
-  fn rules(before: State, after: State, edit tx: saved_state.Tx) {
-    // A new table won't compile until it's listed here. Give it a rule, or write `name: _`.
-    State { firm, cautions, names, invited_at, backings, reviews, showcases } = after
-    is_staff = tx.role >= Role.marketer.rank()
-    is_admin = tx.role >= Role.admin.rank()
-
-    kept_firm = tx.keeps_rule("only an admin describes the firm", is_admin or firm == before.firm)
-    proved require kept_firm
-
-    only_adds = before.cautions.all(word => cautions.has(word))
-    kept_cautions = tx.keeps_rule(
-      "only staff add caution words, and only an admin removes them",
-      cautions == before.cautions or (is_staff and only_adds) or is_admin,
-    )
-    proved require kept_cautions
-
-    only_own_name = names.all_changes(before.names, (member_id, _, _) => member_id == tx.user_id)
-    tx.guard_rule("only staff can set someone else's name", only_own_name or is_staff)
-
-    only_forgets = invited_at.all_changes(before.invited_at, (member_id, _, now) => {
-      member_id == tx.user_id and now is none
-    })
-
-    tx.guard_rule("only staff can date an invitation", only_forgets or is_staff)
-
-    only_ends = backings.all_changes(before.backings, (member_id, _, now) => {
-      now is some(:ended) or (member_id == tx.user_id and now is none)
-    })
-
-    tx.guard_rule("only staff say who is behind an invitation", only_ends or is_staff)
-
-    by_author = all_reviews(before, after, (author, was, now) => {
-      author == tx.user_id or was?.wording == now?.wording
-    })
-
-    same_author = reviews.all_changes(before.reviews, (_, was, now) => {
-      was is none or now is none or was?.owner == now?.owner
-    })
-
-    kept_wording =
-      tx.keeps_rule("only its author writes, edits or deletes a review", by_author and same_author)
-    proved require kept_wording
-
-    by_customer =
-      all_reviews(before, after, (_, was, now) => was is not none or now is none or not is_staff)
-    kept_customers = tx.keeps_rule("the firm's staff can't add reviews", by_customer)
-    proved require kept_customers
-
-    cut_by_staff = all_reviews(before, after, (author, was, now) => {
-      not changes.is_new_cut(was, now) or (is_staff and author != tx.user_id)
-    })
-
-    kept_cutters = tx.keeps_rule("only staff cut a review, and never their own", cut_by_staff)
-    proved require kept_cutters
-
-    answered_by_author = all_reviews(before, after, (author, was, now) => {
-      not changes.is_new_answer(was, now) or author == tx.user_id
-    })
-
-    kept_answers = tx.keeps_rule("only its author answers an excerpt", answered_by_author)
-    proved require kept_answers
-
-    by_insider = all_reviews(before, after, (author, _, _) => author == tx.user_id or is_staff)
-    kept_insiders = tx.keeps_rule("only its author and the staff change a review", by_insider)
-    proved require kept_insiders
-
-    recut_waits = all_reviews(before, after, (_, was, now) => {
-      not changes.is_new_cut(was, now) or now?.excerpt?.answer is some(:waiting)
-    })
-
-    kept_recuts = tx.keeps_rule("a new cut waits for a new answer", recut_waits)
-    proved require kept_recuts
-
-    edit_discards = all_reviews(before, after, (_, was, now) => {
-      was?.wording == now?.wording or now?.excerpt is none
-    })
-
-    kept_edits = tx.keeps_rule("editing a review discards its excerpt", edit_discards)
-    proved require kept_edits
-
-    // The rules above are meant to prevent this harm. It goes by what a visitor would read.
-    has_consent = all_reviews(before, after, (author, was, now) => {
-      published = changes.newly_public(was, now) else return true
-      author == tx.user_id and was?.quote() == published
-    })
-
-    kept_consent =
-      tx.keeps_rule("only its author makes a quote public, just as it was offered", has_consent)
-    proved require kept_consent
-
-    set_by_author = all_reviews(before, after, (author, was, now) => {
-      author == tx.user_id or was?.dont_ask_again == now?.dont_ask_again
-    })
-
-    kept_choice = tx.keeps_rule("only its author changes Don't ask again", set_by_author)
-    proved require kept_choice
-
-    not_asked = all_reviews(before, after, (_, was, now) => {
-      was?.dont_ask_again != true or not changes.is_new_cut(was, now)
-    })
-
-    kept_peace = tx.keeps_rule("there's no new cut after Don't ask again", not_asked)
-    proved require kept_peace
-
-    no_blank = all_reviews(before, after, (_, was, now) => not changes.adds_blank(was, now))
-    kept_visible = tx.keeps_rule("no new review, signature or excerpt is blank", no_blank)
-    proved require kept_visible
-
-    // A quote's month comes from this, so moving it would make old praise look fresh.
-    dated_once = all_reviews(before, after, (_, was, now) => {
-      now is none or now?.written_at == (was?.written_at else tx.now)
-    })
-
-    kept_dates = tx.keeps_rule("a review keeps the time at which it was first saved", dated_once)
-    proved require kept_dates
-
-    same_showcases = showcases.all_changes(before.showcases, (_, _, _) => false)
-    kept_showcases = tx.keeps_rule("only staff change a showcase", same_showcases or is_staff)
-    proved require kept_showcases
-
-    same_reviews = reviews.all_changes(before.reviews, (_, _, _) => false)
-    kept_apart =
-      tx.keeps_rule("changing a showcase changes no review", same_showcases or same_reviews)
-    proved require kept_apart
-
-    // A pick names a revision, so this is what ties it to one quote and one approval.
-    numbered = all_reviews(before, after, (_, was, now) => changes.is_numbered_right(was, now))
-    kept_revisions = tx.keeps_rule("each approval has a revision of its own", numbered)
-    proved require kept_revisions
-
-    picks_stand = showcases.all_changes(before.showcases, (_, was, now) => {
-      picks = now?.picks else return true
-      was?.picks == picks
-        or picks.all(pick => changes.is_public(opened(reviews.get(pick.review_id)), pick))
-    })
-
-    kept_picks = tx.keeps_rule("only a quote that's public now is picked", picks_stand)
-    proved require kept_picks
+  fn rules(before: State, after: State, edit tx: Tx) {
+    // A new table won't compile until it's listed here, as a reminder to give it a rule.
+    State { firm: _, cautions: _, names: _, invited_at: _, backings: _, reviews: _, showcases: _ } =
+      after
+    review_rules(before, after, edit tx)
+    excerpt_rules(before, after, edit tx)
+    approval_rules(before, after, edit tx)
+    showcase_rules(before, after, edit tx)
+    firm_rules(before, after, edit tx)
+    account_rules(before, after, edit tx)
   }
 }
+
+// ## The rules for every change
+//
+// There's a function for each heading of NOTES.md's rules, and the comments give their numbers.
+// README.md says how the rest of those are checked.
+
+fn review_rules(before: State, after: State, edit tx: Tx) {
+  // Rule 1.
+  by_author = all_reviews(before, after, (author, was, now) => {
+    author == tx.user_id or was?.wording == now?.wording
+  })
+
+  same_author = after.reviews.all_changes(before.reviews, (_, was, now) => {
+    was is none or now is none or was?.owner == now?.owner
+  })
+
+  kept_wording =
+    tx.keeps_rule("only its author writes, edits or deletes a review", by_author and same_author)
+  proved require kept_wording
+
+  // Rule 2.
+  by_customer = all_reviews(before, after, (_, was, now) => {
+    was is not none or now is none or not is_by_staff(tx)
+  })
+
+  kept_customers = tx.keeps_rule("the firm's staff can't add reviews", by_customer)
+  proved require kept_customers
+
+  // Rule 4. A quote's month comes from this, so moving it would make old praise look fresh.
+  dated_once = all_reviews(before, after, (_, was, now) => {
+    now is none or now?.written_at == (was?.written_at else tx.now)
+  })
+
+  kept_dates = tx.keeps_rule("a review keeps the time at which it was first saved", dated_once)
+  proved require kept_dates
+
+  // This has no number. NOTES.md has it under Writing.
+  no_blank = all_reviews(before, after, (_, was, now) => not changes.adds_blank(was, now))
+  kept_visible = tx.keeps_rule("no new review, signature or excerpt is blank", no_blank)
+  proved require kept_visible
+}
+
+fn excerpt_rules(before: State, after: State, edit tx: Tx) {
+  // Rule 7.
+  cut_by_staff = all_reviews(before, after, (author, was, now) => {
+    not changes.is_new_cut(was, now) or (is_by_staff(tx) and author != tx.user_id)
+  })
+
+  kept_cutters = tx.keeps_rule("only staff cut a review, and never their own", cut_by_staff)
+  proved require kept_cutters
+
+  // Rule 9, in two parts.
+  recut_waits = all_reviews(before, after, (_, was, now) => {
+    not changes.is_new_cut(was, now) or now?.excerpt?.answer is some(:waiting)
+  })
+
+  kept_recuts = tx.keeps_rule("a new cut waits for a new answer", recut_waits)
+  proved require kept_recuts
+
+  edit_discards = all_reviews(before, after, (_, was, now) => {
+    was?.wording == now?.wording or now?.excerpt is none
+  })
+
+  kept_edits = tx.keeps_rule("editing a review discards its excerpt", edit_discards)
+  proved require kept_edits
+
+  // Rule 10, in two parts.
+  set_by_author = all_reviews(before, after, (author, was, now) => {
+    author == tx.user_id or was?.dont_ask_again == now?.dont_ask_again
+  })
+
+  kept_choice = tx.keeps_rule("only its author changes Don't ask again", set_by_author)
+  proved require kept_choice
+
+  not_asked = all_reviews(before, after, (_, was, now) => {
+    was?.dont_ask_again != true or not changes.is_new_cut(was, now)
+  })
+
+  kept_peace = tx.keeps_rule("there's no new cut after Don't ask again", not_asked)
+  proved require kept_peace
+}
+
+fn approval_rules(before: State, after: State, edit tx: Tx) {
+  // Rule 12, in two parts. The second stops another customer from taking an excerpt down.
+  answered_by_author = all_reviews(before, after, (author, was, now) => {
+    not changes.is_new_answer(was, now) or author == tx.user_id
+  })
+
+  kept_answers = tx.keeps_rule("only its author answers an excerpt", answered_by_author)
+  proved require kept_answers
+
+  by_insider = all_reviews(before, after, (author, _, _) => author == tx.user_id or is_by_staff(tx))
+  kept_insiders = tx.keeps_rule("only its author and the staff change a review", by_insider)
+  proved require kept_insiders
+
+  // Rule 11, which is what the rules above are for. It goes by what a visitor would read.
+  has_consent = all_reviews(before, after, (author, was, now) => {
+    published = changes.newly_public(was, now) else return true
+    author == tx.user_id and was?.quote() == published
+  })
+
+  kept_consent =
+    tx.keeps_rule("only its author makes a quote public, just as it was offered", has_consent)
+  proved require kept_consent
+}
+
+fn showcase_rules(before: State, after: State, edit tx: Tx) {
+  // Rule 14, in two parts.
+  same_showcases = after.showcases.all_changes(before.showcases, (_, _, _) => false)
+  kept_showcases = tx.keeps_rule("only staff change a showcase", same_showcases or is_by_staff(tx))
+  proved require kept_showcases
+
+  same_reviews = after.reviews.all_changes(before.reviews, (_, _, _) => false)
+  kept_apart =
+    tx.keeps_rule("changing a showcase changes no review", same_showcases or same_reviews)
+  proved require kept_apart
+
+  // Rule 13, in two parts. A pick names a revision, which ties it to one quote and one approval.
+  numbered = all_reviews(before, after, (_, was, now) => changes.is_numbered_right(was, now))
+  kept_revisions = tx.keeps_rule("each approval has a revision of its own", numbered)
+  proved require kept_revisions
+
+  picks_stand = after.showcases.all_changes(before.showcases, (_, was, now) => {
+    picks = now?.picks else return true
+    was?.picks == picks
+      or picks.all(pick => changes.is_public(opened(after.reviews.get(pick.review_id)), pick))
+  })
+
+  kept_picks = tx.keeps_rule("only a quote that's public now is picked", picks_stand)
+  proved require kept_picks
+}
+
+fn firm_rules(before: State, after: State, edit tx: Tx) {
+  // Rule 18.
+  kept_firm =
+    tx.keeps_rule("only an admin describes the firm", is_by_admin(tx) or after.firm == before.firm)
+  proved require kept_firm
+
+  // Rule 19.
+  only_adds = before.cautions.all(word => after.cautions.has(word))
+  kept_cautions = tx.keeps_rule(
+    "only staff add caution words, and only an admin removes them",
+    after.cautions == before.cautions or (is_by_staff(tx) and only_adds) or is_by_admin(tx),
+  )
+  proved require kept_cautions
+}
+
+fn account_rules(before: State, after: State, edit tx: Tx) {
+  // This has no number. Staff name the people whom they invite.
+  only_own_name =
+    after.names.all_changes(before.names, (member_id, _, _) => member_id == tx.user_id)
+  tx.guard_rule("only staff can set someone else's name", only_own_name or is_by_staff(tx))
+
+  // Rule 21 and an invitation's expiry go by these two records.
+  only_forgets = after.invited_at.all_changes(before.invited_at, (member_id, _, now) => {
+    member_id == tx.user_id and now is none
+  })
+
+  tx.guard_rule("only staff can date an invitation", only_forgets or is_by_staff(tx))
+
+  only_ends = after.backings.all_changes(before.backings, (member_id, _, now) => {
+    now is some(:ended) or (member_id == tx.user_id and now is none)
+  })
+
+  tx.guard_rule("only staff say who is behind an invitation", only_ends or is_by_staff(tx))
+}
+
+// The rules don't ask access.stet, so that one slip can't change both a mutation and its check.
+fn is_by_staff(tx: Tx) -> Bool { tx.role >= Role.marketer.rank() }
+fn is_by_admin(tx: Tx) -> Bool { tx.role >= Role.admin.rank() }
 
 // Tests each review that has changed, with its author's id. It's none before it's written, and
 // after it's deleted.
