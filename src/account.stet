@@ -30,9 +30,8 @@ export query me(caller: User?, db: State) -> Me? by anyone {
 }
 
 // The page calls this twice: the first call mails a code, and the second brings it. Without that, a
-// stranger could take someone's address, and be given their records by staff who go by it. The
-// function that's passed last runs in the transaction that adds the user. It can refuse them or
-// save rows.
+// stranger could take someone's address, and review the firm as them. The function that's passed
+// last runs in the transaction that adds the user.
 export mutation join(
   edit session: Session,
   name: UserName,

@@ -22,7 +22,7 @@ import ./review
 import ./routes
 import ./state { database }
 
-// These two are the only ways to look inside a saved review.
+// `read_as` and `read_for_index` are the only ways to look inside a saved review.
 claim never uses private_rows.read_as except [
   access.read_public,
   access.picked_quote,

@@ -4,7 +4,7 @@
 
 pub type Role = customer | marketer | admin
 
-// The gap is for roles that you add later, since a saved rank can't change its meaning.
+// Saved accounts have these numbers, so none of them can change. 2 to 4 aren't used.
 pub table Role.rank(self) -> Int {
   :customer => 0
   :marketer => 1

@@ -58,7 +58,7 @@ pub type State {
   pub firm: Firm = Firm {},
   pub cautions: List<Text> = usual_cautions,
 
-  // By user id. Show these to others, and not email addresses.
+  // By user id. An account's own `name` is its email address, which only staff may see.
   pub names: store.Table<Text, UserName> = store.Table(),
 
   // By user id. When each was last invited, which server/members doesn't tell.
@@ -102,8 +102,7 @@ pub const store_options: saved_state.Options = saved_state.Options {
   members: members.Options {
     token_transport: :cookie,
     names: :confirmed_emails,
-    // So that an admin who leaves can be removed by another. Any admin can then demote or disable
-    // the rest, so say that in your README.
+    // This lets admins demote or disable each other, so that one who leaves can be removed.
     top_role: Role.admin.rank(),
   },
   // Each save stays in memory for a day, so that a repeat of it isn't saved twice.

@@ -105,7 +105,7 @@ pub view DontAskAgain(review: ShownReview, disabled: Bool) {
     Server.answers.set_dont_ask_again.pending_for(review.id)?.is_on else review.dont_ask_again
 
   <div>
-    <label>
+    <label class="dont-ask">
       <input
         type="checkbox"
         aria-describedby="dont-ask-hint"

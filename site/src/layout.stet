@@ -4,7 +4,8 @@ import widgets/toasts
 import widgets/tooltips
 import ./sign_in { SignInAgain }
 
-// Goes around every screen.
+// Goes around `Shell` and the error page. An embedded showcase does without it, so that it never
+// asks anyone to sign in.
 pub view Layout(children: view()) {
   <title>"Quote Me Fairly"</title>
   if Server.session_ended { <SignInAgain/> }
