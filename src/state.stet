@@ -126,6 +126,17 @@ pub State is saved_state.Stored {
     showcase_rules(before, after, edit tx)
     firm_rules(before, after, edit tx)
     account_rules(before, after, edit tx)
+
+    // Rule 11 is what those are for, and goes by what a visitor would read. It has to stay here,
+    // since only a function with a `proved require` of its own passes theirs on to each mutation.
+    has_consent = all_reviews(before, after, (author, was, now) => {
+      published = changes.newly_public(was, now) else return true
+      author == tx.user_id and was?.quote() == published
+    })
+
+    kept_consent =
+      tx.keeps_rule("only its author makes a quote public, just as it was offered", has_consent)
+    proved require kept_consent
   }
 }
 
@@ -222,16 +233,6 @@ fn approval_rules(before: State, after: State, edit tx: Tx) {
   by_insider = all_reviews(before, after, (author, _, _) => author == tx.user_id or is_by_staff(tx))
   kept_insiders = tx.keeps_rule("only its author and the staff change a review", by_insider)
   proved require kept_insiders
-
-  // Rule 11, which is what the rules above are for. It goes by what a visitor would read.
-  has_consent = all_reviews(before, after, (author, was, now) => {
-    published = changes.newly_public(was, now) else return true
-    author == tx.user_id and was?.quote() == published
-  })
-
-  kept_consent =
-    tx.keeps_rule("only its author makes a quote public, just as it was offered", has_consent)
-  proved require kept_consent
 }
 
 fn showcase_rules(before: State, after: State, edit tx: Tx) {
