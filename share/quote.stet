@@ -20,9 +20,11 @@ pub data Quote {
 pub fn Quote.new(text: Str, ticks: [Bool], signature: Str, written_at: Moment) -> Quote {
   require ticks.size == words_of(text).size
 
+  // In this order the compiler proves each call's `require`, and doesn't split the text to test it.
+  pieces = shorten(words_of(text), ticks)
   direction = direction_of(text, ticks)
   Quote {
-    pieces: shorten(words_of(text), ticks),
+    pieces,
     direction,
     turns: turns_of(text, ticks, direction),
     signature,

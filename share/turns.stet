@@ -26,7 +26,8 @@ pub fn runs_against(pieces: [Piece], direction: Direction) -> Bool {
 
 // The same as `inner_chars`, for all of the review's words with one space after each.
 fn inner_chars_of_review(text: Str, direction: Direction) -> List<Bool> {
-  lines = lines_of(text).filter(line => not line.is_empty())
+  var lines = lines_of(text)
+  lines.retain(line => not line.is_empty())
   var passages = List<List<Text>>()
   for i, line in lines {
     if i > 0 and reads_on(lines[i - 1], line, direction) {

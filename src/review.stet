@@ -75,9 +75,9 @@ pub fn Review.quote(self) -> Quote? {
   claim if @stage() is :waiting | :refused | :withdrawn { result?.written_in is not none }
 
   excerpt = try @excerpt
-  offered = Quote(@wording.text, excerpt.ticks, @wording.signature, @written_at)
-  has_month = excerpt.answer is not :approved(_) or excerpt.is_month_approved
-  if has_month { offered } else { Quote { ..offered, written_in: none } }
+  var quote = Quote(@wording.text, excerpt.ticks, @wording.signature, @written_at)
+  if excerpt.answer is :approved(_) and not excerpt.is_month_approved { quote.written_in = none }
+  quote
 }
 
 pub fn Review.stage(self) -> Stage {
