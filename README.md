@@ -1,16 +1,33 @@
 # Quote Me Fairly
 
-A testimonial page for a small firm. Customers write private reviews. A marketer shortens one by ticking the words to keep, and is warned if the cut includes a word from the firm's caution list, such as "never". The customer is mailed a link, compares both versions, and approves or refuses. Visitors read an excerpt only while that approval stands, with the month in which the review was first saved, if that was on the screen when it was approved. "Don't ask again" stops the firm from sending another. Staff can also put chosen quotes on the firm's own site, in showcases. NOTES.md has the rules.
+Quote Me Fairly gives a small firm a page of testimonials that its customers have agreed to, word for word.
 
-    ADMIN_EMAIL=you@example.com ADMIN_PASSWORD=… stet run --watch
+Customers write private reviews. A marketer shortens one by ticking the words to keep, and the app puts an ellipsis wherever words were cut. It warns the marketer if the cut includes a word from the firm's caution list, such as "never". The customer is then mailed a link, compares both versions, and approves or refuses. Visitors can read the quote only while that approval stands, and the customer can withdraw it at any time.
 
-That needs Node 22.15 or later, and prints the mail that it would send. Open http://127.0.0.1:8081 and sign in. Name the firm from the account menu, and invite marketers at People. Customers join by themselves. Any admin can demote or disable another, which ends their unaccepted invitations to the staff.
+## Trying it
+You need Stet, and Node 22.15 or later. Start the server from this folder:
+
+    ADMIN_EMAIL=admin@example.com ADMIN_PASSWORD=try-it-at-home stet run
+
+It prints "ready 8080" once it has started. The server saves its data in data/, and prints each mail in the terminal instead of sending it. You'll play both a customer and the firm, so use a private window for one of them.
+
+1. **Join as a customer.** Open http://127.0.0.1:8080, and press "Write a review" and then "Create an account". Enter `ann@example.com`, `Ann` and the password `my-new-stairs`, and press "Join". Enter the code that the terminal shows under "Your code to join", and press "Join" again.
+2. **Write a review.** Type `Lovely stairs, but a week late`, and press "Send privately".
+3. **Cut it, as the firm.** In the other window, open http://127.0.0.1:8080/sign-in, and sign in as `admin@example.com` with `try-it-at-home`. Press "Ann", and then each of the last four words, to cut them. You're warned that this cuts "but". Press "Send for approval", and then "Send it anyway".
+4. **Approve it, as Ann.** Her window now shows both versions, with the same warning. Press "Approve this excerpt". It came while her page was open, so she's asked to confirm. Press "Publish it".
+5. **Read it.** At http://127.0.0.1:8080, anyone can now read "Lovely stairs, …", signed by Ann, with the month in which she wrote it.
+
+Press Ctrl-C to stop the server.
+
+For a real firm, an admin sets its name from the account menu, and invites marketers at People. Customers join by themselves. Any admin can demote or disable another, which ends that admin's unaccepted invitations to the staff. Disabling a customer retracts their excerpts, since they could no longer withdraw them.
 
 ## Showing quotes on your own site
+A showcase is a choice of public quotes that you can put in another web page.
+
 1. At Showcases, create one and open it. Add up to 12 public quotes, and put them in order by dragging, tapping or the keys.
 2. Copy its snippet, and paste it into your page's HTML. The snippet uses the address at which you opened the app, so use the public one.
 
-       <iframe src="https://quotes.example.com/embed/…" title="Testimonials" style="width: 100%; height: 480px; border: 0; color-scheme: light"></iframe>
+       <iframe src="https://quotes.example.com/embed/SHOWCASE-ID" title="Testimonials" style="width: 100%; height: 480px; border: 0; color-scheme: light"></iframe>
 
 You only paste it once. It has none of the quotes, and a page that's open catches up within a minute when you change the showcase or an approval ends.
 - Set the `height` to suit your page. Visitors scroll down to the quotes that don't fit. Keep `color-scheme`, which lets your page's background show through.
@@ -112,9 +129,11 @@ Everything else is only tested. That includes the limits of 200 caution words an
 - The scripts in test/ run the built server. In Chromium they paste a showcase into another site, compare the order of mixed quotes' words with the browser's layout of the whole review, and press a review's controls while its page loads.
 
 ## Reading the code
-- share/ has what the server and the page both use. cutting.stet makes an excerpt, direction.stet and bidi.stet keep it in order on the screen, and warnings.stet finds caution words.
-- src/ is the server. review.stet has the steps that a review takes, state.stet the rules for every change, and access.stet who may see what. showcase.stet says how a quote leaves a showcase, and invitations.stet when an invitation ends. privacy.stet is a proof, and never runs.
+NOTES.md has the rules that the app follows, and AGENTS.md says how to work on it.
+- share/ has what the server and the page both use. cutting.stet makes an excerpt, warnings.stet finds caution words, and quote.stet puts a quote together. To keep its words in order on the screen, direction.stet chooses its direction, turns.stet finds what runs against that, and stretches.stet divides it for drawing.
+- src/ is the server. review.stet has the steps that a review takes, state.stet the rules for every change, and access.stet who may see and do what. showcase.stet says how a quote leaves a showcase, and invitations.stet tells an invitation's life. privacy.stet is a proof, and never runs.
 - site/src/ is the page, which starts in app.stet.
+- A .tests file is named after the module or the subject that it tests. The helpers that they share are in src/helpers/ and share/helpers.tests.
 
 The page uses Stet's look, data tables, tabs, menus, dialogs, toasts, tooltips, undo, sortable lists and code view. It leaves out three parts that might seem to fit:
 - extra/diff_view works out a difference for itself, so where a word is repeated it could strike out the wrong one. The comparison is drawn from the ticks.
@@ -122,7 +141,7 @@ The page uses Stet's look, data tables, tabs, menus, dialogs, toasts, tooltips, 
 - A combobox would suit picking by a short label, but staff need to read a whole quote and page through the rest. So they pick from a data table.
 
 ## Putting it online
-Stet's pages are experimental.
+Stet's support for web pages is still experimental.
 
 For a hosting service, run `stet release --verify --target x86_64-linux-gnu` and then `stet deploy docker`, which adds a Dockerfile and out/backup. Ship everything in out/, and give it these settings. `stet doc DEPLOY BACKUPS` has the rest.
 - HOST=0.0.0.0 serves other machines, and PORT is 8080 by default. HOSTS lists the names that people call it by, separated by commas, such as notes.example.com or a router's nas.lan or nas.fritz.box. The server refuses any other, apart from an address or a local name such as localhost.
