@@ -47,7 +47,7 @@ One server is for one firm. Its staff are its marketers and admins, and "I" is a
 ## Other rules that people will notice
 ### Writing
 - A review has up to 2,000 characters, a signature or a person's name 100, the firm's name 60, and its introduction or a refusal's note 300.
-- A review, a signature, an excerpt or a name is refused as empty if it has only spaces, control characters and Unicode's invisible (default-ignorable) characters. One that's already saved still loads, and can be cut, approved, withdrawn, rewritten or deleted.
+- A review, a signature, an excerpt or a name is refused as empty if it has only spaces, control characters and Unicode's invisible (default-ignorable) characters. One that's already saved still loads, and its author can approve, withdraw, rewrite or delete it. A review that was signed with a blank can still be cut.
 - The customer chooses the signature. Changing it counts as editing the review, but saving with no change doesn't.
 - A customer who joins the staff keeps control of the reviews that they wrote before.
 - The author and the staff see a review's last 30 steps, with the names of the staff and the notes on refusals.
@@ -86,6 +86,6 @@ One server is for one firm. Its staff are its marketers and admins, and "I" is a
 ### Invitations
 - An invitation lasts for a week from when it was last sent, and its address can't join meanwhile. After that it joins like any other, as a customer under the name that's given then, and the old link stays dead. People lists the invitation until then.
 - Staff can delete an unaccepted invitation of anyone whom they could disable, and an invitation to the staff ends by itself under rule 21. Either way its link is dead for good, People drops it, and its address can join or be invited at once.
-- A customer's invitation outlasts the admin who sent it. Making that invitee staff is then refused, with a message to send a new invitation.
+- A customer's invitation stands even if the admin who sent it is disabled or demoted. While that admin is, making the invitee staff is refused, with a message to send a new invitation.
 - A disabled invitee stays out even after the invitation expires or ends, until they're enabled or the invitation is deleted. People lists one whose invitation has ended as a disabled customer, and enabling them just frees the address.
 - If an earlier release didn't save an invitation's time, it frees its address a week after it was first sent. If it didn't save who sent it, every admin counts as behind it, including any whose account is disabled as the server starts.
